@@ -85,6 +85,10 @@ pub fn accounts_to_edit(admin: Admin) -> sql.Writable<Accounts, sql.Everyone> {
   Accounts.whole().for_staff(admin.staff)
 }
 
+pub fn accounts_for_staff(staff: Staff<Text>) -> sql.Rows<Accounts> {
+  Accounts.whole().for_staff(staff).read_only()
+}
+
 pub type Families {}
 Families is tables.Shared { name = "family" }
 
@@ -93,4 +97,20 @@ pub Families is row_ids.Table {
   fn column() -> row_ids.Column { Families.whole().ids_in("id") }
 }
 
+pub fn families() -> sql.Rows<Families> { Families.rows().read_only() }
 pub fn families_to_edit(_: Clerk) -> sql.Writable<Families, sql.Everyone> { Families.rows() }
+
+pub type Parts {}
+
+Parts is tables.Shared {
+  name = "part"
+  fixed = ["part_number", "family_id"]
+}
+
+pub Parts is row_ids.Table {
+  Key = Int
+  fn column() -> row_ids.Column { Parts.whole().ids_in("id") }
+}
+
+pub fn parts() -> sql.Rows<Parts> { Parts.rows().read_only() }
+pub fn parts_to_edit(_: Clerk) -> sql.Writable<Parts, sql.Everyone> { Parts.rows() }

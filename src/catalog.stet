@@ -2,16 +2,22 @@
 import error
 import json { Json }
 import sql { Row }
-import server/db { Tx }
-import server/http { Created }
+import server/db { Page, Tx }
+import server/http { Created, SignedIn }
 import server/row_ids { Id }
 import server/verbs { Verbs }
-import ./access { Clerk, Families }
+import ./access { Clerk, Families, Parts }
+import ./inputs { Label, Paging }
 import ./refunds { Percent }
 
-pub fn add_routes(edit router: http.Router<Text>) { router.change("POST /families", add_family) }
+pub fn add_routes(edit router: http.Router<Text>) {
+  router.read("GET /families", list_families)
+  router.change("POST /families", add_family)
+  router.change("PUT /families/:id/terms", set_terms)
+  router.read("GET /parts", list_parts)
+  router.change("POST /parts", add_part)
+}
 
-type FamilyName = Text where 1 <= it.char_count() <= 100
 type ReturnDays = Int where 1 <= it <= 36_500
 
 pub data Terms is Json, Row {
@@ -21,7 +27,11 @@ pub data Terms is Json, Row {
 }
 
 pub data Family is Json, Row { id: Id<Families>, name: Text, terms: Terms }
-data NewFamily is Json { name: FamilyName, terms: Terms }
+data NewFamily is Json { name: Label, terms: Terms }
+
+fn list_families(_: SignedIn<Text>, paging: Paging) -> Page<Family> {
+  db.page<Family>(access.families(), "id", paging.page())
+}
 
 fn add_family(clerk: Clerk, edit tx: Tx, new: NewFamily) -> Created<Family> {
   family = tx.execute_one<Family>("""
@@ -33,4 +43,36 @@ fn add_family(clerk: Clerk, edit tx: Tx, new: NewFamily) -> Created<Family> {
     """)
 
   Created(family else fail error.conflict("A family has that name.", code: "name_taken"))
+}
+
+// A deposit keeps the terms that it was recorded with, so this only affects later ones.
+fn set_terms(clerk: Clerk, edit tx: Tx, id: Int, terms: Terms) -> Family {
+  families = access.families_to_edit(clerk)
+  family = error.found(tx.find<Family>(families, id))
+  changed = Family { ..family, terms }
+  tx.save(families, family, changed)
+  changed
+}
+
+data Part is Json, Row { id: Id<Parts>, part_number: Text, family_id: Int }
+data PartFilter is http.Query { family_id: Int? = none }
+data NewPart is Json { part_number: Label, family_id: Int }
+
+fn list_parts(_: SignedIn<Text>, filter: PartFilter, paging: Paging) -> Page<Part> {
+  var parts = access.parts()
+  if filter.family_id is some(id) { parts = parts.where("family_id = {id}") }
+  db.page<Part>(parts, "id", paging.page())
+}
+
+fn add_part(clerk: Clerk, edit tx: Tx, new: NewPart) -> Created<Part> {
+  family = tx.find<Family>(access.families(), new.family_id)
+  _ = error.check_field("family_id", family, "isn't a family")
+
+  part = tx.execute_one<Part>("""
+    insert into {access.parts_to_edit(clerk)} (part_number, family_id)
+    values ({new.part_number}, {new.family_id})
+    on conflict (part_number) do nothing returning *
+    """)
+
+  Created(part else fail error.conflict("That part is already in a family.", code: "part_taken"))
 }

@@ -35,5 +35,16 @@ pub Migrations is db.Schema {
           scrap_refund_percent integer not null check (scrap_refund_percent between 0 and 100))
         """,
     ),
+    db.step(
+      "create_part",
+      """
+        create table part (
+          id bigserial primary key,
+          part_number text not null unique,
+          family_id bigint not null references family,
+          unique (part_number, family_id));
+        create index part_by_family on part (family_id, id)
+        """,
+    ),
   ]
 }

@@ -42,6 +42,13 @@ test "only an admin hands out tokens, and a new token ends the last one" {
   })
 }
 
+test "staff can list the accounts, and dealers can't" {
+  with_server(() => {
+    expect add_person("ann", "dealer").client.get("/accounts").status() == 403
+    expect add_person("cleo", "clerk").client.get("/accounts").text_at("items.1.name") == "ann"
+  })
+}
+
 // ## The catalog
 
 const usual_terms: Str = `{"return_days":90,"damaged_refund_percent":50,"scrap_refund_percent":0}`
@@ -57,5 +64,36 @@ test "a clerk adds a family once, on terms that refund no more than the deposit"
     expect add_family(clerk, "Pumps").status() == 409
     expect add_family(clerk, "Motors", usual_terms.replace("50", "101")).status() == 400
     expect add_family(add_person("ines", "inspector").client, "Motors").status() == 403
+  })
+}
+
+fn add_part(client: TestClient, part_number: Str, family_id: Int) -> Reply {
+  body = json.object().put("part_number", part_number).put("family_id", family_id)
+  client.post("/parts", body.finish())
+}
+
+test "a part belongs to one family, which dealers can look up" {
+  with_server(() => {
+    pumps = add_family(admin(), "Pumps").int_at("id")
+    motors = add_family(admin(), "Motors").int_at("id")
+    expect add_part(admin(), "P-100", pumps).status() == 201
+    expect add_part(admin(), "M-7", motors).status() == 201
+    expect add_part(admin(), "P-100", motors).status() == 409
+    expect add_part(admin(), "P-200", 999).status() == 400
+
+    dealer = add_person("ann", "dealer").client
+    expect dealer.get("/families").int_at("items.size") == 2
+    parts = dealer.get("/parts?family_id={motors}")
+    expect parts.int_at("items.size") == 1 and parts.text_at("items.0.part_number") == "M-7"
+  })
+}
+
+test "a family's terms can be changed" {
+  with_server(() => {
+    id = add_family(admin(), "Pumps").int_at("id")
+    longer = usual_terms.replace("90", "180")
+    expect admin().put("/families/{id}/terms", longer).status() == 200
+    expect admin().get("/families").json_at("items.0.terms") == longer
+    expect admin().put("/families/999/terms", longer).status() == 404
   })
 }
