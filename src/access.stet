@@ -114,3 +114,28 @@ pub Parts is row_ids.Table {
 
 pub fn parts() -> sql.Rows<Parts> { Parts.rows().read_only() }
 pub fn parts_to_edit(_: Clerk) -> sql.Writable<Parts, sql.Everyone> { Parts.rows() }
+
+pub type Deposits {}
+
+Deposits is tables.OfMember {
+  name = "deposit"
+  member_column = "dealer_id"
+}
+
+pub Deposits is row_ids.Table {
+  Key = Int
+  fn column() -> row_ids.Column { Deposits.whole().ids_in("id") }
+}
+
+pub fn all_deposits(staff: Staff<Text>) -> sql.Rows<Deposits> {
+  Deposits.whole().for_staff(staff).read_only()
+}
+
+pub fn visible_deposits(user: MaybeStaff<Text>) -> sql.Rows<Deposits> {
+  if user.staff is some(staff) { return all_deposits(staff) }
+  Deposits.readable(user.caller.owner())
+}
+
+pub fn deposits_to_add(clerk: Clerk) -> sql.Writable<Deposits, sql.Everyone> {
+  Deposits.whole().for_staff(clerk.staff)
+}

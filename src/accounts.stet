@@ -23,6 +23,11 @@ fn list_accounts(staff: Staff<Text>, paging: Paging) -> Page<Account> {
   db.page<Account>(access.accounts_for_staff(staff), "id", paging.page())
 }
 
+pub fn require_dealer(edit tx: Tx, staff: Staff<Text>, id: Int) {
+  account = tx.find<Account>(access.accounts_for_staff(staff), id)
+  if account?.role != :dealer { fail inputs.invalid("dealer_id", "isn't a dealer") }
+}
+
 data NewAccount is Json { name: Label, role: Role }
 data Added is Json, Row { id: Int }
 

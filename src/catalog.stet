@@ -65,8 +65,9 @@ fn list_parts(_: SignedIn<Text>, filter: PartFilter, paging: Paging) -> Page<Par
 }
 
 fn add_part(clerk: Clerk, edit tx: Tx, new: NewPart) -> Created<Part> {
-  family = tx.find<Family>(access.families(), new.family_id)
-  _ = error.check_field("family_id", family, "isn't a family")
+  if tx.find<Family>(access.families(), new.family_id) is none {
+    fail inputs.invalid("family_id", "isn't a family")
+  }
 
   part = tx.execute_one<Part>("""
     insert into {access.parts_to_edit(clerk)} (part_number, family_id)
@@ -75,4 +76,12 @@ fn add_part(clerk: Clerk, edit tx: Tx, new: NewPart) -> Created<Part> {
     """)
 
   Created(part else fail error.conflict("That part is already in a family.", code: "part_taken"))
+}
+
+pub fn family_of_part(edit tx: Tx, part_number: Str) -> Family {
+  tx.one<Family>("""
+    select family.* from {access.families()} join {access.parts()} on part.family_id = family.id
+    where part.part_number = {part_number}
+    """)
+    else fail inputs.invalid("part_number", "isn't in the catalog")
 }

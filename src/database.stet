@@ -1,5 +1,6 @@
 // The tables. `stet test` checks every statement in the program against them.
 import server/db
+import server/db_rules
 import server/idempotency_sql
 
 pub type Migrations {}
@@ -46,5 +47,26 @@ pub Migrations is db.Schema {
         create index part_by_family on part (family_id, id)
         """,
     ),
+    db.step(
+      "create_deposit",
+      """
+        create table deposit (
+          id bigserial primary key,
+          dealer_id bigint not null references account,
+          reference text not null,
+          part_number text not null,
+          family_id bigint not null,
+          paid_cents bigint not null check (paid_cents >= 0),
+          sold_on date not null,
+          expires_on date not null check (expires_on >= sold_on),
+          damaged_refund_percent integer not null check (damaged_refund_percent between 0 and 100),
+          scrap_refund_percent integer not null check (scrap_refund_percent between 0 and 100),
+          unique (dealer_id, reference),
+          foreign key (part_number, family_id) references part (part_number, family_id));
+        create index deposit_by_dealer on deposit (dealer_id, id);
+        create index deposit_by_family on deposit (family_id, dealer_id, expires_on)
+        """,
+    ),
+    db_rules.on_update("deposit_is_final", "deposit", "false"),
   ]
 }

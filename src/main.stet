@@ -13,10 +13,12 @@ import ./access
 import ./accounts
 import ./catalog
 import ./database
+import ./deposits
 
 fn add_routes(edit router: http.Router<Text>) {
   accounts.add_routes(edit router)
   catalog.add_routes(edit router)
+  deposits.add_routes(edit router)
   router.health("/healthz", () => true)
 }
 

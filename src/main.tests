@@ -97,3 +97,71 @@ test "a family's terms can be changed" {
     expect admin().put("/families/999/terms", longer).status() == 404
   })
 }
+
+// ## Deposits
+
+// A business with a family of two pumps, a family of one motor, and a dealer.
+data Business { pumps: Int, ann: Person }
+
+fn open_business() -> Business {
+  pumps = add_family(admin(), "Pumps").int_at("id")
+  for part_number in ["P-100", "P-200"] { _ = add_part(admin(), part_number, pumps) }
+  _ = add_part(admin(), "M-7", add_family(admin(), "Motors").int_at("id"))
+  Business { pumps, ann: add_person("ann", "dealer") }
+}
+
+fn sell(
+  dealer: Person,
+  reference: Str,
+  sold_on: Str = "2027-01-01",
+  expires_on: Str? = none,
+  part_number: Str = "P-100",
+  paid_cents: Int = 40_000,
+) -> Reply {
+  var body = json.object()
+    .put("dealer_id", dealer.id)
+    .put("reference", reference)
+    .put("part_number", part_number)
+    .put("paid_cents", paid_cents)
+    .put("sold_on", sold_on)
+  if expires_on is some(day) { body = body.put("expires_on", day) }
+  admin().post("/deposits", body.finish())
+}
+
+test "a deposit expires by its family's terms, unless it has a date of its own" {
+  with_server(() => {
+    ann = open_business().ann
+    expect sell(ann, "a").text_at("expires_on") == "2027-04-01"
+    expect sell(ann, "b", expires_on: "2027-01-01").text_at("expires_on") == "2027-01-01"
+  })
+}
+
+test "a sale is recorded once, and only if it could have happened" {
+  with_server(() => {
+    ann = open_business().ann
+    expect sell(ann, "a", sold_on: "2027-03-01").status() == 201
+    expect sell(ann, "a").status() == 409
+
+    for (field, reply) in [
+      ("sold_on", sell(ann, "b", sold_on: "2027-03-02")),
+      ("sold_on", sell(ann, "b", sold_on: "0027-01-01")),
+      ("expires_on", sell(ann, "b", expires_on: "2026-12-31")),
+      ("part_number", sell(ann, "b", part_number: "X-1")),
+      ("paid_cents", sell(ann, "b", paid_cents: -1)),
+      ("dealer_id", sell(add_person("cleo", "clerk"), "b")),
+    ] {
+      expect reply.status() == 400 and reply.contains(field)
+    }
+  })
+}
+
+test "a dealer sees only their own deposits" {
+  with_server(() => {
+    (ann, bo) = (open_business().ann, add_person("bo", "dealer"))
+    id = sell(ann, "a").int_at("id")
+    expect ann.client.get("/deposits/{id}").int_at("paid_cents") == 40_000
+    expect bo.client.get("/deposits/{id}").status() == 404
+    expect bo.client.get("/deposits?dealer_id={ann.id}").int_at("items.size") == 0
+    expect admin().get("/deposits?dealer_id={ann.id}").int_at("items.size") == 1
+  })
+}

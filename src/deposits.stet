@@ -1,0 +1,77 @@
+// A clerk records the deposit that a dealer paid on each rebuilt part.
+import error
+import json { Json }
+import sql { Row }
+import time { Date }
+import server/db { Page, Tx }
+import server/http { Created, MaybeStaff }
+import server/row_ids { Id }
+import server/verbs { Verbs }
+import ./access { Clerk, Deposits }
+import ./accounts
+import ./catalog
+import ./inputs { Day, Label, Paging }
+import ./refunds { Cents, Percent }
+
+pub fn add_routes(edit router: http.Router<Text>) {
+  router.read("GET /deposits", list_deposits)
+  router.query("GET /deposits/:id", show_deposit)
+  router.change("POST /deposits", record_deposit)
+}
+
+pub data Deposit is Json, Row {
+  id: Id<Deposits>,
+  dealer_id: Int,
+  reference: Text,
+  part_number: Text,
+  family_id: Int,
+  paid_cents: Cents,
+  sold_on: Date,
+  expires_on: Date,
+  damaged_refund_percent: Percent,
+  scrap_refund_percent: Percent,
+}
+
+data Filter is http.Query { dealer_id: Int? = none, family_id: Int? = none }
+
+fn list_deposits(user: MaybeStaff<Text>, filter: Filter, paging: Paging) -> Page<Deposit> {
+  var rows = access.visible_deposits(user)
+  if filter.dealer_id is some(id) { rows = rows.where("dealer_id = {id}") }
+  if filter.family_id is some(id) { rows = rows.where("family_id = {id}") }
+  db.page<Deposit>(rows, "id", paging.page())
+}
+
+fn show_deposit(user: MaybeStaff<Text>, edit tx: Tx, id: Int) -> Deposit {
+  error.found(tx.find<Deposit>(access.visible_deposits(user), id))
+}
+
+data NewDeposit is Json {
+  dealer_id: Int,
+  reference: Label,
+  part_number: Label,
+  paid_cents: Cents,
+  sold_on: Day? = none,
+  expires_on: Day? = none,
+}
+
+fn record_deposit(clerk: Clerk, edit tx: Tx, new: NewDeposit) -> Created<Deposit> {
+  accounts.require_dealer(edit tx, clerk.staff, new.dealer_id)
+  family = catalog.family_of_part(edit tx, new.part_number)
+  sold_on = inputs.today_or_earlier("sold_on", new.sold_on)
+  expires_on = new.expires_on
+    else sold_on.plus_days(family.terms.return_days)
+    else panic("return_days is at most a century")
+  if expires_on < sold_on { fail inputs.invalid("expires_on", "is before the sale") }
+
+  deposit = tx.execute_one<Deposit>("""
+    insert into {access.deposits_to_add(clerk)} (dealer_id, reference, part_number, family_id,
+      paid_cents, sold_on, expires_on, damaged_refund_percent, scrap_refund_percent)
+    values ({new.dealer_id}, {new.reference}, {new.part_number}, {family.id},
+      {new.paid_cents}, {sold_on}, {expires_on}, {family.terms.damaged_refund_percent},
+      {family.terms.scrap_refund_percent})
+    on conflict (dealer_id, reference) do nothing returning *
+    """)
+    else fail error.conflict("That sale is already recorded.", code: "reference_taken")
+
+  Created(deposit)
+}
