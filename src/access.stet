@@ -31,6 +31,16 @@ fn roles_refused(job: Role) -> List<Str> {
   Role.all.filter(role => not role.may_work_as(job)).map(role => role.name)
 }
 
+pub check Dealer { caller: SignedIn<Text> }
+
+pub Dealer is verbs.Caller<Text> {
+  checks = ["dealer"]
+  fn admit(take by: SignedIn<Text>, _given: (), edit _tx: verbs.NoDatabase) -> Dealer {
+    if Role.all[by.role] != :dealer { fail error.forbidden() }
+    Dealer { caller: by }
+  }
+}
+
 pub check Admin { staff: Staff<Text> }
 
 pub Admin is verbs.Caller<Text> {
@@ -139,3 +149,26 @@ pub fn visible_deposits(user: MaybeStaff<Text>) -> sql.Rows<Deposits> {
 pub fn deposits_to_add(clerk: Clerk) -> sql.Writable<Deposits, sql.Everyone> {
   Deposits.whole().for_staff(clerk.staff)
 }
+
+pub type Cores {}
+
+Cores is tables.OfMember {
+  name = "core"
+  member_column = "dealer_id"
+}
+
+pub Cores is row_ids.Table {
+  Key = Int
+  fn column() -> row_ids.Column { Cores.whole().ids_in("id") }
+}
+
+pub fn all_cores(staff: Staff<Text>) -> sql.Writable<Cores, sql.Everyone> {
+  Cores.whole().for_staff(staff)
+}
+
+pub fn visible_cores(user: MaybeStaff<Text>) -> sql.Rows<Cores> {
+  if user.staff is some(staff) { return all_cores(staff).read_only() }
+  Cores.readable(user.caller.owner())
+}
+
+pub fn own_cores(dealer: Dealer) -> sql.Writable<Cores> { Cores.writable(dealer.caller.owner()) }

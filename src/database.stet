@@ -68,5 +68,25 @@ pub Migrations is db.Schema {
         """,
     ),
     db_rules.on_update("deposit_is_final", "deposit", "false"),
+    db.step(
+      "create_core",
+      """
+        create table core (
+          id bigserial primary key,
+          dealer_id bigint not null references account,
+          reference text not null,
+          part_number text not null,
+          family_id bigint not null,
+          arrived_on date,
+          status text not null default 'registered',
+          unique (dealer_id, reference),
+          foreign key (part_number, family_id) references part (part_number, family_id),
+          constraint arrival_has_date check ((status = 'registered') = (arrived_on is null)));
+        create index core_by_dealer on core (dealer_id, id);
+        create index core_by_family on core (family_id, id);
+        create index core_by_status on core (status, id);
+        create index core_on_the_way on core (dealer_id) where status = 'registered'
+        """,
+    ),
   ]
 }

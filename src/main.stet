@@ -14,11 +14,13 @@ import ./accounts
 import ./catalog
 import ./database
 import ./deposits
+import ./returns
 
 fn add_routes(edit router: http.Router<Text>) {
   accounts.add_routes(edit router)
   catalog.add_routes(edit router)
   deposits.add_routes(edit router)
+  returns.add_routes(edit router)
   router.health("/healthz", () => true)
 }
 

@@ -165,3 +165,27 @@ test "a dealer sees only their own deposits" {
     expect admin().get("/deposits?dealer_id={ann.id}").int_at("items.size") == 1
   })
 }
+
+// ## Returns
+
+fn register(dealer: Person, reference: Str, part_number: Str = "P-100") -> Reply {
+  body = json.object().put("reference", reference).put("part_number", part_number)
+  dealer.client.post("/cores", body.finish())
+}
+
+test "a dealer registers a return once, and only they can withdraw it" {
+  with_server(() => {
+    (ann, bo) = (open_business().ann, add_person("bo", "dealer"))
+    id = register(ann, "r1").int_at("id")
+    expect register(ann, "r1").status() == 409 and register(bo, "r1").status() == 201
+    expect register(ann, "r2", "X-1").status() == 400
+    expect register(add_person("cleo", "clerk"), "r1").status() == 403
+
+    expect ann.client.get("/cores?status=registered&reference=r1").int_at("items.size") == 1
+    expect admin().get("/cores?reference=r1").int_at("items.size") == 2
+    expect bo.client.get("/cores/{id}").status() == 404
+    expect bo.client.delete("/cores/{id}").status() == 404
+    expect ann.client.delete("/cores/{id}").status() == 204
+    expect ann.client.get("/cores/{id}").status() == 404
+  })
+}
