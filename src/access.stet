@@ -99,6 +99,11 @@ pub fn accounts_for_staff(staff: Staff<Text>) -> sql.Rows<Accounts> {
   Accounts.whole().for_staff(staff).read_only()
 }
 
+// Locking a row takes the right to write it. package.stet lets only settling.stet call this.
+pub fn accounts_to_lock(staff: Staff<Text>) -> sql.Writable<Accounts, sql.Everyone> {
+  Accounts.whole().for_staff(staff)
+}
+
 pub type Families {}
 Families is tables.Shared { name = "family" }
 

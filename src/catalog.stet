@@ -48,7 +48,7 @@ fn add_family(clerk: Clerk, edit tx: Tx, new: NewFamily) -> Created<Family> {
 // A deposit keeps the terms that it was recorded with, so this only affects later ones.
 fn set_terms(clerk: Clerk, edit tx: Tx, id: Int, terms: Terms) -> Family {
   families = access.families_to_edit(clerk)
-  family = error.found(tx.find<Family>(families, id))
+  family = error.found(tx.find_for_update<Family>(families, id))
   changed = Family { ..family, terms }
   tx.save(families, family, changed)
   changed

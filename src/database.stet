@@ -88,5 +88,31 @@ pub Migrations is db.Schema {
         create index core_on_the_way on core (dealer_id) where status = 'registered'
         """,
     ),
+    db.step(
+      "match_cores",
+      """
+        alter table deposit add unique (id, dealer_id, family_id);
+        alter table core
+          add deposit_id bigint constraint deposit_matched_once unique,
+          add constraint same_dealer_and_family foreign key (deposit_id, dealer_id, family_id)
+            references deposit (id, dealer_id, family_id);
+        create index core_unmatched on core (dealer_id, family_id, arrived_on)
+          where deposit_id is null
+        """,
+    ),
+    db_rules.always(
+      "core_arrived_in_time",
+      "core",
+      """
+        deposit_id is null or exists (
+          select 1 from deposit
+          where deposit.id = core.deposit_id and core.arrived_on between sold_on and expires_on)
+        """,
+    ),
+    db_rules.on_update(
+      "match_is_final",
+      "core",
+      "old.deposit_id is null or new.deposit_id = old.deposit_id",
+    ),
   ]
 }

@@ -12,6 +12,7 @@ import ./accounts
 import ./catalog
 import ./inputs { Day, Label, Paging }
 import ./refunds { Cents, Percent }
+import ./settling
 
 pub fn add_routes(edit router: http.Router<Text>) {
   router.read("GET /deposits", list_deposits)
@@ -63,6 +64,7 @@ fn record_deposit(clerk: Clerk, edit tx: Tx, new: NewDeposit) -> Created<Deposit
     else panic("return_days is at most a century")
   if expires_on < sold_on { fail inputs.invalid("expires_on", "is before the sale") }
 
+  lock = settling.lock_dealer(edit tx, clerk.staff, new.dealer_id)
   deposit = tx.execute_one<Deposit>("""
     insert into {access.deposits_to_add(clerk)} (dealer_id, reference, part_number, family_id,
       paid_cents, sold_on, expires_on, damaged_refund_percent, scrap_refund_percent)
@@ -73,5 +75,7 @@ fn record_deposit(clerk: Clerk, edit tx: Tx, new: NewDeposit) -> Created<Deposit
     """)
     else fail error.conflict("That sale is already recorded.", code: "reference_taken")
 
+  // The paperwork may be behind, so the core may be here already.
+  settling.match_waiting_cores(edit tx, lock, deposit.family_id, sold_on)
   Created(deposit)
 }

@@ -11,6 +11,7 @@ import server/db { Db, Tx }
 import server/http
 import ./access
 import ./accounts
+import ./arrivals
 import ./catalog
 import ./database
 import ./deposits
@@ -21,6 +22,7 @@ fn add_routes(edit router: http.Router<Text>) {
   catalog.add_routes(edit router)
   deposits.add_routes(edit router)
   returns.add_routes(edit router)
+  arrivals.add_routes(edit router)
   router.health("/healthz", () => true)
 }
 
@@ -39,9 +41,9 @@ fn main() {
   // Check the settings first, since a migration can't be undone.
   http_config.validate(host)
 
-  // Transactions behave as if they ran one at a time, across all copies of the server. So what a
-  // handler has checked is still true when it commits.
-  var opened = db.open_from_settings(db.all_serializable())
+  // A pallet of one dealer's cores is booked in all at once. With locks those writes take turns,
+  // where serializable ones would conflict. See `settling.DealerLock`.
+  var opened = db.open_from_settings(db.all_read_committed())
   opened.migrate<database.Migrations>()
 
   // Up to four cores serve requests. They share what's created above, and the database's

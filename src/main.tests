@@ -2,6 +2,7 @@
 // starts on 2027-03-01.
 import json
 import keys { FakeKeys }
+import tasks
 import server/db { Schema }
 import server/scenarios { Reply, TestClient, anonymous, as_user }
 import server/test_db
@@ -187,5 +188,74 @@ test "a dealer registers a return once, and only they can withdraw it" {
     expect bo.client.delete("/cores/{id}").status() == 404
     expect ann.client.delete("/cores/{id}").status() == 204
     expect ann.client.get("/cores/{id}").status() == 404
+  })
+}
+
+// ## Arrivals
+
+fn receive(core: Int, arrived_on: Str) -> Reply {
+  admin().post("/cores/{core}/arrival", json.object().put("arrived_on", arrived_on).finish())
+}
+
+fn send_back(dealer: Person, reference: Str, arrived_on: Str, part_number: Str = "P-100") -> Reply {
+  receive(register(dealer, reference, part_number).int_at("id"), arrived_on)
+}
+
+fn deposit_of(core: Reply) -> Int? { core.json_at("deposit_id").to_int() }
+
+test "a core takes its own dealer's deposit that's nearest expiry, from any part in its family" {
+  with_server(() => {
+    (ann, bo) = (open_business().ann, add_person("bo", "dealer"))
+    later = sell(ann, "later", expires_on: "2027-06-01").int_at("id")
+    sooner = sell(ann, "sooner", expires_on: "2027-02-10", part_number: "P-200").int_at("id")
+    _ = sell(ann, "expired", expires_on: "2027-01-31")
+    _ = sell(ann, "not yet sold", sold_on: "2027-02-02", expires_on: "2027-02-03")
+    _ = sell(ann, "a motor", expires_on: "2027-02-01", part_number: "M-7")
+    _ = sell(bo, "another dealer's", expires_on: "2027-02-01")
+
+    expect deposit_of(send_back(ann, "r1", "2027-02-01")) == sooner
+    expect deposit_of(send_back(ann, "r2", "2027-02-01")) == later
+    expect deposit_of(send_back(ann, "r3", "2027-02-01")) is none
+  })
+}
+
+test "a core arrives once, and is matched as the part that it really is" {
+  with_server(() => {
+    ann = open_business().ann
+    _ = sell(ann, "pump")
+    motor = sell(ann, "motor", part_number: "M-7").int_at("id")
+    core = register(ann, "r1").int_at("id")
+    expect receive(core, "2027-03-02").status() == 400
+    expect ann.client.post("/cores/{core}/arrival", "\{}").status() == 403
+
+    arrived = admin().post("/cores/{core}/arrival", `{"part_number":"M-7"}`)
+    expect deposit_of(arrived) == motor and arrived.text_at("arrived_on") == "2027-03-01"
+    expect receive(core, "2027-02-01").status() == 409
+    expect ann.client.delete("/cores/{core}").status() == 409
+  })
+}
+
+test "a deposit that's recorded late goes to the first core that arrived in time for it" {
+  with_server(() => {
+    ann = open_business().ann
+    ids = ["2027-01-20", "2027-01-10", "2026-12-31"].map(
+      day => send_back(ann, day, day).int_at("id")
+    )
+    deposit = sell(ann, "a").int_at("id")
+    expect ids.map(id => deposit_of(admin().get("/cores/{id}"))) == [none, some(deposit), none]
+  })
+}
+
+test "cores and deposits that are recorded at the same time are all paired" {
+  with_server(() => {
+    ann = open_business().ann
+    ids = List.filled_by(4, i => register(ann, "r{i}").int_at("id"))
+    statuses = simulate(only: [], () => tasks.map_index(8, i => {
+      reply = if i % 2 == 0 { sell(ann, "s{i}") } else { receive(ids[i / 2], "2027-02-01") }
+      reply.status()
+    }))
+
+    expect statuses == [201, 200, 201, 200, 201, 200, 201, 200]
+    expect Set.of(ids.filter_map(id => deposit_of(admin().get("/cores/{id}")))).size == 4
   })
 }

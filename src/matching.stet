@@ -1,9 +1,10 @@
 // Which deposit each core takes, among one dealer's in one family. Only the day that a core arrived
 // comes in here, so neither its grade nor the day of its inspection can affect the answer.
+import sql { Row }
 import time { Date }
 
 // The days on which a deposit's core may arrive. Both ends count.
-pub data Window { sold_on: Date, expires_on: Date }
+pub data Window is Row { sold_on: Date, expires_on: Date }
 
 fn Window.includes(self, day: Date) -> Bool { @sold_on <= day and day <= @expires_on }
 

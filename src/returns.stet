@@ -31,6 +31,7 @@ pub data Core is Row {
   family_id: Int,
   status: Status,
   arrived_on: Date?,
+  deposit_id: Int?,
 }
 
 pub Core is Json { writes_null = true }

@@ -1,0 +1,30 @@
+// A clerk records the day that each core arrives, which is when it's matched to a deposit.
+import json { Json }
+import server/db { Tx }
+import server/http
+import server/verbs { Verbs }
+import ./access { Clerk }
+import ./catalog
+import ./inputs { Day, Label }
+import ./returns { Core }
+import ./settling
+
+pub fn add_routes(edit router: http.Router<Text>) {
+  router.change("POST /cores/:id/arrival", record_arrival)
+}
+
+// `part_number` is for a core that isn't the part that its dealer registered.
+data Arrival is Json { arrived_on: Day? = none, part_number: Label? = none }
+
+fn record_arrival(clerk: Clerk, edit tx: Tx, id: Int, arrival: Arrival) -> Core {
+  (lock, core) = settling.lock_core(edit tx, clerk.staff, id)
+  if core.status != :registered { fail returns.already_arrived() }
+
+  arrived_on = inputs.today_or_earlier("arrived_on", arrival.arrived_on)
+  part_number = arrival.part_number else core.part_number
+  family_id = catalog.family_of_part(edit tx, part_number).id.value
+  tx.save(lock.cores(), core, Core { ..core, status: :arrived, arrived_on, part_number, family_id })
+
+  settling.match_waiting_cores(edit tx, lock, family_id, arrived_on)
+  lock.read_core(edit tx, id)
+}

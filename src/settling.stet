@@ -1,0 +1,69 @@
+// Matches stored cores to stored deposits. A match is made as soon as both are recorded, and is
+// final, so nothing that an inspector does or delays can change it.
+import error
+import sql { Row }
+import time { Date }
+import server/db { Tx }
+import server/http { Staff }
+import ./access { Cores }
+import ./matching { Window }
+import ./returns { Core }
+
+// Staff's changes to one dealer's cores and deposits take turns. Otherwise a core and its deposit
+// that were recorded at the same time could each miss the other.
+pub check DealerLock { staff: Staff<Text>, dealer_id: Int }
+
+pub fn lock_dealer(edit tx: Tx, staff: Staff<Text>, dealer_id: Int) -> DealerLock {
+  _ = error.found(
+    tx.one<Int>(
+      "select id from {access.accounts_to_lock(staff)} where id = {dealer_id} for no key update"
+    )
+  )
+  DealerLock { staff, dealer_id }
+}
+
+// Locks a core's dealer, and returns the core as it is once that lock is held.
+pub fn lock_core(edit tx: Tx, staff: Staff<Text>, id: Int) -> (DealerLock, Core) {
+  dealer_id = error.found(tx.find<Core>(access.all_cores(staff), id)).dealer_id
+  lock = lock_dealer(edit tx, staff, dealer_id)
+  core = lock.read_core(edit tx, id)
+  (lock, core)
+}
+
+pub fn DealerLock.cores(self) -> sql.Writable<Cores, sql.Everyone> {
+  access.all_cores(@staff).where("dealer_id = {@dealer_id}")
+}
+
+// This locks the row too, since a dealer withdraws a return without the dealer's lock.
+pub fn DealerLock.read_core(self, edit tx: Tx, id: Int) -> Core {
+  error.found(tx.find_for_update<Core>(@cores(), id))
+}
+
+data WaitingCore is Row { id: Int, arrived_on: Date }
+data OpenDeposit is Row { id: Int, window: Window }
+
+// Call this after recording a core that arrived on `day`, or a deposit that was paid on it. Every
+// other pair that could match has already been made, so only deposits that were open on that day
+// and cores that have arrived since are read.
+pub fn match_waiting_cores(edit tx: Tx, lock: DealerLock, family_id: Int, day: Date) {
+  cores = tx.all<WaitingCore>("""
+    select id, arrived_on from {lock.cores()}
+    where family_id = {family_id} and deposit_id is null and arrived_on >= {day}
+    order by arrived_on, id
+    """)
+  if cores.is_empty() { return }
+
+  deposits = tx.all<OpenDeposit>("""
+    select id, sold_on, expires_on from {access.all_deposits(lock.staff)}
+    where dealer_id = {lock.dealer_id} and family_id = {family_id}
+      and {day} between sold_on and expires_on
+      and not exists (select 1 from {lock.cores()} where core.deposit_id = deposit.id)
+    order by id
+    """)
+
+  chosen = matching.assign(cores.map(core => core.arrived_on), deposits.map(open => open.window))
+  for position, core in cores {
+    at = chosen[position] else continue
+    tx.must_change("update {lock.cores()} set deposit_id = {deposits[at].id} where id = {core.id}")
+  }
+}
