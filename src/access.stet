@@ -61,6 +61,16 @@ pub Clerk is verbs.Caller<Text> {
   }
 }
 
+pub check Inspector { pub staff: Staff<Text> }
+
+pub Inspector is verbs.Caller<Text> {
+  checks = roles_refused(:inspector)
+  fn admit(take by: Staff<Text>, _given: (), edit _tx: verbs.NoDatabase) -> Inspector {
+    require_job(by, :inspector)
+    Inspector { staff: by }
+  }
+}
+
 // The first migration adds this account.
 const admin_id: Str = "1"
 

@@ -114,5 +114,37 @@ pub Migrations is db.Schema {
       "core",
       "old.deposit_id is null or new.deposit_id = old.deposit_id",
     ),
+    db.step(
+      "grade_cores",
+      """
+        alter table core
+          add grade text,
+          add refund_cents bigint check (refund_cents >= 0),
+          add settled_on date,
+          add constraint graded_after_arrival
+            check ((grade is null) = (status in ('registered', 'arrived'))),
+          add constraint scrap_stays_scrap
+            check ((grade is not distinct from 'scrap') = (status = 'scrapped')),
+          add constraint settled_when_ready
+            check ((refund_cents is not null) = (grade is not null and deposit_id is not null)),
+          add constraint settlement_has_date check ((refund_cents is null) = (settled_on is null));
+        create index core_by_settlement on core (settled_on, id)
+        """,
+    ),
+    db_rules.always(
+      "refund_within_deposit",
+      "core",
+      """
+        refund_cents is null
+          or refund_cents <= (select paid_cents from deposit where deposit.id = core.deposit_id)
+        """,
+    ),
+    db_rules.on_update("grade_is_final", "core", "old.grade is null or new.grade = old.grade"),
+    db_rules.on_update(
+      "refund_is_final",
+      "core",
+      "old.refund_cents is null or new.refund_cents = old.refund_cents",
+    ),
+    db_rules.on_delete("arrived_core_is_kept", "core", "old.status = 'registered'"),
   ]
 }

@@ -15,6 +15,7 @@ import ./arrivals
 import ./catalog
 import ./database
 import ./deposits
+import ./inspections
 import ./returns
 
 fn add_routes(edit router: http.Router<Text>) {
@@ -23,6 +24,7 @@ fn add_routes(edit router: http.Router<Text>) {
   deposits.add_routes(edit router)
   returns.add_routes(edit router)
   arrivals.add_routes(edit router)
+  inspections.add_routes(edit router)
   router.health("/healthz", () => true)
 }
 

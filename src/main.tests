@@ -4,7 +4,7 @@ import json
 import keys { FakeKeys }
 import tasks
 import server/db { Schema }
-import server/scenarios { Reply, TestClient, anonymous, as_user }
+import server/scenarios { Reply, TestClient, anonymous, as_user, kill, start, wait }
 import server/test_db
 
 with scenarios
@@ -257,5 +257,83 @@ test "cores and deposits that are recorded at the same time are all paired" {
 
     expect statuses == [201, 200, 201, 200, 201, 200, 201, 200]
     expect Set.of(ids.filter_map(id => deposit_of(admin().get("/cores/{id}")))).size == 4
+  })
+}
+
+// ## Inspections and refunds
+
+fn inspect(core: Int, grade: Str, inspector: TestClient = admin()) -> Reply {
+  inspector.post("/cores/{core}/inspection", json.object().put("grade", grade).finish())
+}
+
+// Time passes quickest while the server is off.
+fn skip_days(days: Int) {
+  kill()
+  wait(24h * days)
+  start([])
+}
+
+test "a refund follows the core's grade, and the terms at the time of the sale" {
+  with_server(() => {
+    Business { pumps, ann } = open_business()
+    for reference in ["a", "b", "c"] { _ = sell(ann, reference, paid_cents: 10_001) }
+    expect admin().put("/families/{pumps}/terms", usual_terms.replace("50", "10")).status() == 200
+
+    for (grade, cents) in [("good", 10_001), ("damaged", 5_000), ("scrap", 0)] {
+      core = send_back(ann, grade, "2027-02-01").int_at("id")
+      expect inspect(core, grade).int_at("refund_cents") == cents
+    }
+
+    expect inspect(send_back(ann, "extra", "2027-02-01").int_at("id"), "good")
+        .json_at("refund_cents")
+      == "null"
+    expect ann.client.get("/cores?settled_on=2027-03-01").int_at("items.size") == 3
+  })
+}
+
+test "a core that arrived on the last day is refunded a year later, though another overtook it" {
+  with_server(() => {
+    ann = open_business().ann
+    _ = sell(ann, "a", expires_on: "2027-03-01")
+    first = send_back(ann, "r1", "2027-03-01").int_at("id")
+    second = send_back(ann, "r2", "2027-03-01").int_at("id")
+    expect inspect(second, "good").json_at("refund_cents") == "null"
+
+    skip_days(366)
+    settled = inspect(first, "good")
+    expect settled.int_at("refund_cents") == 40_000
+      and settled.text_at("settled_on") == "2028-03-01"
+  })
+}
+
+test "a graded core is refunded as soon as its deposit is recorded" {
+  with_server(() => {
+    ann = open_business().ann
+    core = inspect(send_back(ann, "r1", "2027-02-01").int_at("id"), "damaged").int_at("id")
+    _ = sell(ann, "a")
+    expect ann.client.get("/cores/{core}").int_at("refund_cents") == 20_000
+  })
+}
+
+test "a core is graded once, after it arrives, even by two inspectors at the same time" {
+  with_server(() => {
+    (ann, ines) = (open_business().ann, add_person("ines", "inspector").client)
+    _ = sell(ann, "a")
+    core = register(ann, "r1").int_at("id")
+    expect inspect(core, "good", ines).text_at("code") == "not_arrived"
+    _ = receive(core, "2027-02-01")
+    expect inspect(core, "good", ann.client).status() == 403
+
+    replies = simulate(only: [], () => {
+      tasks.map_index(2, i => if i == 0 {
+        inspect(core, "good", ines)
+      } else {
+        inspect(core, "scrap")
+      })
+    })
+
+    expect replies.map(reply => reply.status()).sorted() == [200, 409]
+    cents = if replies[0].status() == 200 { 40_000 } else { 0 }
+    expect ann.client.get("/cores/{core}").int_at("refund_cents") == cents
   })
 }

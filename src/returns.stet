@@ -10,7 +10,8 @@ import server/row_ids { Id }
 import server/verbs { Verbs }
 import ./access { Cores, Dealer }
 import ./catalog
-import ./inputs { Label, Paging }
+import ./inputs { Day, Label, Paging }
+import ./refunds { Grade }
 
 pub fn add_routes(edit router: http.Router<Text>) {
   router.read("GET /cores", list_cores)
@@ -19,7 +20,7 @@ pub fn add_routes(edit router: http.Router<Text>) {
   router.change("DELETE /cores/:id", withdraw)
 }
 
-pub type Status = registered | arrived
+pub type Status = registered | arrived | scrapped | awaiting_rebuild
 pub Status is Json
 pub Status is Row
 
@@ -32,6 +33,9 @@ pub data Core is Row {
   status: Status,
   arrived_on: Date?,
   deposit_id: Int?,
+  grade: Grade?,
+  refund_cents: Int?,
+  settled_on: Date?,
 }
 
 pub Core is Json { writes_null = true }
@@ -41,6 +45,7 @@ data Filter is http.Query {
   family_id: Int? = none,
   status: Status? = none,
   reference: Text? = none,
+  settled_on: Day? = none,
 }
 
 fn list_cores(user: MaybeStaff<Text>, filter: Filter, paging: Paging) -> Page<Core> {
@@ -49,6 +54,7 @@ fn list_cores(user: MaybeStaff<Text>, filter: Filter, paging: Paging) -> Page<Co
   if filter.family_id is some(id) { rows = rows.where("family_id = {id}") }
   if filter.status is some(status) { rows = rows.where("status = {status}") }
   if filter.reference is some(reference) { rows = rows.where("reference = {reference}") }
+  if filter.settled_on is some(day) { rows = rows.where("settled_on = {day}") }
   db.page<Core>(rows, "id", paging.page())
 }
 

@@ -1,12 +1,15 @@
-// Matches stored cores to stored deposits. A match is made as soon as both are recorded, and is
-// final, so nothing that an inspector does or delays can change it.
+// Matches stored cores to stored deposits, and records their refunds. A match is made as soon as
+// both are recorded, and is final, so nothing that an inspector does or delays can change it.
 import error
 import sql { Row }
 import time { Date }
 import server/db { Tx }
 import server/http { Staff }
+import server/row
 import ./access { Cores }
+import ./inputs
 import ./matching { Window }
+import ./refunds { Payment }
 import ./returns { Core }
 
 // Staff's changes to one dealer's cores and deposits take turns. Otherwise a core and its deposit
@@ -39,6 +42,19 @@ pub fn DealerLock.read_core(self, edit tx: Tx, id: Int) -> Core {
   error.found(tx.find_for_update<Core>(@cores(), id))
 }
 
+// Saves a core that has just been graded or matched. Whichever comes second settles its deposit.
+pub fn save_and_settle(edit tx: Tx, lock: DealerLock, before: Core, take after: Core) -> Core {
+  if after.deposit_id is some(deposit_id) and after.grade is some(grade) {
+    deposits = access.all_deposits(lock.staff)
+    payment = row.required(tx.one<Payment>("select * from {deposits} where id = {deposit_id}"))
+    after.refund_cents = refunds.refund(payment, grade)
+    after.settled_on = inputs.today()
+  }
+
+  tx.save(lock.cores(), before, after)
+  after
+}
+
 data WaitingCore is Row { id: Int, arrived_on: Date }
 data OpenDeposit is Row { id: Int, window: Window }
 
@@ -62,8 +78,9 @@ pub fn match_waiting_cores(edit tx: Tx, lock: DealerLock, family_id: Int, day: D
     """)
 
   chosen = matching.assign(cores.map(core => core.arrived_on), deposits.map(open => open.window))
-  for position, core in cores {
+  for position, waiting in cores {
     at = chosen[position] else continue
-    tx.must_change("update {lock.cores()} set deposit_id = {deposits[at].id} where id = {core.id}")
+    core = lock.read_core(edit tx, waiting.id)
+    _ = save_and_settle(edit tx, lock, core, Core { ..core, deposit_id: deposits[at].id })
   }
 }
