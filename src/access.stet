@@ -71,6 +71,16 @@ pub Inspector is verbs.Caller<Text> {
   }
 }
 
+pub check Workshop { pub staff: Staff<Text> }
+
+pub Workshop is verbs.Caller<Text> {
+  checks = roles_refused(:workshop)
+  fn admit(take by: Staff<Text>, _given: (), edit _tx: verbs.NoDatabase) -> Workshop {
+    require_job(by, :workshop)
+    Workshop { staff: by }
+  }
+}
+
 // The first migration adds this account.
 const admin_id: Str = "1"
 

@@ -17,6 +17,7 @@ import ./database
 import ./deposits
 import ./inspections
 import ./returns
+import ./workshop
 
 fn add_routes(edit router: http.Router<Text>) {
   accounts.add_routes(edit router)
@@ -25,6 +26,7 @@ fn add_routes(edit router: http.Router<Text>) {
   returns.add_routes(edit router)
   arrivals.add_routes(edit router)
   inspections.add_routes(edit router)
+  workshop.add_routes(edit router)
   router.health("/healthz", () => true)
 }
 

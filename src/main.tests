@@ -337,3 +337,29 @@ test "a core is graded once, after it arrives, even by two inspectors at the sam
     expect ann.client.get("/cores/{core}").int_at("refund_cents") == cents
   })
 }
+
+// ## The workshop
+
+fn rebuild(core: Int, survived: Bool, workshop: TestClient = admin()) -> Reply {
+  workshop.post("/cores/{core}/rebuild", json.object().put("survived", survived).finish())
+}
+
+fn graded_core(dealer: Person, reference: Str, grade: Str, arrived_on: Str = "2027-02-01") -> Int {
+  inspect(send_back(dealer, reference, arrived_on).int_at("id"), grade).int_at("id")
+}
+
+test "the workshop records one result for a graded core, and none for scrap" {
+  with_server(() => {
+    (ann, walt) = (open_business().ann, add_person("walt", "workshop").client)
+    _ = sell(ann, "a")
+    core = graded_core(ann, "r1", "good")
+    failed = rebuild(core, false, walt)
+    expect failed.text_at("status") == "failed" and failed.int_at("refund_cents") == 40_000
+    expect rebuild(core, true, walt).text_at("code") == "already_recorded"
+
+    expect rebuild(graded_core(ann, "r2", "damaged"), true, walt).text_at("status") == "rebuilt"
+    expect rebuild(graded_core(ann, "r3", "scrap"), true, walt).text_at("code") == "scrapped"
+    ungraded = send_back(ann, "r4", "2027-02-01").int_at("id")
+    expect rebuild(ungraded, true, walt).text_at("code") == "not_graded"
+  })
+}

@@ -20,7 +20,7 @@ pub fn add_routes(edit router: http.Router<Text>) {
   router.change("DELETE /cores/:id", withdraw)
 }
 
-pub type Status = registered | arrived | scrapped | awaiting_rebuild
+pub type Status = registered | arrived | scrapped | awaiting_rebuild | rebuilt | failed
 pub Status is Json
 pub Status is Row
 
