@@ -1,0 +1,10 @@
+// The numbers that a forecast is made of. They're whole, so that claims about them are exact.
+
+pub type Count = Int where 0 <= it <= 1_000_000_000
+
+// An expected number of parts, in hundredths of a part.
+pub type Hundredths = Int where 0 <= it <= 1_000_000_000_000
+
+// A probability, in millionths.
+pub const certain = 1_000_000
+pub type Chance = Int where 0 <= it <= certain

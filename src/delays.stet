@@ -1,0 +1,63 @@
+// How many open deposits will have their cores back soon, going by how long past ones took.
+//
+// This is the Kaplan-Meier estimate. A plain average of past delays would be too hopeful, since it
+// leaves out the cores that are still out and those that never came.
+import sql { Row }
+import ./amounts { Chance, Count, certain }
+
+// Deposits that have the same history.
+pub data Cohort is Row {
+  count: Count,
+  days_out: Size,  // From the sale to the core's arrival, or else to the expiry or to today.
+  is_returned: Bool,
+  days_left: Size,  // Until the expiry. It's 0 once that has passed.
+} where @count > 0
+
+// For each number of days after a sale, returns the share of cores that are still out at its end.
+fn still_out_by_day(history: [Cohort]) -> List<F64> {
+  longest = history.map(cohort => cohort.days_out).max() else return []
+  var returned = List.filled(longest + 1, 0), last_seen = List.filled(longest + 1, 0)
+  for cohort in history {
+    last_seen[cohort.days_out] += cohort.count
+    if cohort.is_returned { returned[cohort.days_out] += cohort.count }
+  }
+
+  var watched = last_seen.sum(), share = 1.0, shares = List<F64>()
+  for day in 0..=longest {
+    share *= F64(watched - returned[day]) / F64(watched)
+    shares.push(share)
+    watched -= last_seen[day]
+  }
+
+  shares
+}
+
+fn chance_of_return(cohort: Cohort, still_out: [F64], days_ahead: Size) -> Chance {
+  if cohort.is_returned or cohort.days_left == 0 { return 0 }
+
+  // History says nothing about longer delays than it has seen, so no return is expected then.
+  last_day = min(cohort.days_out + min(days_ahead, cohort.days_left), still_out.size - 1)
+  chance = 1.0 - still_out[last_day] / still_out[cohort.days_out]
+  (chance * F64(certain)).round().to_int(0, certain)
+    else panic("this cohort is still out, so its share isn't 0")
+}
+
+// Returns how many cores should arrive in the next `days_ahead` days, in hundredths.
+pub fn expected_returns(history: [Cohort], days_ahead: Size) -> Int {
+  // Nothing is expected for a deposit that has expired or has its core, nor two cores for any.
+  claim 0 <= result <= 100 * history.sum(cohort => open_count(cohort))
+
+  still_out = still_out_by_day(history)
+  var millionths = 0
+  for at, cohort in history {
+    invariant 0 <= millionths <= certain * history[..at].sum(each_cohort => open_count(each_cohort))
+
+    millionths += cohort.count * chance_of_return(cohort, still_out, days_ahead)
+  }
+
+  (millionths * 100 + certain / 2) / certain
+}
+
+spec fn open_count(cohort: Cohort) -> Int {
+  if not cohort.is_returned and cohort.days_left > 0 { cohort.count } else { 0 }
+}

@@ -1,0 +1,68 @@
+fn returned(count: Count, days_out: Size) -> Cohort {
+  Cohort { count, days_out, is_returned: true, days_left: 0 }
+}
+
+fn out(count: Count, days_out: Size, days_left: Size) -> Cohort {
+  Cohort { count, days_out, is_returned: false, days_left }
+}
+
+// Of ten past sales, five came back after 10 days, three after 40, and two never did.
+const past: List<Cohort> = [returned(5, 10), returned(3, 40), out(2, 90, 0)]
+
+test "new sales come back as past ones did" {
+  history = past + [out(10, 0, 90)]
+  for (days_ahead, hundredths) in [(9, 0), (10, 500), (39, 500), (40, 800), (3650, 800)] {
+    expect expected_returns(history, days_ahead) == hundredths
+  }
+}
+
+test "a core that's already late is compared with those that were as late" {
+  expect expected_returns(past + [out(10, 20, 70)], 90) == 600
+}
+
+test "no return is expected after a deposit expires" {
+  expect expected_returns(past + [out(10, 0, 39)], 90) == 500
+}
+
+test "cores that are still out count against the delays that they've passed" {
+  // Five of twenty came back on day 10, so 2.5 of the new ten should.
+  expect expected_returns(past + [out(10, 11, 1), out(10, 0, 90)], 10) == 250
+}
+
+test "with no past returns, none are expected" {
+  expect expected_returns([], 90) == 0
+  expect expected_returns([out(10, 5, 85)], 90) == 0
+}
+
+type Few = Int where 1 <= it <= 9
+type Sales = List<(Few, Few, Bool, Few)> where it.size <= 8
+
+// Follows each open deposit a day at a time, asking what share of its peers came back on that day.
+fn slow_returns(history: [Cohort], days_ahead: Int) -> F64 {
+  var total = 0.0
+  for cohort in history.filter(cohort => not cohort.is_returned) {
+    var left = F64(cohort.count)
+    for ahead in 1..=min(days_ahead, cohort.days_left) {
+      day = cohort.days_out + ahead
+      peers = history.filter(peer => peer.days_out >= day)
+      back = peers.filter(peer => peer.is_returned and peer.days_out == day)
+      if back.is_empty() { continue }
+      arriving = left * F64(back.sum(peer => peer.count)) / F64(peers.sum(peer => peer.count))
+      total += arriving
+      left -= arriving
+    }
+  }
+
+  total
+}
+
+test "the estimate agrees with a day-by-day count" (sales: Sales, days_ahead: Few) {
+  history = sales.map(((count, days, is_returned, left)) => {
+    Cohort { count, days_out: days - 1, is_returned, days_left: left - 1 }
+  })
+
+  // Rounding to a hundredth costs a half, and each of up to 72 chances is rounded to a millionth.
+  expect (
+    F64(expected_returns(history, days_ahead)) - 100.0 * slow_returns(history, days_ahead)
+  ).abs() <= 0.504
+}
