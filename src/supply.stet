@@ -1,0 +1,112 @@
+// How many rebuilt parts a family's cores should give, and how many more cores a demand needs.
+import ./amounts { Chance, Count, Hundredths, certain }
+
+// What has become of the cores that were given one grade.
+pub data Graded { waiting: Count, rebuilt: Count, failed: Count }
+
+fn Graded.tried(self) -> Int { @rebuilt + @failed }
+fn Graded.total(self) -> Int { @waiting + @tried() }
+
+// Every core of one family that has arrived.
+pub data Tally { ungraded: Count, good: Graded, damaged: Graded, scrap: Count }
+
+// The chance that a core of each kind becomes a rebuilt part.
+pub data Rates { good: Chance, damaged: Chance, ungraded: Chance }
+
+// A grade that the workshop hasn't tried yet goes by the other one.
+fn survival(grade: Graded, other: Graded) -> Chance {
+  require grade.tried() + other.tried() > 0
+
+  known = if grade.tried() > 0 { grade } else { other }
+  known.rebuilt * certain / known.tried()
+}
+
+// Returns none until the workshop has tried a core, since there's nothing to go by.
+pub fn rates(tally: Tally) -> Rates? {
+  claim (result is none) == (tally.good.tried() + tally.damaged.tried() == 0)
+
+  // An ungraded core may turn out to be scrap, and that share of them is never counted on.
+  claim if result is some(found) {
+    found.ungraded * (tally.good.total() + tally.damaged.total() + tally.scrap)
+      <= certain * (tally.good.total() + tally.damaged.total())
+  }
+
+  if tally.good.tried() + tally.damaged.tried() == 0 { return none }
+
+  good = survival(tally.good, tally.damaged)
+  damaged = survival(tally.damaged, tally.good)
+  graded = tally.good.total() + tally.damaged.total() + tally.scrap
+  ungraded = (tally.good.total() * good + tally.damaged.total() * damaged) / graded
+  Rates { good, damaged, ungraded }
+}
+
+// Rounds to the nearest hundredth, so that three cores with a chance of a third make one part.
+fn survivors(cores: Hundredths, chance: Chance) -> Int { (cores * chance + certain / 2) / certain }
+
+// The rebuilt parts to expect, in hundredths, by where their cores are now.
+pub data Rebuilds { from_graded: Int, from_ungraded: Int, from_returns: Int }
+
+pub fn Rebuilds.total(self) -> Int { @from_graded + @from_ungraded + @from_returns }
+
+pub fn rebuilds(tally: Tally, chances: Rates, coming: Hundredths) -> Rebuilds {
+  // No part is promised from scrap, or from a core that the workshop has already used.
+  claim 0 <= result.from_graded <= 100 * (tally.good.waiting + tally.damaged.waiting)
+  claim 0 <= result.from_ungraded <= 100 * tally.ungraded
+  claim 0 <= result.from_returns <= coming
+
+  Rebuilds {
+    from_graded: survivors(100 * tally.good.waiting, chances.good)
+      + survivors(100 * tally.damaged.waiting, chances.damaged),
+    from_ungraded: survivors(100 * tally.ungraded, chances.ungraded),
+    from_returns: survivors(coming, chances.ungraded),
+  }
+}
+
+// However much more scrap there is, the forecast is no higher.
+pub proof fn scrap_never_helps(tally: Tally, worse: Tally, coming: Hundredths) {
+  require worse == Tally { ..tally, scrap: worse.scrap } and worse.scrap >= tally.scrap
+
+  claim if rates(tally) is some(before) and rates(worse) is some(after) {
+    rebuilds(worse, after, coming).total() <= rebuilds(tally, before, coming).total()
+  }
+
+  if rates(tally) is some(before) and rates(worse) is some(after) {
+    prove after.good == before.good and after.damaged == before.damaged
+    usable = tally.good.total() + tally.damaged.total()
+    surviving = tally.good.total() * before.good + tally.damaged.total() * before.damaged
+    larger_divisor(surviving, usable + tally.scrap, usable + worse.scrap)
+    prove after.ungraded <= before.ungraded
+    fewer_survivors(100 * tally.ungraded, after.ungraded, before.ungraded)
+    fewer_survivors(coming, after.ungraded, before.ungraded)
+  }
+}
+
+proof fn larger_divisor(amount: Int, small: Int, large: Int) {
+  require amount >= 0 and 0 < small <= large
+  claim amount / large <= amount / small
+}
+
+proof fn fewer_survivors(cores: Hundredths, low: Chance, high: Chance) {
+  require low <= high
+  claim survivors(cores, low) <= survivors(cores, high)
+}
+
+// Whether the expected parts and those from the bought cores reach the demand, to the nearest
+// hundredth of a part.
+spec fn is_covered(demand: Int, expected: Int, bought: Int, chance: Int) -> Bool {
+  expected * 10_000 + bought * chance + 5_000 >= demand * 1_000_000
+}
+
+// Returns the fewest cores that cover the demand, or none if no number of them would.
+pub fn cores_to_buy(demand: Count, expected: Hundredths, chance: Chance) -> Int? {
+  claim (result is none) == (chance == 0 and expected < 100 * demand)
+  claim if result is some(bought) { bought >= 0 and is_covered(demand, expected, bought, chance) }
+  claim if result is some(bought) and bought > 0 {
+    not is_covered(demand, expected, bought - 1, chance)
+  }
+
+  shortfall = 100 * demand - expected
+  if shortfall <= 0 { return 0 }
+  if chance == 0 { return none }
+  (shortfall * certain - certain / 2).ceil_div(100 * chance)
+}

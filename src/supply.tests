@@ -1,0 +1,38 @@
+const unused = Graded { waiting: 0, rebuilt: 0, failed: 0 }
+
+test "each grade has its own survival rate, and an ungraded core risks being scrap" {
+  tally = Tally {
+    ungraded: 10,
+    good: Graded { waiting: 10, rebuilt: 9, failed: 1 },
+    damaged: Graded { waiting: 6, rebuilt: 2, failed: 2 },
+    scrap: 10,
+  }
+
+  // Of forty graded cores, 20 * 0.9 + 10 * 0.5 = 23 should survive.
+  chances = Rates { good: 900_000, damaged: 500_000, ungraded: 575_000 }
+  expect rates(tally) == chances
+  expect rebuilds(tally, chances, 400)
+    == Rebuilds { from_graded: 1200, from_ungraded: 575, from_returns: 230 }
+}
+
+test "a grade with no results goes by the other, and with none at all there are no rates" {
+  tried = Graded { waiting: 0, rebuilt: 3, failed: 1 }
+  untried = Graded { ..unused, waiting: 5 }
+  expect rates(Tally { ungraded: 0, good: tried, damaged: untried, scrap: 0 })?.damaged == 750_000
+  expect rates(Tally { ungraded: 0, good: untried, damaged: tried, scrap: 0 })?.good == 750_000
+  expect rates(Tally { ungraded: 9, good: untried, damaged: unused, scrap: 9 }) is none
+}
+
+test "cores are bought to allow for those that won't survive" {
+  expect cores_to_buy(10, 400, 500_000) == 12
+  expect cores_to_buy(10, 399, 500_000) == 13
+  expect cores_to_buy(1, 0, 333_333) == 3
+  expect cores_to_buy(10, 1000, 0) == 0
+  expect cores_to_buy(10, 999, 0) is none
+}
+
+test "the largest counts don't overflow" (tally: Tally, returns: Count, demand: Count) {
+  chances = rates(tally) else return
+  expected = rebuilds(tally, chances, 100 * returns).total()
+  expect (cores_to_buy(demand, expected, chances.ungraded) == 0) == (expected >= 100 * demand)
+}
