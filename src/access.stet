@@ -81,6 +81,16 @@ pub Workshop is verbs.Caller<Text> {
   }
 }
 
+pub check Planner { pub staff: Staff<Text> }
+
+pub Planner is verbs.Caller<Text> {
+  checks = roles_refused(:planner)
+  fn admit(take by: Staff<Text>, _given: (), edit _tx: verbs.NoDatabase) -> Planner {
+    require_job(by, :planner)
+    Planner { staff: by }
+  }
+}
+
 // The first migration adds this account.
 const admin_id: Str = "1"
 

@@ -15,6 +15,7 @@ import ./arrivals
 import ./catalog
 import ./database
 import ./deposits
+import ./forecasts
 import ./inspections
 import ./returns
 import ./workshop
@@ -27,6 +28,7 @@ fn add_routes(edit router: http.Router<Text>) {
   arrivals.add_routes(edit router)
   inspections.add_routes(edit router)
   workshop.add_routes(edit router)
+  forecasts.add_routes(edit router)
   router.health("/healthz", () => true)
 }
 

@@ -363,3 +363,71 @@ test "the workshop records one result for a graded core, and none for scrap" {
     expect rebuild(ungraded, true, walt).text_at("code") == "not_graded"
   })
 }
+
+// ## Forecasts
+
+fn forecast(family: Int, query: Str) -> Reply { admin().get("/families/{family}/forecast?{query}") }
+
+// Five pumps were sold last year. Four came back after ten days: one was scrap, one failed in the
+// workshop, and two were rebuilt. So 4 in 5 come back, and half of those survive.
+fn add_history(dealer: Person) {
+  for i in 0..5 { _ = sell(dealer, "old {i}", sold_on: "2026-01-01") }
+  _ = graded_core(dealer, "old scrap", "scrap", "2026-01-11")
+  for i, survived in [true, true, false] {
+    _ = rebuild(graded_core(dealer, "old {i}", "good", "2026-01-11"), survived)
+  }
+}
+
+test "a forecast counts the cores on hand and those to come, and says how many more to buy" {
+  with_server(() => {
+    Business { pumps, ann } = open_business()
+    add_history(ann)
+    _ = send_back(ann, "ungraded", "2027-02-01")
+    _ = register(ann, "promised")
+    for i in 0..5 { _ = sell(ann, "new {i}", sold_on: "2027-03-01") }
+    _ = sell(ann, "expires too soon", sold_on: "2027-03-01", expires_on: "2027-03-10")
+    _ = sell(ann, "a motor", sold_on: "2027-03-01", part_number: "M-7")
+    _ = send_back(ann, "a motor", "2027-02-01", "M-7")
+
+    planned =
+      add_person("pia", "planner").client.get("/families/{pumps}/forecast?demand=10&days=10")
+    expect planned.text_at("through") == "2027-03-11"
+    expect planned.json_at("expected_returns") == "4.00"
+    expect planned.json_at("survival_rates")
+      == `{"good":0.666666,"damaged":0.666666,"ungraded":0.499999}`
+    expect planned.json_at("expected_rebuilds")
+      == `{"from_graded":0.00,"from_ungraded":0.50,"from_returns":2.00,"total":2.50}`
+    expect planned.int_at("cores_to_buy") == 15
+
+    expect forecast(pumps, "demand=10&days=9").int_at("cores_to_buy") == 19
+    expect forecast(pumps, "demand=2").int_at("cores_to_buy") == 0
+  })
+}
+
+test "a core stops counting once it's graded as scrap, or used" {
+  with_server(() => {
+    Business { pumps, ann } = open_business()
+    add_history(ann)
+    expected = ["scrap", "damaged"].map(grade => {
+      _ = graded_core(ann, grade, grade)
+      forecast(pumps, "demand=1").json_at("expected_rebuilds.total")
+    })
+
+    expect expected == ["0.00", "0.67"]
+
+    _ = rebuild(admin().get("/cores?status=awaiting_rebuild").int_at("items.0.id"), true)
+    expect forecast(pumps, "demand=1").json_at("expected_rebuilds.total") == "0.00"
+  })
+}
+
+test "a forecast doesn't guess where history can't say" {
+  with_server(() => {
+    Business { pumps, ann } = open_business()
+    core = graded_core(ann, "r1", "good")
+    expect forecast(pumps, "demand=1").text_at("code") == "no_history"
+    _ = rebuild(core, false)
+    expect forecast(pumps, "demand=1").json_at("cores_to_buy") == "null"
+    expect forecast(pumps, "demand=-1").status() == 400
+      and forecast(999, "demand=1").status() == 404
+  })
+}
