@@ -394,7 +394,7 @@ test "a forecast counts the cores on hand and those to come, and says how many m
     expect planned.text_at("through") == "2027-03-11"
     expect planned.json_at("expected_returns") == "4.00"
     expect planned.json_at("survival_rates")
-      == `{"good":0.666666,"damaged":0.666666,"ungraded":0.499999}`
+      == `{"good":0.666667,"damaged":0.666667,"ungraded":0.500000}`
     expect planned.json_at("expected_rebuilds")
       == `{"from_graded":0.00,"from_ungraded":0.50,"from_returns":2.00,"total":2.50}`
     expect planned.int_at("cores_to_buy") == 15

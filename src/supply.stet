@@ -18,7 +18,7 @@ fn survival(grade: Graded, other: Graded) -> Chance {
   require grade.tried() + other.tried() > 0
 
   known = if grade.tried() > 0 { grade } else { other }
-  known.rebuilt * certain / known.tried()
+  (known.rebuilt * certain + known.tried() / 2) / known.tried()
 }
 
 // Returns none until the workshop has tried a core, since there's nothing to go by.
