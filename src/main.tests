@@ -3,6 +3,7 @@
 import json
 import keys { FakeKeys }
 import tasks
+import server/access_test { Customer }
 import server/db { Schema }
 import server/scenarios { Reply, TestClient, anonymous, as_user, kill, start, wait }
 import server/test_db
@@ -430,4 +431,75 @@ test "a forecast doesn't guess where history can't say" {
     expect forecast(pumps, "demand=-1").status() == 400
       and forecast(999, "demand=1").status() == 404
   })
+}
+
+// ## Who may do what
+
+test "each job's routes refuse every other role" {
+  with_server(() => {
+    for role in ["dealer", "clerk", "inspector", "workshop", "planner"] {
+      client = add_person(role, role).client
+      for (job, reply) in [
+        ("admin", client.post("/accounts", "")),
+        ("admin", client.post("/accounts/99/token", "")),
+        ("clerk", client.post("/families", "")),
+        ("clerk", client.put("/families/1/terms", "")),
+        ("clerk", client.post("/parts", "")),
+        ("clerk", client.post("/deposits", "")),
+        ("clerk", client.post("/cores/1/arrival", "")),
+        ("dealer", client.post("/cores", "")),
+        ("dealer", client.delete("/cores/1")),
+        ("inspector", client.post("/cores/1/inspection", "")),
+        ("workshop", client.post("/cores/1/rebuild", "")),
+        ("planner", client.get("/families/1/forecast")),
+      ] {
+        expect (reply.status() == 403) == (role != job)
+      }
+    }
+  })
+}
+
+fn with_catalog(scene: fn()) {
+  with_server(() => {
+    _ = add_part(admin(), "P-100", add_family(admin(), "Pumps").int_at("id"))
+    scene()
+  })
+}
+
+fn set_up_dealer(name: Str) -> Customer {
+  dealer = add_person(name, "dealer")
+  for i in 0..2 { _ = sell(dealer, "{name} sale {i}") }
+  _ = rebuild(graded_core(dealer, "{name} rebuilt", "good"), true)
+  _ = register(dealer, "{name} on the way")
+  for list in ["/cores", "/deposits"] {
+    _ = dealer.client.get("{list}?after={dealer.client.get("{list}?limit=1").text_at("next")}")
+  }
+
+  Customer {
+    people: [dealer.client],
+    staff: [admin()],
+    staff_only: [
+      "/accounts/*",
+      "POST PUT /families/* /parts /deposits",
+      "/families/:id/forecast",
+      "/cores/:id/arrival",
+      "/cores/:id/inspection",
+      "/cores/:id/rebuild",
+    ],
+    never_changes: [
+      ([dealer.client], "select * from deposit"),
+      ([dealer.client], "select * from core where status <> 'registered'"),
+    ],
+  }
+}
+
+// This finds each route by itself, including any that's added later.
+test "each route keeps dealers apart" {
+  set_time_limit(5m)
+  access_test.run(
+    with_catalog,
+    set_up_dealer,
+    [:shared("GET /families"), :shared("GET /parts")],
+    read_rows: test_db.rows,
+  )
 }
