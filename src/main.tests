@@ -2,9 +2,10 @@
 // starts on 2027-03-01.
 import json
 import keys { FakeKeys }
+import sql
 import tasks
 import server/access_test { Customer }
-import server/db { Schema }
+import server/db { Db, Schema }
 import server/scenarios { Reply, TestClient, anonymous, as_user, kill, start, wait }
 import server/test_db
 
@@ -502,4 +503,172 @@ test "each route keeps dealers apart" {
     [:shared("GET /families"), :shared("GET /parts")],
     read_rows: test_db.rows,
   )
+}
+
+// ## What the database refuses
+
+fn expect_refused(rule: Str, statement: sql.Statement) {
+  with db.Pool = db.new_pool(), Db = test_db.of_scene() {
+    db.transaction(tx => tx.execute(statement)) catch e {
+      expect e.operator_message().contains(rule)
+      return
+    }
+  }
+
+  panic("{rule} didn't refuse the write")
+}
+
+test "the database refuses a write that breaks a rule, whoever sends it" {
+  with_server(() => {
+    // Each reference begins with the id that its row gets.
+    (ann, bo) = (open_business().ann, add_person("bo", "dealer"))
+    _ = sell(ann, "1: settled")
+    _ = graded_core(ann, "1: settled", "scrap")
+    _ = sell(ann, "2: matched")
+    _ = send_back(ann, "2: matched", "2027-02-01")
+    _ = graded_core(ann, "3: unmatched", "good")
+    _ = send_back(ann, "4: unmatched", "2027-02-01")
+    _ = sell(ann, "3: expired", expires_on: "2027-01-31")
+    _ = sell(bo, "4: another dealer's")
+    _ = sell(ann, "5: a motor", part_number: "M-7")
+
+    expect_refused("deposit_matched_once", "update core set deposit_id = 1 where id = 4")
+    expect_refused("core_arrived_in_time", "update core set deposit_id = 3 where id = 4")
+    expect_refused("same_dealer_and_family", "update core set deposit_id = 4 where id = 4")
+    expect_refused("same_dealer_and_family", "update core set deposit_id = 5 where id = 4")
+    expect_refused("match_is_final", "update core set deposit_id = null where id = 2")
+    expect_refused("refund_is_final", "update core set refund_cents = 1 where id = 1")
+    expect_refused("deposit_is_final", "update deposit set paid_cents = 1 where id = 2")
+    expect_refused("arrived_core_is_kept", "delete from core where id = 1")
+    expect_refused("scrap_stays_scrap", "update core set status = 'rebuilt' where id = 1")
+    expect_refused(
+      "grade_is_final",
+      "update core set grade = 'good', status = 'rebuilt' where id = 1",
+    )
+    expect_refused(
+      "settled_when_ready",
+      "update core set refund_cents = 1, settled_on = arrived_on where id = 3",
+    )
+    expect_refused(
+      "refund_within_deposit",
+      """
+        update core
+        set grade = 'good', status = 'rebuilt', refund_cents = 40001, settled_on = arrived_on
+        where id = 2
+        """,
+    )
+  })
+}
+
+test "whatever fails during an inspection, a retry leaves one refund" {
+  set_time_limit(5m)
+  with_server(() => {
+    ann = open_business().ann
+    for reference in ["a", "b"] { _ = sell(ann, reference) }
+    core = send_back(ann, "r1", "2027-02-01").int_at("id")
+    inspector = admin().with_header("idempotency-key", "k")
+
+    _ = simulate(() => inspect(core, "good", inspector))
+    expect inspect(core, "good", inspector).int_at("refund_cents") == 40_000
+    expect test_db.rows("select sum(refund_cents) from core") == [[some("40000")]]
+  })
+}
+
+// ## Against a model
+
+type Verdict = good | damaged | scrap
+type SmallDay = Int where 1 <= it <= 4  // A day in February.
+type Pick = Int where 0 <= it <= 5
+
+// Most steps are for one dealer and family, so that cores compete for deposits.
+table Sender   | dealer: Size | family: Int | part_number: Str {
+  usual        | 0            | 0           | "P-100"
+  again        | 0            | 0           | "P-100"
+  other_pump   | 0            | 0           | "P-200"
+  motor        | 0            | 1           | "M-7"
+  other_dealer | 1            | 0           | "P-100"
+}
+
+type Action =
+  | sale(Sender, SmallDay, SmallDay)
+  | arrival(Sender, SmallDay)
+  | inspection(Pick, Verdict)
+
+type Actions = List<Action> where it.size <= 20
+
+data ModelDeposit { id: Int, sender: Sender, from: Int, to: Int, paid: Int }
+
+data ModelCore {
+  id: Int,
+  sender: Sender,
+  day: Int,
+  deposit: ModelDeposit? = none,
+  verdict: Verdict? = none,
+}
+
+// Pairs every core that it can, over all of the records.
+fn model_match(edit returned: List<ModelCore>, edit open: List<ModelDeposit>) {
+  open.sort_by(deposit => (deposit.to, deposit.id))
+  returned.sort_by(core => (core.day, core.id))
+  for edit core in returned {
+    if core.deposit is not none { continue }
+    at = open.find_where(deposit => {
+      deposit.sender.dealer == core.sender.dealer
+        and deposit.sender.family == core.sender.family
+        and deposit.from <= core.day <= deposit.to
+    }) else continue
+
+    core.deposit = open.remove(at)
+  }
+}
+
+fn model_refund(core: ModelCore) -> Int? {
+  paid = try core.deposit?.paid
+  match try core.verdict {
+    :good => paid
+    :damaged => paid / 2
+    :scrap => 0
+  }
+}
+
+test "matches and refunds agree with a model, in any order of paperwork" (actions: Actions) {
+  set_time_limit(5m)
+  with_server(() => {
+    dealers = [open_business().ann, add_person("bo", "dealer")]
+    var open = List<ModelDeposit>(), returned = List<ModelCore>()
+    for step, action in actions {
+      match action {
+        :sale(sender, one, other) => {
+          (from, to, paid) = (min(one, other), max(one, other), 1001 + 10 * step)
+          reply = sell(
+            dealers[sender.dealer],
+            "{step}",
+            "2027-02-0{from}",
+            "2027-02-0{to}",
+            sender.part_number,
+            paid,
+          )
+          open.push(ModelDeposit { id: reply.int_at("id"), sender, from, to, paid })
+        }
+        :arrival(sender, day) => {
+          reply = send_back(dealers[sender.dealer], "{step}", "2027-02-0{day}", sender.part_number)
+          returned.push(ModelCore { id: reply.int_at("id"), sender, day })
+        }
+        :inspection(pick, verdict) => if not returned.is_empty() {
+          edit core = returned[pick % returned.size]
+          expect inspect(core.id, verdict.name).status()
+            == if core.verdict is none { 200 } else { 409 }
+          core.verdict = core.verdict else verdict
+        }
+      }
+
+      model_match(edit returned, edit open)
+    }
+
+    for core in returned {
+      stored = admin().get("/cores/{core.id}")
+      expect deposit_of(stored) == core.deposit?.id
+      expect stored.json_at("refund_cents").to_int() == model_refund(core)
+    }
+  })
 }
