@@ -481,7 +481,10 @@ fn set_up_dealer(name: Str) -> Customer {
     staff: [admin()],
     staff_only: [
       "/accounts/*",
-      "POST PUT /families/* /parts /deposits",
+      "POST /families",
+      "PUT /families/:id/terms",
+      "POST /parts",
+      "POST /deposits",
       "/families/:id/forecast",
       "/cores/:id/arrival",
       "/cores/:id/inspection",
