@@ -1,0 +1,71 @@
+#!/usr/bin/env python3
+"""Calls each route with ten years of history, all of it one dealer's and in one family."""
+import os
+import subprocess
+import sys
+import time
+
+sys.dont_write_bytecode = True
+from support.service import add_dealer, add_pumps, call, days_ago, running
+
+
+def timed(method, path, *rest, **options):
+    start = time.monotonic()
+    reply = call(method, path, *rest, **options)
+    print(f"{time.monotonic() - start:6.3f} s  {method} {path}", flush=True)
+    return reply
+
+
+def run_sql(statements):
+    psql = ["psql", os.environ["DATABASE_URL"], "-q", "-v", "ON_ERROR_STOP=1"]
+    subprocess.run(psql, input=statements, text=True, check=True)
+
+
+with running():
+    family = add_pumps()
+    dealer, token = add_dealer("ann")
+
+    # 200,000 sales, of which 150,000 had their cores back and 20,000 are recent and still open.
+    # Another 10,000 cores arrived with no deposit, and 9,999 are on their way.
+    run_sql(f"""
+        insert into deposit (dealer_id, reference, part_number, family_id, paid_cents, sold_on,
+          expires_on, damaged_refund_percent, scrap_refund_percent)
+        select {dealer}, 's' || i, 'P-100', {family}, 40000, sold_on, sold_on + 365 + i % 97, 50, 0
+        from generate_series(1, 200000) i, lateral (
+          select date '{days_ago(0)}' - case when i <= 180000 then 900 + i % 2750 else 100 + i % 200 end
+        ) sale (sold_on);
+        insert into core (dealer_id, reference, part_number, family_id, arrived_on, status,
+          deposit_id, grade, refund_cents, settled_on)
+        select dealer_id, reference, part_number, family_id, sold_on + (id % 359)::int,
+          case when id % 5 = 0 then 'failed' else 'rebuilt' end, id, 'good', paid_cents, expires_on
+        from deposit where id <= 150000;
+        insert into core (dealer_id, reference, part_number, family_id, arrived_on, status)
+        select {dealer}, 'spare' || i, 'P-100', {family}, date '{days_ago(301)}' - i % 100, 'arrived'
+        from generate_series(1, 10000) i;
+        insert into core (dealer_id, reference, part_number, family_id)
+        select {dealer}, 'coming' || i, 'P-100', {family} from generate_series(1, 9999) i;
+        analyze deposit, core""")
+
+    core = timed("POST", "/cores", {"reference": "last", "part_number": "P-100"}, token)["id"]
+    refusal = call("POST", "/cores", {"reference": "more", "part_number": "P-100"}, token, status=409)
+    assert refusal["code"] == "too_many_returns"
+
+    deposit = timed("POST", f"/cores/{core}/arrival", {})["deposit_id"]
+    assert timed("GET", f"/deposits/{deposit}")["expires_on"] == days_ago(299 - 365)
+    assert timed("POST", f"/cores/{core}/inspection", {"grade": "good"})["refund_cents"] == 40000
+    assert timed("POST", f"/cores/{core}/rebuild", {"survived": True})["status"] == "rebuilt"
+
+    # Every spare core is in time for this one, and only one gets it.
+    sale = {"dealer_id": dealer, "reference": "late", "part_number": "P-100", "paid_cents": 10**12}
+    timed("POST", "/deposits", {**sale, "sold_on": days_ago(401), "expires_on": "9999-12-31"})
+    assert call("GET", "/cores?reference=spare99")["items"][0]["deposit_id"] == 200001
+    assert call("GET", "/cores?reference=spare199")["items"][0]["deposit_id"] is None
+
+    for path in ["/deposits?limit=100", "/cores?limit=100", "/cores?status=arrived&limit=100"]:
+        assert len(timed("GET", path, token=token)["items"]) == 100
+
+    forecast = timed("GET", f"/families/{family}/forecast?demand=1000000000&days=36500")
+    assert forecast["survival_rates"]["ungraded"] == 0.800001
+    assert forecast["expected_rebuilds"]["from_ungraded"] == 8000.01
+    assert 0 < forecast["expected_returns"] < 20000
+    assert 1_249_900_000 < forecast["cores_to_buy"] < 1_250_000_000

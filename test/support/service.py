@@ -1,0 +1,65 @@
+"""Starts the built program, and calls it as its admin or as someone else."""
+import contextlib
+import datetime
+import json
+import os
+import subprocess
+import time
+import urllib.error
+import urllib.request
+
+ADMIN = "an admin's token for scripts".replace(" ", "-")
+PORT = int(os.environ["PORT"])
+
+
+def days_ago(days):
+    return str(datetime.datetime.now(datetime.timezone.utc).date() - datetime.timedelta(days))
+
+
+def call(method, path, body=None, token=ADMIN, port=PORT, status=None):
+    """Returns the reply's JSON. Its status has to be `status`, or else a 2xx."""
+    request = urllib.request.Request(
+        f"http://127.0.0.1:{port}{path}",
+        None if body is None else json.dumps(body).encode(),
+        {"authorization": f"Bearer {token}", "content-type": "application/json"},
+        method=method,
+    )
+    try:
+        reply = urllib.request.urlopen(request, timeout=60)
+    except urllib.error.HTTPError as refusal:
+        reply = refusal
+    text = reply.read()
+    is_expected = reply.status == status if status else 200 <= reply.status < 300
+    assert is_expected, f"{method} {path}: {reply.status} {text}"
+    return json.loads(text)
+
+
+@contextlib.contextmanager
+def running(port=PORT):
+    settings = {**os.environ, "ADMIN_TOKEN": ADMIN, "PORT": str(port)}
+    server = subprocess.Popen([os.environ["PROGRAM"]], env=settings)
+    try:
+        deadline = time.monotonic() + 60
+        while True:
+            try:
+                urllib.request.urlopen(f"http://127.0.0.1:{port}/healthz", timeout=5)
+                break
+            except OSError:
+                assert server.poll() is None and time.monotonic() < deadline, "it didn't start"
+                time.sleep(0.1)
+        yield
+    finally:
+        server.terminate()
+        server.wait()
+
+
+def add_pumps():
+    terms = {"return_days": 365, "damaged_refund_percent": 50, "scrap_refund_percent": 0}
+    family = call("POST", "/families", {"name": "Pumps", "terms": terms})["id"]
+    call("POST", "/parts", {"part_number": "P-100", "family_id": family})
+    return family
+
+
+def add_dealer(name):
+    dealer = call("POST", "/accounts", {"name": name, "role": "dealer"})["id"]
+    return dealer, call("POST", f"/accounts/{dealer}/token")["token"]
