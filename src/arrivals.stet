@@ -25,6 +25,6 @@ fn record_arrival(clerk: Clerk, edit tx: Tx, id: Int, arrival: Arrival) -> Core 
   family_id = catalog.family_of_part(edit tx, part_number).id.value
   tx.save(lock.cores(), core, Core { ..core, status: :arrived, arrived_on, part_number, family_id })
 
-  settling.match_waiting_cores(edit tx, lock, family_id, arrived_on)
+  settling.match_waiting_cores(edit tx, lock, family_id, arrived_on, arrived_on)
   lock.read_core(edit tx, id)
 }

@@ -76,6 +76,6 @@ fn record_deposit(clerk: Clerk, edit tx: Tx, new: NewDeposit) -> Created<Deposit
     else fail error.conflict("That sale is already recorded.", code: "reference_taken")
 
   // The paperwork may be behind, so the core may be here already.
-  settling.match_waiting_cores(edit tx, lock, deposit.family_id, sold_on)
+  settling.match_waiting_cores(edit tx, lock, deposit.family_id, sold_on, expires_on)
   Created(deposit)
 }

@@ -58,13 +58,13 @@ pub fn save_and_settle(edit tx: Tx, lock: DealerLock, before: Core, take after: 
 data WaitingCore is Row { id: Int, arrived_on: Date }
 data OpenDeposit is Row { id: Int, window: Window }
 
-// Call this after recording a core that arrived on `day`, or a deposit that was paid on it. Every
-// other pair that could match has already been made, so only deposits that were open on that day
-// and cores that have arrived since are read.
-pub fn match_waiting_cores(edit tx: Tx, lock: DealerLock, family_id: Int, day: Date) {
+// Call this after recording a deposit, with its window, or an arrival, with just that day. Every
+// other pair that could match has already been made, so only the cores that arrived in those days
+// and the deposits that were open on all of them are read. One of those lists has at most one row.
+pub fn match_waiting_cores(edit tx: Tx, lock: DealerLock, family_id: Int, first: Date, last: Date) {
   cores = tx.all<WaitingCore>("""
     select id, arrived_on from {lock.cores()}
-    where family_id = {family_id} and deposit_id is null and arrived_on >= {day}
+    where family_id = {family_id} and deposit_id is null and arrived_on between {first} and {last}
     order by arrived_on, id
     """)
   if cores.is_empty() { return }
@@ -72,7 +72,7 @@ pub fn match_waiting_cores(edit tx: Tx, lock: DealerLock, family_id: Int, day: D
   deposits = tx.all<OpenDeposit>("""
     select id, sold_on, expires_on from {access.all_deposits(lock.staff)}
     where dealer_id = {lock.dealer_id} and family_id = {family_id}
-      and {day} between sold_on and expires_on
+      and sold_on <= {first} and expires_on >= {last}
       and not exists (select 1 from {lock.cores()} where core.deposit_id = deposit.id)
     order by id
     """)
