@@ -5,9 +5,10 @@ import sql { Row }
 import time { Date }
 import server/db { Page, Tx }
 import server/http { Created, MaybeStaff }
+import server/row
 import server/row_ids { Id }
 import server/verbs { Verbs }
-import ./access { Clerk, Deposits }
+import ./access { Clerk, Cores, Deposits }
 import ./accounts
 import ./catalog
 import ./inputs { Day, Label, Paging }
@@ -20,7 +21,12 @@ pub fn add_routes(edit router: http.Router<Text>) {
   router.change("POST /deposits", record_deposit)
 }
 
-pub data Deposit is Json, Row {
+// A deposit is `matched` from its core's arrival until that core is graded.
+type Status = open | expired | matched | settled
+Status is Json
+Status is Row
+
+data Deposit is Row {
   id: Id<Deposits>,
   dealer_id: Int,
   reference: Text,
@@ -31,19 +37,40 @@ pub data Deposit is Json, Row {
   expires_on: Date,
   damaged_refund_percent: Percent,
   scrap_refund_percent: Percent,
+  status: Status,
+  core_id: Int?,
+  refund_cents: Int?,
 }
 
-data Filter is http.Query { dealer_id: Int? = none, family_id: Int? = none }
+Deposit is Json { writes_null = true }
+
+fn with_cores(deposits: sql.Rows<Deposits>, cores: sql.Rows<Cores>) -> sql.Rows<Deposit> {
+  """
+    select deposit.*, core.id as core_id, core.refund_cents,
+      case when core.refund_cents is not null then 'settled'
+        when core.id is not null then 'matched'
+        when deposit.expires_on < {inputs.today()} then 'expired'
+        else 'open' end as status
+    from {deposits} left join {cores} on core.deposit_id = deposit.id
+    """
+}
+
+fn visible_to(user: MaybeStaff<Text>) -> sql.Rows<Deposit> {
+  with_cores(access.visible_deposits(user), access.visible_cores(user))
+}
+
+data Filter is http.Query { dealer_id: Int? = none, family_id: Int? = none, status: Status? = none }
 
 fn list_deposits(user: MaybeStaff<Text>, filter: Filter, paging: Paging) -> Page<Deposit> {
-  var rows = access.visible_deposits(user)
+  var rows = visible_to(user)
   if filter.dealer_id is some(id) { rows = rows.where("dealer_id = {id}") }
   if filter.family_id is some(id) { rows = rows.where("family_id = {id}") }
+  if filter.status is some(status) { rows = rows.where("status = {status}") }
   db.page<Deposit>(rows, "id", paging.page())
 }
 
 fn show_deposit(user: MaybeStaff<Text>, edit tx: Tx, id: Int) -> Deposit {
-  error.found(tx.find<Deposit>(access.visible_deposits(user), id))
+  error.found(tx.find<Deposit>(visible_to(user), id))
 }
 
 data NewDeposit is Json {
@@ -65,17 +92,19 @@ fn record_deposit(clerk: Clerk, edit tx: Tx, new: NewDeposit) -> Created<Deposit
   if expires_on < sold_on { fail inputs.invalid("expires_on", "is before the sale") }
 
   lock = settling.lock_dealer(edit tx, clerk.staff, new.dealer_id)
-  deposit = tx.execute_one<Deposit>("""
+  id = tx.execute_one<Int>("""
     insert into {access.deposits_to_add(clerk)} (dealer_id, reference, part_number, family_id,
       paid_cents, sold_on, expires_on, damaged_refund_percent, scrap_refund_percent)
     values ({new.dealer_id}, {new.reference}, {new.part_number}, {family.id},
       {new.paid_cents}, {sold_on}, {expires_on}, {family.terms.damaged_refund_percent},
       {family.terms.scrap_refund_percent})
-    on conflict (dealer_id, reference) do nothing returning *
+    on conflict (dealer_id, reference) do nothing returning id
     """)
     else fail error.conflict("That sale is already recorded.", code: "reference_taken")
 
   // The paperwork may be behind, so the core may be here already.
-  settling.match_waiting_cores(edit tx, lock, deposit.family_id, sold_on, expires_on)
-  Created(deposit)
+  settling.match_waiting_cores(edit tx, lock, family.id.value, sold_on, expires_on)
+
+  rows = with_cores(access.all_deposits(clerk.staff), lock.cores().read_only())
+  Created(row.required(tx.find<Deposit>(rows, id)))
 }

@@ -312,8 +312,24 @@ test "a graded core is refunded as soon as its deposit is recorded" {
   with_server(() => {
     ann = open_business().ann
     core = inspect(send_back(ann, "r1", "2027-02-01").int_at("id"), "damaged").int_at("id")
-    _ = sell(ann, "a")
+    expect sell(ann, "a").text_at("status") == "settled"
     expect ann.client.get("/cores/{core}").int_at("refund_cents") == 20_000
+  })
+}
+
+test "a deposit shows whether it's open, expired, matched or settled" {
+  with_server(() => {
+    ann = open_business().ann
+    expect sell(ann, "a", expires_on: "2027-03-01").text_at("status") == "open"
+    skip_days(1)
+    expect ann.client.get("/deposits?status=open").int_at("items.size") == 0
+    expect ann.client.get("/deposits?status=expired").int_at("items.size") == 1
+
+    // The core came yesterday, and is only booked in today.
+    core = send_back(ann, "r1", "2027-03-01").int_at("id")
+    expect ann.client.get("/deposits?status=matched").int_at("items.0.core_id") == core
+    _ = inspect(core, "damaged")
+    expect ann.client.get("/deposits?status=settled").int_at("items.0.refund_cents") == 20_000
   })
 }
 

@@ -61,8 +61,8 @@ with running():
     assert call("GET", "/cores?reference=spare99")["items"][0]["deposit_id"] == 200001
     assert call("GET", "/cores?reference=spare199")["items"][0]["deposit_id"] is None
 
-    for path in ["/deposits?limit=100", "/cores?limit=100", "/cores?status=arrived&limit=100"]:
-        assert len(timed("GET", path, token=token)["items"]) == 100
+    for path in ["/deposits?", "/deposits?status=open&", "/cores?", "/cores?status=arrived&"]:
+        assert len(timed("GET", f"{path}limit=100", token=token)["items"]) == 100
 
     forecast = timed("GET", f"/families/{family}/forecast?demand=1000000000&days=36500")
     assert forecast["survival_rates"]["ungraded"] == 0.800001
