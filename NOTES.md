@@ -3,6 +3,7 @@
 ## Open questions about the spec
 - **What does a poor core earn?** The spec only caps the refund. Here a good core earns the whole deposit, and each family's terms say what percentage a damaged or a scrap one earns.
 - **Does a scrap core use up a deposit?** Here it does, even if it earns nothing: the spec matches "each core", and reopening the deposit would make other cores' matches depend on when the inspection happened.
+- **Should backdated paperwork undo a match?** Here it doesn't. If an earlier arrival or sale is recorded late, it only gets what's still unmatched, even where swapping two matches would have refunded one more core. So import history in order of date.
 - **Is the dealer the buyer?** Here it is. A deposit belongs to the dealer who paid it, and only that dealer's cores can settle it.
 - **Who pays the refund?** The service records what is owed. It moves no money.
 - **How is a mistake corrected?** The spec doesn't say, so a deposit, an arrival, a grade and a workshop result are final once they're recorded.
@@ -15,3 +16,15 @@
 5. A scrap core is never rebuilt, and never counts toward a forecast.
 6. A planner is told to buy enough cores to cover the demand, and no more.
 7. A dealer never sees or changes another dealer's records, and never dates or grades a core.
+
+## Other rules
+- Dates are days in UTC, from 1970 on. A sale or an arrival is dated today unless a date is sent, which may be in the past but not the future.
+- A core is in time from the day of the sale through the day of the expiry. Of deposits that expire on the same day, the one recorded first is used.
+- A deposit expires `return_days` after the sale, unless it has its own date. It keeps the terms that its family had when it was recorded.
+- A core with no deposit is still graded, rebuilt and forecast. If a deposit that it was in time for is recorded later, the earliest such core gets it.
+- A core that fails in the workshop keeps its refund.
+- A part number is matched exactly as it's spelled, and stays in one family.
+- A dealer's references are unique among their deposits, and among their returns. One deposit is for one part.
+- A dealer may have 10,000 returns on the way. Money is in cents of one currency, up to 10^12. `return_days` and a forecast's `days` go up to 36,500.
+- There's no forecast (409 `no_history`) until the workshop has a result in that family. A grade with no results yet goes by the other grade's.
+- A forecast leaves out future sales, returns after an expiry, the workshop's lead time and cores already bought elsewhere. Registering a return doesn't change it, since that core's deposit is already counted.
