@@ -75,8 +75,12 @@ pub proof fn scrap_never_helps(tally: Tally, worse: Tally, coming: Hundredths) {
     usable = tally.good.total() + tally.damaged.total()
     surviving = tally.good.total() * before.good + tally.damaged.total() * before.damaged
     larger_divisor(surviving, usable + tally.scrap, usable + worse.scrap)
+
+    // Scrap only lowers the rate for ungraded cores.
     prove after.ungraded <= before.ungraded
     fewer_survivors(100 * tally.ungraded, after.ungraded, before.ungraded)
+
+    // The cores that are still to come have that rate too.
     fewer_survivors(coming, after.ungraded, before.ungraded)
   }
 }
