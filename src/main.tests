@@ -104,13 +104,14 @@ test "a family's terms can be changed" {
 // ## Deposits
 
 // A business with a family of two pumps, a family of one motor, and a dealer.
-data Business { pumps: Int, ann: Person }
+data Business { pumps: Int, motors: Int, ann: Person }
 
 fn open_business() -> Business {
   pumps = add_family(admin(), "Pumps").int_at("id")
   for part_number in ["P-100", "P-200"] { _ = add_part(admin(), part_number, pumps) }
-  _ = add_part(admin(), "M-7", add_family(admin(), "Motors").int_at("id"))
-  Business { pumps, ann: add_person("ann", "dealer") }
+  motors = add_family(admin(), "Motors").int_at("id")
+  _ = add_part(admin(), "M-7", motors)
+  Business { pumps, motors, ann: add_person("ann", "dealer") }
 }
 
 fn sell(
@@ -136,6 +137,46 @@ test "a deposit expires by its family's terms, unless it has a date of its own" 
     ann = open_business().ann
     expect sell(ann, "a").text_at("expires_on") == "2027-04-01"
     expect sell(ann, "b", expires_on: "2027-01-01").text_at("expires_on") == "2027-01-01"
+  })
+}
+
+fn set_terms(family: Int, return_days: Int, damaged_percent: Int, scrap_percent: Int) {
+  terms = json.object()
+    .put("return_days", return_days)
+    .put("damaged_refund_percent", damaged_percent)
+    .put("scrap_refund_percent", scrap_percent)
+  expect admin().put("/families/{family}/terms", terms.finish()).status() == 200
+}
+
+test "a deposit is saved as it was sent, dated today, and on its own family's terms" {
+  with_server(() => {
+    ann = open_business().ann
+    terms = `{"return_days":30,"damaged_refund_percent":60,"scrap_refund_percent":15}`
+    valves = add_family(admin(), "Valves", terms).int_at("id")
+    _ = add_part(admin(), "V-1", valves)
+
+    sale = json.object()
+      .put("dealer_id", ann.id)
+      .put("reference", "a")
+      .put("part_number", "V-1")
+      .put("paid_cents", 12_345)
+    saved = admin().post("/deposits", sale.finish())
+    for (field, value) in [
+      ("dealer_id", "{ann.id}"),
+      ("reference", `"a"`),
+      ("part_number", `"V-1"`),
+      ("family_id", "{valves}"),
+      ("paid_cents", "12345"),
+      ("sold_on", `"2027-03-01"`),
+      ("expires_on", `"2027-03-31"`),
+      ("damaged_refund_percent", "60"),
+      ("scrap_refund_percent", "15"),
+    ] {
+      expect saved.json_at(field) == value
+    }
+
+    set_terms(valves, 1, 2, 3)
+    expect ann.client.get("/deposits/{saved.int_at("id")}").body == saved.body
   })
 }
 
@@ -277,7 +318,7 @@ fn skip_days(days: Int) {
 
 test "a refund follows the core's grade, and the terms at the time of the sale" {
   with_server(() => {
-    Business { pumps, ann } = open_business()
+    Business { pumps, ann, .. } = open_business()
     for reference in ["a", "b", "c"] { _ = sell(ann, reference, paid_cents: 10_001) }
     expect admin().put("/families/{pumps}/terms", usual_terms.replace("50", "10")).status() == 200
 
@@ -290,6 +331,20 @@ test "a refund follows the core's grade, and the terms at the time of the sale" 
         .json_at("refund_cents")
       == "null"
     expect ann.client.get("/cores?settled_on=2027-03-01").int_at("items.size") == 3
+  })
+}
+
+test "scrap earns what its deposit's terms promised, whether it's graded before or after" {
+  with_server(() => {
+    Business { pumps, ann, .. } = open_business()
+    set_terms(pumps, 90, 50, 20)
+    _ = sell(ann, "a")
+    set_terms(pumps, 90, 50, 5)
+    expect inspect(send_back(ann, "r1", "2027-02-01").int_at("id"), "scrap").int_at("refund_cents")
+      == 8_000
+
+    _ = inspect(send_back(ann, "r2", "2027-02-01").int_at("id"), "scrap")
+    expect sell(ann, "b").int_at("refund_cents") == 2_000
   })
 }
 
@@ -398,7 +453,7 @@ fn add_history(dealer: Person) {
 
 test "a forecast counts the cores on hand and those to come, and says how many more to buy" {
   with_server(() => {
-    Business { pumps, ann } = open_business()
+    Business { pumps, ann, .. } = open_business()
     add_history(ann)
     _ = send_back(ann, "ungraded", "2027-02-01")
     _ = register(ann, "promised")
@@ -424,7 +479,7 @@ test "a forecast counts the cores on hand and those to come, and says how many m
 
 test "a core stops counting once it's graded as scrap, or used" {
   with_server(() => {
-    Business { pumps, ann } = open_business()
+    Business { pumps, ann, .. } = open_business()
     add_history(ann)
     expected = ["scrap", "damaged"].map(grade => {
       _ = graded_core(ann, grade, grade)
@@ -440,7 +495,7 @@ test "a core stops counting once it's graded as scrap, or used" {
 
 test "a forecast doesn't guess where history can't say" {
   with_server(() => {
-    Business { pumps, ann } = open_business()
+    Business { pumps, ann, .. } = open_business()
     core = graded_core(ann, "r1", "good")
     expect forecast(pumps, "demand=1").text_at("code") == "no_history"
     _ = rebuild(core, false)
@@ -612,10 +667,15 @@ type Action =
   | sale(Sender, SmallDay, SmallDay)
   | arrival(Sender, SmallDay)
   | inspection(Pick, Verdict)
+  | new_terms(Sender, Shares)
 
-type Actions = List<Action> where it.size <= 20
+type Actions = List<Action> where it.size <= 26
 
-data ModelDeposit { id: Int, sender: Sender, from: Int, to: Int, paid: Int }
+// The percentage of its deposit that a poor core earns.
+type Share = Int where 0 <= it <= 100
+data Shares { damaged: Share, scrap: Share }
+
+data ModelDeposit { id: Int, sender: Sender, from: Int, to: Int, paid: Int, shares: Shares }
 
 data ModelCore {
   id: Int,
@@ -642,19 +702,21 @@ fn model_match(edit returned: List<ModelCore>, edit open: List<ModelDeposit>) {
 }
 
 fn model_refund(core: ModelCore) -> Int? {
-  paid = try core.deposit?.paid
+  ModelDeposit { paid, shares, .. } = try core.deposit
   match try core.verdict {
     :good => paid
-    :damaged => paid / 2
-    :scrap => 0
+    :damaged => paid * shares.damaged / 100
+    :scrap => paid * shares.scrap / 100
   }
 }
 
 test "matches and refunds agree with a model, in any order of paperwork" (actions: Actions) {
   set_time_limit(5m)
   with_server(() => {
-    dealers = [open_business().ann, add_person("bo", "dealer")]
+    Business { pumps, motors, ann } = open_business()
+    (dealers, families) = ([ann, add_person("bo", "dealer")], [pumps, motors])
     var open = List<ModelDeposit>(), returned = List<ModelCore>()
+    var terms = List.filled(2, Shares { damaged: 50, scrap: 0 })
     for step, action in actions {
       match action {
         :sale(sender, one, other) => {
@@ -667,7 +729,8 @@ test "matches and refunds agree with a model, in any order of paperwork" (action
             sender.part_number,
             paid,
           )
-          open.push(ModelDeposit { id: reply.int_at("id"), sender, from, to, paid })
+          shares = terms[sender.family]
+          open.push(ModelDeposit { id: reply.int_at("id"), sender, from, to, paid, shares })
         }
         :arrival(sender, day) => {
           reply = send_back(dealers[sender.dealer], "{step}", "2027-02-0{day}", sender.part_number)
@@ -678,6 +741,10 @@ test "matches and refunds agree with a model, in any order of paperwork" (action
           expect inspect(core.id, verdict.name).status()
             == if core.verdict is none { 200 } else { 409 }
           core.verdict = core.verdict else verdict
+        }
+        :new_terms(sender, shares) => {
+          set_terms(families[sender.family], 90, shares.damaged, shares.scrap)
+          terms[sender.family] = shares
         }
       }
 
