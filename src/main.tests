@@ -505,6 +505,97 @@ test "a forecast doesn't guess where history can't say" {
   })
 }
 
+// ## Lists
+
+// Follows a list to its last page, and returns each item's JSON. `query` is empty or ends with &.
+fn all_items(client: TestClient, path: Str, query: Str = "", limit: Int = 100) -> List<Text> {
+  var items = List<Text>(), after = ""
+  loop {
+    page = client.get("{path}?{query}limit={limit}&after={after}")
+    size = page.int_at("items.size")
+    expect size <= limit
+    for at in 0..size { items.push(page.json_at("items.{at}")) }
+    after = json.parse(page.body).at("next").opt_text() else return items
+  }
+}
+
+// Returns a field as a query would spell it, or none if it's null.
+fn query_value(item: Str, field: Str) -> Text? {
+  value = json.parse(item).at(field).json()
+  if value == "null" { none } else { value.replace(`"`, "") }
+}
+
+// Tries the filter with each value that the list has, so that there's one on either side of some.
+fn expect_exact_filter(client: TestClient, path: Str, field: Str) {
+  everything = all_items(client, path)
+  values = Set.of(all_items(admin(), path).filter_map(item => query_value(item, field)))
+  expect values.size >= 2
+  for value in values {
+    expect all_items(client, path, "{field}={value}&")
+      == everything.filter(item => query_value(item, field) == value)
+  }
+}
+
+// Gives a dealer a core and a deposit of each status, and refunds on two days.
+fn add_every_status(dealer: Person) {
+  for reference in ["a", "b", "c"] { _ = sell(dealer, reference) }
+  _ = sell(dealer, "expired", expires_on: "2027-01-31")
+  _ = sell(dealer, "open", part_number: "M-7")
+  _ = register(dealer, "r", "M-7")
+  _ = rebuild(graded_core(dealer, "r1", "good"), true)
+  skip_days(1)
+  _ = graded_core(dealer, "r2", "scrap")
+  _ = send_back(dealer, "r3", "2027-02-01")
+  _ = graded_core(dealer, "r4", "damaged")
+  _ = rebuild(graded_core(dealer, "r5", "good"), false)
+}
+
+test "each filter gives just the rows that have its value" {
+  with_server(() => {
+    ann = open_business().ann
+    for dealer in [ann, add_person("bo", "dealer")] { add_every_status(dealer) }
+
+    for client in [admin(), ann.client] {
+      expect_exact_filter(client, "/parts", "family_id")
+      for field in ["dealer_id", "family_id", "status"] {
+        expect_exact_filter(client, "/deposits", field)
+        expect_exact_filter(client, "/cores", field)
+      }
+
+      for field in ["reference", "settled_on"] { expect_exact_filter(client, "/cores", field) }
+    }
+  })
+}
+
+test "filters combine, and pages give each row once, in the order recorded" {
+  with_server(() => {
+    Business { pumps, ann, .. } = open_business()
+    for dealer in [ann, add_person("bo", "dealer")] { add_every_status(dealer) }
+
+    for (path, query, references) in [
+      ("/cores", "dealer_id={ann.id}&family_id={pumps}&", "r1 r2 r3 r4 r5"),
+      ("/cores", "settled_on=2027-03-02&", "r2 r1"),
+      ("/cores", "settled_on=2027-03-02&dealer_id={ann.id}&", "r2"),
+      ("/cores", "status=scrapped&reference=r1&", ""),
+      ("/deposits", "dealer_id={ann.id}&family_id={pumps}&status=settled&", "a b"),
+    ] {
+      found = all_items(admin(), path, query, limit: 1)
+      expect found.filter_map(item => query_value(item, "reference")).join(" ") == references
+    }
+
+    for (path, size) in [
+      ("/accounts", 3),
+      ("/families", 2),
+      ("/parts", 3),
+      ("/deposits", 10),
+      ("/cores", 12),
+    ] {
+      ids = all_items(admin(), path, limit: 2).map(item => json.parse(item).at("id").int())
+      expect ids == List.filled_by(size, at => at + 1)
+    }
+  })
+}
+
 // ## Who may do what
 
 test "each job's routes refuse every other role" {
