@@ -146,5 +146,28 @@ pub Migrations is db.Schema {
       "old.refund_cents is null or new.refund_cents = old.refund_cents",
     ),
     db_rules.on_delete("arrived_core_is_kept", "core", "old.status = 'registered'"),
+
+    // Which deposits a core may take rests on its dealer, its family and the day that it arrived.
+    db_rules.on_update("core_keeps_its_dealer", "core", "new.dealer_id = old.dealer_id"),
+    db_rules.on_update(
+      "arrival_is_final",
+      "core",
+      """
+        old.arrived_on is null or (
+          new.arrived_on = old.arrived_on
+            and new.part_number = old.part_number and new.family_id = old.family_id)
+        """,
+    ),
+    db_rules.on_update(
+      "workshop_result_is_final",
+      "core",
+      "old.status not in ('rebuilt', 'failed') or new.status = old.status",
+    ),
+    db_rules.on_update(
+      "settlement_date_is_final",
+      "core",
+      "old.settled_on is null or new.settled_on = old.settled_on",
+    ),
+    db_rules.on_delete("deposit_is_kept", "deposit", "false"),
   ]
 }

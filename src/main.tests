@@ -725,6 +725,51 @@ test "the database refuses a write that breaks a rule, whoever sends it" {
   })
 }
 
+test "the database keeps an arrival, a workshop result and a deposit as they were recorded" {
+  with_server(() => {
+    Business { motors, ann, .. } = open_business()
+    bo = add_person("bo", "dealer")
+    _ = sell(ann, "1: settled")
+    _ = rebuild(graded_core(ann, "1: rebuilt", "good"), true)
+    _ = rebuild(graded_core(ann, "2: failed", "good"), false)
+    _ = send_back(ann, "3: unmatched", "2027-02-01")
+    _ = register(ann, "4: on the way")
+    _ = sell(ann, "2: expired", expires_on: "2027-01-31")
+
+    expect_refused("arrival_is_final", "update core set arrived_on = '2027-02-02' where id = 1")
+    expect_refused("arrival_is_final", "update core set arrived_on = '2027-02-02' where id = 3")
+    expect_refused(
+      "arrival_is_final",
+      "update core set arrived_on = null, status = 'registered' where id = 3",
+    )
+    expect_refused("arrival_is_final", "update core set part_number = 'P-200' where id = 3")
+    expect_refused(
+      "arrival_is_final",
+      "update core set part_number = 'M-7', family_id = {motors} where id = 3",
+    )
+    expect_refused("core_keeps_its_dealer", "update core set dealer_id = {bo.id} where id = 3")
+    expect_refused("core_keeps_its_dealer", "update core set dealer_id = {bo.id} where id = 4")
+
+    for (id, status) in [
+      (1, "failed"),
+      (1, "awaiting_rebuild"),
+      (2, "rebuilt"),
+      (2, "awaiting_rebuild"),
+    ] {
+      expect_refused(
+        "workshop_result_is_final",
+        "update core set status = {status} where id = {id}",
+      )
+    }
+
+    expect_refused(
+      "settlement_date_is_final",
+      "update core set settled_on = '2027-02-02' where id = 1",
+    )
+    expect_refused("deposit_is_kept", "delete from deposit where id = 2")
+  })
+}
+
 test "whatever fails during an inspection, a retry leaves one refund" {
   set_time_limit(5m)
   with_server(() => {
