@@ -169,5 +169,45 @@ pub Migrations is db.Schema {
       "old.settled_on is null or new.settled_on = old.settled_on",
     ),
     db_rules.on_delete("deposit_is_kept", "deposit", "false"),
+
+    // No core is left waiting beside a free deposit that it was in time for. The rules above keep
+    // a match, an arrival and a deposit final, so only a new deposit or arrival could leave one.
+    // `always` would read all of the dealer's cores at each write. No route inserts a core that has
+    // already arrived, and one that did would need a third rule.
+    db_rules.on_insert(
+      "no_core_waits_at_sale",
+      "deposit",
+      """
+        exists (
+          select 1 from core
+          where core.dealer_id = new.dealer_id and core.family_id = new.family_id
+            and core.deposit_id = new.id)
+        or not exists (
+          select 1 from core
+          where core.dealer_id = new.dealer_id and core.family_id = new.family_id
+            and core.deposit_id is null and core.arrived_on between new.sold_on and new.expires_on)
+        """,
+    ),
+
+    // `new` is the core as one statement left it. A later one may match it, so it's read again.
+    db_rules.on_update(
+      "no_core_waits_at_arrival",
+      "core",
+      """
+        old.arrived_on is not null or new.arrived_on is null
+          or exists (
+            select 1 from core
+            where core.dealer_id = new.dealer_id and core.family_id = new.family_id
+              and core.id = new.id and core.deposit_id is not null)
+          or not exists (
+            select 1 from deposit
+            where deposit.dealer_id = new.dealer_id and deposit.family_id = new.family_id
+              and deposit.sold_on <= new.arrived_on and deposit.expires_on >= new.arrived_on
+              and not exists (
+                select 1 from core
+                where core.dealer_id = new.dealer_id and core.family_id = new.family_id
+                  and core.deposit_id = deposit.id))
+        """,
+    ),
   ]
 }

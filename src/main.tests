@@ -770,6 +770,40 @@ test "the database keeps an arrival, a workshop result and a deposit as they wer
   })
 }
 
+fn insert_deposit(dealer: Person, family: Int, sold_on: Str, expires_on: Str) -> sql.Statement {
+  """
+    insert into deposit (dealer_id, reference, part_number, family_id, paid_cents, sold_on,
+      expires_on, damaged_refund_percent, scrap_refund_percent)
+    values ({dealer.id}, 'by hand', 'P-100', {family}, 40000, {sold_on}::text::date,
+      {expires_on}::text::date, 50, 0)
+    """
+}
+
+test "the database refuses to leave a core waiting beside a free deposit that it was in time for" {
+  with_server(() => {
+    Business { pumps, ann, .. } = open_business()
+    _ = send_back(ann, "1: waiting", "2027-01-10")
+    _ = register(ann, "2: on the way")
+    _ = sell(ann, "1: free", "2027-02-01", "2027-02-10")
+
+    for (sold_on, expires_on) in [("2027-01-01", "2027-01-10"), ("2027-01-10", "2027-01-20")] {
+      expect_refused("no_core_waits_at_sale", insert_deposit(ann, pumps, sold_on, expires_on))
+    }
+
+    for day in ["2027-02-01", "2027-02-10"] {
+      expect_refused(
+        "no_core_waits_at_arrival",
+        "update core set status = 'arrived', arrived_on = {day}::text::date where id = 2",
+      )
+    }
+
+    // A day outside either end isn't in time, so these are saved, and nothing is matched.
+    expect sell(ann, "too early", "2027-01-01", "2027-01-09").text_at("status") == "expired"
+    expect sell(ann, "too late", "2027-01-11", "2027-01-20").text_at("status") == "expired"
+    for day in ["2027-01-31", "2027-02-11"] { expect deposit_of(send_back(ann, day, day)) is none }
+  })
+}
+
 test "whatever fails during an inspection, a retry leaves one refund" {
   set_time_limit(5m)
   with_server(() => {

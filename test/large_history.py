@@ -55,6 +55,12 @@ with running():
     assert timed("POST", f"/cores/{core}/inspection", {"grade": "good"})["refund_cents"] == 40000
     assert timed("POST", f"/cores/{core}/rebuild", {"survived": True})["status"] == "rebuilt"
 
+    # No deposit was open then, and the database has to make sure of that. Postgres may choose
+    # another plan once it has run a check five times.
+    for coming in range(core - 8, core):
+        late = timed("POST", f"/cores/{coming}/arrival", {"arrived_on": days_ago(402)})
+        assert late["deposit_id"] is None
+
     # Every spare core is in time for this one, and only one gets it.
     sale = {"dealer_id": dealer, "reference": "late", "part_number": "P-100", "paid_cents": 10**12}
     timed("POST", "/deposits", {**sale, "sold_on": days_ago(401), "expires_on": "9999-12-31"})
@@ -66,6 +72,6 @@ with running():
 
     forecast = timed("GET", f"/families/{family}/forecast?demand=1000000000&days=36500")
     assert forecast["survival_rates"]["ungraded"] == 0.800001
-    assert forecast["expected_rebuilds"]["from_ungraded"] == 8000.01
+    assert forecast["expected_rebuilds"]["from_ungraded"] == 8006.41  # Of 10,008 cores.
     assert 0 < forecast["expected_returns"] < 20000
     assert 1_249_900_000 < forecast["cores_to_buy"] < 1_250_000_000
