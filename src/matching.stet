@@ -25,6 +25,14 @@ fn nearest_expiry(arrived_on: Date, deposits: [Window], is_taken: [Bool]) -> Siz
     }
   }
 
+  claim if result is some(at) {
+    every other in 0..at {
+      if not is_taken[other] and is_in_time(arrived_on, deposits[other]) {
+        deposits[at].expires_on < deposits[other].expires_on
+      }
+    }
+  }
+
   var nearest: Size? = none
   for at, deposit in deposits {
     if is_taken[at] or not deposit.includes(arrived_on) { continue }
@@ -57,6 +65,26 @@ pub fn assign(arrivals: [Date], deposits: [Window]) -> List<Size?> {
     every open in 0..deposits.size {
       if is_in_time(arrivals[core], deposits[open]) and not result[..core].has(some(open)) {
         result[core] is some(at) and deposits[at].expires_on <= deposits[open].expires_on
+      }
+    }
+  }
+
+  // Of deposits that expire on the same day, it's the first.
+  claim every core in 0..result.size {
+    if result[core] is some(at) {
+      every open in 0..at {
+        if is_in_time(arrivals[core], deposits[open]) and not result[..core].has(some(open)) {
+          deposits[at].expires_on < deposits[open].expires_on
+        }
+      }
+    }
+  }
+
+  // A dealer never loses a deposit while a core that was in time for it goes without one.
+  claim every core in 0..result.size {
+    every open in 0..deposits.size {
+      if result[core] is none and is_in_time(arrivals[core], deposits[open]) {
+        result.has(some(open))
       }
     }
   }
