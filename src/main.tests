@@ -4,6 +4,7 @@ import json
 import keys { FakeKeys }
 import sql
 import tasks
+import time { Date }
 import server/access_test { Customer }
 import server/db { Db, Schema }
 import server/scenarios { Reply, TestClient, anonymous, as_user, kill, start, wait }
@@ -493,6 +494,65 @@ test "a core stops counting once it's graded as scrap, or used" {
   })
 }
 
+test "a forecast gives each grade its own survival rate, and applies it to that grade's cores" {
+  with_server(() => {
+    Business { pumps, ann, .. } = open_business()
+    for i, survived in [true, true, true, false] {
+      _ = rebuild(graded_core(ann, "good {i}", "good"), survived)
+      _ = rebuild(graded_core(ann, "damaged {i}", "damaged"), not survived)
+    }
+
+    for i, grade in ["good", "good", "damaged", "scrap"] { _ = graded_core(ann, "{i}", grade) }
+    for i in 0..3 { _ = send_back(ann, "ungraded {i}", "2027-02-01") }
+
+    // Of twelve graded cores, 6 * 0.75 + 5 * 0.25 = 5.75 should survive.
+    planned = forecast(pumps, "demand=7")
+    expect planned.json_at("survival_rates")
+      == `{"good":0.750000,"damaged":0.250000,"ungraded":0.479166}`
+    expect planned.json_at("expected_rebuilds")
+      == `{"from_graded":1.75,"from_ungraded":1.44,"from_returns":0.00,"total":3.19}`
+    expect planned.int_at("demand") == 7 and planned.int_at("cores_to_buy") == 8
+  })
+}
+
+test "a forecast looks 90 days ahead unless it's told otherwise" {
+  with_server(() => {
+    Business { pumps, ann, .. } = open_business()
+
+    // One core came back after 90 days, and the other after 91.
+    for day in ["2026-04-01", "2026-04-02"] {
+      _ = sell(ann, day, "2026-01-01", "2026-12-31")
+      _ = rebuild(graded_core(ann, day, "good", day), true)
+    }
+
+    _ = sell(ann, "new", "2027-03-01", "2027-12-31")
+    for (days, through, returns) in [
+      ("", "2027-05-30", "0.50"),
+      ("&days=0", "2027-03-01", "0.00"),
+      ("&days=89", "2027-05-29", "0.00"),
+      ("&days=91", "2027-05-31", "1.00"),
+    ] {
+      planned = forecast(pumps, "demand=1{days}")
+      expect planned.text_at("through") == through
+      expect planned.json_at("expected_returns") == returns
+    }
+  })
+}
+
+test "a deposit that lapsed only counts against the delays up to its expiry" {
+  with_server(() => {
+    Business { pumps, ann, .. } = open_business()
+    _ = sell(ann, "back after ten days", "2026-01-01")
+    _ = rebuild(graded_core(ann, "r1", "good", "2026-01-11"), true)
+    _ = sell(ann, "new", "2027-03-01")
+
+    _ = sell(ann, "lapsed after nine days", "2026-06-01", "2026-06-10")
+    expect forecast(pumps, "demand=1").json_at("expected_returns") == "1.00"
+    _ = sell(ann, "lapsed after ten days", "2026-06-01", "2026-06-11")
+    expect forecast(pumps, "demand=1").json_at("expected_returns") == "0.50"
+  })
+}
+
 test "a forecast doesn't guess where history can't say" {
   with_server(() => {
     Business { pumps, ann, .. } = open_business()
@@ -926,5 +986,156 @@ test "matches and refunds agree with a model, in any order of paperwork" (action
       expect deposit_of(stored) == core.deposit?.id
       expect stored.json_at("refund_cents").to_int() == model_refund(core)
     }
+  })
+}
+
+// ## Forecasts against a model
+
+table Fate        | grade: Str? | survived: Bool? {
+  still_out       | none        | none
+  ungraded        | none        | none
+  scrap           | "scrap"     | none
+  good_waiting    | "good"      | none
+  good_rebuilt    | "good"      | true
+  good_failed     | "good"      | false
+  damaged_waiting | "damaged"   | none
+  damaged_rebuilt | "damaged"   | true
+  damaged_failed  | "damaged"   | false
+}
+
+type FewDays = Int where 0 <= it <= 6
+type Demand = Int where 0 <= it <= 20
+
+// A sale, and its core. One whose delay would end after today is still out.
+data PastSale { sender: Sender, days_ago: FewDays, lasts: FewDays, delay: FewDays, fate: Fate }
+type PastSales = List<PastSale> where it.size <= 12
+
+fn first_day() -> Date { Date.of(2027, 3, 1) else panic("that's a date") }
+
+fn day_at(offset: Int) -> Text {
+  "{first_day().plus_days(offset) else panic("it's this year")}"
+}
+
+fn record_sale(dealer: Person, reference: Str, sale: PastSale) {
+  (sold, part_number) = (-sale.days_ago, sale.sender.part_number)
+  _ = sell(dealer, reference, day_at(sold), day_at(sold + sale.lasts), part_number)
+  core = register(dealer, reference, part_number).int_at("id")
+  if sale.fate == :still_out or sold + sale.delay > 0 { return }
+
+  _ = receive(core, day_at(sold + sale.delay))
+  _ = inspect(core, sale.fate.grade else return)
+  _ = rebuild(core, sale.fate.survived else return)
+}
+
+// The model works from the lists that anyone could read, and shares no code with the forecast.
+data ListedDeposit is json.Json { id: Int, sold_on: Date, expires_on: Date }
+
+data ListedCore is json.Json { status: Text, grade: Text?, arrived_on: Date?, deposit_id: Int? }
+
+fn listed<T: json.Json + Owned>(path: Str, family: Int) -> List<T> {
+  all_items(admin(), path, "family_id={family}&").map(item => json.decode<T>(item))
+}
+
+fn delay_of(deposit: ListedDeposit, returned: [ListedCore]) -> Int? {
+  core = try returned.first_where(core => core.deposit_id == deposit.id)
+  time.days_between(deposit.sold_on, try core.arrived_on)
+}
+
+// Of the cores that could have come back that many days after their sale, the share that did.
+fn share_back_on(day: Int, sold: [ListedDeposit], returned: [ListedCore]) -> F64 {
+  back = sold.count(deposit => delay_of(deposit, returned) == day)
+  if back == 0 { return 0.0 }
+
+  awaited = sold.count(deposit => {
+    day <= time.days_between(deposit.sold_on, deposit.expires_on)
+      and day <= time.days_between(deposit.sold_on, first_day())
+      and day <= (delay_of(deposit, returned) else day)
+  })
+
+  F64(back) / F64(awaited)
+}
+
+fn model_returns(sold: [ListedDeposit], returned: [ListedCore], days_ahead: Int) -> F64 {
+  var total = 0.0
+  for deposit in sold.filter(deposit => delay_of(deposit, returned) is none) {
+    var stays_out = 1.0
+    for ahead in 1..=min(days_ahead, time.days_between(first_day(), deposit.expires_on)) {
+      day = time.days_between(deposit.sold_on, first_day()) + ahead
+      stays_out *= 1.0 - share_back_on(day, sold, returned)
+    }
+
+    total += 1.0 - stays_out
+  }
+
+  total
+}
+
+fn model_survival(returned: [ListedCore], grade: Str) -> F64 {
+  if grade == "scrap" { return 0.0 }
+  tried = returned.filter(core => core.status == "rebuilt" or core.status == "failed")
+  same = tried.filter(core => core.grade is some(given) and given == grade)
+  known = if same.is_empty() { tried } else { same }
+  F64(known.count(core => core.status == "rebuilt")) / F64(known.size)
+}
+
+fn model_survivors(some_cores: [ListedCore], all_cores: [ListedCore]) -> F64 {
+  var total = 0.0
+  for core in some_cores { total += model_survival(all_cores, core.grade else "scrap") }
+  total
+}
+
+fn number_at(reply: Reply, path: Str) -> F64 {
+  reply.json_at(path).to_float() else panic("{path} isn't a number")
+}
+
+// The most that rounding can move a number of parts, or a rate.
+const half_a_hundredth = 0.00502
+const half_a_millionth = 0.000000502
+
+test "a forecast agrees with a model of the family's records" (
+  sales: PastSales,
+  demand: Demand,
+  days: FewDays,
+) {
+  set_time_limit(5m)
+  with_server(() => {
+    Business { pumps, ann, .. } = open_business()
+    dealers = [ann, add_person("bo", "dealer")]
+    for at, sale in sales { record_sale(dealers[sale.sender.dealer], "{at}", sale) }
+
+    (sold, returned) =
+      (listed<ListedDeposit>("/deposits", pumps), listed<ListedCore>("/cores", pumps))
+    planned = forecast(pumps, "demand={demand}&days={days}")
+    if not returned.any(core => core.status == "rebuilt" or core.status == "failed") {
+      expect planned.text_at("code") == "no_history"
+      return
+    }
+
+    graded = returned.filter(core => core.grade is not none)
+    waiting = returned.filter(core => core.status == "awaiting_rebuild")
+    rate = model_survivors(graded, returned) / F64(graded.size)
+    ungraded = F64(returned.count(core => core.status == "arrived"))
+    returns = number_at(planned, "expected_returns")
+    for (path, exact, error) in [
+      ("expected_returns", model_returns(sold, returned, days), half_a_hundredth),
+      ("survival_rates.good", model_survival(returned, "good"), half_a_millionth),
+      ("survival_rates.damaged", model_survival(returned, "damaged"), half_a_millionth),
+      ("survival_rates.ungraded", rate, 3.0 * half_a_millionth),  // It's then rounded down.
+      ("expected_rebuilds.from_graded", model_survivors(waiting, returned), 2.0 * half_a_hundredth),
+      ("expected_rebuilds.from_ungraded", ungraded * rate, half_a_hundredth),
+      ("expected_rebuilds.from_returns", returns * rate, half_a_hundredth),
+    ] {
+      expect (number_at(planned, path) - exact).abs() <= error
+    }
+
+    // Buy one core at a time, until the demand is met.
+    var missing = F64(demand) - number_at(planned, "expected_rebuilds.total"), bought = 0
+    while missing > 0.0050001 and rate > 0.0 {
+      missing -= number_at(planned, "survival_rates.ungraded")
+      bought += 1
+    }
+
+    expect planned.json_at("cores_to_buy").to_int()
+      == if missing > 0.0050001 { none } else { some(bought) }
   })
 }
