@@ -7,13 +7,13 @@ import server/db { Tx }
 import server/http
 import server/verbs { Verbs }
 import ./access { Planner }
-import ./amounts { Count }
+import ./amounts { Count, Hundredths }
 import ./catalog { Family }
 import ./delays { Cohort }
 import ./inputs
 import ./refunds { Grade }
 import ./returns { Status }
-import ./supply { Graded, Tally }
+import ./supply { Graded, Rates, Tally, are_rates_of, is_covered, is_rounded }
 
 pub fn add_routes(edit router: http.Router<Text>) {
   router.query("GET /families/:id/forecast", forecast)
@@ -53,11 +53,25 @@ fn forecast(planner: Planner, edit tx: Tx, id: Int, question: Question) -> Forec
 
   today = inputs.today()
   coming = delays.expected_returns(read_history(edit tx, planner, id, today), question.days)
+  through = today.plus_days(question.days) else panic("days is at most a century")
+  plan(question.demand, through, tally, rates, coming)
+}
+
+// The claims are about the reply's own fields, so a number can't end up under another's name.
+fn plan(demand: Count, through: Date, tally: Tally, rates: Rates, coming: Hundredths) -> Forecast {
+  proved require are_rates_of(tally, rates.good, rates.damaged, rates.ungraded)
+
+  claim result.through == through and result.demand == demand
+  claim result.expected_returns.units == coming
+  claim shows_rates_of(tally, result.survival_rates)
+  claim shows_rebuilds_of(tally, result)
+  claim buys_just_enough(result)
+
   rebuilds = supply.rebuilds(tally, rates, coming)
 
   Forecast {
-    through: today.plus_days(question.days) else panic("days is at most a century"),
-    demand: question.demand,
+    through,
+    demand,
     expected_returns: Parts.units(coming),
     survival_rates: SurvivalRates {
       good: Rate.units(rates.good),
@@ -72,8 +86,34 @@ fn forecast(planner: Planner, edit tx: Tx, id: Int, question: Question) -> Forec
     },
 
     // A bought core is taken to be as good as a returned one that nobody has looked at yet.
-    cores_to_buy: supply.cores_to_buy(question.demand, rebuilds.total(), rates.ungraded),
+    cores_to_buy: supply.cores_to_buy(demand, rebuilds.total(), rates.ungraded),
   }
+}
+
+spec fn shows_rates_of(tally: Tally, shown: SurvivalRates) -> Bool {
+  are_rates_of(tally, shown.good.units, shown.damaged.units, shown.ungraded.units)
+}
+
+// Scrap, and the cores that the workshop has used, are in none of these amounts.
+spec fn shows_rebuilds_of(tally: Tally, shown: Forecast) -> Bool {
+  SurvivalRates { good, damaged, ungraded } = shown.survival_rates
+  ExpectedRebuilds { from_graded, from_ungraded, from_returns, total } = shown.expected_rebuilds
+  waiting = 100 * tally.good.waiting * good.units + 100 * tally.damaged.waiting * damaged.units
+
+  is_rounded(from_graded.units, waiting, 2)
+    and is_rounded(from_ungraded.units, 100 * tally.ungraded * ungraded.units, 1)
+    and is_rounded(from_returns.units, shown.expected_returns.units * ungraded.units, 1)
+    and total.units == from_graded.units + from_ungraded.units + from_returns.units
+}
+
+// A planner who checks the reply's sums finds the demand covered, and no core bought for nothing.
+spec fn buys_just_enough(shown: Forecast) -> Bool {
+  (expected, rate) = (shown.expected_rebuilds.total.units, shown.survival_rates.ungraded.units)
+  bought = shown.cores_to_buy else return rate == 0 and expected < 100 * shown.demand
+
+  bought >= 0
+    and is_covered(shown.demand, expected, bought, rate)
+    and (bought == 0 or not is_covered(shown.demand, expected, bought - 1, rate))
 }
 
 data Pile is Row { status: Status, grade: Grade?, count: Count }

@@ -21,9 +21,35 @@ fn survival(grade: Graded, other: Graded) -> Chance {
   (known.rebuilt * certain + known.tried() / 2) / known.tried()
 }
 
+// Whether a rate is the share of a grade's tried cores that survived, to the nearest millionth.
+pub spec fn is_share_that_survived(rate: Int, grade: Graded) -> Bool {
+  tried = grade.rebuilt + grade.failed
+  -tried <= 2 * (rate * tried - grade.rebuilt * 1_000_000) <= tried
+}
+
+// Whether a rate is the average over every core that was graded, with scrap as 0, rounded down.
+pub spec fn is_average_rate(rate: Int, tally: Tally, good_rate: Int, damaged_rate: Int) -> Bool {
+  good = tally.good.waiting + tally.good.rebuilt + tally.good.failed
+  damaged = tally.damaged.waiting + tally.damaged.rebuilt + tally.damaged.failed
+  graded = good + damaged + tally.scrap
+  0 <= good * good_rate + damaged * damaged_rate - rate * graded < graded
+}
+
+pub spec fn are_rates_of(tally: Tally, good: Int, damaged: Int, ungraded: Int) -> Bool {
+  is_share_that_survived(good, tally.good)
+    and is_share_that_survived(damaged, tally.damaged)
+    and (good == damaged or (has_results(tally.good) and has_results(tally.damaged)))
+    and is_average_rate(ungraded, tally, good, damaged)
+}
+
+spec fn has_results(grade: Graded) -> Bool { grade.rebuilt > 0 or grade.failed > 0 }
+
 // Returns none until the workshop has tried a core, since there's nothing to go by.
 pub fn rates(tally: Tally) -> Rates? {
-  claim (result is none) == (tally.good.tried() + tally.damaged.tried() == 0)
+  claim (result is not none) == (has_results(tally.good) or has_results(tally.damaged))
+  claim if result is some(found) {
+    are_rates_of(tally, found.good, found.damaged, found.ungraded)
+  }
 
   // An ungraded core may turn out to be scrap, and that share of them is never counted on.
   claim if result is some(found) {
@@ -48,11 +74,26 @@ pub data Rebuilds { from_graded: Int, from_ungraded: Int, from_returns: Int }
 
 pub fn Rebuilds.total(self) -> Int { @from_graded + @from_ungraded + @from_returns }
 
+// Whether some hundredths of a part are an exact amount, in hundred-millionths, after `roundings`
+// of up to half a hundredth each.
+pub spec fn is_rounded(hundredths: Int, exact: Int, roundings: Int) -> Bool {
+  -500_000 * roundings <= hundredths * 1_000_000 - exact <= 500_000 * roundings
+}
+
 pub fn rebuilds(tally: Tally, chances: Rates, coming: Hundredths) -> Rebuilds {
   // No part is promised from scrap, or from a core that the workshop has already used.
   claim 0 <= result.from_graded <= 100 * (tally.good.waiting + tally.damaged.waiting)
   claim 0 <= result.from_ungraded <= 100 * tally.ungraded
   claim 0 <= result.from_returns <= coming
+
+  // Every other core counts, at the rate for its kind.
+  claim is_rounded(
+    result.from_graded,
+    100 * tally.good.waiting * chances.good + 100 * tally.damaged.waiting * chances.damaged,
+    2,
+  )
+  claim is_rounded(result.from_ungraded, 100 * tally.ungraded * chances.ungraded, 1)
+  claim is_rounded(result.from_returns, coming * chances.ungraded, 1)
 
   Rebuilds {
     from_graded: survivors(100 * tally.good.waiting, chances.good)
@@ -62,9 +103,11 @@ pub fn rebuilds(tally: Tally, chances: Rates, coming: Hundredths) -> Rebuilds {
   }
 }
 
-// However much more scrap there is, the forecast is no higher.
+// However much more scrap there is, the forecast is no higher, given the same expected returns.
+// That includes grading cores that are already here as scrap.
 pub proof fn scrap_never_helps(tally: Tally, worse: Tally, coming: Hundredths) {
-  require worse == Tally { ..tally, scrap: worse.scrap } and worse.scrap >= tally.scrap
+  require worse == Tally { ..tally, scrap: worse.scrap, ungraded: worse.ungraded }
+  require worse.scrap >= tally.scrap and worse.ungraded <= tally.ungraded
 
   claim if rates(tally) is some(before) and rates(worse) is some(after) {
     rebuilds(worse, after, coming).total() <= rebuilds(tally, before, coming).total()
@@ -78,10 +121,10 @@ pub proof fn scrap_never_helps(tally: Tally, worse: Tally, coming: Hundredths) {
 
     // Scrap only lowers the rate for ungraded cores.
     prove after.ungraded <= before.ungraded
-    fewer_survivors(100 * tally.ungraded, after.ungraded, before.ungraded)
+    fewer_survivors(100 * worse.ungraded, 100 * tally.ungraded, after.ungraded, before.ungraded)
 
     // The cores that are still to come have that rate too.
-    fewer_survivors(coming, after.ungraded, before.ungraded)
+    fewer_survivors(coming, coming, after.ungraded, before.ungraded)
   }
 }
 
@@ -90,14 +133,14 @@ proof fn larger_divisor(amount: Int, small: Int, large: Int) {
   claim amount / large <= amount / small
 }
 
-proof fn fewer_survivors(cores: Hundredths, low: Chance, high: Chance) {
-  require low <= high
-  claim survivors(cores, low) <= survivors(cores, high)
+proof fn fewer_survivors(few: Hundredths, many: Hundredths, low: Chance, high: Chance) {
+  require few <= many and low <= high
+  claim survivors(few, low) <= survivors(many, high)
 }
 
 // Whether the expected parts and those from the bought cores reach the demand, to the nearest
 // hundredth of a part.
-spec fn is_covered(demand: Int, expected: Int, bought: Int, chance: Int) -> Bool {
+pub spec fn is_covered(demand: Int, expected: Int, bought: Int, chance: Int) -> Bool {
   expected * 10_000 + bought * chance + 5_000 >= demand * 1_000_000
 }
 
