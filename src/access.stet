@@ -23,6 +23,11 @@ pub const lowest_staff_rank = Int(Role.clerk)
 // Staff have different jobs and not ranks, but an admin may do any of them.
 fn Role.may_work_as(self, job: Role) -> Bool { self == job or self == :admin }
 
+// Each `admit` below claims just who is let in, without using `may_work_as`.
+spec fn is_own_job_or_admin(rank: Int, job: Role) -> Bool {
+  rank == Int(job) or rank == Int(Role.admin)
+}
+
 fn require_job(staff: Staff<Text>, job: Role) {
   if not Role.all[staff.role].may_work_as(job) { fail error.forbidden() }
 }
@@ -36,6 +41,8 @@ pub check Dealer { caller: SignedIn<Text> }
 pub Dealer is verbs.Caller<Text> {
   checks = ["dealer"]
   fn admit(take by: SignedIn<Text>, _given: (), edit _tx: verbs.NoDatabase) -> Dealer {
+    claim succeeds == (by.role == Int(Role.dealer))
+
     if Role.all[by.role] != :dealer { fail error.forbidden() }
     Dealer { caller: by }
   }
@@ -46,46 +53,56 @@ pub check Admin { staff: Staff<Text> }
 pub Admin is verbs.Caller<Text> {
   checks = roles_refused(:admin)
   fn admit(take by: Staff<Text>, _given: (), edit _tx: verbs.NoDatabase) -> Admin {
+    claim succeeds == (by.role == Int(Role.admin))
+
     require_job(by, :admin)
     Admin { staff: by }
   }
 }
 
-pub check Clerk { pub staff: Staff<Text> }
+pub check Clerk { pub readonly staff: Staff<Text> }
 
 pub Clerk is verbs.Caller<Text> {
   checks = roles_refused(:clerk)
   fn admit(take by: Staff<Text>, _given: (), edit _tx: verbs.NoDatabase) -> Clerk {
+    claim succeeds == is_own_job_or_admin(by.role, :clerk)
+
     require_job(by, :clerk)
     Clerk { staff: by }
   }
 }
 
-pub check Inspector { pub staff: Staff<Text> }
+pub check Inspector { pub readonly staff: Staff<Text> }
 
 pub Inspector is verbs.Caller<Text> {
   checks = roles_refused(:inspector)
   fn admit(take by: Staff<Text>, _given: (), edit _tx: verbs.NoDatabase) -> Inspector {
+    claim succeeds == is_own_job_or_admin(by.role, :inspector)
+
     require_job(by, :inspector)
     Inspector { staff: by }
   }
 }
 
-pub check Workshop { pub staff: Staff<Text> }
+pub check Workshop { pub readonly staff: Staff<Text> }
 
 pub Workshop is verbs.Caller<Text> {
   checks = roles_refused(:workshop)
   fn admit(take by: Staff<Text>, _given: (), edit _tx: verbs.NoDatabase) -> Workshop {
+    claim succeeds == is_own_job_or_admin(by.role, :workshop)
+
     require_job(by, :workshop)
     Workshop { staff: by }
   }
 }
 
-pub check Planner { pub staff: Staff<Text> }
+pub check Planner { pub readonly staff: Staff<Text> }
 
 pub Planner is verbs.Caller<Text> {
   checks = roles_refused(:planner)
   fn admit(take by: Staff<Text>, _given: (), edit _tx: verbs.NoDatabase) -> Planner {
+    claim succeeds == is_own_job_or_admin(by.role, :planner)
+
     require_job(by, :planner)
     Planner { staff: by }
   }
