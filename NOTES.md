@@ -7,6 +7,7 @@
 - **Is the dealer the buyer?** Here it is. A deposit belongs to the dealer who paid it, and only that dealer's cores can settle it.
 - **Who pays the refund?** The service records what is owed. It moves no money.
 - **How is a mistake corrected?** The spec doesn't say, so a deposit, an arrival, a grade and a workshop result are final once they're recorded.
+- **May a dealer tell how much business there is?** Here they can. Ids are counted across all dealers, so the gaps in a dealer's own show how many other deposits and cores there are, though not whose they are or what they hold.
 
 ## Rules that must always hold
 1. A core settles at most one deposit, and no deposit is refunded twice.

@@ -9,6 +9,7 @@ import server/access_test { Customer }
 import server/db { Db, Schema }
 import server/scenarios { Reply, TestClient, anonymous, as_user, kill, start, wait }
 import server/test_db
+import server/two_worlds
 
 with scenarios
 
@@ -728,6 +729,91 @@ test "each route keeps dealers apart" {
     [:shared("GET /families"), :shared("GET /parts")],
     read_rows: test_db.rows,
   )
+}
+
+// Bo has an open deposit, a core with none, and a return on the way, which Ann's could be mixed
+// with.
+fn add_outsider() -> Person {
+  bo = add_person("bo", "dealer")
+  _ = sell(bo, "open", "2027-02-10")
+  _ = graded_core(bo, "waiting", "good", "2027-01-15")
+  _ = register(bo, "coming")
+  bo
+}
+
+// Sells a part, and takes its core back as far as the inspection.
+fn trade(dealer: Person, reference: Str, grade: Str, part_number: Str, paid_cents: Int) -> Reply {
+  _ = sell(dealer, reference, part_number: part_number, paid_cents: paid_cents)
+  inspect(send_back(dealer, reference, "2027-02-15", part_number).int_at("id"), grade)
+}
+
+test "a dealer can't tell that another has any records" {
+  set_time_limit(5m)
+  two_worlds.run(
+    with_server,
+    worlds => {
+      (ann, bo) = (open_business().ann, add_outsider())
+      _ = worlds.secretly(owner: ann.client, outsiders: [bo.client, anonymous()], () => {
+        _ = register(ann, "on the way")
+        trade(ann, "secret", "good", "P-100", 12_345)
+      })
+
+      worlds.also_get(["/cores?limit=1", "/deposits?limit=1", "/cores?settled_on=2027-03-01"])
+    },
+
+    // Ids are counted across dealers, so a new core's id shows how many others there are
+    // (NOTES.md).
+    except: ["POST /cores"],
+  )
+}
+
+test "a dealer's own returns and sales don't show what another's records hold" {
+  set_time_limit(5m)
+  two_worlds.run(with_server, worlds => {
+    (ann, bo) = (open_business().ann, add_outsider())
+    _ = worlds.secretly_either(
+      owner: ann.client,
+      outsiders: [bo.client, anonymous()],
+      () => trade(ann, "secret", "good", "P-100", 12_345),
+      () => trade(ann, "another", "scrap", "M-7", 999),
+    )
+
+    expect register(bo, "secret").status() == 201 and sell(bo, "secret").status() == 201
+  })
+}
+
+test "a dealer who uses another's idempotency key doesn't get their reply" {
+  with_server(() => {
+    for dealer in [open_business().ann, add_person("bo", "dealer")] {
+      keyed = Person { ..dealer, client: dealer.client.with_header("idempotency-key", "k") }
+      first = register(keyed, "r1")
+      expect first.int_at("dealer_id") == dealer.id and register(keyed, "r1").body == first.body
+    }
+  })
+}
+
+// The access test can't try these routes in this way, since each works only once.
+test "a dealer can't date, grade or rebuild their own core, even when that's its next step" {
+  with_server(() => {
+    ann = open_business().ann
+    _ = sell(ann, "a")
+    core = register(ann, "r1").int_at("id")
+    for (step, body) in [
+      ("arrival", `{"arrived_on":"2027-02-01"}`),
+      ("inspection", `{"grade":"good"}`),
+      ("rebuild", `{"survived":true}`),
+    ] {
+      rows = test_db.rows("select * from core")
+      expect ann.client.post("/cores/{core}/{step}", body).status() == 403
+      expect test_db.rows("select * from core") == rows
+      expect admin().post("/cores/{core}/{step}", body).status() == 200
+    }
+
+    for field in [`"arrived_on":"2027-02-01"`, `"grade":"good"`, `"dealer_id":1`] {
+      body = "\{\"reference\":\"r2\",\"part_number\":\"P-100\",{field}}"
+      expect ann.client.post("/cores", body).status() == 400
+    }
+  })
 }
 
 // ## What the database refuses

@@ -49,6 +49,8 @@ with running():
     core = timed("POST", "/cores", {"reference": "last", "part_number": "P-100"}, token)["id"]
     refusal = call("POST", "/cores", {"reference": "more", "part_number": "P-100"}, token, status=409)
     assert refusal["code"] == "too_many_returns"
+    _, other_token = add_dealer("bo")  # The limit is each dealer's own.
+    call("POST", "/cores", {"reference": "more", "part_number": "P-100"}, other_token)
 
     deposit = timed("POST", f"/cores/{core}/arrival", {})["deposit_id"]
     assert timed("GET", f"/deposits/{deposit}")["expires_on"] == days_ago(299 - 365)
