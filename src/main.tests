@@ -964,6 +964,82 @@ test "whatever fails during an inspection, a retry leaves one refund" {
   })
 }
 
+test "whatever fails while a late deposit settles its core, a retry leaves one of each" {
+  set_time_limit(5m)
+  with_server(() => {
+    ann = open_business().ann
+    for reference in ["r1", "r2"] { _ = graded_core(ann, reference, "good") }
+    clerk = admin().with_header("idempotency-key", "k")
+    sale = json.object()
+      .put("dealer_id", ann.id)
+      .put("reference", "a")
+      .put("part_number", "P-100")
+      .put("paid_cents", 700)
+      .put("sold_on", "2027-01-01")
+      .finish()
+
+    _ = simulate(() => clerk.post("/deposits", sale))
+    expect clerk.post("/deposits", sale).text_at("status") == "settled"
+    expect test_db.rows("select count(*) from deposit") == [[some("1")]]
+    expect test_db.rows("select refund_cents from core order by id") == [[some("700")], [none]]
+  })
+}
+
+// ## Races
+
+// Sends two requests at the same time, and returns their statuses.
+fn at_once(first: concurrent fn() -> Reply, second: concurrent fn() -> Reply) -> List<Int> {
+  simulate(only: [], () => {
+    tasks.map_index(2, i => if i == 0 { first().status() } else { second().status() })
+  })
+}
+
+test "a return is either withdrawn or booked in, when both are tried at the same time" {
+  with_server(() => {
+    ann = open_business().ann
+    deposit = sell(ann, "a").int_at("id")
+    core = register(ann, "r1").int_at("id")
+
+    statuses = at_once(() => ann.client.delete("/cores/{core}"), () => receive(core, "2027-02-01"))
+    status = admin().get("/deposits/{deposit}").text_at("status")
+    expect (statuses == [204, 404] and status == "open")
+      or (statuses == [409, 200] and status == "matched")
+  })
+}
+
+test "of two cores that arrive at the same time, one gets the last deposit" {
+  with_server(() => {
+    ann = open_business().ann
+    deposit = sell(ann, "a").int_at("id")
+    ids = ["r1", "r2"].map(reference => register(ann, reference).int_at("id"))
+
+    expect at_once(() => receive(ids[0], "2027-02-01"), () => receive(ids[1], "2027-02-02"))
+      == [200, 200]
+    expect ids.filter_map(id => deposit_of(admin().get("/cores/{id}"))) == [deposit]
+  })
+}
+
+test "a core that's graded just as its deposit is recorded is refunded" {
+  with_server(() => {
+    ann = open_business().ann
+    core = send_back(ann, "r1", "2027-02-01").int_at("id")
+
+    expect at_once(() => sell(ann, "a"), () => inspect(core, "damaged")) == [201, 200]
+    expect admin().get("/cores/{core}").int_at("refund_cents") == 20_000
+  })
+}
+
+test "of two workshop results at the same time, the one that's accepted is kept" {
+  with_server(() => {
+    core = graded_core(open_business().ann, "r1", "good")
+
+    statuses = at_once(() => rebuild(core, true), () => rebuild(core, false))
+    expect statuses.sorted() == [200, 409]
+    expect admin().get("/cores/{core}").text_at("status")
+      == if statuses[0] == 200 { "rebuilt" } else { "failed" }
+  })
+}
+
 // ## Against a model
 
 type Verdict = good | damaged | scrap
