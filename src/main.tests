@@ -7,6 +7,8 @@ import tasks
 import time { Date }
 import server/access_test { Customer }
 import server/db { Db, Schema }
+import server/db_rules
+import server/request_search
 import server/scenarios { Reply, TestClient, anonymous, as_user, kill, start, wait }
 import server/test_db
 import server/two_worlds
@@ -1038,6 +1040,78 @@ test "of two workshop results at the same time, the one that's accepted is kept"
     expect admin().get("/cores/{core}").text_at("status")
       == if statuses[0] == 200 { "rebuilt" } else { "failed" }
   })
+}
+
+// ## Searching for a request that breaks a rule
+
+// These would slow every write, so only this search has them. A route that breaks one gets a 500.
+const audit_rules: List<db.Step> = [
+  db_rules.always(
+    "audit_no_core_waits",
+    "core",
+    """
+      deposit_id is not null or not exists (
+        select 1 from deposit
+        where deposit.dealer_id = core.dealer_id and deposit.family_id = core.family_id
+          and core.arrived_on between deposit.sold_on and deposit.expires_on
+          and not exists (select 1 from core other where other.deposit_id = deposit.id))
+      """,
+  ),
+  db_rules.on_update(
+    "audit_nearest_expiry",
+    "core",
+    """
+      old.deposit_id is not null or not exists (
+        select 1 from deposit taken, deposit free
+        where taken.id = new.deposit_id
+          and free.dealer_id = new.dealer_id and free.family_id = new.family_id
+          and new.arrived_on between free.sold_on and free.expires_on
+          and (free.expires_on, free.id) < (taken.expires_on, taken.id)
+          and not exists (select 1 from core where core.deposit_id = free.id))
+      """,
+  ),
+  db_rules.always(
+    "audit_refund_follows_terms",
+    "core",
+    """
+      refund_cents is null or refund_cents = (
+        select paid_cents * case core.grade
+          when 'good' then 100
+          when 'damaged' then damaged_refund_percent
+          else scrap_refund_percent end / 100
+        from deposit where deposit.id = core.deposit_id)
+      """,
+  ),
+]
+
+fn with_audit(scene: fn()) {
+  test_db.run(main, database.Migrations.steps + audit_rules, () => {
+    pumps = add_family(admin(), "Pumps").int_at("id")
+    _ = add_part(admin(), "P-100", pumps)
+    set_terms(pumps, 90, 50, 20)
+    scene()
+  })
+}
+
+// Leaves deposits that compete, and a core at each step, for the admin and the dealer to go on
+// with.
+fn set_up_trade(name: Str) -> Customer {
+  dealer = add_person(name, "dealer")
+  for day in ["2027-03-20", "2027-03-05", "2027-03-10"] { _ = sell(dealer, day, "2027-01-01", day) }
+  _ = rebuild(graded_core(dealer, "rebuilt", "damaged"), true)
+  _ = graded_core(dealer, "graded", "good", "2026-12-01")
+  _ = send_back(dealer, "arrived", "2027-02-01")
+  for i in 0..2 { _ = register(dealer, "on the way {i}") }
+  Customer { people: [admin(), dealer.client] }
+}
+
+// All 128 seeds take nine minutes.
+type FewSeeds = request_search.Seed where it < 8
+
+// This finds each route by itself, including any that's added later.
+test "no request breaks a rule, or gets a 500" (seed: FewSeeds) {
+  set_time_limit(5m)
+  request_search.run(with_audit, seed, set_up_trade)
 }
 
 // ## Against a model
