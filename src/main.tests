@@ -269,7 +269,7 @@ test "a core takes its own dealer's deposit that's nearest expiry, from any part
 test "a core arrives once, and is matched as the part that it really is" {
   with_server(() => {
     ann = open_business().ann
-    _ = sell(ann, "pump")
+    pump = sell(ann, "pump").int_at("id")
     motor = sell(ann, "motor", part_number: "M-7").int_at("id")
     core = register(ann, "r1").int_at("id")
     expect receive(core, "2027-03-02").status() == 400
@@ -279,6 +279,11 @@ test "a core arrives once, and is matched as the part that it really is" {
     expect deposit_of(arrived) == motor and arrived.text_at("arrived_on") == "2027-03-01"
     expect receive(core, "2027-02-01").status() == 409
     expect ann.client.delete("/cores/{core}").status() == 409
+
+    other = register(ann, "r2").int_at("id")
+    expect admin().post("/cores/{other}/arrival", `{"part_number":"X-1"}`).status() == 400
+    corrected = admin().post("/cores/{other}/arrival", `{"part_number":"P-200"}`)
+    expect corrected.text_at("part_number") == "P-200" and deposit_of(corrected) == pump
   })
 }
 
@@ -553,6 +558,35 @@ test "a deposit that lapsed only counts against the delays up to its expiry" {
     expect forecast(pumps, "demand=1").json_at("expected_returns") == "1.00"
     _ = sell(ann, "lapsed after ten days", "2026-06-01", "2026-06-11")
     expect forecast(pumps, "demand=1").json_at("expected_returns") == "0.50"
+  })
+}
+
+test "a core is expected up to its deposit's last day, even if that's tomorrow" {
+  with_server(() => {
+    Business { pumps, ann, .. } = open_business()
+    add_history(ann)
+    _ = sell(ann, "ends today", "2027-02-20", "2027-03-01")
+    expect forecast(pumps, "demand=1").json_at("expected_returns") == "0.00"
+    _ = sell(ann, "ends tomorrow", "2027-02-20", "2027-03-02")
+    expect forecast(pumps, "demand=1").json_at("expected_returns") == "0.80"
+  })
+}
+
+test "a forecast doesn't depend on any other family" {
+  with_server(() => {
+    Business { pumps, motors, ann } = open_business()
+    _ = sell(ann, "old motor", "2026-01-01", part_number: "M-7")
+    motor = inspect(send_back(ann, "old motor", "2026-01-21", "M-7").int_at("id"), "good")
+    _ = rebuild(motor.int_at("id"), true)
+    _ = sell(ann, "new motor", "2027-03-01", part_number: "M-7")
+    alone = forecast(motors, "demand=5")
+    expect alone.json_at("expected_returns") == "1.00" and alone.int_at("cores_to_buy") == 4
+    expect forecast(pumps, "demand=5").text_at("code") == "no_history"
+
+    add_history(ann)
+    _ = sell(ann, "new pump", "2027-03-01")
+    expect forecast(motors, "demand=5").body == alone.body
+    expect forecast(pumps, "demand=5").json_at("expected_returns") == "0.80"
   })
 }
 
