@@ -3,6 +3,7 @@
 ## Open questions about the spec
 - **What does a poor core earn?** The spec only caps the refund. Here a good core earns the whole deposit, and each family's terms say what percentage a damaged or a scrap one earns.
 - **Does a scrap core use up a deposit?** Here it does, even if it earns nothing: the spec matches "each core", and reopening the deposit would make other cores' matches depend on when the inspection happened.
+- **Does a scrap core's delay count as history?** Here it does, since the forecast estimates all returns and then takes off the share that is scrap. The core itself is never counted as a rebuild, but its return can raise what's expected of the deposits that are still open.
 - **Should backdated paperwork undo a match?** Here it doesn't. If an earlier arrival or sale is recorded late, it only gets what's still unmatched, even where swapping two matches would have refunded one more core. So import history in order of date.
 - **Is the dealer the buyer?** Here it is. A deposit belongs to the dealer who paid it, and only that dealer's cores can settle it.
 - **Who pays the refund?** The service records what is owed. It moves no money.
@@ -17,6 +18,8 @@
 5. A scrap core is never rebuilt, and never counts toward a forecast.
 6. A planner is told to buy enough cores to cover the demand, and no more.
 7. A dealer never sees or changes another dealer's records, and never dates or grades a core.
+8. No core is left waiting beside a free deposit that it was in time for.
+9. A deposit, an arrival, a match, a grade, a refund and a workshop result are final.
 
 ## Other rules
 - Dates are days in UTC, from 1970 on. A sale or an arrival is dated today unless a date is sent, which may be in the past but not the future.

@@ -62,13 +62,28 @@ Each account has one role. An admin can also do any staff job. Dealers see only 
 - `cores_to_buy` covers the rest of the demand at the ungraded rate. It's null if that rate is zero, since no number would do.
 
 ## How sure it is
-**Proved,** of the functions that decide:
-- Of the cores and deposits that are put up for matching, a core only takes a deposit that it arrived in time for, and no two take the same one. If one is still open for it, it gets one, and none of the others that are open for it expires sooner.
-- A refund is never negative or more than was paid. A good core earns all of it, and another earns its percentage, rounded down to a cent.
-- No more returns are expected than there are open deposits.
-- No more rebuilds are expected from graded cores than there are good and damaged ones waiting, and more scrap never raises the expected rebuilds.
-- For a given expectation and survival rate, the cores to buy cover the demand to the nearest hundredth of a part, and one fewer wouldn't.
+**Proved,** for the calls that return. No proof sees what a SQL statement does, so each says where it stops.
+- **Matching.** Of the cores and deposits that are put up for matching, a core only takes a deposit that it arrived in time for, and no two take the same one. If any is still open for it, it gets the one nearest expiry, and the first of a tie. So none is left free while a core that was in time for it goes without. Finding those rows, and saving the matches, isn't proved.
+- **Refunds.** A refund is never negative or more than was paid. A good core earns all of it, and another earns its percentage, rounded down to a cent. Saving a deposit's terms, reading them back and saving the refund are only tested.
+- **The forecast's reply,** given the counts of a family's cores and the expected returns. Counting the cores is only tested.
+  - A grade's survival rate is the share of its tried cores that survived, to the nearest millionth, or the other grade's if it has none. The ungraded rate is their average over all graded cores, with scrap as zero.
+  - The expected rebuilds are those rates applied to the good and damaged cores that are waiting, the ungraded ones and the expected returns, to within a hundredth of a part each. The total is their sum.
+  - By the reply's own total and ungraded rate, the cores to buy cover the demand to the nearest hundredth of a part, and one fewer wouldn't. It's null only if no number would do.
+  - For the same expected returns, more scrap never raises the expected rebuilds, and nor does grading a core as scrap.
+- **Expected returns** are no more than the open deposits in the history that's given. That's only a limit, so the estimate itself, and reading the history, are only tested.
+- **Jobs.** The check for each staff job lets in that role and the admin, and nobody else. The check for a dealer lets in only dealers. Signing in, and which check each route has, are only tested.
 
-**Checked by the database** on every write: a core has at most one deposit and a deposit one core, of the same dealer and family; the core arrived in time; the refund is no more than was paid; scrap is never rebuilt; and a deposit, a match, a grade and a refund are never altered.
+**Checked by the database** at run time, whoever writes:
+- A core has at most one deposit and a deposit one core, of the same dealer and family, and the core arrived in time.
+- The refund is no more than was paid, and scrap is never rebuilt.
+- A deposit, a core's dealer, an arrival, a match, a grade, a refund with its date, and a workshop result are never altered. Neither a deposit nor a core that has arrived is deleted.
+- No new deposit or arrival leaves a core waiting beside a free deposit that it was in time for. This doesn't cover a core that's inserted as already arrived, which no route does, so an import has to match its own.
 
-**Only tested:** finding the rows that those functions are given, and saving their answers; that a late inspection changes nothing; the values of the estimates; roles, and keeping dealers apart; and races, crashes and retries. The scripts in test/ need Python 3 and `psql`. They race two copies of the server, and run one on 200,000 deposits.
+**Only tested,** besides what's named above:
+- That the stored match is the one nearest expiry, and that a late inspection changes nothing. Matches, refunds and forecasts are each compared with a plain model.
+- That no request gets a 500. A search sends generated requests to each route, on a database that also checks each match's expiry and each refund's amount.
+- That dealers are kept apart, and that no reply to one depends on another's records, apart from the gaps in ids (see NOTES.md).
+- The lists' filters and pages.
+- Crashes and retries during a sale or an inspection, and races, in as few as 8 orders each.
+
+The scripts in test/ need Python 3 and `psql`. They race two copies of the server, and run one on 200,000 deposits.
