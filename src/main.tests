@@ -602,6 +602,31 @@ test "a forecast doesn't guess where history can't say" {
   })
 }
 
+// The same number of parts is sold each day, and the cores that come back all take as long.
+data Routine { sold: Int, returned: Int, delay: Int, return_days: Int }
+
+// Records a routine from `days_ago` through today, in order of date.
+fn add_routine(business: Business, routine: Routine, days_ago: Int) {
+  set_terms(business.pumps, routine.return_days, 50, 0)
+  _ = rebuild(graded_core(business.ann, "with no deposit", "good", "2026-01-01"), true)
+  for day in -days_ago..=0 {
+    for i in 0..routine.sold { _ = sell(business.ann, "{day} {i}", day_at(day)) }
+    if day - routine.delay < -days_ago { continue }
+    for i in 0..routine.returned { _ = send_back(business.ann, "{day} {i}", day_at(day)) }
+  }
+}
+
+test "a dealer who keeps one core in five isn't expected to send them all back" {
+  with_server(() => {
+    business = open_business()
+    add_routine(business, Routine { sold: 5, returned: 4, delay: 3, return_days: 90 }, 30)
+
+    // Twelve will come in the next three days, whether or not the sales go on.
+    expected = number_at(forecast(business.pumps, "demand=1&days=3"), "expected_returns")
+    expect 12.0 <= expected <= 14.0
+  })
+}
+
 // ## Lists
 
 // Follows a list to its last page, and returns each item's JSON. `query` is empty or ends with &.
