@@ -627,6 +627,32 @@ test "a dealer who keeps one core in five isn't expected to send them all back" 
   })
 }
 
+type Few = Int where 1 <= it <= 4
+type SpareDays = Int where 0 <= it <= 10
+
+// The models below take a core's delay from its match, as the code does. This knows the real one.
+test "a steady dealer's cores are all expected, and no faster than parts are sold" (
+  counts: (Few, Few),
+  delay: Few,
+  spare_terms: SpareDays,
+  spare_history: SpareDays,
+) {
+  set_time_limit(5m)
+  (returned, sold) = (min(counts.0, counts.1), max(counts.0, counts.1))
+  with_server(() => {
+    business = open_business()
+    routine = Routine { sold, returned, delay, return_days: delay + spare_terms }
+    add_routine(business, routine, delay + spare_history)
+
+    for days in 0..=routine.return_days {
+      expected = number_at(forecast(business.pumps, "demand=1&days={days}"), "expected_returns")
+      on_the_way = returned * min(days, delay)
+      expect F64(on_the_way) <= expected <= F64(sold * days)
+      if returned == sold { expect expected == F64(on_the_way) }
+    }
+  })
+}
+
 // ## Lists
 
 // Follows a list to its last page, and returns each item's JSON. `query` is empty or ends with &.
