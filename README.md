@@ -56,7 +56,7 @@ Each account has one role. An admin can also do any staff job. Dealers see only 
 ## The forecast
 `demand` is how many parts the planner needs rebuilt, beyond those already on the shelf.
 
-- `expected_returns` is how many open deposits should have their cores back within `days`. It's a Kaplan-Meier estimate from the family's past delays, so cores that are still out or never came count too.
+- `expected_returns` is how many open deposits should have their cores back within `days`. It goes by the family's past delays, in a Kaplan-Meier estimate, so cores that are still out or never came count too. It's the lower of two numbers: what the open deposits should give at their ages, and what all sales should give at the rate that sales have really given cores. It can still be far too high once a family's sales stop (see NOTES.md).
 - `survival_rates` are the workshop's results for each grade. The rate for an ungraded core also allows for the share that turn out to be scrap.
 - `expected_rebuilds` applies those rates to the graded cores, the ungraded ones and the expected returns.
 - `cores_to_buy` covers the rest of the demand at the ungraded rate. It's null if that rate is zero, since no number would do.
@@ -80,7 +80,7 @@ Each account has one role. An admin can also do any staff job. Dealers see only 
 - No new deposit or arrival leaves a core waiting beside a free deposit that it was in time for. This doesn't cover a core that's inserted as already arrived, which no route does, so an import has to match its own.
 
 **Only tested,** besides what's named above:
-- That the stored match is the one nearest expiry, and that a late inspection changes nothing. Matches, refunds and forecasts are each compared with a plain model.
+- That the stored match is the one nearest expiry, and that a late inspection changes nothing. Matches, refunds and forecasts are each compared with a plain model, and expected returns with steady businesses whose real returns are known.
 - That no request gets a 500. A search sends generated requests to each route, on a database that also checks each match's expiry and each refund's amount.
 - That dealers are kept apart, and that no reply to one depends on another's records, apart from the gaps in ids (see NOTES.md).
 - The lists' filters and pages.

@@ -1,7 +1,7 @@
 // How many open deposits will have their cores back soon, going by how long past ones took.
 //
-// This is the Kaplan-Meier estimate. A plain average of past delays would be too hopeful, since it
-// leaves out the cores that are still out and those that never came.
+// The delays are a Kaplan-Meier estimate. A plain average would be too hopeful, since it leaves out
+// the cores that are still out and those that never came.
 import sql { Row }
 import ./amounts { Chance, Count, certain }
 
@@ -12,6 +12,13 @@ pub data Cohort is Row {
   is_returned: Bool,
   days_left: Size,  // Until the expiry. It's 0 once that has passed.
 } where @count > 0
+
+// Sales of the same age, whether or not their deposits have been matched.
+pub data Sales is Row {
+  count: Count,
+  days_open: Size,  // From the sale to the expiry or to today, whichever is first.
+  days_left: Size,
+}
 
 // For each number of days after a sale, returns the share of cores that are still out at its end.
 fn still_out_by_day(history: [Cohort]) -> List<F64> {
@@ -42,9 +49,8 @@ fn chance_of_return(cohort: Cohort, still_out: [F64], days_ahead: Size) -> Chanc
     else panic("this cohort is still out, so its share isn't 0")
 }
 
-// Returns how many cores should arrive in the next `days_ahead` days, in hundredths.
-pub fn expected_returns(history: [Cohort], days_ahead: Size) -> Int {
-  // Nothing is expected for a deposit that has expired or has its core, nor two cores for any.
+// Gives each open deposit the chance that others had once they'd been out as long.
+fn returns_by_deposits(history: [Cohort], days_ahead: Size) -> Int {
   claim 0 <= result <= 100 * history.sum(cohort => open_count(cohort))
 
   still_out = still_out_by_day(history)
@@ -56,6 +62,41 @@ pub fn expected_returns(history: [Cohort], days_ahead: Size) -> Int {
   }
 
   (millionths * 100 + certain / 2) / certain
+}
+
+// Spreads every sale over the delays, and scales that to the number of cores that really came.
+fn returns_by_sales(history: [Cohort], sales: [Sales], days_ahead: Size) -> Size {
+  still_out = still_out_by_day(history)
+  var due_so_far = 0.0, due_ahead = 0.0
+  for sold in sales {
+    share_due = share_back_by(still_out, sold.days_open)
+    last_day = sold.days_open + min(days_ahead, sold.days_left)
+    due_so_far += F64(sold.count) * share_due
+    due_ahead += F64(sold.count) * (share_back_by(still_out, last_day) - share_due)
+  }
+
+  if due_so_far == 0.0 { return 0 }
+
+  returned = history.sum(cohort => if cohort.is_returned { cohort.count } else { 0 })
+  (100.0 * F64(returned) * due_ahead / due_so_far).round().to_int(0, Size.largest())
+    else panic("the share that's back only grows")
+}
+
+fn share_back_by(still_out: [F64], day: Int) -> F64 {
+  1.0 - still_out[min(day, still_out.size - 1)]
+}
+
+// Returns how many cores should arrive in the next `days_ahead` days, in hundredths. `history` and
+// `sales` describe the same deposits.
+//
+// The open deposits alone promise too much of a dealer who keeps some cores. Each core takes the
+// deposit nearest expiry, so the oldest are all matched, and those that never will be pile up as
+// if their cores were about to come. The sales alone don't know which cores are already here.
+pub fn expected_returns(history: [Cohort], sales: [Sales], days_ahead: Size) -> Int {
+  // Nothing is expected for a deposit that has expired or has its core, nor two cores for any.
+  claim 0 <= result <= 100 * history.sum(cohort => open_count(cohort))
+
+  min(returns_by_deposits(history, days_ahead), returns_by_sales(history, sales, days_ahead))
 }
 
 spec fn open_count(cohort: Cohort) -> Int {

@@ -12,30 +12,52 @@ const past: List<Cohort> = [returned(5, 10), returned(3, 40), out(2, 90, 0)]
 test "new sales come back as past ones did" {
   history = past + [out(10, 0, 90)]
   for (days_ahead, hundredths) in [(9, 0), (10, 500), (39, 500), (40, 800), (3650, 800)] {
-    expect expected_returns(history, days_ahead) == hundredths
+    expect returns_by_deposits(history, days_ahead) == hundredths
   }
 }
 
 test "a core that's already late is compared with those that were as late" {
-  expect expected_returns(past + [out(10, 20, 70)], 90) == 600
+  expect returns_by_deposits(past + [out(10, 20, 70)], 90) == 600
 }
 
 test "no return is expected after a deposit expires" {
-  expect expected_returns(past + [out(10, 0, 39)], 90) == 500
+  expect returns_by_deposits(past + [out(10, 0, 39)], 90) == 500
 }
 
 test "cores that are still out count against the delays that they've passed" {
   // Five of twenty came back on day 10, so 2.5 of the new ten should.
-  expect expected_returns(past + [out(10, 11, 1), out(10, 0, 90)], 10) == 250
+  expect returns_by_deposits(past + [out(10, 11, 1), out(10, 0, 90)], 10) == 250
 }
 
 test "with no past returns, none are expected" {
-  expect expected_returns([], 90) == 0
-  expect expected_returns([out(10, 5, 85)], 90) == 0
+  expect returns_by_deposits([], 90) == 0
+  expect returns_by_deposits([out(10, 5, 85)], 90) == 0
+  expect expected_returns([], [], 90) == 0
+  expect expected_returns([out(10, 5, 85)], [sold(10, 5, 85)], 90) == 0
+}
+
+fn sold(count: Count, days_open: Size, days_left: Size) -> Sales {
+  Sales { count, days_open, days_left }
+}
+
+test "new sales count for as many cores as past sales really gave" {
+  history = [returned(2, 10), out(1, 90, 0), out(6, 0, 90)]
+  sales = [sold(3, 90, 0), sold(6, 0, 90)]
+  expect returns_by_sales(history, sales, 9) == 0
+  expect returns_by_sales(history, sales, 10) == 400
+}
+
+test "the lower of the two estimates is used" {
+  // Ten sales are 20 days old, when a quarter of all cores were back. By day 40, 70% are.
+  sales = [sold(10, 90, 0), sold(10, 20, 70)]
+  expect expected_returns(past + [out(10, 20, 70)], sales, 90) == 379
+
+  // Here their cores are all back already.
+  expect expected_returns(past + [returned(10, 10)], sales, 90) == 0
 }
 
 type Few = Int where 1 <= it <= 9
-type Sales = List<(Few, Few, Bool, Few)> where it.size <= 8
+type Cohorts = List<(Few, Few, Bool, Few)> where it.size <= 8
 
 // Follows each open deposit a day at a time, asking what share of its peers came back on that day.
 fn slow_returns(history: [Cohort], days_ahead: Int) -> F64 {
@@ -56,13 +78,13 @@ fn slow_returns(history: [Cohort], days_ahead: Int) -> F64 {
   total
 }
 
-test "the estimate agrees with a day-by-day count" (sales: Sales, days_ahead: Few) {
-  history = sales.map(((count, days, is_returned, left)) => {
+test "the estimate agrees with a day-by-day count" (cohorts: Cohorts, days_ahead: Few) {
+  history = cohorts.map(((count, days, is_returned, left)) => {
     Cohort { count, days_out: days - 1, is_returned, days_left: left - 1 }
   })
 
   // Rounding to a hundredth costs a half, and each of up to 72 chances is rounded to a millionth.
   expect (
-    F64(expected_returns(history, days_ahead)) - 100.0 * slow_returns(history, days_ahead)
+    F64(returns_by_deposits(history, days_ahead)) - 100.0 * slow_returns(history, days_ahead)
   ).abs() <= 0.504
 }

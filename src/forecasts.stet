@@ -9,7 +9,7 @@ import server/verbs { Verbs }
 import ./access { Planner }
 import ./amounts { Count, Hundredths }
 import ./catalog { Family }
-import ./delays { Cohort }
+import ./delays { Cohort, Sales }
 import ./inputs
 import ./refunds { Grade }
 import ./returns { Status }
@@ -52,7 +52,8 @@ fn forecast(planner: Planner, edit tx: Tx, id: Int, question: Question) -> Forec
     else fail error.conflict("The workshop has no results for this family yet.", code: "no_history")
 
   today = inputs.today()
-  coming = delays.expected_returns(read_history(edit tx, planner, id, today), question.days)
+  history = read_history(edit tx, planner, id, today)
+  coming = delays.expected_returns(history, read_sales(edit tx, planner, id, today), question.days)
   through = today.plus_days(question.days) else panic("days is at most a century")
   plan(question.demand, through, tally, rates, coming)
 }
@@ -157,5 +158,15 @@ fn read_history(edit tx: Tx, planner: Planner, family_id: Int, today: Date) -> L
         on core.deposit_id = deposit.id and core.family_id = deposit.family_id
     where deposit.family_id = {family_id} and deposit.sold_on <= {today}
     group by days_out, is_returned, days_left
+    """)
+}
+
+fn read_sales(edit tx: Tx, planner: Planner, family_id: Int, today: Date) -> List<Sales> {
+  tx.all<Sales>("""
+    select count(*) as count, least(expires_on, {today}) - sold_on as days_open,
+      greatest(expires_on - {today}::date, 0) as days_left
+    from {access.all_deposits(planner.staff)}
+    where family_id = {family_id} and sold_on <= {today}
+    group by days_open, days_left
     """)
 }

@@ -1376,7 +1376,7 @@ fn share_back_on(day: Int, sold: [ListedDeposit], returned: [ListedCore]) -> F64
   F64(back) / F64(awaited)
 }
 
-fn model_returns(sold: [ListedDeposit], returned: [ListedCore], days_ahead: Int) -> F64 {
+fn model_by_deposits(sold: [ListedDeposit], returned: [ListedCore], days_ahead: Int) -> F64 {
   var total = 0.0
   for deposit in sold.filter(deposit => delay_of(deposit, returned) is none) {
     var stays_out = 1.0
@@ -1389,6 +1389,27 @@ fn model_returns(sold: [ListedDeposit], returned: [ListedCore], days_ahead: Int)
   }
 
   total
+}
+
+// Follows every sale from its first day, whether or not it was matched.
+fn model_by_sales(sold: [ListedDeposit], returned: [ListedCore], days_ahead: Int) -> F64 {
+  var past = 0.0, future = 0.0
+  for deposit in sold {
+    age = time.days_between(deposit.sold_on, first_day())
+    var stays_out = 1.0
+    for day in 0..=min(age + days_ahead, time.days_between(deposit.sold_on, deposit.expires_on)) {
+      back = stays_out * share_back_on(day, sold, returned)
+      if day <= age { past += back } else { future += back }
+      stays_out -= back
+    }
+  }
+
+  matched = returned.count(core => core.deposit_id is not none)
+  if matched == 0 { 0.0 } else { future * F64(matched) / past }
+}
+
+fn model_returns(sold: [ListedDeposit], returned: [ListedCore], days_ahead: Int) -> F64 {
+  min(model_by_deposits(sold, returned, days_ahead), model_by_sales(sold, returned, days_ahead))
 }
 
 fn model_survival(returned: [ListedCore], grade: Str) -> F64 {
