@@ -1,12 +1,10 @@
 #!/usr/bin/env python3
 """Calls each route with ten years of history, all of it one dealer's and in one family."""
-import os
-import subprocess
 import sys
 import time
 
 sys.dont_write_bytecode = True
-from support.service import add_dealer, add_pumps, call, days_ago, running
+from support.service import add_dealer, add_pumps, call, days_ago, run_sql, running
 
 
 def timed(method, path, *rest, **options):
@@ -14,11 +12,6 @@ def timed(method, path, *rest, **options):
     reply = call(method, path, *rest, **options)
     print(f"{time.monotonic() - start:6.3f} s  {method} {path}", flush=True)
     return reply
-
-
-def run_sql(statements):
-    psql = ["psql", os.environ["DATABASE_URL"], "-q", "-v", "ON_ERROR_STOP=1"]
-    subprocess.run(psql, input=statements, text=True, check=True)
 
 
 with running():

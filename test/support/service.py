@@ -53,6 +53,11 @@ def running(port=PORT):
         server.wait()
 
 
+def run_sql(statements):
+    psql = ["psql", os.environ["DATABASE_URL"], "-q", "-v", "ON_ERROR_STOP=1"]
+    subprocess.run(psql, input=statements, text=True, check=True)
+
+
 def add_pumps():
     terms = {"return_days": 365, "damaged_refund_percent": 50, "scrap_refund_percent": 0}
     family = call("POST", "/families", {"name": "Pumps", "terms": terms})["id"]
