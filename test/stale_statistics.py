@@ -1,20 +1,22 @@
 #!/usr/bin/env python3
-"""A core is booked in promptly for a dealer whom Postgres's statistics don't know yet."""
+"""No call on deposits or cores is slow for a dealer and family that Postgres's statistics miss."""
 import sys
 import time
 
 sys.dont_write_bytecode = True
-from support.service import add_dealer, add_pumps, call, days_ago, run_sql, running
+from support.service import ADMIN, add_dealer, add_pumps, call, days_ago, run_sql, running
 
 # Reading this many rows once takes well under a second. Reading them once for each takes over ten.
 SALES, MAX_SECONDS = 15_000, 4
+slow_calls = []
 
 
-def promptly(method, path, *rest, **options):
+def timed(method, path, *rest, **options):
     start = time.monotonic()
     reply = call(method, path, *rest, **options)
     seconds = time.monotonic() - start
-    assert seconds < MAX_SECONDS, f"{method} {path} took {seconds:.0f} s"
+    if seconds > MAX_SECONDS:
+        slow_calls.append(f"{method} {path} took {seconds:.0f} s")
     return reply
 
 
@@ -33,16 +35,45 @@ def add_history(dealer, family, part_number, sales):
         from deposit where dealer_id = {dealer}""")
 
 
+def try_new_dealer(name, sales):
+    """Gives a new dealer a history in a new family, and then makes each kind of call."""
+    family = add_pumps(name, part_number=name)
+    dealer, token = add_dealer(name)
+    add_history(dealer, family, name, sales)
+
+    def sell(reference):
+        sale = {"dealer_id": dealer, "reference": reference, "part_number": name, "paid_cents": 700}
+        return timed("POST", "/deposits", sale)
+
+    def send_back(reference):
+        core = timed("POST", "/cores", {"reference": reference, "part_number": name}, token)["id"]
+        return timed("POST", f"/cores/{core}/arrival", {})
+
+    deposit = sell("before its core")["id"]
+    assert send_back("matched")["deposit_id"] == deposit
+    core = send_back("waiting")["id"]
+    assert timed("POST", f"/cores/{core}/inspection", {"grade": "good"})["refund_cents"] is None
+    assert sell("after its core")["refund_cents"] == 700
+    timed("POST", f"/cores/{core}/rebuild", {"survived": True})
+    timed("GET", f"/families/{family}/forecast?demand=1")
+
+    # Only one row has each status, so these lists have to look at all of the others.
+    for caller in [token, ADMIN]:
+        assert timed("GET", f"/deposits/{deposit}", token=caller)["status"] == "matched"
+        for path in ["/deposits?status=matched", "/cores?status=arrived"]:
+            for only in [f"dealer_id={dealer}", f"family_id={family}"]:
+                assert len(timed("GET", f"{path}&{only}", token=caller)["items"]) == 1
+
+
 with running():
     # Postgres only renews them once a tenth of a table has changed, which can take months.
     run_sql("""
         alter table deposit set (autovacuum_enabled = false);
         alter table core set (autovacuum_enabled = false)""")
-    family = add_pumps()
-    add_history(add_dealer("ann")[0], family, "P-100", 3000)
-    run_sql("analyze deposit, core")
 
-    dealer, token = add_dealer("bo")
-    add_history(dealer, family, "P-100", SALES)
-    core = call("POST", "/cores", {"reference": "r", "part_number": "P-100"}, token)["id"]
-    assert promptly("POST", f"/cores/{core}/arrival", {})["deposit_id"] is None
+    try_new_dealer("no statistics", SALES)
+
+    run_sql("analyze deposit, core")
+    try_new_dealer("statistics of another dealer", SALES)
+
+assert not slow_calls, "\n".join(slow_calls)

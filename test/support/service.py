@@ -58,10 +58,10 @@ def run_sql(statements):
     subprocess.run(psql, input=statements, text=True, check=True)
 
 
-def add_pumps():
+def add_pumps(name="Pumps", part_number="P-100"):
     terms = {"return_days": 365, "damaged_refund_percent": 50, "scrap_refund_percent": 0}
-    family = call("POST", "/families", {"name": "Pumps", "terms": terms})["id"]
-    call("POST", "/parts", {"part_number": "P-100", "family_id": family})
+    family = call("POST", "/families", {"name": name, "terms": terms})["id"]
+    call("POST", "/parts", {"part_number": part_number, "family_id": family})
     return family
 
 
