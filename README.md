@@ -86,4 +86,4 @@ Each account has one role. An admin can also do any staff job. Dealers see only 
 - The lists' filters and pages.
 - Crashes and retries during a sale or an inspection, and races, in as few as 8 orders each.
 
-The scripts in test/ need Python 3 and `psql`. They race two copies of the server, and run one on 200,000 deposits.
+The scripts in test/ need Python 3 and `psql`. They race two copies of the server, run one on 200,000 deposits, and time one while Postgres's statistics are out of date.

@@ -5,6 +5,7 @@ import error
 import json { Json }
 import keys
 import sql { Row }
+import time { Date }
 import server/auth
 import server/http { MaybeStaff, SignedIn, Staff }
 import server/row_ids { Id }
@@ -224,3 +225,35 @@ pub fn visible_cores(user: MaybeStaff<Text>) -> sql.Rows<Cores> {
 }
 
 pub fn own_cores(dealer: Dealer) -> sql.Writable<Cores> { Cores.writable(dealer.caller.owner()) }
+
+data Match is Row { id: Int, deposit_id: Int?, arrived_on: Date?, refund_cents: Int? }
+
+pub data DepositWithCore is Row {
+  id: Int,
+  dealer_id: Int,
+  reference: Text,
+  part_number: Text,
+  family_id: Int,
+  paid_cents: Int,
+  sold_on: Date,
+  expires_on: Date,
+  damaged_refund_percent: Int,
+  scrap_refund_percent: Int,
+
+  // These are its core's, and are none if it has no core.
+  core_id: Int?,
+  arrived_on: Date?,
+  refund_cents: Int?,
+}
+
+// Whoever may see a deposit may see its core, since a foreign key keeps both one dealer's.
+//
+// The core is found by `deposit_id` alone. If its dealer or family were named too, and were newer
+// than Postgres's statistics, it would read all of their cores again for each deposit.
+pub fn with_cores(deposits: sql.Rows<Deposits>) -> sql.Rows<DepositWithCore> {
+  matches = Cores.whole().any_owner_read<Match>("true")
+  """
+    select deposit.*, core.id as core_id, core.arrived_on, core.refund_cents
+    from {deposits} left join {matches} on core.deposit_id = deposit.id
+    """
+}

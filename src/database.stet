@@ -209,5 +209,28 @@ pub Migrations is db.Schema {
                   and core.deposit_id = deposit.id))
         """,
     ),
+
+    // This replaces the last rule. `except` reads the cores once, whatever Postgres's statistics
+    // say (see `access.with_cores`). A rule has to name the dealer, or all writers would take
+    // turns.
+    db_rules.on_update(
+      "no_core_waits_on_arrival",
+      "core",
+      """
+        old.arrived_on is not null or new.arrived_on is null
+          or exists (
+            select 1 from core
+            where core.dealer_id = new.dealer_id and core.family_id = new.family_id
+              and core.id = new.id and core.deposit_id is not null)
+          or not exists (
+            select deposit.id from deposit
+            where deposit.dealer_id = new.dealer_id and deposit.family_id = new.family_id
+              and deposit.sold_on <= new.arrived_on and deposit.expires_on >= new.arrived_on
+            except
+            select core.deposit_id from core
+            where core.dealer_id = new.dealer_id and core.family_id = new.family_id)
+        """,
+    ),
+    db_rules.drop("no_core_waits_at_arrival"),
   ]
 }

@@ -8,7 +8,7 @@ import server/http { Created, MaybeStaff }
 import server/row
 import server/row_ids { Id }
 import server/verbs { Verbs }
-import ./access { Clerk, Cores, Deposits }
+import ./access { Clerk, Deposits }
 import ./accounts
 import ./catalog
 import ./inputs { Day, Label, Paging }
@@ -44,25 +44,21 @@ data Deposit is Row {
 
 Deposit is Json { writes_null = true }
 
-fn with_cores(deposits: sql.Rows<Deposits>, cores: sql.Rows<Cores>) -> sql.Rows<Deposit> {
+fn with_status(deposits: sql.Rows<Deposits>) -> sql.Rows<Deposit> {
   """
-    select deposit.*, core.id as core_id, core.refund_cents,
-      case when core.refund_cents is not null then 'settled'
-        when core.id is not null then 'matched'
-        when deposit.expires_on < {inputs.today()} then 'expired'
+    select *,
+      case when refund_cents is not null then 'settled'
+        when core_id is not null then 'matched'
+        when expires_on < {inputs.today()} then 'expired'
         else 'open' end as status
-    from {deposits} left join {cores} on core.deposit_id = deposit.id
+    from {access.with_cores(deposits)}
     """
-}
-
-fn visible_to(user: MaybeStaff<Text>) -> sql.Rows<Deposit> {
-  with_cores(access.visible_deposits(user), access.visible_cores(user))
 }
 
 data Filter is http.Query { dealer_id: Int? = none, family_id: Int? = none, status: Status? = none }
 
 fn list_deposits(user: MaybeStaff<Text>, filter: Filter, paging: Paging) -> Page<Deposit> {
-  var rows = visible_to(user)
+  var rows = with_status(access.visible_deposits(user))
   if filter.dealer_id is some(id) { rows = rows.where("dealer_id = {id}") }
   if filter.family_id is some(id) { rows = rows.where("family_id = {id}") }
   if filter.status is some(status) { rows = rows.where("status = {status}") }
@@ -70,7 +66,7 @@ fn list_deposits(user: MaybeStaff<Text>, filter: Filter, paging: Paging) -> Page
 }
 
 fn show_deposit(user: MaybeStaff<Text>, edit tx: Tx, id: Int) -> Deposit {
-  error.found(tx.find<Deposit>(visible_to(user), id))
+  error.found(tx.find<Deposit>(with_status(access.visible_deposits(user)), id))
 }
 
 data NewDeposit is Json {
@@ -105,6 +101,6 @@ fn record_deposit(clerk: Clerk, edit tx: Tx, new: NewDeposit) -> Created<Deposit
   // The paperwork may be behind, so the core may be here already.
   settling.match_waiting_cores(edit tx, lock, family.id.value, sold_on, expires_on)
 
-  rows = with_cores(access.all_deposits(clerk.staff), lock.cores().read_only())
+  rows = with_status(access.all_deposits(clerk.staff))
   Created(row.required(tx.find<Deposit>(rows, id)))
 }

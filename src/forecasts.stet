@@ -149,14 +149,12 @@ fn graded_as(piles: [Pile], grade: Grade) -> Graded {
 fn read_history(edit tx: Tx, planner: Planner, family_id: Int, today: Date) -> List<Cohort> {
   tx.all<Cohort>("""
     select count(*) as count,
-      coalesce(core.arrived_on, least(deposit.expires_on, {today})) - deposit.sold_on as days_out,
-      core.id is not null as is_returned,
-      case when core.id is null and deposit.expires_on > {today}
-        then deposit.expires_on - {today}::date else 0 end as days_left
-    from {access.all_deposits(planner.staff)}
-      left join {access.all_cores(planner.staff)}
-        on core.deposit_id = deposit.id and core.family_id = deposit.family_id
-    where deposit.family_id = {family_id} and deposit.sold_on <= {today}
+      coalesce(arrived_on, least(expires_on, {today})) - sold_on as days_out,
+      core_id is not null as is_returned,
+      case when core_id is null and expires_on > {today}
+        then expires_on - {today}::date else 0 end as days_left
+    from {access.with_cores(access.all_deposits(planner.staff))}
+    where family_id = {family_id} and sold_on <= {today}
     group by days_out, is_returned, days_left
     """)
 }

@@ -1025,7 +1025,7 @@ test "the database refuses to leave a core waiting beside a free deposit that it
 
     for day in ["2027-02-01", "2027-02-10"] {
       expect_refused(
-        "no_core_waits_at_arrival",
+        "no_core_waits_on_arrival",
         "update core set status = 'arrived', arrived_on = {day}::text::date where id = 2",
       )
     }

@@ -70,10 +70,9 @@ pub fn match_waiting_cores(edit tx: Tx, lock: DealerLock, family_id: Int, first:
   if cores.is_empty() { return }
 
   deposits = tx.all<OpenDeposit>("""
-    select id, sold_on, expires_on from {access.all_deposits(lock.staff)}
+    select id, sold_on, expires_on from {access.with_cores(access.all_deposits(lock.staff))}
     where dealer_id = {lock.dealer_id} and family_id = {family_id}
-      and sold_on <= {first} and expires_on >= {last}
-      and not exists (select 1 from {lock.cores()} where core.deposit_id = deposit.id)
+      and sold_on <= {first} and expires_on >= {last} and core_id is null
     order by id
     """)
 
