@@ -49,6 +49,13 @@ test "only an admin hands out tokens, and a new token ends the last one" {
   })
 }
 
+test "the first admin is refused a new token, which couldn't end ADMIN_TOKEN" {
+  with_server(() => {
+    refusal = admin().post("/accounts/1/token", "")
+    expect refusal.status() == 409 and refusal.text_at("code") == "token_is_a_setting"
+  })
+}
+
 test "staff can list the accounts, and dealers can't" {
   with_server(() => {
     expect add_person("ann", "dealer").client.get("/accounts").status() == 403
