@@ -232,5 +232,15 @@ pub Migrations is db.Schema {
         """,
     ),
     db_rules.drop("no_core_waits_at_arrival"),
+
+    // The first admin's token is the setting ADMIN_TOKEN. A stored one would be a second.
+    db.step(
+      "keep_first_admin_to_one_token",
+      """
+        update account set token_hash = null where id = 1;
+        alter table account
+          add constraint first_admin_has_no_token check (id <> 1 or token_hash is null)
+        """,
+    ),
   ]
 }

@@ -56,6 +56,25 @@ test "the first admin is refused a new token, which couldn't end ADMIN_TOKEN" {
   })
 }
 
+test "of all the tokens that an account has been given, only the last one works" {
+  with_server(() => {
+    people = [Person { id: 1, client: admin() }]
+      + access.Role.all.map(role => add_person(role.name, role.name))
+    for person in people {
+      var holders: List<TestClient> = [person.client]
+      for _ in 0..2 {
+        reply = admin().post("/accounts/{person.id}/token", "")
+        expect reply.status() == if person.id == 1 { 409 } else { 201 }
+        if reply.status() == 201 { holders.push(with_token("next", reply.text_at("token"))) }
+      }
+
+      for at, holder in holders {
+        expect holder.get("/families").status() == if at == holders.size - 1 { 200 } else { 401 }
+      }
+    }
+  })
+}
+
 test "staff can list the accounts, and dealers can't" {
   with_server(() => {
     expect add_person("ann", "dealer").client.get("/accounts").status() == 403
@@ -937,6 +956,7 @@ test "the database refuses a write that breaks a rule, whoever sends it" {
     _ = sell(bo, "4: another dealer's")
     _ = sell(ann, "5: a motor", part_number: "M-7")
 
+    expect_refused("first_admin_has_no_token", "update account set token_hash = 'a' where id = 1")
     expect_refused("deposit_matched_once", "update core set deposit_id = 1 where id = 4")
     expect_refused("core_arrived_in_time", "update core set deposit_id = 3 where id = 4")
     expect_refused("same_dealer_and_family", "update core set deposit_id = 4 where id = 4")
