@@ -31,7 +31,7 @@ Each account has one role. An admin can also do any staff job. Dealers see only 
 | Route | Who | Sends |
 |-|-|-|
 | `POST /accounts` | admin | `name`, `role` |
-| `POST /accounts/:id/token` | admin | Nothing. The account's last token stops working |
+| `POST /accounts/:id/token` | admin | Nothing. The account's last token stops working. Account 1 gets 409: to replace its token, change `ADMIN_TOKEN` and restart |
 | `GET /accounts` | staff | |
 | `POST /families` | clerk | `name`, `terms` |
 | `PUT /families/:id/terms` | clerk | `return_days`, `damaged_refund_percent`, `scrap_refund_percent` |
