@@ -51,7 +51,7 @@ Each account has one role. An admin can also do any staff job. Dealers see only 
 - A core is `registered`, then `arrived`, then `scrapped` or `awaiting_rebuild`, and then `rebuilt` or `failed`.
 - A deposit is `open` or `expired`, then `matched` when its core arrives, and `settled` when that's graded.
 - A list takes `limit`, up to 100, and `after`, which is the last page's `next`.
-- A write that's sent again with the same `Idempotency-Key` header gets the first reply.
+- A write that's sent again within a day with the same `Idempotency-Key` header gets the first reply. Asking for a token always makes a new one.
 
 ## The forecast
 `demand` is how many parts the planner needs rebuilt, beyond those already on the shelf.
@@ -76,6 +76,7 @@ Each account has one role. An admin can also do any staff job. Dealers see only 
 **Checked by the database** at run time, whoever writes:
 - A core has at most one deposit and a deposit one core, of the same dealer and family, and the core arrived in time.
 - The refund is no more than was paid, and scrap is never rebuilt.
+- Account 1 has no token besides `ADMIN_TOKEN`.
 - A deposit, a core's dealer, an arrival, a match, a grade, a refund with its date, and a workshop result are never altered. Neither a deposit nor a core that has arrived is deleted.
 - No new deposit or arrival leaves a core waiting beside a free deposit that it was in time for. This doesn't cover a core that's inserted as already arrived, which no route does, so an import has to match its own.
 
@@ -83,6 +84,7 @@ Each account has one role. An admin can also do any staff job. Dealers see only 
 - That the stored match is the one nearest expiry, and that a late inspection changes nothing. Matches, refunds and forecasts are each compared with a plain model, and expected returns with steady businesses whose real returns are known.
 - That no request gets a 500. A search sends generated requests to each route, on a database that also checks each match's expiry and each refund's amount.
 - That dealers are kept apart, and that no reply to one depends on another's records, apart from the gaps in ids (see NOTES.md).
+- That a new token ends the account's last one.
 - The lists' filters and pages.
 - Crashes and retries during a sale or an inspection, and races, in as few as 8 orders each.
 
