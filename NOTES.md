@@ -1,17 +1,10 @@
 # Notes
 
 ## Open questions about the spec
-- **Can a dealer say which sale a core came from?** Here they don't, so a core's delay is counted from the deposit that it settled. If a dealer keeps some cores, that's an older sale than the real one, and the forecast counts on later sales' cores to settle today's deposits. It's then roughly right while sales go on, and far too high once they stop: 30 days after a steady dealer's last sale, it expected 314 cores when none was left to come. A serial number on each sale and return would give the real delays.
-- **What does a poor core earn?** The spec only caps the refund. Here a good core earns the whole deposit, and each family's terms say what percentage a damaged or a scrap one earns.
-- **Does a scrap core use up a deposit?** Here it does, even if it earns nothing: the spec matches "each core", and reopening the deposit would make other cores' matches depend on when the inspection happened. So a dealer with one deposit who sends a scrap core and then a good one gets nothing for the good one.
 - **Does a scrap core's delay count as history?** Here it does, since the forecast estimates all returns and then takes off the share that is scrap. The core itself is never counted as a rebuild, but its return can raise what's expected of the deposits that are still open. In a family whose only matched cores were ten scrap ones, they raised the expected rebuilds from 0 to 50. The alternative is to take the delays and the rate from usable returns alone.
-- **Should backdated paperwork undo a match?** Here it doesn't. If an earlier arrival or sale is recorded late, it only gets what's still unmatched, even where swapping two matches would have refunded one more core. A core that arrived first, and in time, can lose its refund that way. So import history in order of date.
-- **Is the dealer the buyer?** Here it is. A deposit belongs to the dealer who paid it, and only that dealer's cores can settle it.
-- **Who pays the refund?** The service records what is owed. It moves no money.
 - **How is a mistake corrected?** The spec doesn't say, so a deposit, an arrival, a grade and a workshop result are final once they're recorded. An arrival that's typed as 2017 for 2027 is accepted, and loses its refund for good.
 - **Whose day is it?** Here it's UTC's. West of Greenwich, a core that's booked in on the evening of its last day is a day late unless the clerk sends the date. East of it, the local date is refused as the future early in the morning.
 - **Should a grade with no workshop results go by the other's?** Here it does. One good core that survived is enough to count 50 damaged ones as 50 rebuilds, and the reply doesn't say how few results it rests on.
-- **May a dealer tell how much business there is?** Here they can. Ids are counted across all dealers, so the gaps in a dealer's own show how many other deposits and cores there are, though not whose they are or what they hold.
 
 ## Rules that must always hold
 1. A core settles at most one deposit, and no deposit is refunded twice.
@@ -27,12 +20,18 @@
 
 ## Other rules
 - Dates are days in UTC, from 1970 on. A sale or an arrival is dated today unless a date is sent, which may be in the past but not the future.
+- The dealer is the buyer. A deposit belongs to the dealer who paid it, and only that dealer's cores can settle it.
 - A core is in time from the day of the sale through the day of the expiry. Of deposits that expire on the same day, the one recorded first is used.
 - A deposit expires `return_days` after the sale, unless it has its own date. It keeps the terms that its family had when it was recorded.
 - A core with no deposit is still graded, rebuilt and forecast. If a deposit that it was in time for is recorded later, the earliest such core gets it.
+- Late paperwork undoes no match. An earlier arrival or sale that's recorded late only gets what's still unmatched, even where swapping two matches would have refunded one more core. So import history in order of date.
+- A good core earns the whole deposit. The deposit's terms say what percentage a damaged or a scrap one earns.
+- A scrap core uses up its deposit, even if it earns nothing. So a dealer with one deposit who sends a scrap core and then a good one gets nothing for the good one.
 - A core that fails in the workshop keeps its refund.
+- The service records what is owed, and moves no money.
 - A part number is matched exactly as it's spelled, and stays in one family.
 - A dealer's references are unique among their deposits, and among their returns. They're compared exactly, so `INV-1` and `inv-1` are two sales. One deposit is for one part.
+- Ids may have gaps. They're counted across all dealers, so the gaps in a dealer's own show how many other deposits and cores there are, though not whose they are or what they hold.
 - A dealer may have 10,000 returns on the way. Money is in cents of one currency, up to 10^12. `return_days` and a forecast's `days` go up to 36,500.
 - There's no forecast (409 `no_history`) until the workshop has a result in that family. A grade with no results yet goes by the other grade's.
-- A forecast leaves out the deposits of future sales, returns after an expiry, the workshop's lead time and cores already bought elsewhere. Registering a return doesn't change it, since that core's deposit is already counted.
+- A forecast leaves out the deposits of future sales (though not always their cores, as README.md says), returns after an expiry, the workshop's lead time and cores already bought elsewhere. Registering a return doesn't change it, since that core's deposit is already counted.

@@ -56,10 +56,12 @@ Each account has one role. An admin can also do any staff job. Dealers see only 
 ## The forecast
 `demand` is how many parts the planner needs rebuilt, beyond those already on the shelf.
 
-- `expected_returns` is how many open deposits should have their cores back within `days`. It goes by the family's past delays, in a Kaplan-Meier estimate, so cores that are still out or never came count too. It's the lower of two numbers: what the open deposits should give at their ages, and what all sales should give at the rate that sales have really given cores. It can still be far too high once a family's sales stop (see NOTES.md).
+- `expected_returns` is how many open deposits should have their cores back within `days`. It goes by the family's past delays, in a Kaplan-Meier estimate, so cores that are still out or never came count too. It's the lower of two numbers: what the open deposits should give at their ages, and what all sales should give at the rate that sales have really given cores.
 - `survival_rates` are the workshop's results for each grade. The rate for an ungraded core also allows for the share that turn out to be scrap.
 - `expected_rebuilds` applies those rates to the graded cores, the ungraded ones and the expected returns.
 - `cores_to_buy` covers the rest of the demand at the ungraded rate. It's null if that rate is zero, since no number would do.
+
+**For repeat buyers who keep some cores, the forecast counts on cores from sales not yet made.** The records can't say which sale a core came from, so its delay is counted from the deposit that it took. For such a dealer that's an older sale than the real one, and today's deposits are expected to be settled by later sales' cores in the same way. That's roughly right while sales go on, but too high if they slow, and far too high once they stop. In one trial, 30 days after a steady dealer's last sale, it expected 314 cores when none was left to come.
 
 ## How sure it is
 **Proved,** for the calls that return. No proof sees what a SQL statement does, so each says where it stops.
