@@ -628,6 +628,40 @@ test "a forecast doesn't guess where history can't say" {
   })
 }
 
+// Records deposits that last 180 days.
+fn sell_many(dealer: Person, count: Size, days_ago: Int) {
+  for i in 0..count {
+    expect sell(dealer, "{days_ago} {i}", day_at(-days_ago), day_at(180 - days_ago)).status() == 201
+  }
+}
+
+fn send_many(dealer: Person, count: Size, days_ago: Int) -> List<Int> {
+  List.filled_by(count, i => send_back(dealer, "{days_ago} {i}", day_at(-days_ago)).int_at("id"))
+}
+
+test "ten scrap cores don't talk a planner out of buying" {
+  with_server(() => {
+    Business { pumps, ann, .. } = open_business()
+    for core in send_many(add_person("cy", "dealer"), 10, days_ago: 50) {
+      _ = inspect(core, "good")
+      _ = rebuild(core, true)
+    }
+
+    sell_many(ann, 10, days_ago: 40)
+    sell_many(add_person("bo", "dealer"), 100, days_ago: 0)
+    before = forecast(pumps, "demand=50")
+    expect before.json_at("expected_rebuilds.total") == "0.00"
+    expect before.int_at("cores_to_buy") == 50
+
+    for core in send_many(ann, 10, days_ago: 10) { _ = inspect(core, "scrap") }
+    after = forecast(pumps, "demand=50")
+    expect after.json_at("expected_rebuilds.total") == "0.00"
+    expect after.json_at("expected_returns") == "0.00"
+    expect after.json_at("survival_rates.ungraded") == "0.500000"
+    expect after.int_at("cores_to_buy") == 100
+  })
+}
+
 // The same number of parts is sold each day, and the cores that come back all take as long.
 data Routine { sold: Int, returned: Int, delay: Int, return_days: Int }
 
@@ -1361,7 +1395,7 @@ type PastSales = List<PastSale> where it.size <= 12
 fn first_day() -> Date { Date.of(2027, 3, 1) else panic("that's a date") }
 
 fn day_at(offset: Int) -> Text {
-  "{first_day().plus_days(offset) else panic("it's this year")}"
+  "{first_day().plus_days(offset) else panic("it's within a few years")}"
 }
 
 fn record_sale(dealer: Person, reference: Str, sale: PastSale) {
