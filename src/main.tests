@@ -1418,8 +1418,10 @@ fn listed<T: json.Json + Owned>(path: Str, family: Int) -> List<T> {
   all_items(admin(), path, "family_id={family}&").map(item => json.decode<T>(item))
 }
 
+// A scrap core is as good as one that hasn't come.
 fn delay_of(deposit: ListedDeposit, returned: [ListedCore]) -> Int? {
   core = try returned.first_where(core => core.deposit_id == deposit.id)
+  if core.status == "scrapped" { return none }
   time.days_between(deposit.sold_on, try core.arrived_on)
 }
 
@@ -1439,7 +1441,7 @@ fn share_back_on(day: Int, sold: [ListedDeposit], returned: [ListedCore]) -> F64
 
 fn model_by_deposits(sold: [ListedDeposit], returned: [ListedCore], days_ahead: Int) -> F64 {
   var total = 0.0
-  for deposit in sold.filter(deposit => delay_of(deposit, returned) is none) {
+  for deposit in sold.filter(deposit => not returned.any(core => core.deposit_id == deposit.id)) {
     var stays_out = 1.0
     for ahead in 1..=min(days_ahead, time.days_between(first_day(), deposit.expires_on)) {
       day = time.days_between(deposit.sold_on, first_day()) + ahead
@@ -1465,7 +1467,7 @@ fn model_by_sales(sold: [ListedDeposit], returned: [ListedCore], days_ahead: Int
     }
   }
 
-  matched = returned.count(core => core.deposit_id is not none)
+  matched = returned.count(core => core.deposit_id is not none and core.status != "scrapped")
   if matched == 0 { 0.0 } else { future * F64(matched) / past }
 }
 
@@ -1540,5 +1542,36 @@ test "a forecast agrees with a model of the family's records" (
 
     expect planned.json_at("cores_to_buy").to_int()
       == if missing > 0.0050001 { none } else { some(bought) }
+  })
+}
+
+type ScrapArrivals = List<(Sender, FewDays)> where 1 <= it.size <= 4
+
+test "a core that arrives and is graded scrap never raises a forecast" (
+  sales: PastSales,
+  scrap: ScrapArrivals,
+) {
+  set_time_limit(5m)
+  with_server(() => {
+    Business { pumps, ann, .. } = open_business()
+    dealers = [ann, add_person("bo", "dealer")]
+    for at, sale in sales { record_sale(dealers[sale.sender.dealer], "{at}", sale) }
+
+    // Whatever was drawn, there's a forecast, a deposit to take, and others to expect cores for.
+    _ = rebuild(graded_core(ann, "with no deposit", "good", "2026-01-01"), true)
+    for days_ago in [6, 0] { sell_many(ann, 2, days_ago) }
+
+    for at, (sender, days_ago) in scrap {
+      earlier = [1, 3, 90].map(days => (days, forecast(pumps, "demand=9&days={days}")))
+      core = send_back(dealers[sender.dealer], "scrap {at}", day_at(-days_ago), sender.part_number)
+      expect inspect(core.int_at("id"), "scrap").status() == 200
+
+      for (days, before) in earlier {
+        after = forecast(pumps, "demand=9&days={days}")
+        for path in ["expected_rebuilds.total", "expected_returns"] {
+          expect number_at(after, path) <= number_at(before, path)
+        }
+      }
+    }
   })
 }
