@@ -1,7 +1,6 @@
 # Notes
 
 ## Open questions about the spec
-- **Does a scrap core's delay count as history?** Here it does, since the forecast estimates all returns and then takes off the share that is scrap. The core itself is never counted as a rebuild, but its return can raise what's expected of the deposits that are still open. In a family whose only matched cores were ten scrap ones, they raised the expected rebuilds from 0 to 50. The alternative is to take the delays and the rate from usable returns alone.
 - **How is a mistake corrected?** The spec doesn't say, so a deposit, an arrival, a grade and a workshop result are final once they're recorded. An arrival that's typed as 2017 for 2027 is accepted, and loses its refund for good.
 - **Whose day is it?** Here it's UTC's. West of Greenwich, a core that's booked in on the evening of its last day is a day late unless the clerk sends the date. East of it, the local date is refused as the future early in the morning.
 - **Should a grade with no workshop results go by the other's?** Here it does. One good core that survived is enough to count 50 damaged ones as 50 rebuilds, and the reply doesn't say how few results it rests on.
@@ -11,7 +10,7 @@
 2. A refund is never more than was paid.
 3. A core takes the open deposit that is nearest expiry, among its own dealer's in its own family.
 4. A core that arrived in time gets its deposit, however late it's inspected. One that arrived after the expiry doesn't.
-5. A scrap core is never rebuilt, and is never counted as a rebuild in a forecast.
+5. A scrap core is never rebuilt, and never counts toward a forecast. A core that arrives and is graded scrap never leaves the expected rebuilds higher than they were just before it came.
 6. A planner is told to buy enough cores to cover the demand, and no more.
 7. A dealer never sees or changes another dealer's records, and never dates or grades a core.
 8. No core is left waiting beside a free deposit that it was in time for.

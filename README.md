@@ -56,9 +56,10 @@ Each account has one role. An admin can also do any staff job. Dealers see only 
 ## The forecast
 `demand` is how many parts the planner needs rebuilt, beyond those already on the shelf.
 
-- `expected_returns` is how many open deposits should have their cores back within `days`. It goes by the family's past delays, in a Kaplan-Meier estimate, so cores that are still out or never came count too. It's the lower of two numbers: what the open deposits should give at their ages, and what all sales should give at the rate that sales have really given cores.
-- `survival_rates` are the workshop's results for each grade. The rate for an ungraded core also allows for the share that turn out to be scrap.
-- `expected_rebuilds` applies those rates to the graded cores, the ungraded ones and the expected returns.
+- `expected_returns` is how many open deposits should have a good or damaged core back within `days`. It goes by the family's past delays, in a Kaplan-Meier estimate, so cores that are still out or never came count too. It's the lower of two numbers: what the open deposits should give at their ages, and what all sales should give at the rate that sales have really given cores.
+  - Both leave out scrap. A deposit whose core is graded scrap counts as one whose core hasn't come, except that it isn't among the open deposits. An ungraded core counts as a return.
+- `survival_rates` are the workshop's results for each grade. `usable` is their average over the good and damaged cores. `ungraded` also allows for the share that turn out to be scrap.
+- `expected_rebuilds` applies those rates to the graded cores, the ungraded ones and, at the usable rate, the expected returns.
 - `cores_to_buy` covers the rest of the demand at the ungraded rate. It's null if that rate is zero, since no number would do.
 
 **For repeat buyers who keep some cores, the forecast counts on cores from sales not yet made.** The records can't say which sale a core came from, so its delay is counted from the deposit that it took. For such a dealer that's an older sale than the real one, and today's deposits are expected to be settled by later sales' cores in the same way. That's roughly right while sales go on, but too high if they slow, and far too high once they stop. In one trial, 30 days after a steady dealer's last sale, it expected 314 cores when none was left to come.
@@ -68,10 +69,10 @@ Each account has one role. An admin can also do any staff job. Dealers see only 
 - **Matching.** Of the cores and deposits that are put up for matching, a core only takes a deposit that it arrived in time for, and no two take the same one. If any is still open for it, it gets the one nearest expiry, and the first of a tie. So none is left free while a core that was in time for it goes without. Finding those rows, and saving the matches, isn't proved.
 - **Refunds.** A refund is never negative or more than was paid. A good core earns all of it, and another earns its percentage, rounded down to a cent. Saving a deposit's terms, reading them back and saving the refund are only tested.
 - **The forecast's reply,** given the counts of a family's cores and the expected returns. Counting the cores is only tested.
-  - A grade's survival rate is the share of its tried cores that survived, to the nearest millionth, or the other grade's if it has none. The ungraded rate is their average over all graded cores, with scrap as zero.
-  - The expected rebuilds are those rates applied to the good and damaged cores that are waiting, the ungraded ones and the expected returns, to within a hundredth of a part each. The total is their sum.
+  - A grade's survival rate is the share of its tried cores that survived, to the nearest millionth, or the other grade's if it has none. The usable rate is their average over the good and damaged cores, and the ungraded rate over all graded cores, with scrap as zero. Both are rounded down to a millionth.
+  - The expected rebuilds are those rates applied to the good and damaged cores that are waiting, the ungraded ones and (at the usable rate) the expected returns, to within a hundredth of a part each. The total is their sum.
   - By the reply's own total and ungraded rate, the cores to buy cover the demand to the nearest hundredth of a part, and one fewer wouldn't. It's null only if no number would do.
-  - For the same expected returns, more scrap never raises the expected rebuilds, and nor does grading a core as scrap.
+  - So long as the expected returns are no higher, more scrap never raises the expected rebuilds, and nor does grading a core as scrap.
 - **Expected returns** are no more than the open deposits in the history that's given. That's only a limit, so the estimate itself, and reading the history, are only tested.
 - **Jobs.** The check for each staff job lets in that role and the admin, and nobody else. The check for a dealer lets in only dealers. Signing in, and which check each route has, are only tested.
 
@@ -84,6 +85,7 @@ Each account has one role. An admin can also do any staff job. Dealers see only 
 
 **Only tested,** besides what's named above:
 - That the stored match is the one nearest expiry, and that a late inspection changes nothing. Matches, refunds and forecasts are each compared with a plain model, and expected returns with steady businesses whose real returns are known.
+- That a core which arrives and is graded scrap never raises the expected returns, and so never the expected rebuilds.
 - That no request gets a 500. A search sends generated requests to each route, on a database that also checks each match's expiry and each refund's amount.
 - That dealers are kept apart, and that no reply to one depends on another's records, apart from the gaps in ids (see NOTES.md).
 - That a new token ends the account's last one.

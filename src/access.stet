@@ -11,6 +11,7 @@ import server/http { MaybeStaff, SignedIn, Staff }
 import server/row_ids { Id }
 import server/tables
 import server/verbs
+import ./refunds { Grade }
 
 // ## Callers
 
@@ -226,7 +227,13 @@ pub fn visible_cores(user: MaybeStaff<Text>) -> sql.Rows<Cores> {
 
 pub fn own_cores(dealer: Dealer) -> sql.Writable<Cores> { Cores.writable(dealer.caller.owner()) }
 
-data Match is Row { id: Int, deposit_id: Int?, arrived_on: Date?, refund_cents: Int? }
+data Match is Row {
+  id: Int,
+  deposit_id: Int?,
+  arrived_on: Date?,
+  grade: Grade?,
+  refund_cents: Int?,
+}
 
 pub data DepositWithCore is Row {
   id: Int,
@@ -243,6 +250,7 @@ pub data DepositWithCore is Row {
   // These are its core's, and are none if it has no core.
   core_id: Int?,
   arrived_on: Date?,
+  grade: Grade?,
   refund_cents: Int?,
 }
 
@@ -253,7 +261,7 @@ pub data DepositWithCore is Row {
 pub fn with_cores(deposits: sql.Rows<Deposits>) -> sql.Rows<DepositWithCore> {
   matches = Cores.whole().any_owner_read<Match>("true")
   """
-    select deposit.*, core.id as core_id, core.arrived_on, core.refund_cents
+    select deposit.*, core.id as core_id, core.arrived_on, core.grade, core.refund_cents
     from {deposits} left join {matches} on core.deposit_id = deposit.id
     """
 }

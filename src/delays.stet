@@ -5,12 +5,12 @@
 import sql { Row }
 import ./amounts { Chance, Count, certain }
 
-// Deposits that have the same history.
+// Deposits that have the same history. One whose core is scrap counts as not returned.
 pub data Cohort is Row {
   count: Count,
-  days_out: Size,  // From the sale to the core's arrival, or else to the expiry or to today.
+  days_out: Size,  // From the sale to the return, or else to the expiry or to today.
   is_returned: Bool,
-  days_left: Size,  // Until the expiry. It's 0 once that has passed.
+  days_left: Size,  // Until the expiry. It's 0 once that has passed, or any core has come.
 } where @count > 0
 
 // Sales of the same age, whether or not their deposits have been matched.

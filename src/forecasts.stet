@@ -25,7 +25,7 @@ data Question is http.Query { demand: Count, days: DaysAhead = 90 }
 type Parts = Decimal(2)
 type Rate = Decimal(6)
 
-data SurvivalRates { good: Rate, damaged: Rate, ungraded: Rate }
+data SurvivalRates { good: Rate, damaged: Rate, usable: Rate, ungraded: Rate }
 
 data ExpectedRebuilds {
   from_graded: Parts,
@@ -60,7 +60,7 @@ fn forecast(planner: Planner, edit tx: Tx, id: Int, question: Question) -> Forec
 
 // The claims are about the reply's own fields, so a number can't end up under another's name.
 fn plan(demand: Count, through: Date, tally: Tally, rates: Rates, coming: Hundredths) -> Forecast {
-  proved require are_rates_of(tally, rates.good, rates.damaged, rates.ungraded)
+  proved require are_rates_of(tally, rates.good, rates.damaged, rates.usable, rates.ungraded)
 
   claim result.through == through and result.demand == demand
   claim result.expected_returns.units == coming
@@ -77,6 +77,7 @@ fn plan(demand: Count, through: Date, tally: Tally, rates: Rates, coming: Hundre
     survival_rates: SurvivalRates {
       good: Rate.units(rates.good),
       damaged: Rate.units(rates.damaged),
+      usable: Rate.units(rates.usable),
       ungraded: Rate.units(rates.ungraded),
     },
     expected_rebuilds: ExpectedRebuilds {
@@ -92,18 +93,19 @@ fn plan(demand: Count, through: Date, tally: Tally, rates: Rates, coming: Hundre
 }
 
 spec fn shows_rates_of(tally: Tally, shown: SurvivalRates) -> Bool {
-  are_rates_of(tally, shown.good.units, shown.damaged.units, shown.ungraded.units)
+  SurvivalRates { good, damaged, usable, ungraded } = shown
+  are_rates_of(tally, good.units, damaged.units, usable.units, ungraded.units)
 }
 
 // Scrap, and the cores that the workshop has used, are in none of these amounts.
 spec fn shows_rebuilds_of(tally: Tally, shown: Forecast) -> Bool {
-  SurvivalRates { good, damaged, ungraded } = shown.survival_rates
+  SurvivalRates { good, damaged, usable, ungraded } = shown.survival_rates
   ExpectedRebuilds { from_graded, from_ungraded, from_returns, total } = shown.expected_rebuilds
   waiting = 100 * tally.good.waiting * good.units + 100 * tally.damaged.waiting * damaged.units
 
   is_rounded(from_graded.units, waiting, 2)
     and is_rounded(from_ungraded.units, 100 * tally.ungraded * ungraded.units, 1)
-    and is_rounded(from_returns.units, shown.expected_returns.units * ungraded.units, 1)
+    and is_rounded(from_returns.units, shown.expected_returns.units * usable.units, 1)
     and total.units == from_graded.units + from_ungraded.units + from_returns.units
 }
 
@@ -145,15 +147,20 @@ fn graded_as(piles: [Pile], grade: Grade) -> Graded {
   }
 }
 
+// A deposit whose core is scrap stays in the history just as it was before that core came, so scrap
+// can't move the delays. It only loses its days left, since it can't get another core.
+//
 // A sale is only after `today` if another copy of the server has already seen midnight.
 fn read_history(edit tx: Tx, planner: Planner, family_id: Int, today: Date) -> List<Cohort> {
   tx.all<Cohort>("""
     select count(*) as count,
-      coalesce(arrived_on, least(expires_on, {today})) - sold_on as days_out,
-      core_id is not null as is_returned,
+      coalesce(returned_on, least(expires_on, {today})) - sold_on as days_out,
+      returned_on is not null as is_returned,
       case when core_id is null and expires_on > {today}
         then expires_on - {today}::date else 0 end as days_left
-    from {access.with_cores(access.all_deposits(planner.staff))}
+    from (
+      select *, case when grade is distinct from 'scrap' then arrived_on end as returned_on
+      from {access.with_cores(access.all_deposits(planner.staff))}) sale
     where family_id = {family_id} and sold_on <= {today}
     group by days_out, is_returned, days_left
     """)

@@ -477,7 +477,7 @@ test "the workshop records one result for a graded core, and none for scrap" {
 fn forecast(family: Int, query: Str) -> Reply { admin().get("/families/{family}/forecast?{query}") }
 
 // Five pumps were sold last year. Four came back after ten days: one was scrap, one failed in the
-// workshop, and two were rebuilt. So 4 in 5 come back, and half of those survive.
+// workshop, and two were rebuilt. So 3 in 5 give a usable core, and two thirds of those survive.
 fn add_history(dealer: Person) {
   for i in 0..5 { _ = sell(dealer, "old {i}", sold_on: "2026-01-01") }
   _ = graded_core(dealer, "old scrap", "scrap", "2026-01-11")
@@ -500,9 +500,9 @@ test "a forecast counts the cores on hand and those to come, and says how many m
     planned =
       add_person("pia", "planner").client.get("/families/{pumps}/forecast?demand=10&days=10")
     expect planned.text_at("through") == "2027-03-11"
-    expect planned.json_at("expected_returns") == "4.00"
+    expect planned.json_at("expected_returns") == "3.00"
     expect planned.json_at("survival_rates")
-      == `{"good":0.666667,"damaged":0.666667,"ungraded":0.500000}`
+      == `{"good":0.666667,"damaged":0.666667,"usable":0.666667,"ungraded":0.500000}`
     expect planned.json_at("expected_rebuilds")
       == `{"from_graded":0.00,"from_ungraded":0.50,"from_returns":2.00,"total":2.50}`
     expect planned.int_at("cores_to_buy") == 15
@@ -539,10 +539,10 @@ test "a forecast gives each grade its own survival rate, and applies it to that 
     for i, grade in ["good", "good", "damaged", "scrap"] { _ = graded_core(ann, "{i}", grade) }
     for i in 0..3 { _ = send_back(ann, "ungraded {i}", "2027-02-01") }
 
-    // Of twelve graded cores, 6 * 0.75 + 5 * 0.25 = 5.75 should survive.
+    // Of twelve graded cores, eleven are usable, and 6 * 0.75 + 5 * 0.25 = 5.75 should survive.
     planned = forecast(pumps, "demand=7")
     expect planned.json_at("survival_rates")
-      == `{"good":0.750000,"damaged":0.250000,"ungraded":0.479166}`
+      == `{"good":0.750000,"damaged":0.250000,"usable":0.522727,"ungraded":0.479166}`
     expect planned.json_at("expected_rebuilds")
       == `{"from_graded":1.75,"from_ungraded":1.44,"from_returns":0.00,"total":3.19}`
     expect planned.int_at("demand") == 7 and planned.int_at("cores_to_buy") == 8
@@ -594,7 +594,7 @@ test "a core is expected up to its deposit's last day, even if that's tomorrow" 
     _ = sell(ann, "ends today", "2027-02-20", "2027-03-01")
     expect forecast(pumps, "demand=1").json_at("expected_returns") == "0.00"
     _ = sell(ann, "ends tomorrow", "2027-02-20", "2027-03-02")
-    expect forecast(pumps, "demand=1").json_at("expected_returns") == "0.80"
+    expect forecast(pumps, "demand=1").json_at("expected_returns") == "0.60"
   })
 }
 
@@ -612,7 +612,7 @@ test "a forecast doesn't depend on any other family" {
     add_history(ann)
     _ = sell(ann, "new pump", "2027-03-01")
     expect forecast(motors, "demand=5").body == alone.body
-    expect forecast(pumps, "demand=5").json_at("expected_returns") == "0.80"
+    expect forecast(pumps, "demand=5").json_at("expected_returns") == "0.60"
   })
 }
 
@@ -657,8 +657,59 @@ test "ten scrap cores don't talk a planner out of buying" {
     after = forecast(pumps, "demand=50")
     expect after.json_at("expected_rebuilds.total") == "0.00"
     expect after.json_at("expected_returns") == "0.00"
+    expect after.json_at("survival_rates.usable") == "1.000000"
     expect after.json_at("survival_rates.ungraded") == "0.500000"
     expect after.int_at("cores_to_buy") == 100
+  })
+}
+
+test "scrap's share comes off the expected returns, and not off their rebuilds as well" {
+  with_server(() => {
+    Business { pumps, ann, .. } = open_business()
+    sell_many(ann, 10, days_ago: 200)
+    sell_many(add_person("bo", "dealer"), 20, days_ago: 0)
+    ids = send_many(ann, 8, days_ago: 170)
+    for at, survived in [true, true, true, false, true, false] {
+      _ = inspect(ids[at], if at < 4 { "good" } else { "damaged" })
+      _ = rebuild(ids[at], survived)
+    }
+
+    expect forecast(pumps, "demand=20").json_at("expected_returns") == "16.00"
+
+    for core in ids[6..] { _ = inspect(core, "scrap") }
+    planned = forecast(pumps, "demand=20")
+    for (path, value) in [
+      ("expected_returns", "12.00"),
+      ("survival_rates.usable", "0.666666"),
+      ("survival_rates.ungraded", "0.500000"),
+      ("expected_rebuilds.from_returns", "8.00"),
+      ("expected_rebuilds.total", "8.00"),
+      ("cores_to_buy", "24"),
+    ] {
+      expect planned.json_at(path) == value
+    }
+  })
+}
+
+test "no other core is expected for a deposit that scrap has used up" {
+  with_server(() => {
+    Business { pumps, ann, .. } = open_business()
+    bo = add_person("bo", "dealer")
+    sell_many(ann, 10, days_ago: 200)
+    for core in send_many(ann, 10, days_ago: 170) {
+      _ = inspect(core, "good")
+      _ = rebuild(core, true)
+    }
+
+    sell_many(bo, 4, days_ago: 0)
+    before = forecast(pumps, "demand=1")
+    _ = graded_core(bo, "r1", "scrap", day_at(0))
+    after = forecast(pumps, "demand=1")
+    for path in ["expected_returns", "expected_rebuilds.total"] {
+      expect before.json_at(path) == "4.00" and after.json_at(path) == "3.00"
+    }
+
+    expect bo.client.get("/deposits?status=settled").int_at("items.0.refund_cents") == 0
   })
 }
 
@@ -1519,16 +1570,19 @@ test "a forecast agrees with a model of the family's records" (
     graded = returned.filter(core => core.grade is not none)
     waiting = returned.filter(core => core.status == "awaiting_rebuild")
     rate = model_survivors(graded, returned) / F64(graded.size)
+    usable = graded.filter(core => core.status != "scrapped")
+    usable_rate = model_survivors(usable, returned) / F64(usable.size)
     ungraded = F64(returned.count(core => core.status == "arrived"))
     returns = number_at(planned, "expected_returns")
     for (path, exact, error) in [
       ("expected_returns", model_returns(sold, returned, days), half_a_hundredth),
       ("survival_rates.good", model_survival(returned, "good"), half_a_millionth),
       ("survival_rates.damaged", model_survival(returned, "damaged"), half_a_millionth),
-      ("survival_rates.ungraded", rate, 3.0 * half_a_millionth),  // It's then rounded down.
+      ("survival_rates.usable", usable_rate, 3.0 * half_a_millionth),  // It's then rounded down.
+      ("survival_rates.ungraded", rate, 3.0 * half_a_millionth),       // So is this.
       ("expected_rebuilds.from_graded", model_survivors(waiting, returned), 2.0 * half_a_hundredth),
       ("expected_rebuilds.from_ungraded", ungraded * rate, half_a_hundredth),
-      ("expected_rebuilds.from_returns", returns * rate, half_a_hundredth),
+      ("expected_rebuilds.from_returns", returns * usable_rate, half_a_hundredth),
     ] {
       expect (number_at(planned, path) - exact).abs() <= error
     }

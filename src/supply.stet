@@ -10,8 +10,8 @@ fn Graded.total(self) -> Int { @waiting + @tried() }
 // Every core of one family that has arrived.
 pub data Tally { ungraded: Count, good: Graded, damaged: Graded, scrap: Count }
 
-// The chance that a core of each kind becomes a rebuilt part.
-pub data Rates { good: Chance, damaged: Chance, ungraded: Chance }
+// The chance that a core of each kind becomes a rebuilt part. A usable one is good or damaged.
+pub data Rates { good: Chance, damaged: Chance, usable: Chance, ungraded: Chance }
 
 // A grade that the workshop hasn't tried yet goes by the other one.
 fn survival(grade: Graded, other: Graded) -> Chance {
@@ -27,19 +27,33 @@ pub spec fn is_share_that_survived(rate: Int, grade: Graded) -> Bool {
   -tried <= 2 * (rate * tried - grade.rebuilt * 1_000_000) <= tried
 }
 
-// Whether a rate is the average over every core that was graded, with scrap as 0, rounded down.
-pub spec fn is_average_rate(rate: Int, tally: Tally, good_rate: Int, damaged_rate: Int) -> Bool {
+// Whether a rate is the average over the good and damaged cores and `scrap` others at 0, rounded
+// down.
+pub spec fn is_average_rate(
+  rate: Int,
+  tally: Tally,
+  good_rate: Int,
+  damaged_rate: Int,
+  scrap: Int,
+) -> Bool {
   good = tally.good.waiting + tally.good.rebuilt + tally.good.failed
   damaged = tally.damaged.waiting + tally.damaged.rebuilt + tally.damaged.failed
-  graded = good + damaged + tally.scrap
+  graded = good + damaged + scrap
   0 <= good * good_rate + damaged * damaged_rate - rate * graded < graded
 }
 
-pub spec fn are_rates_of(tally: Tally, good: Int, damaged: Int, ungraded: Int) -> Bool {
+pub spec fn are_rates_of(
+  tally: Tally,
+  good: Int,
+  damaged: Int,
+  usable: Int,
+  ungraded: Int,
+) -> Bool {
   is_share_that_survived(good, tally.good)
     and is_share_that_survived(damaged, tally.damaged)
     and (good == damaged or (has_results(tally.good) and has_results(tally.damaged)))
-    and is_average_rate(ungraded, tally, good, damaged)
+    and is_average_rate(usable, tally, good, damaged, scrap: 0)
+    and is_average_rate(ungraded, tally, good, damaged, scrap: tally.scrap)
 }
 
 spec fn has_results(grade: Graded) -> Bool { grade.rebuilt > 0 or grade.failed > 0 }
@@ -48,7 +62,7 @@ spec fn has_results(grade: Graded) -> Bool { grade.rebuilt > 0 or grade.failed >
 pub fn rates(tally: Tally) -> Rates? {
   claim (result is not none) == (has_results(tally.good) or has_results(tally.damaged))
   claim if result is some(found) {
-    are_rates_of(tally, found.good, found.damaged, found.ungraded)
+    are_rates_of(tally, found.good, found.damaged, found.usable, found.ungraded)
   }
 
   // An ungraded core may turn out to be scrap, and that share of them is never counted on.
@@ -61,9 +75,9 @@ pub fn rates(tally: Tally) -> Rates? {
 
   good = survival(tally.good, tally.damaged)
   damaged = survival(tally.damaged, tally.good)
-  graded = tally.good.total() + tally.damaged.total() + tally.scrap
-  ungraded = (tally.good.total() * good + tally.damaged.total() * damaged) / graded
-  Rates { good, damaged, ungraded }
+  usable = tally.good.total() + tally.damaged.total()
+  surviving = tally.good.total() * good + tally.damaged.total() * damaged
+  Rates { good, damaged, usable: surviving / usable, ungraded: surviving / (usable + tally.scrap) }
 }
 
 // Rounds to the nearest hundredth, so that three cores with a chance of a third make one part.
@@ -80,6 +94,7 @@ pub spec fn is_rounded(hundredths: Int, exact: Int, roundings: Int) -> Bool {
   -500_000 * roundings <= hundredths * 1_000_000 - exact <= 500_000 * roundings
 }
 
+// `coming` already leaves out scrap, so its share isn't taken off again.
 pub fn rebuilds(tally: Tally, chances: Rates, coming: Hundredths) -> Rebuilds {
   // No part is promised from scrap, or from a core that the workshop has already used.
   claim 0 <= result.from_graded <= 100 * (tally.good.waiting + tally.damaged.waiting)
@@ -93,24 +108,24 @@ pub fn rebuilds(tally: Tally, chances: Rates, coming: Hundredths) -> Rebuilds {
     2,
   )
   claim is_rounded(result.from_ungraded, 100 * tally.ungraded * chances.ungraded, 1)
-  claim is_rounded(result.from_returns, coming * chances.ungraded, 1)
+  claim is_rounded(result.from_returns, coming * chances.usable, 1)
 
   Rebuilds {
     from_graded: survivors(100 * tally.good.waiting, chances.good)
       + survivors(100 * tally.damaged.waiting, chances.damaged),
     from_ungraded: survivors(100 * tally.ungraded, chances.ungraded),
-    from_returns: survivors(coming, chances.ungraded),
+    from_returns: survivors(coming, chances.usable),
   }
 }
 
-// However much more scrap there is, the forecast is no higher, given the same expected returns.
+// However much more scrap there is, the forecast is no higher, if no more returns are expected.
 // That includes grading cores that are already here as scrap.
-pub proof fn scrap_never_helps(tally: Tally, worse: Tally, coming: Hundredths) {
+pub proof fn scrap_never_helps(tally: Tally, worse: Tally, coming: Hundredths, fewer: Hundredths) {
   require worse == Tally { ..tally, scrap: worse.scrap, ungraded: worse.ungraded }
-  require worse.scrap >= tally.scrap and worse.ungraded <= tally.ungraded
+  require worse.scrap >= tally.scrap and worse.ungraded <= tally.ungraded and fewer <= coming
 
   claim if rates(tally) is some(before) and rates(worse) is some(after) {
-    rebuilds(worse, after, coming).total() <= rebuilds(tally, before, coming).total()
+    rebuilds(worse, after, fewer).total() <= rebuilds(tally, before, coming).total()
   }
 
   if rates(tally) is some(before) and rates(worse) is some(after) {
@@ -123,8 +138,8 @@ pub proof fn scrap_never_helps(tally: Tally, worse: Tally, coming: Hundredths) {
     prove after.ungraded <= before.ungraded
     fewer_survivors(100 * worse.ungraded, 100 * tally.ungraded, after.ungraded, before.ungraded)
 
-    // The cores that are still to come have that rate too.
-    fewer_survivors(coming, coming, after.ungraded, before.ungraded)
+    // The cores that are still to come have the usable rate, which scrap leaves alone.
+    fewer_survivors(fewer, coming, after.usable, before.usable)
   }
 }
 

@@ -8,11 +8,11 @@ test "each grade has its own survival rate, and an ungraded core risks being scr
     scrap: 10,
   }
 
-  // Of forty graded cores, 20 * 0.9 + 10 * 0.5 = 23 should survive.
-  chances = Rates { good: 900_000, damaged: 500_000, ungraded: 575_000 }
+  // Of forty graded cores, thirty are usable, and 20 * 0.9 + 10 * 0.5 = 23 should survive.
+  chances = Rates { good: 900_000, damaged: 500_000, usable: 766_666, ungraded: 575_000 }
   expect rates(tally) == chances
   expect rebuilds(tally, chances, 400)
-    == Rebuilds { from_graded: 1200, from_ungraded: 575, from_returns: 230 }
+    == Rebuilds { from_graded: 1200, from_ungraded: 575, from_returns: 307 }
 }
 
 test "a grade with no results goes by the other, and with none at all there are no rates" {
