@@ -472,6 +472,36 @@ test "the workshop records one result for a graded core, and none for scrap" {
   })
 }
 
+// ## Correcting an arrival
+
+fn correct(core: Int, arrived_on: Str, clerk: TestClient = admin()) -> Reply {
+  clerk.put("/cores/{core}/arrival", json.object().put("arrived_on", arrived_on).finish())
+}
+
+test "a core whose arrival was mistyped gets its refund once the date is put right" {
+  with_server(() => {
+    (ann, cleo) = (open_business().ann, add_person("cleo", "clerk").client)
+    deposit = sell(ann, "a", day_at(-200), day_at(-20)).int_at("id")
+    core = graded_core(ann, "r1", "damaged", "2017-01-08")
+    mistyped = rebuild(core, true)
+
+    late = correct(core, day_at(-19), cleo)
+    expect late.status() == 200 and deposit_of(late) is none
+    expect late.body == mistyped.body.replace("2017-01-08", day_at(-19))
+
+    skip_days(1)
+    in_time = correct(core, day_at(-20), cleo)
+    expect deposit_of(in_time) == deposit and in_time.int_at("refund_cents") == 20_000
+    expect in_time.text_at("arrived_on") == day_at(-20)
+    expect in_time.text_at("settled_on") == day_at(1)
+    expect in_time.text_at("status") == "rebuilt" and in_time.text_at("grade") == "damaged"
+
+    refusal = correct(core, day_at(-21), cleo)
+    expect refusal.status() == 409 and refusal.text_at("code") == "already_matched"
+    expect ann.client.get("/cores/{core}").body == in_time.body
+  })
+}
+
 // ## Forecasts
 
 fn forecast(family: Int, query: Str) -> Reply { admin().get("/families/{family}/forecast?{query}") }
