@@ -242,5 +242,40 @@ pub Migrations is db.Schema {
           add constraint first_admin_has_no_token check (id <> 1 or token_hash is null)
         """,
     ),
+
+    // The date of an arrival may be corrected until the core has a deposit. Its part never may.
+    db_rules.on_update(
+      "arrival_is_final_once_matched",
+      "core",
+      """
+        old.arrived_on is null or (
+          new.arrived_on is not null
+            and (new.arrived_on = old.arrived_on or old.deposit_id is null)
+            and new.part_number = old.part_number and new.family_id = old.family_id)
+        """,
+    ),
+
+    // So a corrected date could leave a core waiting, just as a first one could. This is added
+    // before `arrival_is_final` is dropped, so that no correction goes unchecked.
+    db_rules.on_update(
+      "no_core_waits_on_arrival_date",
+      "core",
+      """
+        new.arrived_on is not distinct from old.arrived_on
+          or exists (
+            select 1 from core
+            where core.dealer_id = new.dealer_id and core.family_id = new.family_id
+              and core.id = new.id and core.deposit_id is not null)
+          or not exists (
+            select deposit.id from deposit
+            where deposit.dealer_id = new.dealer_id and deposit.family_id = new.family_id
+              and deposit.sold_on <= new.arrived_on and deposit.expires_on >= new.arrived_on
+            except
+            select core.deposit_id from core
+            where core.dealer_id = new.dealer_id and core.family_id = new.family_id)
+        """,
+    ),
+    db_rules.drop("no_core_waits_on_arrival"),
+    db_rules.drop("arrival_is_final"),
   ]
 }

@@ -1074,6 +1074,10 @@ test "the database refuses a write that breaks a rule, whoever sends it" {
     expect_refused("first_admin_has_no_token", "update account set token_hash = 'a' where id = 1")
     expect_refused("deposit_matched_once", "update core set deposit_id = 1 where id = 4")
     expect_refused("core_arrived_in_time", "update core set deposit_id = 3 where id = 4")
+    expect_refused(
+      "core_arrived_in_time",
+      "update core set arrived_on = '2026-12-31', deposit_id = 3 where id = 4",
+    )
     expect_refused("same_dealer_and_family", "update core set deposit_id = 4 where id = 4")
     expect_refused("same_dealer_and_family", "update core set deposit_id = 5 where id = 4")
     expect_refused("match_is_final", "update core set deposit_id = null where id = 2")
@@ -1111,15 +1115,20 @@ test "the database keeps an arrival, a workshop result and a deposit as they wer
     _ = register(ann, "4: on the way")
     _ = sell(ann, "2: expired", expires_on: "2027-01-31")
 
-    expect_refused("arrival_is_final", "update core set arrived_on = '2027-02-02' where id = 1")
-    expect_refused("arrival_is_final", "update core set arrived_on = '2027-02-02' where id = 3")
     expect_refused(
-      "arrival_is_final",
+      "arrival_is_final_once_matched",
+      "update core set arrived_on = '2027-02-02' where id = 1",
+    )
+    expect_refused(
+      "arrival_is_final_once_matched",
       "update core set arrived_on = null, status = 'registered' where id = 3",
     )
-    expect_refused("arrival_is_final", "update core set part_number = 'P-200' where id = 3")
     expect_refused(
-      "arrival_is_final",
+      "arrival_is_final_once_matched",
+      "update core set part_number = 'P-200' where id = 3",
+    )
+    expect_refused(
+      "arrival_is_final_once_matched",
       "update core set part_number = 'M-7', family_id = {motors} where id = 3",
     )
     expect_refused("core_keeps_its_dealer", "update core set dealer_id = {bo.id} where id = 3")
@@ -1166,10 +1175,13 @@ test "the database refuses to leave a core waiting beside a free deposit that it
     }
 
     for day in ["2027-02-01", "2027-02-10"] {
-      expect_refused(
-        "no_core_waits_on_arrival",
-        "update core set status = 'arrived', arrived_on = {day}::text::date where id = 2",
-      )
+      // For the first core that's a correction, and for the second an arrival.
+      for id in [1, 2] {
+        expect_refused(
+          "no_core_waits_on_arrival_date",
+          "update core set status = 'arrived', arrived_on = {day}::text::date where id = {id}",
+        )
+      }
     }
 
     // A day outside either end isn't in time, so these are saved, and nothing is matched.
@@ -1359,6 +1371,8 @@ table Sender   | dealer: Size | family: Int | part_number: Str {
 type Action =
   | sale(Sender, SmallDay, SmallDay)
   | arrival(Sender, SmallDay)
+  | mistyped_arrival(Sender)
+  | correction(Pick, SmallDay)
   | inspection(Pick, Verdict)
   | new_terms(Sender, Shares)
 
@@ -1428,6 +1442,16 @@ test "matches and refunds agree with a model, in any order of paperwork" (action
         :arrival(sender, day) => {
           reply = send_back(dealers[sender.dealer], "{step}", "2027-02-0{day}", sender.part_number)
           returned.push(ModelCore { id: reply.int_at("id"), sender, day })
+        }
+        :mistyped_arrival(sender) => {
+          reply = send_back(dealers[sender.dealer], "{step}", "2017-02-01", sender.part_number)
+          returned.push(ModelCore { id: reply.int_at("id"), sender, day: 0 })  // Before any sale.
+        }
+        :correction(pick, day) => if not returned.is_empty() {
+          edit core = returned[pick % returned.size]
+          expect correct(core.id, "2027-02-0{day}").status()
+            == if core.deposit is none { 200 } else { 409 }
+          if core.deposit is none { core.day = day }
         }
         :inspection(pick, verdict) => if not returned.is_empty() {
           edit core = returned[pick % returned.size]
