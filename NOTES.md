@@ -1,7 +1,6 @@
 # Notes
 
 ## Open questions about the spec
-- **How is a mistake corrected?** The spec doesn't say, so a deposit, an arrival, a grade and a workshop result are final once they're recorded. An arrival that's typed as 2017 for 2027 is accepted, and loses its refund for good.
 - **Whose day is it?** Here it's UTC's. West of Greenwich, a core that's booked in on the evening of its last day is a day late unless the clerk sends the date. East of it, the local date is refused as the future early in the morning.
 - **Should a grade with no workshop results go by the other's?** Here it does. One good core that survived is enough to count 50 damaged ones as 50 rebuilds, and the reply doesn't say how few results it rests on.
 
@@ -13,8 +12,8 @@
 5. A scrap core is never rebuilt, and never counts toward a forecast. A core that arrives and is graded scrap never leaves the expected rebuilds higher than they were just before it came.
 6. A planner is told to buy enough cores to cover the demand, and no more.
 7. A dealer never sees or changes another dealer's records, and never dates or grades a core.
-8. No core is left waiting beside a free deposit that it was in time for.
-9. A deposit, an arrival, a match, a grade, a refund and a workshop result are final.
+8. No core is left waiting beside a free deposit that it was in time for, even after a correction.
+9. A deposit, an arrival, a match, a grade, a refund and a workshop result are final. The only exception is that a clerk may correct the arrival date of a core that has no deposit. No correction changes a match or a refund.
 10. An account has at most one token that works.
 
 ## Other rules
@@ -24,6 +23,8 @@
 - A deposit expires `return_days` after the sale, unless it has its own date. It keeps the terms that its family had when it was recorded.
 - A core with no deposit is still graded, rebuilt and forecast. If a deposit that it was in time for is recorded later, the earliest such core gets it.
 - Late paperwork undoes no match. An earlier arrival or sale that's recorded late only gets what's still unmatched, even where swapping two matches would have refunded one more core. So import history in order of date.
+- A corrected core is matched as a new arrival of that date would be. If it gets a deposit and is already graded, its refund is settled on the day of the correction. Its part, status, grade and workshop result stay.
+- Other mistakes are final, whether in a deposit, a core's part, a matched core's date, a grade or a workshop result.
 - A good core earns the whole deposit. The deposit's terms say what percentage a damaged or a scrap one earns.
 - A scrap core uses up its deposit, even if it earns nothing. So a dealer with one deposit who sends a scrap core and then a good one gets nothing for the good one.
 - A core that fails in the workshop keeps its refund.

@@ -42,6 +42,7 @@ Each account has one role. An admin can also do any staff job. Dealers see only 
 | `POST /cores` | dealer | `reference`, `part_number` |
 | `DELETE /cores/:id` | dealer | Nothing. It works until the core arrives |
 | `POST /cores/:id/arrival` | clerk | `arrived_on?`, and `part_number?` if it isn't the part that was registered |
+| `PUT /cores/:id/arrival` | clerk | `arrived_on`, to correct the date of a core that has no deposit, which is then matched by that date. Any other gets 409 `already_matched` or `not_arrived` |
 | `POST /cores/:id/inspection` | inspector | `grade`: `good`, `damaged` or `scrap` |
 | `POST /cores/:id/rebuild` | workshop | `survived` |
 | `GET /cores`, `GET /cores/:id` | any role | `dealer_id?`, `family_id?`, `status?`, `reference?`, and `settled_on?` for a day's refunds |
@@ -80,11 +81,11 @@ Each account has one role. An admin can also do any staff job. Dealers see only 
 - A core has at most one deposit and a deposit one core, of the same dealer and family, and the core arrived in time.
 - The refund is no more than was paid, and scrap is never rebuilt.
 - Account 1 has no token besides `ADMIN_TOKEN`.
-- A deposit, a core's dealer, an arrival, a match, a grade, a refund with its date, and a workshop result are never altered. Neither a deposit nor a core that has arrived is deleted.
-- No new deposit or arrival leaves a core waiting beside a free deposit that it was in time for. This doesn't cover a core that's inserted as already arrived, which no route does, so an import has to match its own.
+- A deposit, a core's dealer, an arrival, a match, a grade, a refund with its date, and a workshop result are never altered, except for the arrival date of a core with no deposit. Neither a deposit nor a core that has arrived is deleted.
+- No new deposit, arrival or correction leaves a core waiting beside a free deposit that it was in time for. This doesn't cover a core that's inserted as already arrived, which no route does, so an import has to match its own.
 
 **Only tested,** besides what's named above:
-- That the stored match is the one nearest expiry, and that a late inspection changes nothing. Matches, refunds and forecasts are each compared with a plain model, and expected returns with steady businesses whose real returns are known.
+- That the stored match is the one nearest expiry, that a corrected core is matched as a new arrival would be, and that a late inspection changes nothing. Matches, refunds and forecasts are each compared with a plain model, and expected returns with steady businesses whose real returns are known.
 - That a core which arrives and is graded scrap never raises the expected returns, and so never the expected rebuilds.
 - That no request gets a 500. A search sends generated requests to each route, on a database that also checks each match's expiry and each refund's amount.
 - That dealers are kept apart, and that no reply to one depends on another's records, apart from the gaps in ids (see NOTES.md).

@@ -1,4 +1,5 @@
 // A clerk records the day that each core arrives, which is when it's matched to a deposit.
+import error
 import json { Json }
 import server/db { Tx }
 import server/http
@@ -11,6 +12,7 @@ import ./settling
 
 pub fn add_routes(edit router: http.Router<Text>) {
   router.change("POST /cores/:id/arrival", record_arrival)
+  router.change("PUT /cores/:id/arrival", correct_arrival)
 }
 
 // `part_number` is for a core that isn't the part that its dealer registered.
@@ -26,5 +28,22 @@ fn record_arrival(clerk: Clerk, edit tx: Tx, id: Int, arrival: Arrival) -> Core 
   tx.save(lock.cores(), core, Core { ..core, status: :arrived, arrived_on, part_number, family_id })
 
   settling.match_waiting_cores(edit tx, lock, family_id, arrived_on, arrived_on)
+  lock.read_core(edit tx, id)
+}
+
+data Correction is Json { arrived_on: Day }
+
+// A match is final, so only a core with no deposit can be given another date.
+fn correct_arrival(clerk: Clerk, edit tx: Tx, id: Int, correction: Correction) -> Core {
+  (lock, core) = settling.lock_core(edit tx, clerk.staff, id)
+  if core.status == :registered { fail returns.not_arrived() }
+  if core.deposit_id is not none {
+    fail error.conflict("That core already has a deposit.", code: "already_matched")
+  }
+
+  arrived_on = inputs.today_or_earlier("arrived_on", correction.arrived_on)
+  tx.save(lock.cores(), core, Core { ..core, arrived_on })
+
+  settling.match_waiting_cores(edit tx, lock, core.family_id, arrived_on, arrived_on)
   lock.read_core(edit tx, id)
 }

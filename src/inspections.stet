@@ -22,10 +22,7 @@ data Inspection is Json { grade: Grade }
 
 fn inspect(inspector: Inspector, edit tx: Tx, id: Int, inspection: Inspection) -> Core {
   (lock, core) = settling.lock_core(edit tx, inspector.staff, id)
-  if core.status == :registered {
-    fail error.conflict("That core hasn't arrived.", code: "not_arrived")
-  }
-
+  if core.status == :registered { fail returns.not_arrived() }
   if core.grade is not none {
     fail error.conflict("That core is already graded.", code: "already_graded")
   }

@@ -502,6 +502,55 @@ test "a core whose arrival was mistyped gets its refund once the date is put rig
   })
 }
 
+test "only a clerk corrects an arrival, of a core that has come, to a day that it could have" {
+  with_server(() => {
+    ann = open_business().ann
+    _ = sell(ann, "a")
+    mistyped = send_back(ann, "r1", "2017-01-08")
+    core = mistyped.int_at("id")
+
+    for reply in [
+      correct(core, day_at(1)),
+      correct(core, "1969-12-31"),
+      admin().put("/cores/{core}/arrival", "\{}"),
+      admin().put("/cores/{core}/arrival", `{"arrived_on":null}`),
+    ] {
+      expect reply.status() == 400 and reply.contains("arrived_on")
+    }
+
+    other_part = `{"arrived_on":"2027-01-08","part_number":"P-200"}`
+    expect admin().put("/cores/{core}/arrival", other_part).status() == 400
+    for client in [ann.client, add_person("ines", "inspector").client] {
+      expect correct(core, "2027-01-08", client).status() == 403
+    }
+
+    on_the_way = correct(register(ann, "r2").int_at("id"), "2027-01-08")
+    expect on_the_way.status() == 409 and on_the_way.text_at("code") == "not_arrived"
+    expect correct(999, "2027-01-08").status() == 404
+    expect ann.client.get("/cores/{core}").body == mistyped.body
+
+    expect correct(core, "2017-01-08").body == mistyped.body
+    for day in ["1970-01-01", day_at(0)] { expect correct(core, day).text_at("arrived_on") == day }
+  })
+}
+
+test "a corrected core takes the free deposit nearest expiry, and never another core's" {
+  with_server(() => {
+    ann = open_business().ann
+    ids = ["2027-03-20", "2027-03-05", "2027-03-10"].map(
+      day => sell(ann, day, expires_on: day).int_at("id")
+    )
+    core = send_back(ann, "came first", "2017-01-08").int_at("id")
+    second = inspect(send_back(ann, "came second", "2027-02-01").int_at("id"), "good")
+    expect deposit_of(second) == ids[1]
+
+    corrected = correct(core, "2027-01-08")
+    expect deposit_of(corrected) == ids[2] and corrected.json_at("refund_cents") == "null"
+    expect admin().get("/cores/{second.int_at("id")}").body == second.body
+    expect inspect(core, "good").int_at("refund_cents") == 40_000
+  })
+}
+
 // ## Forecasts
 
 fn forecast(family: Int, query: Str) -> Reply { admin().get("/families/{family}/forecast?{query}") }
@@ -899,6 +948,7 @@ test "each job's routes refuse every other role" {
         ("clerk", client.post("/parts", "")),
         ("clerk", client.post("/deposits", "")),
         ("clerk", client.post("/cores/1/arrival", "")),
+        ("clerk", client.put("/cores/1/arrival", "")),
         ("dealer", client.post("/cores", "")),
         ("dealer", client.delete("/cores/1")),
         ("inspector", client.post("/cores/1/inspection", "")),
@@ -923,6 +973,7 @@ fn set_up_dealer(name: Str) -> Customer {
   for i in 0..2 { _ = sell(dealer, "{name} sale {i}") }
   _ = rebuild(graded_core(dealer, "{name} rebuilt", "good"), true)
   _ = register(dealer, "{name} on the way")
+  _ = correct(send_back(dealer, "{name} mistyped", "2016-12-01").int_at("id"), "2026-12-01")
   for list in ["/cores", "/deposits"] {
     _ = dealer.client.get("{list}?after={dealer.client.get("{list}?limit=1").text_at("next")}")
   }
@@ -1270,6 +1321,43 @@ test "a core that's graded just as its deposit is recorded is refunded" {
   })
 }
 
+test "a core that's corrected just as its deposit is recorded is refunded" {
+  with_server(() => {
+    ann = open_business().ann
+    core = graded_core(ann, "r1", "damaged", "2017-02-01")
+
+    expect at_once(() => sell(ann, "a"), () => correct(core, "2027-02-01")) == [201, 200]
+    expect admin().get("/cores/{core}").int_at("refund_cents") == 20_000
+  })
+}
+
+test "of a correction and an arrival at the same time, one gets the last deposit" {
+  with_server(() => {
+    ann = open_business().ann
+    deposit = sell(ann, "a").int_at("id")
+    ids = [send_back(ann, "r1", "2017-02-01").int_at("id"), register(ann, "r2").int_at("id")]
+
+    expect at_once(() => correct(ids[0], "2027-02-01"), () => receive(ids[1], "2027-02-02"))
+      == [200, 200]
+    expect ids.filter_map(id => deposit_of(admin().get("/cores/{id}"))) == [deposit]
+  })
+}
+
+test "of two corrections at the same time, the one that finds a deposit first is kept" {
+  with_server(() => {
+    ann = open_business().ann
+    days = ["2027-02-01", "2027-02-02"]
+    ids = days.map(day => sell(ann, day, day, day).int_at("id"))
+    core = graded_core(ann, "r1", "good", "2017-02-01")
+
+    statuses = at_once(() => correct(core, days[0]), () => correct(core, days[1]))
+    expect statuses.sorted() == [200, 409]
+    kept = if statuses[0] == 200 { 0 } else { 1 }
+    stored = admin().get("/cores/{core}")
+    expect stored.text_at("arrived_on") == days[kept] and deposit_of(stored) == ids[kept]
+  })
+}
+
 test "of two workshop results at the same time, the one that's accepted is kept" {
   with_server(() => {
     core = graded_core(open_business().ann, "r1", "good")
@@ -1340,6 +1428,7 @@ fn set_up_trade(name: Str) -> Customer {
   _ = rebuild(graded_core(dealer, "rebuilt", "damaged"), true)
   _ = graded_core(dealer, "graded", "good", "2026-12-01")
   _ = send_back(dealer, "arrived", "2027-02-01")
+  _ = correct(send_back(dealer, "mistyped", "2016-12-01").int_at("id"), "2026-12-01")
   for i in 0..2 { _ = register(dealer, "on the way {i}") }
   Customer { people: [admin(), dealer.client] }
 }

@@ -96,3 +96,7 @@ fn withdraw(dealer: Dealer, edit tx: Tx, id: Int) {
 pub fn already_arrived() -> error.Error {
   error.conflict("That core has already arrived.", code: "already_arrived")
 }
+
+pub fn not_arrived() -> error.Error {
+  error.conflict("That core hasn't arrived.", code: "not_arrived")
+}

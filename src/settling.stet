@@ -58,9 +58,10 @@ pub fn save_and_settle(edit tx: Tx, lock: DealerLock, before: Core, take after: 
 data WaitingCore is Row { id: Int, arrived_on: Date }
 data OpenDeposit is Row { id: Int, window: Window }
 
-// Call this after recording a deposit, with its window, or an arrival, with just that day. Every
-// other pair that could match has already been made, so only the cores that arrived in those days
-// and the deposits that were open on all of them are read. One of those lists has at most one row.
+// Call this after recording a deposit, with its window, or a new or corrected arrival, with just
+// that day. Every other pair that could match has already been made, so only the cores that arrived
+// in those days and the deposits that were open on all of them are read. One of those lists has at
+// most one row.
 pub fn match_waiting_cores(edit tx: Tx, lock: DealerLock, family_id: Int, first: Date, last: Date) {
   cores = tx.all<WaitingCore>("""
     select id, arrived_on from {lock.cores()}

@@ -62,6 +62,13 @@ with running():
     assert call("GET", "/cores?reference=spare99")["items"][0]["deposit_id"] == 200001
     assert call("GET", "/cores?reference=spare199")["items"][0]["deposit_id"] is None
 
+    # Those eight are corrected to another day with no open deposit, and one to a day with 20,000.
+    for coming in range(core - 8, core):
+        late = timed("PUT", f"/cores/{coming}/arrival", {"arrived_on": days_ago(403)})
+        assert late["deposit_id"] is None
+    deposit = timed("PUT", f"/cores/{core - 1}/arrival", {"arrived_on": days_ago(1)})["deposit_id"]
+    assert call("GET", f"/deposits/{deposit}")["expires_on"] == days_ago(298 - 365)
+
     for path in ["/deposits?", "/deposits?status=open&", "/cores?", "/cores?status=arrived&"]:
         assert len(timed("GET", f"{path}limit=100", token=token)["items"]) == 100
 

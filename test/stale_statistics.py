@@ -53,6 +53,8 @@ def try_new_dealer(name, sales):
     assert send_back("matched")["deposit_id"] == deposit
     core = send_back("waiting")["id"]
     assert timed("POST", f"/cores/{core}/inspection", {"grade": "good"})["refund_cents"] is None
+    for day in [days_ago(1), days_ago(0)]:
+        assert timed("PUT", f"/cores/{core}/arrival", {"arrived_on": day})["deposit_id"] is None
     assert sell("after its core")["refund_cents"] == 700
     timed("POST", f"/cores/{core}/rebuild", {"survived": True})
     timed("GET", f"/families/{family}/forecast?demand=1")
