@@ -9,7 +9,7 @@ import server/access_test { Customer }
 import server/db { Db, Schema }
 import server/db_rules
 import server/request_search
-import server/scenarios { Reply, TestClient, anonymous, as_user, kill, start, wait }
+import server/scenarios { Reply, TestClient, anonymous, as_user, kill, move_clock, start, wait }
 import server/test_db
 import server/two_worlds
 
@@ -840,6 +840,48 @@ test "a steady dealer's cores are all expected, and no faster than parts are sol
       expect F64(on_the_way) <= expected <= F64(sold * days)
       if returned == sold { expect expected == F64(on_the_way) }
     }
+  })
+}
+
+// ## The depot's calendar
+
+// Runs a scene that begins within a few seconds after `utc`.
+fn with_server_at(utc: Str, given: [Str], scene: fn()) {
+  test_db.run(main, database.Migrations.steps, settings: given, () => {
+    move_clock((time.parse(utc) else panic("that's a time")) - Clock.now())
+    scene()
+  })
+}
+
+test "a core that's booked in on the evening of its last day is in time, west of Greenwich" {
+  with_server_at("2027-01-09T02:00:00Z", ["TIME_ZONE=America/Los_Angeles"], () => {
+    ann = open_business().ann
+    deposit = sell(ann, "a", expires_on: "2027-01-08")
+    core = register(ann, "r1").int_at("id")
+    arrived = admin().post("/cores/{core}/arrival", "\{}")
+    expect arrived.text_at("arrived_on") == "2027-01-08"
+    expect deposit.text_at("status") == "open" and deposit_of(arrived) == deposit.int_at("id")
+
+    settled = inspect(core, "good")
+    expect settled.int_at("refund_cents") == 40_000
+    expect settled.text_at("settled_on") == "2027-01-08"
+  })
+}
+
+test "the morning's date isn't the future, east of Greenwich" {
+  with_server_at("2027-01-08T21:00:00Z", ["TIME_ZONE=Australia/Sydney"], () => {
+    core = register(open_business().ann, "r1").int_at("id")
+    expect receive(core, "2027-01-10").status() == 400
+    expect receive(core, "2027-01-09").status() == 200
+  })
+}
+
+test "with no TIME_ZONE the day is UTC's, whatever the machine's zone is" {
+  with_server_at("2027-01-09T02:00:00Z", ["TZ=PST8"], () => {
+    ann = open_business().ann
+    expect sell(ann, "a", expires_on: "2027-01-08").text_at("status") == "expired"
+    arrived = admin().post("/cores/{register(ann, "r1").int_at("id")}/arrival", "\{}")
+    expect arrived.text_at("arrived_on") == "2027-01-09" and deposit_of(arrived) is none
   })
 }
 
