@@ -9,3 +9,6 @@ limits src/main.stet
   only src/access may use server/tables
   only src/settling may use src/access.accounts_to_lock
   nobody may use db.unchecked
+
+  // That gives UTC's date. The depot's comes from `inputs.today`.
+  nobody may use time.date

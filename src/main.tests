@@ -885,6 +885,58 @@ test "with no TIME_ZONE the day is UTC's, whatever the machine's zone is" {
   })
 }
 
+// Days at a depot, and the time in UTC when each ends.
+table DepotDay   | time_zone: Str        | date: Str    | next_date: Str | ends_at: Str {
+  greenwich      | "UTC"                 | "2027-01-08" | "2027-01-09"   | "2027-01-09T00:00:00Z"
+  west           | "America/Los_Angeles" | "2027-01-08" | "2027-01-09"   | "2027-01-09T08:00:00Z"
+  clocks_go_on   | "America/Los_Angeles" | "2027-03-14" | "2027-03-15"   | "2027-03-15T07:00:00Z"
+  clocks_go_back | "America/Los_Angeles" | "2027-11-07" | "2027-11-08"   | "2027-11-08T08:00:00Z"
+  east_summer    | "Australia/Sydney"    | "2027-01-08" | "2027-01-09"   | "2027-01-08T13:00:00Z"
+  east_winter    | "Australia/Sydney"    | "2027-07-08" | "2027-07-09"   | "2027-07-08T14:00:00Z"
+  odd_minutes    | "Asia/Kathmandu"      | "2027-01-08" | "2027-01-09"   | "2027-01-08T18:15:00Z"
+  far_east       | "Pacific/Kiritimati"  | "2026-12-31" | "2027-01-01"   | "2026-12-31T10:00:00Z"
+  far_west       | "Pacific/Pago_Pago"   | "2026-12-31" | "2027-01-01"   | "2027-01-01T11:00:00Z"
+}
+
+// Tries each route that gives or checks today's date, with a motor.
+fn expect_today(business: Business, today: Str) {
+  sale = json.object()
+    .put("dealer_id", business.ann.id)
+    .put("reference", today)
+    .put("part_number", "M-7")
+    .put("paid_cents", 700)
+  expect admin().post("/deposits", sale.finish()).text_at("sold_on") == today
+
+  core = send_back(business.ann, today, "2017-01-08", "M-7").int_at("id")
+  expect correct(core, today).status() == 200
+  expect inspect(core, "good").text_at("settled_on") == today
+  _ = rebuild(core, true)
+  expect forecast(business.motors, "demand=1&days=0").text_at("through") == today
+}
+
+test "the day ends at the depot's midnight, for every route" {
+  day = each(DepotDay.all)
+  with_server_at(day.ends_at, ["TIME_ZONE={day.time_zone}"], () => {
+    move_clock(-1m)
+    business = open_business()
+    ann = business.ann
+    ids = ["a", "b"].map(reference => sell(ann, reference, day.date, day.date).int_at("id"))
+    (in_time, late) = (register(ann, "r1").int_at("id"), register(ann, "r2").int_at("id"))
+
+    expect_today(business, day.date)
+    expect deposit_of(admin().post("/cores/{in_time}/arrival", "\{}")) == ids[0]
+    expect ann.client.get("/deposits?status=open").int_at("items.0.id") == ids[1]
+    expect sell(ann, "c", day.next_date).status() == 400
+    expect receive(late, day.next_date).status() == 400
+    expect correct(send_back(ann, "r3", "2017-01-08").int_at("id"), day.next_date).status() == 400
+
+    move_clock(1m)
+    expect_today(business, day.next_date)
+    expect deposit_of(admin().post("/cores/{late}/arrival", "\{}")) is none
+    expect ann.client.get("/deposits/{ids[1]}").text_at("status") == "expired"
+  })
+}
+
 // ## Lists
 
 // Follows a list to its last page, and returns each item's JSON. `query` is empty or ends with &.
