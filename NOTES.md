@@ -1,7 +1,6 @@
 # Notes
 
 ## Open questions about the spec
-- **Whose day is it?** Here it's UTC's. West of Greenwich, a core that's booked in on the evening of its last day is a day late unless the clerk sends the date. East of it, the local date is refused as the future early in the morning.
 - **Should a grade with no workshop results go by the other's?** Here it does. One good core that survived is enough to count 50 damaged ones as 50 rebuilds, and the reply doesn't say how few results it rests on.
 
 ## Rules that must always hold
@@ -15,9 +14,10 @@
 8. No core is left waiting beside a free deposit that it was in time for, even after a correction.
 9. A deposit, an arrival, a match, a grade, a refund and a workshop result are final. The only exception is that a clerk may correct the arrival date of a core that has no deposit. No correction changes a match or a refund.
 10. An account has at most one token that works.
+11. A core that's booked in on its last day, by the depot's calendar, is in time.
 
 ## Other rules
-- Dates are days in UTC, from 1970 on. A sale or an arrival is dated today unless a date is sent, which may be in the past but not the future.
+- Dates are days in the depot's calendar (`TIME_ZONE`), from 1970 on. A sale or an arrival is dated today unless a date is sent, which may be in the past but not the future.
 - The dealer is the buyer. A deposit belongs to the dealer who paid it, and only that dealer's cores can settle it.
 - A core is in time from the day of the sale through the day of the expiry. Of deposits that expire on the same day, the one recorded first is used.
 - A deposit expires `return_days` after the sale, unless it has its own date. It keeps the terms that its family had when it was recorded.

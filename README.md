@@ -11,6 +11,8 @@ It needs Postgres 14 or later, and creates its own tables. Several copies can sh
 
 It listens on 127.0.0.1:8080, unless you set `HOST` or `PORT`. For a development database, run `kit/bin/with-database tmp/main` in place of the last line.
 
+Set `TIME_ZONE` to the depot's IANA name, such as `America/Los_Angeles`, and give every copy the same one. It's `UTC` if unset. "Today" is the date there, for default dates, the check for the future, a deposit's status, `settled_on` and forecasts. Changing it shifts no stored date, and an unknown name stops the start before the database is changed. The zones' rules are built in, so if the depot's country changes its rules, build again with a newer Stet.
+
 This follows one pump from its sale to a forecast, on a new database:
 
     api() { curl -s "127.0.0.1:8080$1" -H "Authorization: Bearer ${3:-$ADMIN_TOKEN}" ${2:+--json} ${2:+"$2"}; echo; }
@@ -89,6 +91,7 @@ Each account has one role. An admin can also do any staff job. Dealers see only 
 - That a core which arrives and is graded scrap never raises the expected returns, and so never the expected rebuilds.
 - That no request gets a 500. A search sends generated requests to each route, on a database that also checks each match's expiry and each refund's amount.
 - That dealers are kept apart, and that no reply to one depends on another's records, apart from the gaps in ids (see NOTES.md).
+- That each route's day ends at the depot's midnight, and that an unknown `TIME_ZONE` stops the start.
 - That a new token ends the account's last one.
 - The lists' filters and pages.
 - Crashes and retries during a sale or an inspection, and races, in as few as 8 orders each.

@@ -150,7 +150,8 @@ fn graded_as(piles: [Pile], grade: Grade) -> Graded {
 // A deposit whose core is scrap stays in the history just as it was before that core came, so scrap
 // can't move the delays. It only loses its days left, since it can't get another core.
 //
-// A sale is only after `today` if another copy of the server has already seen midnight.
+// A sale is only after `today` if another copy of the server has already seen midnight, or
+// TIME_ZONE has just been moved west.
 fn read_history(edit tx: Tx, planner: Planner, family_id: Int, today: Date) -> List<Cohort> {
   tx.all<Cohort>("""
     select count(*) as count,

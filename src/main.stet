@@ -6,6 +6,8 @@ import cores
 import keys
 import settings
 import system
+import tzdata
+import zone { Zone }
 import server/config
 import server/db { Db, Tx }
 import server/http
@@ -42,6 +44,8 @@ fn main() {
     fail config.invalid("ADMIN_TOKEN", "it's under 16 bytes, so it could be guessed")
   }
 
+  depot_zone = settings.parsed("TIME_ZONE", tzdata.load, "an IANA name such as Europe/Berlin")
+    else Zone.new_utc()
   http_config = http.Config { max_body: 65_536, staff_role: access.lowest_staff_rank }
 
   // Check the settings first, since a migration can't be undone.
@@ -56,7 +60,7 @@ fn main() {
   // connections. Each has its own copy of anything that's created inside this call
   // (`stet doc SERVICE.cores`).
   cores.each(config.core_count(port), _ => {
-    with Db = opened {
+    with Db = opened, settings.Given = settings.give(depot_zone) {
       http.serve(
         host,
         port,

@@ -9,7 +9,9 @@ import server/access_test { Customer }
 import server/db { Db, Schema }
 import server/db_rules
 import server/request_search
-import server/scenarios { Reply, TestClient, anonymous, as_user, kill, move_clock, start, wait }
+import server/scenarios {
+  Reply, TestClient, anonymous, as_user, becomes_true, kill, move_clock, run_command, start, wait,
+}
 import server/test_db
 import server/two_worlds
 
@@ -934,6 +936,37 @@ test "the day ends at the depot's midnight, for every route" {
     expect_today(business, day.next_date)
     expect deposit_of(admin().post("/cores/{late}/arrival", "\{}")) is none
     expect ann.client.get("/deposits/{ids[1]}").text_at("status") == "expired"
+  })
+}
+
+test "stored dates stay as they are when TIME_ZONE changes, even if they're now tomorrow's" {
+  with_server_at("2027-01-08T21:00:00Z", ["TIME_ZONE=Australia/Sydney"], () => {
+    Business { pumps, ann, .. } = open_business()
+    for day in ["2027-01-01", "2027-01-09"] { _ = sell(ann, day, day) }
+    _ = rebuild(graded_core(ann, "r1", "good", "2027-01-09"), true)
+    stored = ["/deposits", "/cores"].map(path => admin().get(path).body)
+
+    start(["TIME_ZONE=America/Los_Angeles"])
+    expect ["/deposits", "/cores"].map(path => admin().get(path).body) == stored
+    expect forecast(pumps, "demand=1&days=0").text_at("through") == "2027-01-08"
+  })
+}
+
+fn table_names() -> List<List<Text?>> {
+  test_db.rows("select tablename from pg_tables where schemaname = current_schema()")
+}
+
+test "an unknown TIME_ZONE stops the start, before the database is changed" {
+  test_db.run(main, [], autostart: false, () => {
+    for name in ["Mars/Olympus", "PST8", "+02:00", "../UTC"] {
+      stopped = run_command("TIME_ZONE={name}")
+      expect stopped.exit_code == 2 and stopped.stderr.contains("TIME_ZONE")
+    }
+
+    expect table_names().is_empty()
+    start(["TIME_ZONE=Europe/Berlin"])
+    expect becomes_true(1m, () => anonymous().get("/healthz").end is :status(200))
+    expect not table_names().is_empty()
   })
 }
 
