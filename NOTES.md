@@ -1,7 +1,6 @@
 # Notes
 
 ## Open questions about the spec
-- **Should a grade with no workshop results go by the other's?** Here it does. One good core that survived is enough to count 50 damaged ones as 50 rebuilds, and the reply doesn't say how few results it rests on.
 
 ## Rules that must always hold
 1. A core settles at most one deposit, and no deposit is refunded twice.

@@ -62,6 +62,7 @@ Each account has one role. An admin can also do any staff job. Dealers see only 
 - `expected_returns` is how many open deposits should have a good or damaged core back within `days`. It goes by the family's past delays, in a Kaplan-Meier estimate, so cores that are still out or never came count too. It's the lower of two numbers: what the open deposits should give at their ages, and what all sales should give at the rate that sales have really given cores.
   - Both leave out scrap. A deposit whose core is graded scrap counts as one whose core hasn't come, except that it isn't among the open deposits. An ungraded core counts as a return.
 - `survival_rates` are the workshop's results for each grade. `usable` is their average over the good and damaged cores. `ungraded` also allows for the share that turn out to be scrap.
+- `workshop_results` is how many `good` and `damaged` cores the workshop has tried, whether they survived or failed. The rates rest on just those, and a grade with none goes by the other's.
 - `expected_rebuilds` applies those rates to the graded cores, the ungraded ones and, at the usable rate, the expected returns.
 - `cores_to_buy` covers the rest of the demand at the ungraded rate. It's null if that rate is zero, since no number would do.
 
@@ -72,7 +73,7 @@ Each account has one role. An admin can also do any staff job. Dealers see only 
 - **Matching.** Of the cores and deposits that are put up for matching, a core only takes a deposit that it arrived in time for, and no two take the same one. If any is still open for it, it gets the one nearest expiry, and the first of a tie. So none is left free while a core that was in time for it goes without. Finding those rows, and saving the matches, isn't proved.
 - **Refunds.** A refund is never negative or more than was paid. A good core earns all of it, and another earns its percentage, rounded down to a cent. Saving a deposit's terms, reading them back and saving the refund are only tested.
 - **The forecast's reply,** given the counts of a family's cores and the expected returns. Counting the cores is only tested.
-  - A grade's survival rate is the share of its tried cores that survived, to the nearest millionth, or the other grade's if it has none. The usable rate is their average over the good and damaged cores, and the ungraded rate over all graded cores, with scrap as zero. Both are rounded down to a millionth.
+  - A grade's survival rate is the share of its tried cores that survived, to the nearest millionth, or the other grade's if it has none. `workshop_results` is how many were tried. The usable rate is their average over the good and damaged cores, and the ungraded rate over all graded cores, with scrap as zero. Both are rounded down to a millionth.
   - The expected rebuilds are those rates applied to the good and damaged cores that are waiting, the ungraded ones and (at the usable rate) the expected returns, to within a hundredth of a part each. The total is their sum.
   - By the reply's own total and ungraded rate, the cores to buy cover the demand to the nearest hundredth of a part, and one fewer wouldn't. It's null only if no number would do.
   - So long as the expected returns are no higher, more scrap never raises the expected rebuilds, and nor does grading a core as scrap.

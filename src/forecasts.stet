@@ -27,6 +27,9 @@ type Rate = Decimal(6)
 
 data SurvivalRates { good: Rate, damaged: Rate, usable: Rate, ungraded: Rate }
 
+// How many tried cores the survival rates rest on.
+data WorkshopResults { good: Int, damaged: Int }
+
 data ExpectedRebuilds {
   from_graded: Parts,
   from_ungraded: Parts,
@@ -39,6 +42,7 @@ data Forecast {
   demand: Int,
   expected_returns: Parts,
   survival_rates: SurvivalRates,
+  workshop_results: WorkshopResults,
   expected_rebuilds: ExpectedRebuilds,
   cores_to_buy: Int?,
 }
@@ -65,6 +69,8 @@ fn plan(demand: Count, through: Date, tally: Tally, rates: Rates, coming: Hundre
   claim result.through == through and result.demand == demand
   claim result.expected_returns.units == coming
   claim shows_rates_of(tally, result.survival_rates)
+  claim result.workshop_results.good == tally.good.rebuilt + tally.good.failed
+  claim result.workshop_results.damaged == tally.damaged.rebuilt + tally.damaged.failed
   claim shows_rebuilds_of(tally, result)
   claim buys_just_enough(result)
 
@@ -80,6 +86,7 @@ fn plan(demand: Count, through: Date, tally: Tally, rates: Rates, coming: Hundre
       usable: Rate.units(rates.usable),
       ungraded: Rate.units(rates.ungraded),
     },
+    workshop_results: WorkshopResults { good: tally.good.tried(), damaged: tally.damaged.tried() },
     expected_rebuilds: ExpectedRebuilds {
       from_graded: Parts.units(rebuilds.from_graded),
       from_ungraded: Parts.units(rebuilds.from_ungraded),

@@ -766,6 +766,7 @@ test "scrap's share comes off the expected returns, and not off their rebuilds a
       ("expected_rebuilds.from_returns", "8.00"),
       ("expected_rebuilds.total", "8.00"),
       ("cores_to_buy", "24"),
+      ("workshop_results", `{"good":4,"damaged":2}`),
     ] {
       expect planned.json_at(path) == value
     }
@@ -791,6 +792,18 @@ test "no other core is expected for a deposit that scrap has used up" {
     }
 
     expect bo.client.get("/deposits?status=settled").int_at("items.0.refund_cents") == 0
+  })
+}
+
+test "a forecast shows when 50 rebuilds rest on one workshop result" {
+  with_server(() => {
+    Business { pumps, ann, .. } = open_business()
+    _ = rebuild(graded_core(ann, "r1", "good"), true)
+    for core in send_many(ann, 50, days_ago: 0) { _ = inspect(core, "damaged") }
+
+    planned = forecast(pumps, "demand=50")
+    expect planned.json_at("expected_rebuilds.from_graded") == "50.00"
+    expect planned.json_at("workshop_results") == `{"good":1,"damaged":0}`
   })
 }
 

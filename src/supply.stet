@@ -4,7 +4,7 @@ import ./amounts { Chance, Count, Hundredths, certain }
 // What has become of the cores that were given one grade.
 pub data Graded { waiting: Count, rebuilt: Count, failed: Count }
 
-fn Graded.tried(self) -> Int { @rebuilt + @failed }
+pub fn Graded.tried(self) -> Int { @rebuilt + @failed }
 fn Graded.total(self) -> Int { @waiting + @tried() }
 
 // Every core of one family that has arrived.
