@@ -1,6 +1,7 @@
 # Notes
 
 ## Open questions about the spec
+- **Should an ungraded core count as a whole usable return?** Here it does, and `from_returns` takes nothing off for scrap, so a backlog of inspections raises the forecast until it's cleared. In a family where half the cores are scrap, and whose only ten matched cores were ungraded, it expected 105 rebuilds. Once five were graded good and five scrap, it expected 55. The alternative is to count an ungraded core by the share of graded ones that weren't scrap.
 
 ## Rules that must always hold
 1. A core settles at most one deposit, and no deposit is refunded twice.
