@@ -73,10 +73,11 @@ Each account has one role. An admin can also do any staff job. Dealers see only 
 - **Matching.** Of the cores and deposits that are put up for matching, a core only takes a deposit that it arrived in time for, and no two take the same one. If any is still open for it, it gets the one nearest expiry, and the first of a tie. So none is left free while a core that was in time for it goes without. Finding those rows, and saving the matches, isn't proved.
 - **Refunds.** A refund is never negative or more than was paid. A good core earns all of it, and another earns its percentage, rounded down to a cent. Saving a deposit's terms, reading them back and saving the refund are only tested.
 - **The forecast's reply,** given the counts of a family's cores and the expected returns. Counting the cores is only tested.
-  - A grade's survival rate is the share of its tried cores that survived, to the nearest millionth, or the other grade's if it has none. `workshop_results` is how many were tried. The usable rate is their average over the good and damaged cores, and the ungraded rate over all graded cores, with scrap as zero. Both are rounded down to a millionth.
+  - A grade's survival rate is the share of its tried cores that survived, to the nearest millionth, or the other grade's if it has none. The usable rate is their average over the good and damaged cores, and the ungraded rate over all graded cores, with scrap as zero. Those two are rounded down to a millionth.
+  - A grade's workshop results are its cores that survived and those that failed.
   - The expected rebuilds are those rates applied to the good and damaged cores that are waiting, the ungraded ones and (at the usable rate) the expected returns, to within a hundredth of a part each. The total is their sum.
   - By the reply's own total and ungraded rate, the cores to buy cover the demand to the nearest hundredth of a part, and one fewer wouldn't. It's null only if no number would do.
-  - So long as the expected returns are no higher, more scrap never raises the expected rebuilds, and nor does grading a core as scrap.
+  - So long as the expected returns are no higher, neither more scrap nor grading a core as scrap raises the expected rebuilds. What scrap does to the expected returns is only tested.
 - **Expected returns** are no more than the open deposits in the history that's given. That's only a limit, so the estimate itself, and reading the history, are only tested.
 - **Jobs.** The check for each staff job lets in that role and the admin, and nobody else. The check for a dealer lets in only dealers. Signing in, and which check each route has, are only tested.
 
