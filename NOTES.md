@@ -1,7 +1,7 @@
 # Notes
 
 ## Open questions about the spec
-- **Should an ungraded core count as a whole usable return?** Here it does, and `from_returns` takes nothing off for scrap, so a backlog of inspections raises the forecast until it's cleared. In a family where half the cores are scrap, and whose only ten matched cores were ungraded, it expected 105 rebuilds. Once five were graded good and five scrap, it expected 55. The alternative is to count an ungraded core by the share of graded ones that weren't scrap.
+None.
 
 ## Rules that must always hold
 1. A core settles at most one deposit, and no deposit is refunded twice.
@@ -9,29 +9,35 @@
 3. A core takes the open deposit that is nearest expiry, among its own dealer's in its own family.
 4. A core that arrived in time gets its deposit, however late it's inspected. One that arrived after the expiry doesn't.
 5. A scrap core is never rebuilt, and never counts toward a forecast. A core that arrives and is graded scrap never leaves the expected rebuilds higher than they were just before it came.
-6. A planner is told to buy enough cores to cover the demand, and no more.
+6. A planner is told to buy enough cores to cover the demand, with those on order, and no more.
 7. A dealer never sees or changes another dealer's records, and never dates or grades a core.
 8. No core is left waiting beside a free deposit that it was in time for, even after a correction.
 9. A deposit, an arrival, a match, a grade, a refund and a workshop result are final. The only exception is that a clerk may correct the arrival date of a core that has no deposit. No correction changes a match or a refund.
 10. An account has at most one token that works.
 11. A core that's booked in on its last day, by the depot's calendar, is in time.
+12. A bought core never takes a deposit or earns a refund, and no dealer sees it.
+13. No more cores arrive than were ordered, and none counts as both on order and arrived.
+14. Ordering `cores_to_buy` more, due within the forecast's days, brings it to 0.
 
 ## Other rules
-- Dates are days in the depot's calendar (`TIME_ZONE`), from 1970 on. A sale or an arrival is dated today unless a date is sent, which may be in the past but not the future.
+- Dates are days in the depot's calendar (`TIME_ZONE`), from 1970 on. A sale or an arrival is dated today unless a date is sent, which may be in the past but not the future. A purchase may be due on any day.
 - The dealer is the buyer. A deposit belongs to the dealer who paid it, and only that dealer's cores can settle it.
 - A core is in time from the day of the sale through the day of the expiry. Of deposits that expire on the same day, the one recorded first is used.
 - A deposit expires `return_days` after the sale, unless it has its own date. It keeps the terms that its family had when it was recorded.
 - A core with no deposit is still graded, rebuilt and forecast. If a deposit that it was in time for is recorded later, the earliest such core gets it.
 - Late paperwork undoes no match. An earlier arrival or sale that's recorded late only gets what's still unmatched, even where swapping two matches would have refunded one more core. So import history in order of date.
 - A corrected core is matched as a new arrival of that date would be. If it gets a deposit and is already graded, its refund is settled on the day of the correction. Its part, status, grade and workshop result stay.
-- Other mistakes are final, whether in a deposit, a core's part, a matched core's date, a grade or a workshop result.
+- Other mistakes are final, whether in a deposit, a delivery, a core's part, a matched core's date, a grade or a workshop result. A purchase with the wrong part or quantity can be closed, and ordered again under another reference.
 - A good core earns the whole deposit. The deposit's terms say what percentage a damaged or a scrap one earns.
 - A scrap core uses up its deposit, even if it earns nothing. So a dealer with one deposit who sends a scrap core and then a good one gets nothing for the good one.
 - A core that fails in the workshop keeps its refund.
 - The service records what is owed, and moves no money.
 - A part number is matched exactly as it's spelled, and stays in one family.
 - A dealer's references are unique among their deposits, and among their returns. They're compared exactly, so `INV-1` and `inv-1` are two sales. One deposit is for one part.
+- A purchase's reference is unique among all purchases, even closed ones, and is compared exactly.
+- An open purchase takes a delivery whenever it's due. A delivery that's dated in the future gets 400 even if the purchase isn't open.
 - Ids may have gaps. They're counted across all dealers, so the gaps in a dealer's own show how many other deposits and cores there are, though not whose they are or what they hold.
 - A dealer may have 10,000 returns on the way. Money is in cents of one currency, up to 10^12. `return_days` and a forecast's `days` go up to 36,500.
 - There's no forecast (409 `no_history`) until the workshop has a result in that family. A grade with no results yet goes by the other grade's.
-- A forecast leaves out the deposits of future sales (though not always their cores, as README.md says), returns after an expiry, the workshop's lead time and cores already bought elsewhere. Registering a return doesn't change it, since that core's deposit is already counted.
+- A forecast allows for the scrap among ungraded returns by the share of scrap in all of the family's graded cores, including bought ones and others with no deposit.
+- A forecast leaves out returns after an expiry, the workshop's lead time, orders that are overdue or due after its last day, and sales that the planner doesn't give it (though not always their cores, as README.md says). Registering a return doesn't change it, since that core's deposit is already counted.
