@@ -204,6 +204,20 @@ pub fn deposits_to_add(clerk: Clerk) -> sql.Writable<Deposits, sql.Everyone> {
   Deposits.whole().for_staff(clerk.staff)
 }
 
+pub type Purchases {}
+
+Purchases is tables.Shared {
+  name = "purchase"
+  fixed = ["reference", "part_number", "family_id", "quantity"]
+}
+
+pub Purchases is row_ids.Table {
+  Key = Int
+  fn column() -> row_ids.Column { Purchases.whole().ids_in("id") }
+}
+
+pub fn all_purchases(_: Staff<Text>) -> sql.Writable<Purchases, sql.Everyone> { Purchases.rows() }
+
 pub type Cores {}
 
 Cores is tables.OfMember {

@@ -277,5 +277,40 @@ pub Migrations is db.Schema {
     ),
     db_rules.drop("no_core_waits_on_arrival"),
     db_rules.drop("arrival_is_final"),
+    db.step(
+      "create_purchase",
+      """
+        create table purchase (
+          id bigserial primary key,
+          reference text not null unique,
+          part_number text not null,
+          family_id bigint not null,
+          quantity integer not null check (quantity > 0),
+          due_on date not null,
+          received integer not null default 0
+            constraint received_within_order check (received between 0 and quantity),
+          is_closed boolean not null default false,
+          outstanding integer not null generated always as (
+            case when is_closed then 0 else quantity - received end) stored,
+          status text not null generated always as (
+            case when received = quantity then 'received'
+              when is_closed then 'closed'
+              else 'open' end) stored,
+          unique (id, part_number),
+          foreign key (part_number, family_id) references part (part_number, family_id));
+        create index purchase_by_family on purchase (family_id, id);
+        create index purchase_by_status on purchase (status, id)
+        """,
+    ),
+
+    // Only its date and what's outstanding can change, and only while it's open.
+    db_rules.on_update(
+      "purchase_is_final",
+      "purchase",
+      """
+        old.status = 'open' and new.reference = old.reference
+          and new.part_number = old.part_number and new.quantity = old.quantity
+        """,
+    ),
   ]
 }

@@ -19,6 +19,7 @@ import ./database
 import ./deposits
 import ./forecasts
 import ./inspections
+import ./purchases
 import ./returns
 import ./workshop
 
@@ -30,6 +31,7 @@ fn add_routes(edit router: http.Router<Text>) {
   arrivals.add_routes(edit router)
   inspections.add_routes(edit router)
   workshop.add_routes(edit router)
+  purchases.add_routes(edit router)
   forecasts.add_routes(edit router)
   router.health("/healthz", () => true)
 }

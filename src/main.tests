@@ -553,6 +553,79 @@ test "a corrected core takes the free deposit nearest expiry, and never another 
   })
 }
 
+// ## Purchases
+
+fn order(
+  reference: Str,
+  quantity: Int,
+  due_on: Str = "2027-03-01",
+  part_number: Str = "P-100",
+  planner: TestClient = admin(),
+) -> Reply {
+  body = json.object()
+    .put("reference", reference)
+    .put("part_number", part_number)
+    .put("quantity", quantity)
+    .put("due_on", due_on)
+  planner.post("/purchases", body.finish())
+}
+
+fn expect_fields(reply: Reply, fields: [(Str, Str)]) {
+  for (path, value) in fields { expect (path, reply.json_at(path)) == (path, value) }
+}
+
+fn expect_conflict(reply: Reply, code: Str) {
+  expect reply.status() == 409 and reply.text_at("code") == code
+}
+
+test "a purchase is saved as it was sent, and only staff can read it" {
+  with_server(() => {
+    Business { motors, ann, .. } = open_business()
+    saved = order("PO-1", 24, "2027-05-30", "M-7", add_person("pia", "planner").client)
+    expect saved.status() == 201
+    expect_fields(saved, [
+      ("reference", `"PO-1"`),
+      ("part_number", `"M-7"`),
+      ("family_id", "{motors}"),
+      ("quantity", "24"),
+      ("due_on", `"2027-05-30"`),
+      ("received", "0"),
+      ("outstanding", "24"),
+      ("status", `"open"`),
+    ])
+
+    path = "/purchases/{saved.int_at("id")}"
+    for role in ["clerk", "inspector", "workshop", "planner"] {
+      staff = add_person(role, role).client
+      expect staff.get(path).body == saved.body
+      expect staff.get("/purchases").json_at("items.0") == saved.body
+    }
+
+    expect ann.client.get(path).status() == 403 and ann.client.get("/purchases").status() == 403
+    expect admin().get("/purchases/999").status() == 404
+  })
+}
+
+test "an order is recorded once, for 1 to 10,000 of a known part, due on any day" {
+  with_server(() => {
+    _ = open_business()
+    undated = `{"reference":"a","part_number":"P-100","quantity":1}`
+    for (field, reply) in [
+      ("quantity", order("a", 0)),
+      ("quantity", order("a", 10_001)),
+      ("part_number", order("a", 1, part_number: "X-1")),
+      ("due_on", admin().post("/purchases", undated)),
+      ("due_on", order("a", 1, "1969-12-31")),
+    ] {
+      expect reply.status() == 400 and reply.contains(field)
+    }
+
+    expect order("a", 1, "1970-01-01").status() == 201
+    expect order("A", 10_000, "9999-12-31").status() == 201
+    expect_conflict(order("a", 2, part_number: "M-7"), "reference_taken")
+  })
+}
+
 // ## Forecasts
 
 fn forecast(family: Int, query: Str) -> Reply { admin().get("/families/{family}/forecast?{query}") }
@@ -1094,6 +1167,7 @@ test "each job's routes refuse every other role" {
         ("inspector", client.post("/cores/1/inspection", "")),
         ("workshop", client.post("/cores/1/rebuild", "")),
         ("planner", client.get("/families/1/forecast")),
+        ("planner", client.post("/purchases", "")),
       ] {
         expect (reply.status() == 403) == (role != job)
       }
@@ -1114,6 +1188,7 @@ fn set_up_dealer(name: Str) -> Customer {
   _ = rebuild(graded_core(dealer, "{name} rebuilt", "good"), true)
   _ = register(dealer, "{name} on the way")
   _ = correct(send_back(dealer, "{name} mistyped", "2016-12-01").int_at("id"), "2026-12-01")
+  _ = order("bought beside {name}", 9)
   for list in ["/cores", "/deposits"] {
     _ = dealer.client.get("{list}?after={dealer.client.get("{list}?limit=1").text_at("next")}")
   }
@@ -1131,6 +1206,7 @@ fn set_up_dealer(name: Str) -> Customer {
       "/cores/:id/arrival",
       "/cores/:id/inspection",
       "/cores/:id/rebuild",
+      "/purchases/*",
     ],
     never_changes: [
       ([dealer.client], "select * from deposit"),
@@ -1570,6 +1646,7 @@ fn set_up_trade(name: Str) -> Customer {
   _ = send_back(dealer, "arrived", "2027-02-01")
   _ = correct(send_back(dealer, "mistyped", "2016-12-01").int_at("id"), "2026-12-01")
   for i in 0..2 { _ = register(dealer, "on the way {i}") }
+  _ = order("{name} open", 9)
   Customer { people: [admin(), dealer.client] }
 }
 

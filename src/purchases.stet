@@ -1,0 +1,65 @@
+// A planner records the cores that they've ordered from elsewhere.
+import error
+import json { Json }
+import sql { Row }
+import time { Date }
+import server/db { Page, Tx }
+import server/http { Created, Staff }
+import server/row_ids { Id }
+import server/verbs { Verbs }
+import ./access { Planner, Purchases }
+import ./catalog
+import ./inputs { Day, Label, Paging }
+
+pub fn add_routes(edit router: http.Router<Text>) {
+  router.read("GET /purchases", list_purchases)
+  router.query("GET /purchases/:id", show_purchase)
+  router.change("POST /purchases", order)
+}
+
+type Quantity = Int where 1 <= it <= 10_000
+
+type Status = open | received | closed
+Status is Json
+Status is Row
+
+// The database works out `outstanding` and `status`.
+data Purchase is Json, Row {
+  id: Id<Purchases>,
+  reference: Text,
+  part_number: Text,
+  family_id: Int,
+  quantity: Int,
+  due_on: Date,
+  received: Int,
+  outstanding: Int,
+  status: Status,
+}
+
+data Filter is http.Query { family_id: Int? = none, status: Status? = none }
+
+fn list_purchases(staff: Staff<Text>, filter: Filter, paging: Paging) -> Page<Purchase> {
+  var rows = access.all_purchases(staff).read_only()
+  if filter.family_id is some(id) { rows = rows.where("family_id = {id}") }
+  if filter.status is some(status) { rows = rows.where("status = {status}") }
+  db.page<Purchase>(rows, "id", paging.page())
+}
+
+fn show_purchase(staff: Staff<Text>, edit tx: Tx, id: Int) -> Purchase {
+  error.found(tx.find<Purchase>(access.all_purchases(staff), id))
+}
+
+data NewPurchase is Json { reference: Label, part_number: Label, quantity: Quantity, due_on: Day }
+
+fn order(planner: Planner, edit tx: Tx, new: NewPurchase) -> Created<Purchase> {
+  family = catalog.family_of_part(edit tx, new.part_number)
+  purchase = tx.execute_one<Purchase>("""
+    insert into {access.all_purchases(planner.staff)}
+      (reference, part_number, family_id, quantity, due_on)
+    values ({new.reference}, {new.part_number}, {family.id}, {new.quantity}, {new.due_on})
+    on conflict (reference) do nothing returning *
+    """)
+    else fail error.conflict("A purchase has that reference.", code: "reference_taken")
+
+  Created(purchase)
+}
