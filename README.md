@@ -49,6 +49,8 @@ Each account has one role. An admin can also do any staff job. Dealers see only 
 | `POST /cores/:id/rebuild` | workshop | `survived` |
 | `GET /cores`, `GET /cores/:id` | any role | `dealer_id?`, `family_id?`, `status?`, `reference?`, and `settled_on?` for a day's refunds |
 | `POST /purchases` | planner | `reference`, `part_number`, `quantity` (1 to 10,000), `due_on` |
+| `PUT /purchases/:id/due` | planner | `due_on` |
+| `POST /purchases/:id/close` | planner | Nothing. It gives up what's outstanding |
 | `GET /purchases`, `GET /purchases/:id` | staff | `family_id?`, `status?` |
 | `GET /families/:id/forecast` | planner | `demand`, `days?` (90) |
 | `GET /healthz` | anyone | |

@@ -626,6 +626,38 @@ test "an order is recorded once, for 1 to 10,000 of a known part, due on any day
   })
 }
 
+fn move_due(purchase: Int, due_on: Str, planner: TestClient = admin()) -> Reply {
+  planner.put("/purchases/{purchase}/due", json.object().put("due_on", due_on).finish())
+}
+
+fn close(purchase: Int, planner: TestClient = admin()) -> Reply {
+  planner.post("/purchases/{purchase}/close", "")
+}
+
+test "a planner can move a purchase's date until they close it" {
+  with_server(() => {
+    _ = open_business()
+    pia = add_person("pia", "planner").client
+    (saved, other) = (order("a", 24, day_at(90)), order("b", 5))
+    id = saved.int_at("id")
+
+    moved = move_due(id, day_at(-1), pia)
+    expect moved.status() == 200 and moved.body == saved.body.replace(day_at(90), day_at(-1))
+    expect move_due(id, day_at(-1)).body == moved.body
+    expect move_due(id, "1969-12-31").status() == 400
+    expect pia.put("/purchases/{id}/due", "\{}").status() == 400
+    expect pia.get("/purchases/{id}").body == moved.body
+
+    closed = close(id, pia)
+    expect closed.status() == 200
+    expect_fields(closed, [("status", `"closed"`), ("received", "0"), ("outstanding", "0")])
+    for reply in [move_due(id, day_at(1)), close(id)] { expect_conflict(reply, "not_open") }
+    expect_conflict(order("a", 24), "reference_taken")
+    expect all_items(pia, "/purchases") == [closed.body, other.body]
+    expect move_due(999, day_at(1)).status() == 404 and close(999).status() == 404
+  })
+}
+
 // ## Forecasts
 
 fn forecast(family: Int, query: Str) -> Reply { admin().get("/families/{family}/forecast?{query}") }
@@ -1101,10 +1133,20 @@ fn add_every_status(dealer: Person) {
   _ = rebuild(graded_core(dealer, "r5", "good"), false)
 }
 
+// Adds a purchase of each status, of pumps and of motors.
+fn add_every_purchase() {
+  for part_number in ["P-100", "M-7"] {
+    _ = order("open {part_number}", 2, part_number: part_number)
+    _ = close(order("closed {part_number}", 2, part_number: part_number).int_at("id"))
+  }
+}
+
 test "each filter gives just the rows that have its value" {
   with_server(() => {
     ann = open_business().ann
     for dealer in [ann, add_person("bo", "dealer")] { add_every_status(dealer) }
+    add_every_purchase()
+    for field in ["family_id", "status"] { expect_exact_filter(admin(), "/purchases", field) }
 
     for client in [admin(), ann.client] {
       expect_exact_filter(client, "/parts", "family_id")
@@ -1168,6 +1210,8 @@ test "each job's routes refuse every other role" {
         ("workshop", client.post("/cores/1/rebuild", "")),
         ("planner", client.get("/families/1/forecast")),
         ("planner", client.post("/purchases", "")),
+        ("planner", client.put("/purchases/1/due", "")),
+        ("planner", client.post("/purchases/1/close", "")),
       ] {
         expect (reply.status() == 403) == (role != job)
       }
@@ -1188,7 +1232,8 @@ fn set_up_dealer(name: Str) -> Customer {
   _ = rebuild(graded_core(dealer, "{name} rebuilt", "good"), true)
   _ = register(dealer, "{name} on the way")
   _ = correct(send_back(dealer, "{name} mistyped", "2016-12-01").int_at("id"), "2026-12-01")
-  _ = order("bought beside {name}", 9)
+  _ = move_due(order("bought beside {name}", 9).int_at("id"), day_at(9))
+  _ = close(order("closed beside {name}", 9).int_at("id"))
   for list in ["/cores", "/deposits"] {
     _ = dealer.client.get("{list}?after={dealer.client.get("{list}?limit=1").text_at("next")}")
   }
@@ -1421,6 +1466,20 @@ test "the database keeps an arrival, a workshop result and a deposit as they wer
   })
 }
 
+test "the database keeps what was ordered, and never reopens a purchase" {
+  with_server(() => {
+    _ = open_business()
+    _ = order("1: open", 5)
+    _ = close(order("2: closed", 5).int_at("id"))
+
+    expect_refused("purchase_is_final", "update purchase set quantity = 6 where id = 1")
+    expect_refused("purchase_is_final", "update purchase set reference = 'a' where id = 1")
+    expect_refused("purchase_is_final", "update purchase set part_number = 'P-200' where id = 1")
+    expect_refused("purchase_is_final", "update purchase set is_closed = false where id = 2")
+    expect_refused("purchase_is_final", "update purchase set due_on = '2027-04-01' where id = 2")
+  })
+}
+
 fn insert_deposit(dealer: Person, family: Int, sold_on: Str, expires_on: Str) -> sql.Statement {
   """
     insert into deposit (dealer_id, reference, part_number, family_id, paid_cents, sold_on,
@@ -1646,7 +1705,8 @@ fn set_up_trade(name: Str) -> Customer {
   _ = send_back(dealer, "arrived", "2027-02-01")
   _ = correct(send_back(dealer, "mistyped", "2016-12-01").int_at("id"), "2026-12-01")
   for i in 0..2 { _ = register(dealer, "on the way {i}") }
-  _ = order("{name} open", 9)
+  _ = move_due(order("{name} open", 9).int_at("id"), day_at(9))
+  _ = close(order("{name} closed", 9).int_at("id"))
   Customer { people: [admin(), dealer.client] }
 }
 

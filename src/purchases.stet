@@ -5,6 +5,7 @@ import sql { Row }
 import time { Date }
 import server/db { Page, Tx }
 import server/http { Created, Staff }
+import server/row
 import server/row_ids { Id }
 import server/verbs { Verbs }
 import ./access { Planner, Purchases }
@@ -15,6 +16,8 @@ pub fn add_routes(edit router: http.Router<Text>) {
   router.read("GET /purchases", list_purchases)
   router.query("GET /purchases/:id", show_purchase)
   router.change("POST /purchases", order)
+  router.change("PUT /purchases/:id/due", set_due_date)
+  router.change("POST /purchases/:id/close", close)
 }
 
 type Quantity = Int where 1 <= it <= 10_000
@@ -62,4 +65,33 @@ fn order(planner: Planner, edit tx: Tx, new: NewPurchase) -> Created<Purchase> {
     else fail error.conflict("A purchase has that reference.", code: "reference_taken")
 
   Created(purchase)
+}
+
+// Changes to one purchase take turns, so each sees what the last one left outstanding.
+fn lock_open_purchase(edit tx: Tx, staff: Staff<Text>, id: Int) -> Purchase {
+  purchase = error.found(tx.find_for_update<Purchase>(access.all_purchases(staff), id))
+  if purchase.status != :open {
+    fail error.conflict("That purchase has all come, or is closed.", code: "not_open")
+  }
+
+  purchase
+}
+
+data DueDate is Json { due_on: Day }
+
+fn set_due_date(planner: Planner, edit tx: Tx, id: Int, due: DueDate) -> Purchase {
+  purchase = lock_open_purchase(edit tx, planner.staff, id)
+  moved = Purchase { ..purchase, due_on: due.due_on }
+  tx.save(access.all_purchases(planner.staff), purchase, moved)
+  moved
+}
+
+// Gives up what's outstanding. The cores that have come stay.
+fn close(planner: Planner, edit tx: Tx, id: Int) -> Purchase {
+  _ = lock_open_purchase(edit tx, planner.staff, id)
+  row.required(
+    tx.execute_one<Purchase>(
+      "update {access.all_purchases(planner.staff)} set is_closed = true where id = {id} returning *"
+    )
+  )
 }
