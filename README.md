@@ -47,16 +47,19 @@ Each account has one role. An admin can also do any staff job. Dealers see only 
 | `PUT /cores/:id/arrival` | clerk | `arrived_on`, to correct the date of a core that has no deposit, which is then matched by that date. Any other gets 409 `already_matched` or `not_arrived` |
 | `POST /cores/:id/inspection` | inspector | `grade`: `good`, `damaged` or `scrap` |
 | `POST /cores/:id/rebuild` | workshop | `survived` |
-| `GET /cores`, `GET /cores/:id` | any role | `dealer_id?`, `family_id?`, `status?`, `reference?`, and `settled_on?` for a day's refunds |
+| `GET /cores`, `GET /cores/:id` | any role | `dealer_id?`, `purchase_id?`, `family_id?`, `status?`, `reference?`, and `settled_on?` for a day's refunds |
 | `POST /purchases` | planner | `reference`, `part_number`, `quantity` (1 to 10,000), `due_on` |
 | `PUT /purchases/:id/due` | planner | `due_on` |
 | `POST /purchases/:id/close` | planner | Nothing. It gives up what's outstanding |
+| `POST /purchases/:id/deliveries` | clerk | `quantity`, `arrived_on?`. It answers with the new cores' `core_ids`, or 409 `over_delivery` if that's more than is outstanding |
 | `GET /purchases`, `GET /purchases/:id` | staff | `family_id?`, `status?` |
 | `GET /families/:id/forecast` | planner | `demand`, `days?` (90) |
 | `GET /healthz` | anyone | |
 
 - A core is `registered`, then `arrived`, then `scrapped` or `awaiting_rebuild`, and then `rebuilt` or `failed`.
 - A deposit is `open` or `expired`, then `matched` when its core arrives, and `settled` when that's graded.
+- A purchase is `open` until it has all come (`received`) or is `closed`. Then a delivery, a new date or a close gets 409 `not_open`.
+- A bought core starts as `arrived`. It has a `purchase_id` in place of a `dealer_id` and a `reference`, and never has a deposit.
 - A list takes `limit`, up to 100, and `after`, which is the last page's `next`.
 - A write that's sent again within a day with the same `Idempotency-Key` header gets the first reply. Asking for a token always makes a new one.
 

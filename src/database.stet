@@ -312,5 +312,53 @@ pub Migrations is db.Schema {
           and new.part_number = old.part_number and new.quantity = old.quantity
         """,
     ),
+
+    // A core is either a dealer's or bought. `same_dealer_and_family` lets a null dealer through,
+    // so this is what keeps a bought core from a deposit, and so from a refund.
+    db.step(
+      "buy_cores",
+      """
+        alter table core
+          alter dealer_id drop not null,
+          alter reference drop not null,
+          add purchase_id bigint,
+          add constraint same_part_as_purchase foreign key (purchase_id, part_number)
+            references purchase (id, part_number) not valid,
+          add constraint returned_or_bought check (
+            case when purchase_id is null then dealer_id is not null and reference is not null
+              else dealer_id is null and reference is null and deposit_id is null
+                and status <> 'registered' end) not valid
+        """,
+    ),
+    db.step(
+      "validate_bought_cores",
+      """
+        alter table core
+          validate constraint same_part_as_purchase, validate constraint returned_or_bought
+        """,
+    ),
+    db.step(
+      "index_bought_cores",
+      """
+        create index concurrently if not exists core_by_purchase on core (purchase_id, id)
+          where purchase_id is not null
+        """,
+    ),
+
+    // This replaces `core_keeps_its_dealer`, which a null dealer would break at every update.
+    db_rules.on_update(
+      "core_keeps_its_source",
+      "core",
+      """
+        new.dealer_id is not distinct from old.dealer_id
+          and new.purchase_id is not distinct from old.purchase_id
+        """,
+    ),
+    db_rules.drop("core_keeps_its_dealer"),
+    db_rules.always(
+      "received_counts_its_cores",
+      "purchase",
+      "received = (select count(*) from core where core.purchase_id = purchase.id)",
+    ),
   ]
 }

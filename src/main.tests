@@ -658,6 +658,110 @@ test "a planner can move a purchase's date until they close it" {
   })
 }
 
+fn deliver(
+  purchase: Int,
+  quantity: Int,
+  arrived_on: Str? = none,
+  clerk: TestClient = admin(),
+) -> Reply {
+  var body = json.object().put("quantity", quantity)
+  if arrived_on is some(day) { body = body.put("arrived_on", day) }
+  clerk.post("/purchases/{purchase}/deliveries", body.finish())
+}
+
+fn core_ids(delivery: Reply) -> List<Int> {
+  expect delivery.status() == 201
+  json.try_decode<List<Int>>(delivery.json_at("core_ids")) else panic("those aren't ids")
+}
+
+fn cores_of(purchase: Int, client: TestClient = admin()) -> List<Int> {
+  all_items(client, "/cores", "purchase_id={purchase}&")
+    .map(core => json.parse(core).at("id").int())
+}
+
+fn expect_purchase(id: Int, status: Str, received: Int, outstanding: Int) {
+  stored = admin().get("/purchases/{id}")
+  expect (stored.text_at("status"), stored.int_at("received"), stored.int_at("outstanding"))
+    == (status, received, outstanding)
+  expect cores_of(id).size == received
+}
+
+test "deliveries add arrived cores of the purchase's part, until it has all come" {
+  with_server(() => {
+    motors = open_business().motors
+    cleo = add_person("cleo", "clerk").client
+    id = order("a", 5, day_at(30), "M-7").int_at("id")
+
+    first = core_ids(deliver(id, 2, day_at(-3), cleo))
+    expect_purchase(id, "open", received: 2, outstanding: 3)
+    expect_fields(cleo.get("/cores/{first[1]}"), [
+      ("purchase_id", "{id}"),
+      ("dealer_id", "null"),
+      ("reference", "null"),
+      ("part_number", `"M-7"`),
+      ("family_id", "{motors}"),
+      ("status", `"arrived"`),
+      ("arrived_on", `"2027-02-26"`),
+    ])
+
+    expect_conflict(deliver(id, 4), "over_delivery")
+    expect_purchase(id, "open", received: 2, outstanding: 3)
+
+    rest = core_ids(deliver(id, 3))
+    expect cleo.get("/cores/{rest[0]}").text_at("arrived_on") == day_at(0)
+    expect cores_of(id) == first + rest
+    for reply in [deliver(id, 1), move_due(id, day_at(1)), close(id)] {
+      expect_conflict(reply, "not_open")
+    }
+
+    expect_purchase(id, "received", received: 5, outstanding: 0)
+  })
+}
+
+test "a delivery is of 1 to 10,000 cores, on a day that it could have come" {
+  with_server(() => {
+    _ = open_business()
+    id = order("a", 10_000).int_at("id")
+    for (field, reply) in [
+      ("quantity", deliver(id, 0)),
+      ("quantity", deliver(id, 10_001)),
+      ("arrived_on", deliver(id, 1, day_at(1))),
+      ("arrived_on", deliver(id, 1, "1969-12-31")),
+    ] {
+      expect reply.status() == 400 and reply.contains(field)
+    }
+
+    expect deliver(999, 1).status() == 404
+    expect_purchase(id, "open", received: 0, outstanding: 10_000)
+  })
+}
+
+test "a bought core is graded, rebuilt and corrected, but takes no deposit and is no dealer's" {
+  with_server(() => {
+    ann = open_business().ann
+    _ = sell(ann, "before", day_at(-9))
+    id = order("a", 1).int_at("id")
+    core = core_ids(deliver(id, 1))[0]
+    expect_conflict(receive(core, day_at(0)), "already_arrived")
+    expect inspect(core, "good").text_at("status") == "awaiting_rebuild"
+    expect rebuild(core, true).text_at("status") == "rebuilt"
+    expect correct(core, day_at(-1)).text_at("arrived_on") == day_at(-1)
+
+    _ = sell(ann, "after", day_at(-5))
+    expect all_items(ann.client, "/deposits", "status=open&").size == 2
+    expect_fields(admin().get("/cores/{core}"), [
+      ("deposit_id", "null"),
+      ("refund_cents", "null"),
+      ("settled_on", "null"),
+    ])
+
+    expect all_items(ann.client, "/cores").is_empty() and cores_of(id, ann.client).is_empty()
+    expect ann.client.get("/cores/{core}").status() == 404
+    expect ann.client.delete("/cores/{core}").status() == 404
+    expect register(ann, "r1").json_at("purchase_id") == "null" and cores_of(id) == [core]
+  })
+}
+
 // ## Forecasts
 
 fn forecast(family: Int, query: Str) -> Reply { admin().get("/families/{family}/forecast?{query}") }
@@ -1138,6 +1242,7 @@ fn add_every_purchase() {
   for part_number in ["P-100", "M-7"] {
     _ = order("open {part_number}", 2, part_number: part_number)
     _ = close(order("closed {part_number}", 2, part_number: part_number).int_at("id"))
+    _ = deliver(order("received {part_number}", 2, part_number: part_number).int_at("id"), 2)
   }
 }
 
@@ -1155,7 +1260,9 @@ test "each filter gives just the rows that have its value" {
         expect_exact_filter(client, "/cores", field)
       }
 
-      for field in ["reference", "settled_on"] { expect_exact_filter(client, "/cores", field) }
+      for field in ["reference", "settled_on", "purchase_id"] {
+        expect_exact_filter(client, "/cores", field)
+      }
     }
   })
 }
@@ -1204,6 +1311,7 @@ test "each job's routes refuse every other role" {
         ("clerk", client.post("/deposits", "")),
         ("clerk", client.post("/cores/1/arrival", "")),
         ("clerk", client.put("/cores/1/arrival", "")),
+        ("clerk", client.post("/purchases/1/deliveries", "")),
         ("dealer", client.post("/cores", "")),
         ("dealer", client.delete("/cores/1")),
         ("inspector", client.post("/cores/1/inspection", "")),
@@ -1233,6 +1341,7 @@ fn set_up_dealer(name: Str) -> Customer {
   _ = register(dealer, "{name} on the way")
   _ = correct(send_back(dealer, "{name} mistyped", "2016-12-01").int_at("id"), "2026-12-01")
   _ = move_due(order("bought beside {name}", 9).int_at("id"), day_at(9))
+  _ = deliver(order("delivered beside {name}", 999).int_at("id"), 1)
   _ = close(order("closed beside {name}", 9).int_at("id"))
   for list in ["/cores", "/deposits"] {
     _ = dealer.client.get("{list}?after={dealer.client.get("{list}?limit=1").text_at("next")}")
@@ -1443,8 +1552,8 @@ test "the database keeps an arrival, a workshop result and a deposit as they wer
       "arrival_is_final_once_matched",
       "update core set part_number = 'M-7', family_id = {motors} where id = 3",
     )
-    expect_refused("core_keeps_its_dealer", "update core set dealer_id = {bo.id} where id = 3")
-    expect_refused("core_keeps_its_dealer", "update core set dealer_id = {bo.id} where id = 4")
+    expect_refused("core_keeps_its_source", "update core set dealer_id = {bo.id} where id = 3")
+    expect_refused("core_keeps_its_source", "update core set dealer_id = {bo.id} where id = 4")
 
     for (id, status) in [
       (1, "failed"),
@@ -1706,6 +1815,7 @@ fn set_up_trade(name: Str) -> Customer {
   _ = correct(send_back(dealer, "mistyped", "2016-12-01").int_at("id"), "2026-12-01")
   for i in 0..2 { _ = register(dealer, "on the way {i}") }
   _ = move_due(order("{name} open", 9).int_at("id"), day_at(9))
+  _ = inspect(core_ids(deliver(order("{name} partly here", 9).int_at("id"), 2))[0], "good")
   _ = close(order("{name} closed", 9).int_at("id"))
   Customer { people: [admin(), dealer.client] }
 }

@@ -1,4 +1,4 @@
-// A planner records the cores that they've ordered from elsewhere.
+// A planner records the cores that they've ordered from elsewhere, and a clerk books them in.
 import error
 import json { Json }
 import sql { Row }
@@ -8,7 +8,7 @@ import server/http { Created, Staff }
 import server/row
 import server/row_ids { Id }
 import server/verbs { Verbs }
-import ./access { Planner, Purchases }
+import ./access { Clerk, Planner, Purchases }
 import ./catalog
 import ./inputs { Day, Label, Paging }
 
@@ -18,6 +18,7 @@ pub fn add_routes(edit router: http.Router<Text>) {
   router.change("POST /purchases", order)
   router.change("PUT /purchases/:id/due", set_due_date)
   router.change("POST /purchases/:id/close", close)
+  router.change("POST /purchases/:id/deliveries", record_delivery)
 }
 
 type Quantity = Int where 1 <= it <= 10_000
@@ -94,4 +95,27 @@ fn close(planner: Planner, edit tx: Tx, id: Int) -> Purchase {
       "update {access.all_purchases(planner.staff)} set is_closed = true where id = {id} returning *"
     )
   )
+}
+
+data Delivery is Json { quantity: Quantity, arrived_on: Day? = none }
+data Delivered is Json { core_ids: List<Int> }
+
+fn record_delivery(clerk: Clerk, edit tx: Tx, id: Int, delivery: Delivery) -> Created<Delivered> {
+  arrived_on = inputs.today_or_earlier("arrived_on", delivery.arrived_on)
+  purchase = lock_open_purchase(edit tx, clerk.staff, id)
+  if delivery.quantity > purchase.outstanding {
+    fail error.conflict("That's more than is outstanding.", code: "over_delivery")
+  }
+
+  received = purchase.received + delivery.quantity
+  tx.save(access.all_purchases(clerk.staff), purchase, Purchase { ..purchase, received })
+  core_ids = tx.execute_all<Int>("""
+    insert into {access.all_cores(clerk.staff)}
+      (purchase_id, part_number, family_id, arrived_on, status)
+    select {id}, {purchase.part_number}, {purchase.family_id}, {arrived_on}::date, 'arrived'
+    from generate_series(1, {delivery.quantity})
+    returning id
+    """)
+
+  Created(Delivered { core_ids })
 }

@@ -24,10 +24,12 @@ pub type Status = registered | arrived | scrapped | awaiting_rebuild | rebuilt |
 pub Status is Json
 pub Status is Row
 
+// A core has either a dealer and their reference, or a purchase.
 pub data Core is Row {
   id: Id<Cores>,
-  dealer_id: Int,
-  reference: Text,
+  dealer_id: Int?,
+  reference: Text?,
+  purchase_id: Int?,
   part_number: Text,
   family_id: Int,
   status: Status,
@@ -42,6 +44,7 @@ pub Core is Json { writes_null = true }
 
 data Filter is http.Query {
   dealer_id: Int? = none,
+  purchase_id: Int? = none,
   family_id: Int? = none,
   status: Status? = none,
   reference: Text? = none,
@@ -51,6 +54,7 @@ data Filter is http.Query {
 fn list_cores(user: MaybeStaff<Text>, filter: Filter, paging: Paging) -> Page<Core> {
   var rows = access.visible_cores(user)
   if filter.dealer_id is some(id) { rows = rows.where("dealer_id = {id}") }
+  if filter.purchase_id is some(id) { rows = rows.where("purchase_id = {id}") }
   if filter.family_id is some(id) { rows = rows.where("family_id = {id}") }
   if filter.status is some(status) { rows = rows.where("status = {status}") }
   if filter.reference is some(reference) { rows = rows.where("reference = {reference}") }

@@ -16,7 +16,7 @@ def days_ago(days):
     return str(datetime.datetime.now(datetime.timezone.utc).date() - datetime.timedelta(days))
 
 
-def call(method, path, body=None, token=ADMIN, port=PORT, status=None):
+def call(method, path, body=None, token=ADMIN, port=PORT, status=None, key=None):
     """Returns the reply's JSON. Its status has to be `status`, or else a 2xx."""
     request = urllib.request.Request(
         f"http://127.0.0.1:{port}{path}",
@@ -24,6 +24,8 @@ def call(method, path, body=None, token=ADMIN, port=PORT, status=None):
         {"authorization": f"Bearer {token}", "content-type": "application/json"},
         method=method,
     )
+    if key:
+        request.add_header("idempotency-key", key)
     try:
         reply = urllib.request.urlopen(request, timeout=60)
     except urllib.error.HTTPError as refusal:
