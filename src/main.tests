@@ -1416,6 +1416,23 @@ test "a dealer can't tell that another has any records" {
   )
 }
 
+test "a dealer can't tell that any cores were bought" {
+  set_time_limit(5m)
+  two_worlds.run(
+    with_server,
+    worlds => {
+      _ = open_business()
+      bo = add_outsider()
+      _ = worlds.secretly(owner: admin(), outsiders: [bo.client], () => {
+        inspect(core_ids(deliver(order("secret", 3).int_at("id"), 2, "2027-02-15"))[0], "good")
+      })
+
+      worlds.also_get(["/cores?purchase_id=1", "/cores?status=arrived", "/deposits?status=open"])
+    },
+    except: ["POST /cores"],  // As above.
+  )
+}
+
 test "a dealer's own returns and sales don't show what another's records hold" {
   set_time_limit(5m)
   two_worlds.run(with_server, worlds => {
@@ -1589,6 +1606,46 @@ test "the database keeps what was ordered, and never reopens a purchase" {
   })
 }
 
+fn insert_bought_core(purchase: Int?, part_number: Str, family: Int) -> sql.Statement {
+  """
+    insert into core (purchase_id, part_number, family_id, arrived_on, status)
+    values ({purchase}, {part_number}, {family}, '2027-02-01', 'arrived')
+    """
+}
+
+test "the database keeps a bought core from dealers, deposits and refunds, and to its order" {
+  with_server(() => {
+    Business { pumps, ann, .. } = open_business()
+    _ = sell(ann, "1: free")
+    _ = deliver(order("1: partly here", 3).int_at("id"), 2)
+    _ = order("2: to come", 3)
+    _ = inspect(2, "good")
+
+    expect_refused("returned_or_bought", "update core set deposit_id = 1 where id = 1")
+    expect_refused("returned_or_bought", "update core set dealer_id = {ann.id} where id = 1")
+    expect_refused("returned_or_bought", insert_bought_core(none, "P-100", pumps))
+    expect_refused(
+      "settled_when_ready",
+      "update core set refund_cents = 1, settled_on = arrived_on where id = 2",
+    )
+    expect_refused(
+      "core_keeps_its_source",
+      "update core set purchase_id = null, dealer_id = {ann.id}, reference = 'a' where id = 1",
+    )
+    expect_refused("core_keeps_its_source", "update core set purchase_id = 2 where id = 1")
+    expect_refused("same_part_as_purchase", insert_bought_core(1, "P-200", pumps))
+
+    expect_refused("received_within_order", "update purchase set received = 4 where id = 1")
+    expect_refused("received_counts_its_cores", insert_bought_core(1, "P-100", pumps))
+    for received in [1, 3] {
+      expect_refused(
+        "received_counts_its_cores",
+        "update purchase set received = {received} where id = 1",
+      )
+    }
+  })
+}
+
 fn insert_deposit(dealer: Person, family: Int, sold_on: Str, expires_on: Str) -> sql.Statement {
   """
     insert into deposit (dealer_id, reference, part_number, family_id, paid_cents, sold_on,
@@ -1658,6 +1715,19 @@ test "whatever fails while a late deposit settles its core, a retry leaves one o
     expect clerk.post("/deposits", sale).text_at("status") == "settled"
     expect test_db.rows("select count(*) from deposit") == [[some("1")]]
     expect test_db.rows("select refund_cents from core order by id") == [[some("700")], [none]]
+  })
+}
+
+test "whatever fails during a delivery, a retry books in its cores once" {
+  set_time_limit(5m)
+  with_server(() => {
+    _ = open_business()
+    id = order("a", 10).int_at("id")
+    clerk = admin().with_header("idempotency-key", "k")
+
+    _ = simulate(() => deliver(id, 4, clerk: clerk))
+    expect core_ids(deliver(id, 4, clerk: clerk)) == cores_of(id)
+    expect_purchase(id, "open", received: 4, outstanding: 6)
   })
 }
 
@@ -1750,6 +1820,46 @@ test "of two workshop results at the same time, the one that's accepted is kept"
     expect statuses.sorted() == [200, 409]
     expect admin().get("/cores/{core}").text_at("status")
       == if statuses[0] == 200 { "rebuilt" } else { "failed" }
+  })
+}
+
+test "of two deliveries at the same time, one is refused if both won't fit" {
+  with_server(() => {
+    _ = open_business()
+    id = order("a", 10).int_at("id")
+
+    replies = simulate(only: [], () => tasks.map_index(2, _ => deliver(id, 6)))
+    expect replies.map(reply => reply.status()).sorted() == [201, 409]
+    expect_conflict(replies[if replies[0].status() == 201 { 1 } else { 0 }], "over_delivery")
+
+    clerk = admin().with_header("idempotency-key", "k")
+    last = core_ids(deliver(id, 4, clerk: clerk))
+    expect last.size == 4 and core_ids(deliver(id, 4, clerk: clerk)) == last
+    expect_purchase(id, "received", received: 10, outstanding: 0)
+  })
+}
+
+test "a purchase is either closed or received, when both are tried at the same time" {
+  with_server(() => {
+    _ = open_business()
+    id = order("a", 3).int_at("id")
+
+    statuses = at_once(() => close(id), () => deliver(id, 3))
+    expect statuses == [200, 409] or statuses == [409, 201]
+    (status, received) = if statuses[0] == 200 { ("closed", 0) } else { ("received", 3) }
+    expect_purchase(id, status, received, outstanding: 0)
+  })
+}
+
+test "of two grades for a bought core at the same time, the one that's accepted is kept" {
+  with_server(() => {
+    _ = open_business()
+    core = core_ids(deliver(order("a", 1).int_at("id"), 1))[0]
+
+    replies = simulate(only: [], () => tasks.map_index(2, i => inspect(core, ["good", "scrap"][i])))
+    kept = if replies[0].status() == 200 { 0 } else { 1 }
+    expect_conflict(replies[1 - kept], "already_graded")
+    expect admin().get("/cores/{core}").body == replies[kept].body
   })
 }
 
