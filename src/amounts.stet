@@ -5,6 +5,9 @@ pub type Count = Int where 0 <= it <= 1_000_000_000
 // An expected number of parts, in hundredths of a part.
 pub type Hundredths = Int where 0 <= it <= 1_000_000_000_000
 
+// A number of cores on order. It can pass a Count, since a demand may take more cores than parts.
+pub type OnOrder = Int where 0 <= it <= 10_000_000_000
+
 // A probability, in millionths.
 pub const certain = 1_000_000
 pub type Chance = Int where 0 <= it <= certain

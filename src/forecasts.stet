@@ -5,15 +5,16 @@ import sql { Row }
 import time { Date }
 import server/db { Tx }
 import server/http
+import server/row
 import server/verbs { Verbs }
 import ./access { Planner }
-import ./amounts { Count, Hundredths }
+import ./amounts { Count, OnOrder }
 import ./catalog { Family }
 import ./delays { Cohort, Sales }
 import ./inputs
 import ./refunds { Grade }
 import ./returns { Status }
-import ./supply { Graded, Rates, Tally, are_rates_of, is_covered, is_rounded }
+import ./supply { Coming, Graded, Rates, Tally, are_rates_of, is_covered, is_rounded }
 
 pub fn add_routes(edit router: http.Router<Text>) {
   router.query("GET /families/:id/forecast", forecast)
@@ -34,6 +35,7 @@ data ExpectedRebuilds {
   from_graded: Parts,
   from_ungraded: Parts,
   from_returns: Parts,
+  from_orders: Parts,
   total: Parts,
 }
 
@@ -41,6 +43,8 @@ data Forecast {
   through: Date,
   demand: Int,
   expected_returns: Parts,
+  on_order: Int,
+  overdue: Int,
   survival_rates: SurvivalRates,
   workshop_results: WorkshopResults,
   expected_rebuilds: ExpectedRebuilds,
@@ -57,29 +61,42 @@ fn forecast(planner: Planner, edit tx: Tx, id: Int, question: Question) -> Forec
 
   today = inputs.today()
   history = read_history(edit tx, planner, id, today)
-  coming = delays.expected_returns(history, read_sales(edit tx, planner, id, today), question.days)
+  returned =
+    delays.expected_returns(history, read_sales(edit tx, planner, id, today), question.days)
   through = today.plus_days(question.days) else panic("days is at most a century")
-  plan(question.demand, through, tally, rates, coming)
+  Orders { on_order, overdue } = read_orders(edit tx, planner, id, today, through)
+  plan(question.demand, through, tally, rates, Coming { returns: returned, on_order }, overdue)
 }
 
 // The claims are about the reply's own fields, so a number can't end up under another's name.
-fn plan(demand: Count, through: Date, tally: Tally, rates: Rates, coming: Hundredths) -> Forecast {
+fn plan(
+  demand: Count,
+  through: Date,
+  tally: Tally,
+  rates: Rates,
+  coming: Coming,
+  overdue: Int,
+) -> Forecast {
   proved require are_rates_of(tally, rates.good, rates.damaged, rates.usable, rates.ungraded)
 
   claim result.through == through and result.demand == demand
-  claim result.expected_returns.units == coming
+  claim result.expected_returns.units == coming.returns
+  claim result.on_order == coming.on_order and result.overdue == overdue
   claim shows_rates_of(tally, result.survival_rates)
   claim result.workshop_results.good == tally.good.rebuilt + tally.good.failed
   claim result.workshop_results.damaged == tally.damaged.rebuilt + tally.damaged.failed
   claim shows_rebuilds_of(tally, result)
   claim buys_just_enough(result)
+  claim (result.cores_to_buy == 0) == (result.expected_rebuilds.total.units >= 100 * demand)
 
   rebuilds = supply.rebuilds(tally, rates, coming)
 
   Forecast {
     through,
     demand,
-    expected_returns: Parts.units(coming),
+    expected_returns: Parts.units(coming.returns),
+    on_order: coming.on_order,
+    overdue,
     survival_rates: SurvivalRates {
       good: Rate.units(rates.good),
       damaged: Rate.units(rates.damaged),
@@ -91,11 +108,28 @@ fn plan(demand: Count, through: Date, tally: Tally, rates: Rates, coming: Hundre
       from_graded: Parts.units(rebuilds.from_graded),
       from_ungraded: Parts.units(rebuilds.from_ungraded),
       from_returns: Parts.units(rebuilds.from_returns),
+      from_orders: Parts.units(rebuilds.from_orders),
       total: Parts.units(rebuilds.total()),
     },
+    cores_to_buy: supply.more_to_buy(demand, rebuilds, coming.on_order, rates.ungraded),
+  }
+}
 
-    // A bought core is taken to be as good as a returned one that nobody has looked at yet.
-    cores_to_buy: supply.cores_to_buy(demand, rebuilds.total(), rates.ungraded),
+// A planner who orders what they're told to is never asked for those cores again.
+pub proof fn ordering_leaves_none_to_buy(
+  demand: Count,
+  through: Date,
+  tally: Tally,
+  rates: Rates,
+  coming: Coming,
+  on_order: OnOrder,
+  overdue: Int,
+) {
+  require are_rates_of(tally, rates.good, rates.damaged, rates.usable, rates.ungraded)
+
+  claim if plan(demand, through, tally, rates, coming, overdue).cores_to_buy is some(bought)
+      and on_order == coming.on_order + bought {
+    plan(demand, through, tally, rates, Coming { ..coming, on_order }, overdue).cores_to_buy == 0
   }
 }
 
@@ -104,26 +138,31 @@ spec fn shows_rates_of(tally: Tally, shown: SurvivalRates) -> Bool {
   are_rates_of(tally, good.units, damaged.units, usable.units, ungraded.units)
 }
 
-// Scrap, and the cores that the workshop has used, are in none of these amounts.
+// Scrap, overdue orders and the cores that the workshop has used are in none of these amounts.
 spec fn shows_rebuilds_of(tally: Tally, shown: Forecast) -> Bool {
   SurvivalRates { good, damaged, usable, ungraded } = shown.survival_rates
-  ExpectedRebuilds { from_graded, from_ungraded, from_returns, total } = shown.expected_rebuilds
+  ExpectedRebuilds { from_graded, from_ungraded, from_returns, from_orders, total } =
+    shown.expected_rebuilds
   waiting = 100 * tally.good.waiting * good.units + 100 * tally.damaged.waiting * damaged.units
 
   is_rounded(from_graded.units, waiting, 2)
     and is_rounded(from_ungraded.units, 100 * tally.ungraded * ungraded.units, 1)
     and is_rounded(from_returns.units, shown.expected_returns.units * usable.units, 1)
-    and total.units == from_graded.units + from_ungraded.units + from_returns.units
+    and is_rounded(from_orders.units, 100 * shown.on_order * ungraded.units, 1)
+    and total.units
+      == from_graded.units + from_ungraded.units + from_returns.units + from_orders.units
 }
 
 // A planner who checks the reply's sums finds the demand covered, and no core bought for nothing.
+// The cores on order count just as those to buy do.
 spec fn buys_just_enough(shown: Forecast) -> Bool {
-  (expected, rate) = (shown.expected_rebuilds.total.units, shown.survival_rates.ungraded.units)
+  expected = shown.expected_rebuilds.total.units - shown.expected_rebuilds.from_orders.units
+  rate = shown.survival_rates.ungraded.units
   bought = shown.cores_to_buy else return rate == 0 and expected < 100 * shown.demand
 
   bought >= 0
-    and is_covered(shown.demand, expected, bought, rate)
-    and (bought == 0 or not is_covered(shown.demand, expected, bought - 1, rate))
+    and is_covered(shown.demand, expected, shown.on_order + bought, rate)
+    and (bought == 0 or not is_covered(shown.demand, expected, shown.on_order + bought - 1, rate))
 }
 
 data Pile is Row { status: Status, grade: Grade?, count: Count }
@@ -182,4 +221,22 @@ fn read_sales(edit tx: Tx, planner: Planner, family_id: Int, today: Date) -> Lis
     where family_id = {family_id} and sold_on <= {today}
     group by days_open, days_left
     """)
+}
+
+data Orders is Row { on_order: OnOrder, overdue: Int }
+
+// This sees the same moment as `read_tally`, so no delivery's cores are in both.
+fn read_orders(
+  edit tx: Tx,
+  planner: Planner,
+  family_id: Int,
+  today: Date,
+  through: Date,
+) -> Orders {
+  row.required(tx.one<Orders>("""
+    select coalesce(sum(outstanding) filter (where due_on >= {today}), 0) as on_order,
+      coalesce(sum(outstanding) filter (where due_on < {today}), 0) as overdue
+    from {access.all_purchases(planner.staff)}
+    where family_id = {family_id} and due_on <= {through}
+    """))
 }

@@ -794,7 +794,7 @@ test "a forecast counts the cores on hand and those to come, and says how many m
     expect planned.json_at("survival_rates")
       == `{"good":0.666667,"damaged":0.666667,"usable":0.666667,"ungraded":0.500000}`
     expect planned.json_at("expected_rebuilds")
-      == `{"from_graded":0.00,"from_ungraded":0.50,"from_returns":2.00,"total":2.50}`
+      == `{"from_graded":0.00,"from_ungraded":0.50,"from_returns":2.00,"from_orders":0.00,"total":2.50}`
     expect planned.int_at("cores_to_buy") == 15
 
     expect forecast(pumps, "demand=10&days=9").int_at("cores_to_buy") == 19
@@ -834,7 +834,7 @@ test "a forecast gives each grade its own survival rate, and applies it to that 
     expect planned.json_at("survival_rates")
       == `{"good":0.750000,"damaged":0.250000,"usable":0.522727,"ungraded":0.479166}`
     expect planned.json_at("expected_rebuilds")
-      == `{"from_graded":1.75,"from_ungraded":1.44,"from_returns":0.00,"total":3.19}`
+      == `{"from_graded":1.75,"from_ungraded":1.44,"from_returns":0.00,"from_orders":0.00,"total":3.19}`
     expect planned.int_at("demand") == 7 and planned.int_at("cores_to_buy") == 8
   })
 }
@@ -1067,6 +1067,122 @@ test "a steady dealer's cores are all expected, and no faster than parts are sol
   })
 }
 
+// ## Orders in a forecast
+
+// Pumps have 180 days to come back. Of Ann's ten old sales, six gave a usable core after 30 days
+// and two gave scrap. Bo, who is returned, bought twenty today.
+fn add_mixed_history(business: Business) -> Person {
+  bo = add_person("bo", "dealer")
+  set_terms(business.pumps, 180, 50, 0)
+  sell_many(business.ann, 10, days_ago: 200)
+  sell_many(bo, 20, days_ago: 0)
+  ids = send_many(business.ann, 8, days_ago: 170)
+  for core in ids[6..] { _ = inspect(core, "scrap") }
+  for at, survived in [true, true, true, false, true, false] {
+    _ = inspect(ids[at], if at < 4 { "good" } else { "damaged" })
+    _ = rebuild(ids[at], survived)
+  }
+
+  bo
+}
+
+test "an order counts if it's due from today through the forecast's last day" {
+  with_server(() => {
+    business = open_business()
+    _ = add_mixed_history(business)
+    for days in [-1, 0] { _ = order("motors {days}", 7, day_at(days), "M-7") }
+    id = order("pumps", 24, day_at(90)).int_at("id")
+
+    for (days, on_order, overdue, from_orders, total, to_buy) in [
+      (90, "24", "0", "12.00", "20.00", "0"),
+      (91, "0", "0", "0.00", "8.00", "24"),
+      (-1, "0", "24", "0.00", "8.00", "24"),
+      (0, "24", "0", "12.00", "20.00", "0"),
+    ] {
+      _ = move_due(id, day_at(days))
+      expect_fields(forecast(business.pumps, "demand=20"), [
+        ("on_order", on_order),
+        ("overdue", overdue),
+        ("expected_rebuilds.from_orders", from_orders),
+        ("expected_rebuilds.total", total),
+        ("cores_to_buy", to_buy),
+      ])
+    }
+  })
+}
+
+test "a forecast follows a purchase as part of it comes, is graded, and the rest is given up" {
+  with_server(() => {
+    business = open_business()
+    _ = add_mixed_history(business)
+    id = order("a", 24).int_at("id")
+    ids = core_ids(deliver(id, 10))
+    expect_conflict(deliver(id, 15), "over_delivery")
+    expect_purchase(id, "open", received: 10, outstanding: 14)
+    expect_fields(forecast(business.pumps, "demand=20"), [
+      ("expected_rebuilds.from_ungraded", "5.00"),
+      ("expected_rebuilds.from_orders", "7.00"),
+      ("expected_rebuilds.total", "20.00"),
+      ("cores_to_buy", "0"),
+    ])
+
+    for core in ids[..2] { _ = inspect(core, "scrap") }
+    expect_fields(forecast(business.pumps, "demand=20"), [
+      ("survival_rates.ungraded", "0.400000"),
+      ("expected_rebuilds.from_ungraded", "3.20"),
+      ("expected_rebuilds.from_orders", "5.60"),
+      ("expected_rebuilds.from_returns", "8.00"),
+      ("expected_rebuilds.total", "16.80"),
+      ("cores_to_buy", "8"),
+    ])
+
+    _ = close(id)
+    for reply in [deliver(id, 1), move_due(id, day_at(1)), close(id)] {
+      expect_conflict(reply, "not_open")
+    }
+
+    expect_purchase(id, "closed", received: 10, outstanding: 0)
+    expect_fields(forecast(business.pumps, "demand=20"), [
+      ("expected_rebuilds.total", "11.20"),
+      ("cores_to_buy", "22"),
+    ])
+  })
+}
+
+test "a bought core counts in the workshop's results, and never as a return" {
+  with_server(() => {
+    business = open_business()
+    bo = add_mixed_history(business)
+    id = order("a", 1).int_at("id")
+    core = core_ids(deliver(id, 1))[0]
+    _ = inspect(core, "good")
+    _ = rebuild(core, true)
+    expect correct(core, day_at(-1)).status() == 200
+    expect_fields(forecast(business.pumps, "demand=20"), [
+      ("workshop_results", `{"good":5,"damaged":2}`),
+      ("expected_returns", "12.00"),
+    ])
+
+    sell_many(bo, 1, days_ago: 5)
+    expect all_items(bo.client, "/deposits", "status=open&").size == 21
+    expect_purchase(id, "received", received: 1, outstanding: 0)
+  })
+}
+
+test "no order covers a demand if no core has survived" {
+  with_server(() => {
+    Business { pumps, ann, .. } = open_business()
+    _ = rebuild(graded_core(ann, "r1", "good"), false)
+    _ = order("a", 50)
+    expect_fields(forecast(pumps, "demand=20"), [
+      ("on_order", "50"),
+      ("expected_rebuilds.from_orders", "0.00"),
+      ("cores_to_buy", "null"),
+    ])
+    expect forecast(pumps, "demand=0").json_at("cores_to_buy") == "0"
+  })
+}
+
 // ## The depot's calendar
 
 // Runs a scene that begins within a few seconds after `utc`.
@@ -1136,6 +1252,9 @@ fn expect_today(business: Business, today: Str) {
   expect inspect(core, "good").text_at("settled_on") == today
   _ = rebuild(core, true)
   expect forecast(business.motors, "demand=1&days=0").text_at("through") == today
+
+  bought = core_ids(deliver(order(today, 1, today, "M-7").int_at("id"), 1))[0]
+  expect admin().get("/cores/{bought}").text_at("arrived_on") == today
 }
 
 test "the day ends at the depot's midnight, for every route" {
@@ -1146,8 +1265,11 @@ test "the day ends at the depot's midnight, for every route" {
     ann = business.ann
     ids = ["a", "b"].map(reference => sell(ann, reference, day.date, day.date).int_at("id"))
     (in_time, late) = (register(ann, "r1").int_at("id"), register(ann, "r2").int_at("id"))
+    purchase = order("a", 2, day.date, "M-7").int_at("id")
 
     expect_today(business, day.date)
+    expect forecast(business.motors, "demand=1&days=0").int_at("on_order") == 2
+    expect deliver(purchase, 1, day.next_date).status() == 400
     expect deposit_of(admin().post("/cores/{in_time}/arrival", "\{}")) == ids[0]
     expect ann.client.get("/deposits?status=open").int_at("items.0.id") == ids[1]
     expect sell(ann, "c", day.next_date).status() == 400
@@ -1156,6 +1278,7 @@ test "the day ends at the depot's midnight, for every route" {
 
     move_clock(1m)
     expect_today(business, day.next_date)
+    expect forecast(business.motors, "demand=1&days=0").int_at("overdue") == 2
     expect deposit_of(admin().post("/cores/{late}/arrival", "\{}")) is none
     expect ann.client.get("/deposits/{ids[1]}").text_at("status") == "expired"
   })
@@ -1860,6 +1983,25 @@ test "of two grades for a bought core at the same time, the one that's accepted 
     kept = if replies[0].status() == 200 { 0 } else { 1 }
     expect_conflict(replies[1 - kept], "already_graded")
     expect admin().get("/cores/{core}").body == replies[kept].body
+  })
+}
+
+test "a forecast that's made during a delivery counts its cores once" {
+  with_server(() => {
+    Business { pumps, ann, .. } = open_business()
+    _ = rebuild(graded_core(ann, "r1", "good"), true)
+    id = order("a", 10).int_at("id")
+
+    replies = simulate(only: [], () => tasks.map_index(4, i => if i == 0 {
+      deliver(id, 6)
+    } else {
+      forecast(pumps, "demand=20")
+    }))
+
+    expect replies[0].status() == 201
+    for planned in replies[1..] {
+      expect_fields(planned, [("expected_rebuilds.total", "10.00"), ("cores_to_buy", "10")])
+    }
   })
 }
 

@@ -1,5 +1,5 @@
 // How many rebuilt parts a family's cores should give, and how many more cores a demand needs.
-import ./amounts { Chance, Count, Hundredths, certain }
+import ./amounts { Chance, Count, Hundredths, OnOrder, certain }
 
 // What has become of the cores that were given one grade.
 pub data Graded { waiting: Count, rebuilt: Count, failed: Count }
@@ -9,6 +9,9 @@ fn Graded.total(self) -> Int { @waiting + @tried() }
 
 // Every core of one family that has arrived.
 pub data Tally { ungraded: Count, good: Graded, damaged: Graded, scrap: Count }
+
+// The cores that should arrive within a forecast's days. Returns already leave out scrap.
+pub data Coming { returns: Hundredths, on_order: OnOrder }
 
 // The chance that a core of each kind becomes a rebuilt part. A usable one is good or damaged.
 pub data Rates { good: Chance, damaged: Chance, usable: Chance, ungraded: Chance }
@@ -84,9 +87,9 @@ pub fn rates(tally: Tally) -> Rates? {
 fn survivors(cores: Hundredths, chance: Chance) -> Int { (cores * chance + certain / 2) / certain }
 
 // The rebuilt parts to expect, in hundredths, by where their cores are now.
-pub data Rebuilds { from_graded: Int, from_ungraded: Int, from_returns: Int }
+pub data Rebuilds { from_graded: Int, from_ungraded: Int, from_returns: Int, from_orders: Int }
 
-pub fn Rebuilds.total(self) -> Int { @from_graded + @from_ungraded + @from_returns }
+pub fn Rebuilds.total(self) -> Int { @from_graded + @from_ungraded + @from_returns + @from_orders }
 
 // Whether some hundredths of a part are an exact amount, in hundred-millionths, after `roundings`
 // of up to half a hundredth each.
@@ -94,12 +97,14 @@ pub spec fn is_rounded(hundredths: Int, exact: Int, roundings: Int) -> Bool {
   -500_000 * roundings <= hundredths * 1_000_000 - exact <= 500_000 * roundings
 }
 
-// `coming` already leaves out scrap, so its share isn't taken off again.
-pub fn rebuilds(tally: Tally, chances: Rates, coming: Hundredths) -> Rebuilds {
+// Scrap's share isn't taken off the returns again. A bought core is taken to be as good as a
+// returned one that nobody has looked at yet.
+pub fn rebuilds(tally: Tally, chances: Rates, coming: Coming) -> Rebuilds {
   // No part is promised from scrap, or from a core that the workshop has already used.
   claim 0 <= result.from_graded <= 100 * (tally.good.waiting + tally.damaged.waiting)
   claim 0 <= result.from_ungraded <= 100 * tally.ungraded
-  claim 0 <= result.from_returns <= coming
+  claim 0 <= result.from_returns <= coming.returns
+  claim 0 <= result.from_orders <= 100 * coming.on_order
 
   // Every other core counts, at the rate for its kind.
   claim is_rounded(
@@ -108,21 +113,24 @@ pub fn rebuilds(tally: Tally, chances: Rates, coming: Hundredths) -> Rebuilds {
     2,
   )
   claim is_rounded(result.from_ungraded, 100 * tally.ungraded * chances.ungraded, 1)
-  claim is_rounded(result.from_returns, coming * chances.usable, 1)
+  claim is_rounded(result.from_returns, coming.returns * chances.usable, 1)
+  claim is_rounded(result.from_orders, 100 * coming.on_order * chances.ungraded, 1)
 
   Rebuilds {
     from_graded: survivors(100 * tally.good.waiting, chances.good)
       + survivors(100 * tally.damaged.waiting, chances.damaged),
     from_ungraded: survivors(100 * tally.ungraded, chances.ungraded),
-    from_returns: survivors(coming, chances.usable),
+    from_returns: survivors(coming.returns, chances.usable),
+    from_orders: survivors(100 * coming.on_order, chances.ungraded),
   }
 }
 
-// However much more scrap there is, the forecast is no higher, if no more returns are expected.
+// However much more scrap there is, the forecast is no higher, if no more cores are expected.
 // That includes grading cores that are already here as scrap.
-pub proof fn scrap_never_helps(tally: Tally, worse: Tally, coming: Hundredths, fewer: Hundredths) {
+pub proof fn scrap_never_helps(tally: Tally, worse: Tally, coming: Coming, fewer: Coming) {
   require worse == Tally { ..tally, scrap: worse.scrap, ungraded: worse.ungraded }
-  require worse.scrap >= tally.scrap and worse.ungraded <= tally.ungraded and fewer <= coming
+  require worse.scrap >= tally.scrap and worse.ungraded <= tally.ungraded
+  require fewer.returns <= coming.returns and fewer.on_order <= coming.on_order
 
   claim if rates(tally) is some(before) and rates(worse) is some(after) {
     rebuilds(worse, after, fewer).total() <= rebuilds(tally, before, coming).total()
@@ -137,9 +145,10 @@ pub proof fn scrap_never_helps(tally: Tally, worse: Tally, coming: Hundredths, f
     // Scrap only lowers the rate for ungraded cores.
     prove after.ungraded <= before.ungraded
     fewer_survivors(100 * worse.ungraded, 100 * tally.ungraded, after.ungraded, before.ungraded)
+    fewer_survivors(100 * fewer.on_order, 100 * coming.on_order, after.ungraded, before.ungraded)
 
-    // The cores that are still to come have the usable rate, which scrap leaves alone.
-    fewer_survivors(fewer, coming, after.usable, before.usable)
+    // The returns that are still to come have the usable rate, which scrap leaves alone.
+    fewer_survivors(fewer.returns, coming.returns, after.usable, before.usable)
   }
 }
 
@@ -171,4 +180,11 @@ pub fn cores_to_buy(demand: Count, expected: Hundredths, chance: Chance) -> Int?
   if shortfall <= 0 { return 0 }
   if chance == 0 { return none }
   (shortfall * certain - certain / 2).ceil_div(100 * chance)
+}
+
+// Returns what there would be to buy with nothing on order, less what is. Counting the orders as
+// cores, and not by their rounded rebuilds, means that ordering this many leaves exactly none.
+pub fn more_to_buy(demand: Count, expected: Rebuilds, on_order: OnOrder, chance: Chance) -> Int? {
+  needed = try cores_to_buy(demand, expected.total() - expected.from_orders, chance)
+  max(needed - on_order, 0)
 }
