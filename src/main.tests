@@ -2242,6 +2242,37 @@ fn record_sale(dealer: Person, reference: Str, sale: PastSale) {
   _ = rebuild(core, sale.fate.survived else return)
 }
 
+type Later = Int where 0 <= it <= 3
+type DueIn = Int where -2 <= it <= 7
+
+// A purchase of three cores that each have a fate, and of `later` more that haven't been delivered.
+data PastPurchase { sender: Sender, due_in: DueIn, fates: [Fate; 3], later: Later, is_closed: Bool }
+type PastPurchases = List<PastPurchase> where it.size <= 3
+
+fn PastPurchase.undelivered(self) -> Int { @fates.count(fate => fate == :still_out) + @later }
+
+fn record_purchase(reference: Str, purchase: PastPurchase) {
+  PastPurchase { sender, due_in, fates, later, is_closed } = purchase
+  id = order(reference, fates.size + later, day_at(due_in), sender.part_number).int_at("id")
+  for fate in fates.filter(fate => fate != :still_out) {
+    core = core_ids(deliver(id, 1))[0]
+    _ = inspect(core, fate.grade else continue)
+    _ = rebuild(core, fate.survived else continue)
+  }
+
+  if is_closed {
+    expect close(id).status() == if purchase.undelivered() > 0 { 200 } else { 409 }
+  }
+}
+
+// The pumps that are still to be delivered, and are due in one of these numbers of days.
+fn model_due(bought: [PastPurchase], first: Int, last: Int) -> Int {
+  bought
+    .filter(purchase => purchase.sender.family == 0 and not purchase.is_closed)
+    .filter(purchase => first <= purchase.due_in <= last)
+    .sum(purchase => purchase.undelivered())
+}
+
 // The model works from the lists that anyone could read, and shares no code with the forecast.
 data ListedDeposit is json.Json { id: Int, sold_on: Date, expires_on: Date }
 
@@ -2332,6 +2363,7 @@ const half_a_millionth = 0.000000502
 
 test "a forecast agrees with a model of the family's records" (
   sales: PastSales,
+  bought: PastPurchases,
   demand: Demand,
   days: FewDays,
 ) {
@@ -2340,6 +2372,7 @@ test "a forecast agrees with a model of the family's records" (
     Business { pumps, ann, .. } = open_business()
     dealers = [ann, add_person("bo", "dealer")]
     for at, sale in sales { record_sale(dealers[sale.sender.dealer], "{at}", sale) }
+    for at, purchase in bought { record_purchase("{at}", purchase) }
 
     (sold, returned) =
       (listed<ListedDeposit>("/deposits", pumps), listed<ListedCore>("/cores", pumps))
@@ -2356,6 +2389,9 @@ test "a forecast agrees with a model of the family's records" (
     usable_rate = model_survivors(usable, returned) / F64(usable.size)
     ungraded = F64(returned.count(core => core.status == "arrived"))
     returns = number_at(planned, "expected_returns")
+    on_order = model_due(bought, 0, days)
+    expect planned.int_at("on_order") == on_order
+    expect planned.int_at("overdue") == model_due(bought, -2, -1)
     for (path, exact, error) in [
       ("expected_returns", model_returns(sold, returned, days), half_a_hundredth),
       ("survival_rates.good", model_survival(returned, "good"), half_a_millionth),
@@ -2365,26 +2401,35 @@ test "a forecast agrees with a model of the family's records" (
       ("expected_rebuilds.from_graded", model_survivors(waiting, returned), 2.0 * half_a_hundredth),
       ("expected_rebuilds.from_ungraded", ungraded * rate, half_a_hundredth),
       ("expected_rebuilds.from_returns", returns * usable_rate, half_a_hundredth),
+      ("expected_rebuilds.from_orders", F64(on_order) * rate, half_a_hundredth),
     ] {
       expect (number_at(planned, path) - exact).abs() <= error
     }
 
-    // Buy one core at a time, until the demand is met.
-    var missing = F64(demand) - number_at(planned, "expected_rebuilds.total"), bought = 0
+    // Start with nothing on order, and buy one core at a time until the demand is met.
+    var missing = F64(demand) - number_at(planned, "expected_rebuilds.total"), needed = 0
+    missing += number_at(planned, "expected_rebuilds.from_orders")
     while missing > 0.0050001 and rate > 0.0 {
       missing -= number_at(planned, "survival_rates.ungraded")
-      bought += 1
+      needed += 1
     }
 
-    expect planned.json_at("cores_to_buy").to_int()
-      == if missing > 0.0050001 { none } else { some(bought) }
+    to_buy = planned.json_at("cores_to_buy").to_int()
+    expect to_buy == if missing > 0.0050001 { none } else { some(max(needed - on_order, 0)) }
+
+    if to_buy is some(quantity) and quantity > 0 {
+      expect order("as told", quantity, day_at(days)).status() == 201
+      expect forecast(pumps, "demand={demand}&days={days}").int_at("cores_to_buy") == 0
+    }
   })
 }
 
-type ScrapArrivals = List<(Sender, FewDays)> where 1 <= it.size <= 4
+// A core that comes with a purchase's due date is bought.
+type ScrapArrivals = List<(Sender, FewDays, DueIn?)> where 1 <= it.size <= 6
 
 test "a core that arrives and is graded scrap never raises a forecast" (
   sales: PastSales,
+  bought: PastPurchases,
   scrap: ScrapArrivals,
 ) {
   set_time_limit(5m)
@@ -2392,15 +2437,23 @@ test "a core that arrives and is graded scrap never raises a forecast" (
     Business { pumps, ann, .. } = open_business()
     dealers = [ann, add_person("bo", "dealer")]
     for at, sale in sales { record_sale(dealers[sale.sender.dealer], "{at}", sale) }
+    for at, purchase in bought { record_purchase("{at}", purchase) }
 
     // Whatever was drawn, there's a forecast, a deposit to take, and others to expect cores for.
     _ = rebuild(graded_core(ann, "with no deposit", "good", "2026-01-01"), true)
     for days_ago in [6, 0] { sell_many(ann, 2, days_ago) }
 
-    for at, (sender, days_ago) in scrap {
+    for at, (sender, days_ago, due_in) in scrap {
+      purchase = due_in.map(days => order("scrap {at}", 1, day_at(days), sender.part_number))
       earlier = [1, 3, 90].map(days => (days, forecast(pumps, "demand=9&days={days}")))
-      core = send_back(dealers[sender.dealer], "scrap {at}", day_at(-days_ago), sender.part_number)
-      expect inspect(core.int_at("id"), "scrap").status() == 200
+      core = if purchase is some(ordered) {
+        core_ids(deliver(ordered.int_at("id"), 1, day_at(-days_ago)))[0]
+      } else {
+        send_back(dealers[sender.dealer], "scrap {at}", day_at(-days_ago), sender.part_number)
+          .int_at("id")
+      }
+
+      expect inspect(core, "scrap").status() == 200
 
       for (days, before) in earlier {
         after = forecast(pumps, "demand=9&days={days}")
