@@ -67,7 +67,8 @@ Each account has one role. An admin can also do any staff job. Dealers see only 
 `demand` is how many parts the planner needs rebuilt, beyond those already on the shelf.
 
 - `expected_returns` is how many open deposits should have a good or damaged core back within `days`. It goes by the family's past delays, in a Kaplan-Meier estimate, so cores that are still out or never came count too. It's the lower of two numbers: what the open deposits should give at their ages, and what all sales should give at the rate that sales have really given cores.
-  - Both leave out scrap. A deposit whose core is graded scrap counts as one whose core hasn't come, except that it isn't among the open deposits. An ungraded core counts as a return.
+  - Both leave out scrap. A deposit whose core is graded scrap counts as one whose core hasn't come, except that it isn't among the open deposits.
+  - An ungraded core counts as a return, and the result is then multiplied by the share of past returns that should prove usable. In that share a good or damaged core counts as 1, and an ungraded one as the share of the family's graded cores that weren't scrap.
 - `on_order` is how many outstanding cores are due from today through the forecast's last day. `overdue` is how many were due before today, which aren't counted on. Those due later are in neither.
 - `survival_rates` are the workshop's results for each grade. `usable` is their average over the good and damaged cores. `ungraded` also allows for the share that turn out to be scrap.
 - `workshop_results` is how many `good` and `damaged` cores the workshop has tried, whether they survived or failed. The rates rest on just those, and a grade with none goes by the other's.

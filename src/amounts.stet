@@ -1,4 +1,4 @@
-// The numbers that a forecast is made of. They're whole, so that claims about them are exact.
+// The numbers that a forecast is made of. Most are whole, so that claims about them are exact.
 
 pub type Count = Int where 0 <= it <= 1_000_000_000
 
@@ -11,3 +11,6 @@ pub type OnOrder = Int where 0 <= it <= 10_000_000_000
 // A probability, in millionths.
 pub const certain = 1_000_000
 pub type Chance = Int where 0 <= it <= certain
+
+// A proportion that only goes into an estimate, and so isn't rounded.
+pub type Share = F64 where 0.0 <= it <= 1.0

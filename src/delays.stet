@@ -3,7 +3,7 @@
 // The delays are a Kaplan-Meier estimate. A plain average would be too hopeful, since it leaves out
 // the cores that are still out and those that never came.
 import sql { Row }
-import ./amounts { Chance, Count, certain }
+import ./amounts { Chance, Count, Share, certain }
 
 // Deposits that have the same history. One whose core is scrap counts as not returned.
 pub data Cohort is Row {
@@ -11,6 +11,7 @@ pub data Cohort is Row {
   days_out: Size,  // From the sale to the return, or else to the expiry or to today.
   is_returned: Bool,
   days_left: Size,  // Until the expiry. It's 0 once that has passed, or any core has come.
+  is_ungraded: Bool = false,  // Its core has come, and may yet turn out to be scrap.
 } where @count > 0
 
 // Sales of the same age, whether or not their deposits have been matched.
@@ -39,18 +40,29 @@ fn still_out_by_day(history: [Cohort]) -> List<F64> {
   shares
 }
 
-fn chance_of_return(cohort: Cohort, still_out: [F64], days_ahead: Size) -> Chance {
+// Returns the share of the history's returns that should prove usable, if the ungraded ones are
+// scrap as often as the graded cores were. The estimates below take every return to be usable, and
+// are multiplied by this before they're rounded.
+pub fn usable_share(history: [Cohort], scrap_share: Share) -> Share {
+  returned = history.filter(cohort => cohort.is_returned)
+  if returned.is_empty() { return 1.0 }
+
+  ungraded = returned.sum(cohort => if cohort.is_ungraded { cohort.count } else { 0 })
+  1.0 - scrap_share * F64(ungraded) / F64(returned.sum(cohort => cohort.count))
+}
+
+fn chance_of_return(cohort: Cohort, still_out: [F64], days_ahead: Size, usable: Share) -> Chance {
   if cohort.is_returned or cohort.days_left == 0 { return 0 }
 
   // History says nothing about longer delays than it has seen, so no return is expected then.
   last_day = min(cohort.days_out + min(days_ahead, cohort.days_left), still_out.size - 1)
   chance = 1.0 - still_out[last_day] / still_out[cohort.days_out]
-  (chance * F64(certain)).round().to_int(0, certain)
+  (usable * chance * F64(certain)).round().to_int(0, certain)
     else panic("this cohort is still out, so its share isn't 0")
 }
 
 // Gives each open deposit the chance that others had once they'd been out as long.
-fn returns_by_deposits(history: [Cohort], days_ahead: Size) -> Int {
+fn returns_by_deposits(history: [Cohort], days_ahead: Size, usable: Share) -> Int {
   claim 0 <= result <= 100 * history.sum(cohort => open_count(cohort))
 
   still_out = still_out_by_day(history)
@@ -58,14 +70,14 @@ fn returns_by_deposits(history: [Cohort], days_ahead: Size) -> Int {
   for at, cohort in history {
     invariant 0 <= millionths <= certain * history[..at].sum(each_cohort => open_count(each_cohort))
 
-    millionths += cohort.count * chance_of_return(cohort, still_out, days_ahead)
+    millionths += cohort.count * chance_of_return(cohort, still_out, days_ahead, usable)
   }
 
   (millionths * 100 + certain / 2) / certain
 }
 
 // Spreads every sale over the delays, and scales that to the number of cores that really came.
-fn returns_by_sales(history: [Cohort], sales: [Sales], days_ahead: Size) -> Size {
+fn returns_by_sales(history: [Cohort], sales: [Sales], days_ahead: Size, usable: Share) -> Size {
   still_out = still_out_by_day(history)
   var due_so_far = 0.0, due_ahead = 0.0
   for sold in sales {
@@ -78,7 +90,7 @@ fn returns_by_sales(history: [Cohort], sales: [Sales], days_ahead: Size) -> Size
   if due_so_far == 0.0 { return 0 }
 
   returned = history.sum(cohort => if cohort.is_returned { cohort.count } else { 0 })
-  (100.0 * F64(returned) * due_ahead / due_so_far).round().to_int(0, Size.largest())
+  (100.0 * usable * F64(returned) * due_ahead / due_so_far).round().to_int(0, Size.largest())
     else panic("the share that's back only grows")
 }
 
@@ -92,11 +104,14 @@ fn share_back_by(still_out: [F64], day: Int) -> F64 {
 // The open deposits alone promise too much of a dealer who keeps some cores. Each core takes the
 // deposit nearest expiry, so the oldest are all matched, and those that never will be pile up as
 // if their cores were about to come. The sales alone don't know which cores are already here.
-pub fn expected_returns(history: [Cohort], sales: [Sales], days_ahead: Size) -> Int {
+pub fn expected_returns(history: [Cohort], sales: [Sales], days_ahead: Size, usable: Share) -> Int {
   // Nothing is expected for a deposit that has expired or has its core, nor two cores for any.
   claim 0 <= result <= 100 * history.sum(cohort => open_count(cohort))
 
-  min(returns_by_deposits(history, days_ahead), returns_by_sales(history, sales, days_ahead))
+  min(
+    returns_by_deposits(history, days_ahead, usable),
+    returns_by_sales(history, sales, days_ahead, usable),
+  )
 }
 
 spec fn open_count(cohort: Cohort) -> Int {

@@ -12,28 +12,28 @@ const past: List<Cohort> = [returned(5, 10), returned(3, 40), out(2, 90, 0)]
 test "new sales come back as past ones did" {
   history = past + [out(10, 0, 90)]
   for (days_ahead, hundredths) in [(9, 0), (10, 500), (39, 500), (40, 800), (3650, 800)] {
-    expect returns_by_deposits(history, days_ahead) == hundredths
+    expect returns_by_deposits(history, days_ahead, 1.0) == hundredths
   }
 }
 
 test "a core that's already late is compared with those that were as late" {
-  expect returns_by_deposits(past + [out(10, 20, 70)], 90) == 600
+  expect returns_by_deposits(past + [out(10, 20, 70)], 90, 1.0) == 600
 }
 
 test "no return is expected after a deposit expires" {
-  expect returns_by_deposits(past + [out(10, 0, 39)], 90) == 500
+  expect returns_by_deposits(past + [out(10, 0, 39)], 90, 1.0) == 500
 }
 
 test "cores that are still out count against the delays that they've passed" {
   // Five of twenty came back on day 10, so 2.5 of the new ten should.
-  expect returns_by_deposits(past + [out(10, 11, 1), out(10, 0, 90)], 10) == 250
+  expect returns_by_deposits(past + [out(10, 11, 1), out(10, 0, 90)], 10, 1.0) == 250
 }
 
 test "with no past returns, none are expected" {
-  expect returns_by_deposits([], 90) == 0
-  expect returns_by_deposits([out(10, 5, 85)], 90) == 0
-  expect expected_returns([], [], 90) == 0
-  expect expected_returns([out(10, 5, 85)], [sold(10, 5, 85)], 90) == 0
+  expect returns_by_deposits([], 90, 1.0) == 0
+  expect returns_by_deposits([out(10, 5, 85)], 90, 1.0) == 0
+  expect expected_returns([], [], 90, 1.0) == 0
+  expect expected_returns([out(10, 5, 85)], [sold(10, 5, 85)], 90, 1.0) == 0
 }
 
 fn sold(count: Count, days_open: Size, days_left: Size) -> Sales {
@@ -43,17 +43,25 @@ fn sold(count: Count, days_open: Size, days_left: Size) -> Sales {
 test "new sales count for as many cores as past sales really gave" {
   history = [returned(2, 10), out(1, 90, 0), out(6, 0, 90)]
   sales = [sold(3, 90, 0), sold(6, 0, 90)]
-  expect returns_by_sales(history, sales, 9) == 0
-  expect returns_by_sales(history, sales, 10) == 400
+  expect returns_by_sales(history, sales, 9, 1.0) == 0
+  expect returns_by_sales(history, sales, 10, 1.0) == 400
 }
 
 test "the lower of the two estimates is used" {
   // Ten sales are 20 days old, when a quarter of all cores were back. By day 40, 70% are.
   sales = [sold(10, 90, 0), sold(10, 20, 70)]
-  expect expected_returns(past + [out(10, 20, 70)], sales, 90) == 379
+  expect expected_returns(past + [out(10, 20, 70)], sales, 90, 1.0) == 379
 
   // Here their cores are all back already.
-  expect expected_returns(past + [returned(10, 10)], sales, 90) == 0
+  expect expected_returns(past + [returned(10, 10)], sales, 90, 1.0) == 0
+}
+
+test "an ungraded return counts as the share of graded cores that weren't scrap" {
+  history = past + [Cohort { ..returned(2, 10), is_ungraded: true }]
+  expect usable_share(history, scrap_share: 0.0) == 1.0
+  expect usable_share(history, scrap_share: 0.625) == 0.875
+  expect usable_share(past, scrap_share: 0.625) == 1.0
+  expect usable_share([out(10, 5, 85)], scrap_share: 0.625) == 1.0
 }
 
 type Few = Int where 1 <= it <= 9
@@ -85,6 +93,6 @@ test "the estimate agrees with a day-by-day count" (cohorts: Cohorts, days_ahead
 
   // Rounding to a hundredth costs a half, and each of up to 72 chances is rounded to a millionth.
   expect (
-    F64(returns_by_deposits(history, days_ahead)) - 100.0 * slow_returns(history, days_ahead)
+    F64(returns_by_deposits(history, days_ahead, 1.0)) - 100.0 * slow_returns(history, days_ahead)
   ).abs() <= 0.504
 }

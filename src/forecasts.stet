@@ -61,8 +61,9 @@ fn forecast(planner: Planner, edit tx: Tx, id: Int, question: Question) -> Forec
 
   today = inputs.today()
   history = read_history(edit tx, planner, id, today)
-  returned =
-    delays.expected_returns(history, read_sales(edit tx, planner, id, today), question.days)
+  usable = delays.usable_share(history, tally.scrap_share())
+  past_sales = read_sales(edit tx, planner, id, today)
+  returned = delays.expected_returns(history, past_sales, question.days, usable)
   through = today.plus_days(question.days) else panic("days is at most a century")
   Orders { on_order, overdue } = read_orders(edit tx, planner, id, today, through)
   plan(question.demand, through, tally, rates, Coming { returns: returned, on_order }, overdue)
@@ -203,13 +204,14 @@ fn read_history(edit tx: Tx, planner: Planner, family_id: Int, today: Date) -> L
     select count(*) as count,
       coalesce(returned_on, least(expires_on, {today})) - sold_on as days_out,
       returned_on is not null as is_returned,
+      core_id is not null and grade is null as is_ungraded,
       case when core_id is null and expires_on > {today}
         then expires_on - {today}::date else 0 end as days_left
     from (
       select *, case when grade is distinct from 'scrap' then arrived_on end as returned_on
       from {access.with_cores(access.all_deposits(planner.staff))}) sale
     where family_id = {family_id} and sold_on <= {today}
-    group by days_out, is_returned, days_left
+    group by days_out, is_returned, is_ungraded, days_left
     """)
 }
 

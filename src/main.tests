@@ -982,6 +982,28 @@ test "scrap's share comes off the expected returns, and not off their rebuilds a
   })
 }
 
+test "a backlog of inspections doesn't raise a forecast" {
+  with_server(() => {
+    Business { pumps, ann, .. } = open_business()
+    for at, core in send_many(add_person("cy", "dealer"), 10, days_ago: 50) {
+      _ = inspect(core, if at < 5 { "good" } else { "scrap" })
+      if at < 5 { _ = rebuild(core, true) }
+    }
+
+    sell_many(ann, 10, days_ago: 200)
+    backlog = send_many(ann, 10, days_ago: 170)
+    sell_many(add_person("bo", "dealer"), 100, days_ago: 0)
+    expected = [("expected_returns", "50.00"), ("expected_rebuilds.total", "55.00")]
+    expect_fields(forecast(pumps, "demand=20"), expected)
+
+    for at, core in backlog {
+      _ = inspect(core, if at < 5 { "good" } else { "scrap" })
+    }
+
+    expect_fields(forecast(pumps, "demand=20"), expected)
+  })
+}
+
 test "no other core is expected for a deposit that scrap has used up" {
   with_server(() => {
     Business { pumps, ann, .. } = open_business()
@@ -2335,8 +2357,22 @@ fn model_by_sales(sold: [ListedDeposit], returned: [ListedCore], days_ahead: Int
   if matched == 0 { 0.0 } else { future * F64(matched) / past }
 }
 
+// Averages the cores that count as returns, each by its chance of being usable.
+fn model_usable_share(returned: [ListedCore]) -> F64 {
+  graded = returned.filter(core => core.grade is not none)
+  not_scrap = F64(graded.count(core => core.status != "scrapped")) / F64(graded.size)
+  counted = returned.filter(core => core.deposit_id is not none and core.status != "scrapped")
+  var share = 0.0
+  for core in counted {
+    share += (if core.grade is none { not_scrap } else { 1.0 }) / F64(counted.size)
+  }
+
+  share
+}
+
 fn model_returns(sold: [ListedDeposit], returned: [ListedCore], days_ahead: Int) -> F64 {
   min(model_by_deposits(sold, returned, days_ahead), model_by_sales(sold, returned, days_ahead))
+    * model_usable_share(returned)
 }
 
 fn model_survival(returned: [ListedCore], grade: Str) -> F64 {

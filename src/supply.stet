@@ -1,5 +1,5 @@
 // How many rebuilt parts a family's cores should give, and how many more cores a demand needs.
-import ./amounts { Chance, Count, Hundredths, OnOrder, certain }
+import ./amounts { Chance, Count, Hundredths, OnOrder, Share, certain }
 
 // What has become of the cores that were given one grade.
 pub data Graded { waiting: Count, rebuilt: Count, failed: Count }
@@ -9,6 +9,11 @@ fn Graded.total(self) -> Int { @waiting + @tried() }
 
 // Every core of one family that has arrived.
 pub data Tally { ungraded: Count, good: Graded, damaged: Graded, scrap: Count }
+
+// Of the graded cores, of which there has to be one.
+pub fn Tally.scrap_share(self) -> Share {
+  F64(@scrap) / F64(@good.total() + @damaged.total() + @scrap)
+}
 
 // The cores that should arrive within a forecast's days. Returns already leave out scrap.
 pub data Coming { returns: Hundredths, on_order: OnOrder }
