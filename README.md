@@ -53,7 +53,7 @@ Each account has one role. An admin can also do any staff job. Dealers see only 
 | `POST /purchases/:id/close` | planner | Nothing. It gives up what's outstanding |
 | `POST /purchases/:id/deliveries` | clerk | `quantity`, `arrived_on?`. It answers with the new cores' `core_ids`, or 409 `over_delivery` if that's more than is outstanding |
 | `GET /purchases`, `GET /purchases/:id` | staff | `family_id?`, `status?` |
-| `GET /families/:id/forecast` | planner | `demand`, `days?` (90) |
+| `GET /families/:id/forecast` | planner | `demand`, `days?` (90), `sales?` (0, up to 1,000,000) |
 | `GET /healthz` | anyone | |
 
 - A core is `registered`, then `arrived`, then `scrapped` or `awaiting_rebuild`, and then `rebuilt` or `failed`.
@@ -69,10 +69,11 @@ Each account has one role. An admin can also do any staff job. Dealers see only 
 - `expected_returns` is how many open deposits should have a good or damaged core back within `days`. It goes by the family's past delays, in a Kaplan-Meier estimate, so cores that are still out or never came count too. It's the lower of two numbers: what the open deposits should give at their ages, and what all sales should give at the rate that sales have really given cores.
   - Both leave out scrap. A deposit whose core is graded scrap counts as one whose core hasn't come, except that it isn't among the open deposits.
   - An ungraded core counts as a return, and the result is then multiplied by the share of past returns that should prove usable. In that share a good or damaged core counts as 1, and an ungraded one as the share of the family's graded cores that weren't scrap.
+- `expected_new_returns` is how many usable cores should come back for `sales`, the parts that the planner expects to sell from tomorrow through the last day. Each has the chance, by the same delays, that its core is back by the last day and within the family's present `return_days`. It allows for ungraded cores by the same share.
 - `on_order` is how many outstanding cores are due from today through the forecast's last day. `overdue` is how many were due before today, which aren't counted on. Those due later are in neither.
 - `survival_rates` are the workshop's results for each grade. `usable` is their average over the good and damaged cores. `ungraded` also allows for the share that turn out to be scrap.
 - `workshop_results` is how many `good` and `damaged` cores the workshop has tried, whether they survived or failed. The rates rest on just those, and a grade with none goes by the other's.
-- `expected_rebuilds` applies those rates to the graded cores, the ungraded ones, those on order (at the ungraded rate) and the expected returns (at the usable rate).
+- `expected_rebuilds` applies those rates to the graded cores, the ungraded ones, those on order (at the ungraded rate) and both kinds of expected returns (at the usable rate).
 - `cores_to_buy` covers the rest of the demand at the ungraded rate. It's what would be needed with nothing on order, less `on_order`, and never below 0. It's null if some are needed and that rate is zero, since no number would do.
 
 **For repeat buyers who keep some cores, the forecast counts on cores from sales not yet made.** The records can't say which sale a core came from, so its delay is counted from the deposit that it took. For such a dealer that's an older sale than the real one, and today's deposits are expected to be settled by later sales' cores in the same way. That's roughly right while sales go on, but too high if they slow, and far too high once they stop. In one trial, 30 days after a steady dealer's last sale, it expected 314 cores when none was left to come.

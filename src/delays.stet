@@ -1,4 +1,5 @@
-// How many open deposits will have their cores back soon, going by how long past ones took.
+// How many open deposits and planned sales will have their cores back soon, going by how long past
+// ones took.
 //
 // The delays are a Kaplan-Meier estimate. A plain average would be too hopeful, since it leaves out
 // the cores that are still out and those that never came.
@@ -116,4 +117,28 @@ pub fn expected_returns(history: [Cohort], sales: [Sales], days_ahead: Size, usa
 
 spec fn open_count(cohort: Cohort) -> Int {
   if not cohort.is_returned and cohort.days_left > 0 { cohort.count } else { 0 }
+}
+
+// Returns how many cores should arrive in the next `days_ahead` days for sales that are spread
+// evenly over them, in hundredths.
+pub fn expected_new_returns(
+  history: [Cohort],
+  planned_sales: Count,
+  return_days: Size,
+  days_ahead: Size,
+  usable: Share,
+) -> Int {
+  claim 0 <= result <= 100 * planned_sales
+  claim if days_ahead == 0 { result == 0 }
+
+  if days_ahead == 0 or history.is_empty() { return 0 }
+
+  still_out = still_out_by_day(history)
+  var chances = 0.0
+  for sold_on in 1..=days_ahead {
+    chances += share_back_by(still_out, min(days_ahead - sold_on, return_days))
+  }
+
+  hundredths = usable * F64(100 * planned_sales) * chances / F64(days_ahead)
+  hundredths.round().to_int(0, 100 * planned_sales) else panic("no day's chance is over 1")
 }

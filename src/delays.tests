@@ -64,6 +64,20 @@ test "an ungraded return counts as the share of graded cores that weren't scrap"
   expect usable_share([out(10, 5, 85)], scrap_share: 0.625) == 1.0
 }
 
+test "a planned sale's core has until the last day, or until its deposit would expire" {
+  // Of 50 days' sales, 40 have time for the ten-day delay, and 10 for the forty-day one too.
+  expect expected_new_returns(past, 50, return_days: 40, days_ahead: 50, usable: 1.0) == 2300
+  expect expected_new_returns(past, 50, return_days: 39, days_ahead: 50, usable: 1.0) == 2000
+  expect expected_new_returns(past, 50, return_days: 40, days_ahead: 50, usable: 0.5) == 1150
+  expect expected_new_returns([], 50, return_days: 40, days_ahead: 50, usable: 1.0) == 0
+}
+
+test "a core that's handed in at the sale counts even on the last day" {
+  for (days_ahead, hundredths) in [(0, 0), (1, 100_000_000), (36_500, 100_000_000)] {
+    expect expected_new_returns([returned(3, 0)], 1_000_000, 1, days_ahead, 1.0) == hundredths
+  }
+}
+
 type Few = Int where 1 <= it <= 9
 type Cohorts = List<(Few, Few, Bool, Few)> where it.size <= 8
 

@@ -21,7 +21,8 @@ pub fn add_routes(edit router: http.Router<Text>) {
 }
 
 type DaysAhead = Int where 0 <= it <= 36_500
-data Question is http.Query { demand: Count, days: DaysAhead = 90 }
+type PlannedSales = Int where 0 <= it <= 1_000_000
+data Question is http.Query { demand: Count, days: DaysAhead = 90, sales: PlannedSales = 0 }
 
 type Parts = Decimal(2)
 type Rate = Decimal(6)
@@ -36,6 +37,7 @@ data ExpectedRebuilds {
   from_ungraded: Parts,
   from_returns: Parts,
   from_orders: Parts,
+  from_new_returns: Parts,
   total: Parts,
 }
 
@@ -43,6 +45,7 @@ data Forecast {
   through: Date,
   demand: Int,
   expected_returns: Parts,
+  expected_new_returns: Parts,
   on_order: Int,
   overdue: Int,
   survival_rates: SurvivalRates,
@@ -54,19 +57,29 @@ data Forecast {
 Forecast is Json { writes_null = true }
 
 fn forecast(planner: Planner, edit tx: Tx, id: Int, question: Question) -> Forecast {
-  _ = error.found(tx.find<Family>(access.families(), id))
+  Question { demand, days, sales } = question
+  terms = error.found(tx.find<Family>(access.families(), id)).terms
   tally = read_tally(edit tx, planner, id)
   rates = supply.rates(tally)
     else fail error.conflict("The workshop has no results for this family yet.", code: "no_history")
 
   today = inputs.today()
+  through = today.plus_days(days) else panic("days is at most a century")
   history = read_history(edit tx, planner, id, today)
   usable = delays.usable_share(history, tally.scrap_share())
-  past_sales = read_sales(edit tx, planner, id, today)
-  returned = delays.expected_returns(history, past_sales, question.days, usable)
-  through = today.plus_days(question.days) else panic("days is at most a century")
   Orders { on_order, overdue } = read_orders(edit tx, planner, id, today, through)
-  plan(question.demand, through, tally, rates, Coming { returns: returned, on_order }, overdue)
+  coming = Coming {
+    returns: delays.expected_returns(
+      history,
+      read_sales(edit tx, planner, id, today),
+      days,
+      usable,
+    ),
+    new_returns: delays.expected_new_returns(history, sales, terms.return_days, days, usable),
+    on_order,
+  }
+
+  plan(demand, through, tally, rates, coming, overdue)
 }
 
 // The claims are about the reply's own fields, so a number can't end up under another's name.
@@ -82,6 +95,7 @@ fn plan(
 
   claim result.through == through and result.demand == demand
   claim result.expected_returns.units == coming.returns
+  claim result.expected_new_returns.units == coming.new_returns
   claim result.on_order == coming.on_order and result.overdue == overdue
   claim shows_rates_of(tally, result.survival_rates)
   claim result.workshop_results.good == tally.good.rebuilt + tally.good.failed
@@ -96,6 +110,7 @@ fn plan(
     through,
     demand,
     expected_returns: Parts.units(coming.returns),
+    expected_new_returns: Parts.units(coming.new_returns),
     on_order: coming.on_order,
     overdue,
     survival_rates: SurvivalRates {
@@ -110,6 +125,7 @@ fn plan(
       from_ungraded: Parts.units(rebuilds.from_ungraded),
       from_returns: Parts.units(rebuilds.from_returns),
       from_orders: Parts.units(rebuilds.from_orders),
+      from_new_returns: Parts.units(rebuilds.from_new_returns),
       total: Parts.units(rebuilds.total()),
     },
     cores_to_buy: supply.more_to_buy(demand, rebuilds, coming.on_order, rates.ungraded),
@@ -142,16 +158,28 @@ spec fn shows_rates_of(tally: Tally, shown: SurvivalRates) -> Bool {
 // Scrap, overdue orders and the cores that the workshop has used are in none of these amounts.
 spec fn shows_rebuilds_of(tally: Tally, shown: Forecast) -> Bool {
   SurvivalRates { good, damaged, usable, ungraded } = shown.survival_rates
-  ExpectedRebuilds { from_graded, from_ungraded, from_returns, from_orders, total } =
-    shown.expected_rebuilds
+  ExpectedRebuilds {
+    from_graded,
+    from_ungraded,
+    from_returns,
+    from_orders,
+    from_new_returns,
+    total,
+  } = shown.expected_rebuilds
+
   waiting = 100 * tally.good.waiting * good.units + 100 * tally.damaged.waiting * damaged.units
 
   is_rounded(from_graded.units, waiting, 2)
     and is_rounded(from_ungraded.units, 100 * tally.ungraded * ungraded.units, 1)
     and is_rounded(from_returns.units, shown.expected_returns.units * usable.units, 1)
     and is_rounded(from_orders.units, 100 * shown.on_order * ungraded.units, 1)
+    and is_rounded(from_new_returns.units, shown.expected_new_returns.units * usable.units, 1)
     and total.units
-      == from_graded.units + from_ungraded.units + from_returns.units + from_orders.units
+      == from_graded.units
+        + from_ungraded.units
+        + from_returns.units
+        + from_orders.units
+        + from_new_returns.units
 }
 
 // A planner who checks the reply's sums finds the demand covered, and no core bought for nothing.

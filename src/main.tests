@@ -794,7 +794,7 @@ test "a forecast counts the cores on hand and those to come, and says how many m
     expect planned.json_at("survival_rates")
       == `{"good":0.666667,"damaged":0.666667,"usable":0.666667,"ungraded":0.500000}`
     expect planned.json_at("expected_rebuilds")
-      == `{"from_graded":0.00,"from_ungraded":0.50,"from_returns":2.00,"from_orders":0.00,"total":2.50}`
+      == `{"from_graded":0.00,"from_ungraded":0.50,"from_returns":2.00,"from_orders":0.00,"from_new_returns":0.00,"total":2.50}`
     expect planned.int_at("cores_to_buy") == 15
 
     expect forecast(pumps, "demand=10&days=9").int_at("cores_to_buy") == 19
@@ -834,7 +834,7 @@ test "a forecast gives each grade its own survival rate, and applies it to that 
     expect planned.json_at("survival_rates")
       == `{"good":0.750000,"damaged":0.250000,"usable":0.522727,"ungraded":0.479166}`
     expect planned.json_at("expected_rebuilds")
-      == `{"from_graded":1.75,"from_ungraded":1.44,"from_returns":0.00,"from_orders":0.00,"total":3.19}`
+      == `{"from_graded":1.75,"from_ungraded":1.44,"from_returns":0.00,"from_orders":0.00,"from_new_returns":0.00,"total":3.19}`
     expect planned.int_at("demand") == 7 and planned.int_at("cores_to_buy") == 8
   })
 }
@@ -994,13 +994,16 @@ test "a backlog of inspections doesn't raise a forecast" {
     backlog = send_many(ann, 10, days_ago: 170)
     sell_many(add_person("bo", "dealer"), 100, days_ago: 0)
     expected = [("expected_returns", "50.00"), ("expected_rebuilds.total", "55.00")]
+    with_sales = [("expected_new_returns", "30.00"), ("expected_rebuilds.total", "85.00")]
     expect_fields(forecast(pumps, "demand=20"), expected)
+    expect_fields(forecast(pumps, "demand=20&sales=90"), with_sales)
 
     for at, core in backlog {
       _ = inspect(core, if at < 5 { "good" } else { "scrap" })
     }
 
     expect_fields(forecast(pumps, "demand=20"), expected)
+    expect_fields(forecast(pumps, "demand=20&sales=90"), with_sales)
   })
 }
 
@@ -1085,11 +1088,17 @@ test "a steady dealer's cores are all expected, and no faster than parts are sol
       on_the_way = returned * min(days, delay)
       expect F64(on_the_way) <= expected <= F64(sold * days)
       if returned == sold { expect expected == F64(on_the_way) }
+
+      // If the sales go on, so do the cores, and none is counted both as old and as new.
+      going_on = forecast(business.pumps, "demand=1&days={days}&sales={sold * days}")
+      all_cores = expected + number_at(going_on, "expected_new_returns")
+      expect all_cores <= F64(sold * days)
+      if returned == sold { expect all_cores == F64(sold * days) }
     }
   })
 }
 
-// ## Orders in a forecast
+// ## Orders and planned sales in a forecast
 
 // Pumps have 180 days to come back. Of Ann's ten old sales, six gave a usable core after 30 days
 // and two gave scrap. Bo, who is returned, bought twenty today.
@@ -1202,6 +1211,38 @@ test "no order covers a demand if no core has survived" {
       ("cores_to_buy", "null"),
     ])
     expect forecast(pumps, "demand=0").json_at("cores_to_buy") == "0"
+  })
+}
+
+test "planned sales bring the cores that have time to come back" {
+  with_server(() => {
+    business = open_business()
+    _ = add_mixed_history(business)
+    expect_fields(forecast(business.pumps, "demand=50&sales=90"), [
+      ("expected_rebuilds.from_new_returns", "24.00"),
+      ("expected_rebuilds.total", "32.00"),
+      ("cores_to_buy", "36"),
+    ])
+
+    for (return_days, query, new_returns) in [
+      (180, "sales=90", "36.00"),
+      (180, "days=90", "0.00"),
+      (180, "days=30&sales=90", "0.00"),
+      (180, "days=31&sales=31", "0.60"),
+      (180, "sales=1000000", "400000.00"),
+      (29, "sales=90", "0.00"),
+      (30, "sales=90", "36.00"),
+    ] {
+      set_terms(business.pumps, return_days, 50, 0)
+      expect_fields(forecast(business.pumps, "demand=50&{query}"), [
+        ("expected_new_returns", new_returns),
+        ("expected_returns", "12.00"),
+      ])
+    }
+
+    for sales in [-1, 1_000_001] {
+      expect forecast(business.pumps, "demand=50&sales={sales}").status() == 400
+    }
   })
 }
 
@@ -2265,6 +2306,11 @@ fn record_sale(dealer: Person, reference: Str, sale: PastSale) {
 }
 
 type Later = Int where 0 <= it <= 3
+type PlannedSales = Int where 0 <= it <= 1_000_000
+
+// The sales that a planner expects, and the terms that they'll be on.
+data Plans { sales: PlannedSales, return_days: Few }
+
 type DueIn = Int where -2 <= it <= 7
 
 // A purchase of three cores that each have a fate, and of `later` more that haven't been delivered.
@@ -2375,6 +2421,26 @@ fn model_returns(sold: [ListedDeposit], returned: [ListedCore], days_ahead: Int)
     * model_usable_share(returned)
 }
 
+// Follows each day's planned sales until the last day, or until their deposits would expire.
+fn model_new_returns(
+  sold: [ListedDeposit],
+  returned: [ListedCore],
+  days_ahead: Int,
+  plans: Plans,
+) -> F64 {
+  var total = 0.0
+  for sold_on in 1..=days_ahead {
+    var out = F64(plans.sales) / F64(days_ahead)
+    for day in sold_on..=min(days_ahead, sold_on + plans.return_days) {
+      back = out * share_back_on(day - sold_on, sold, returned)
+      total += back
+      out -= back
+    }
+  }
+
+  total * model_usable_share(returned)
+}
+
 fn model_survival(returned: [ListedCore], grade: Str) -> F64 {
   if grade == "scrap" { return 0.0 }
   tried = returned.filter(core => core.status == "rebuilt" or core.status == "failed")
@@ -2400,6 +2466,7 @@ const half_a_millionth = 0.000000502
 test "a forecast agrees with a model of the family's records" (
   sales: PastSales,
   bought: PastPurchases,
+  plans: Plans,
   demand: Demand,
   days: FewDays,
 ) {
@@ -2412,7 +2479,9 @@ test "a forecast agrees with a model of the family's records" (
 
     (sold, returned) =
       (listed<ListedDeposit>("/deposits", pumps), listed<ListedCore>("/cores", pumps))
-    planned = forecast(pumps, "demand={demand}&days={days}")
+    set_terms(pumps, plans.return_days, 50, 0)
+    query = "demand={demand}&days={days}&sales={plans.sales}"
+    planned = forecast(pumps, query)
     if not returned.any(core => core.status == "rebuilt" or core.status == "failed") {
       expect planned.text_at("code") == "no_history"
       return
@@ -2425,11 +2494,13 @@ test "a forecast agrees with a model of the family's records" (
     usable_rate = model_survivors(usable, returned) / F64(usable.size)
     ungraded = F64(returned.count(core => core.status == "arrived"))
     returns = number_at(planned, "expected_returns")
+    new_returns = number_at(planned, "expected_new_returns")
     on_order = model_due(bought, 0, days)
     expect planned.int_at("on_order") == on_order
     expect planned.int_at("overdue") == model_due(bought, -2, -1)
     for (path, exact, error) in [
       ("expected_returns", model_returns(sold, returned, days), half_a_hundredth),
+      ("expected_new_returns", model_new_returns(sold, returned, days, plans), half_a_hundredth),
       ("survival_rates.good", model_survival(returned, "good"), half_a_millionth),
       ("survival_rates.damaged", model_survival(returned, "damaged"), half_a_millionth),
       ("survival_rates.usable", usable_rate, 3.0 * half_a_millionth),  // It's then rounded down.
@@ -2441,6 +2512,11 @@ test "a forecast agrees with a model of the family's records" (
     ] {
       expect (number_at(planned, path) - exact).abs() <= error
     }
+
+    // There may be a million of these, so the rate's rounding shows.
+    shown_rate = number_at(planned, "survival_rates.usable")
+    from_new_returns = number_at(planned, "expected_rebuilds.from_new_returns")
+    expect (from_new_returns - new_returns * shown_rate).abs() <= half_a_hundredth
 
     // Start with nothing on order, and buy one core at a time until the demand is met.
     var missing = F64(demand) - number_at(planned, "expected_rebuilds.total"), needed = 0
@@ -2455,7 +2531,7 @@ test "a forecast agrees with a model of the family's records" (
 
     if to_buy is some(quantity) and quantity > 0 {
       expect order("as told", quantity, day_at(days)).status() == 201
-      expect forecast(pumps, "demand={demand}&days={days}").int_at("cores_to_buy") == 0
+      expect forecast(pumps, query).int_at("cores_to_buy") == 0
     }
   })
 }
@@ -2481,7 +2557,7 @@ test "a core that arrives and is graded scrap never raises a forecast" (
 
     for at, (sender, days_ago, due_in) in scrap {
       purchase = due_in.map(days => order("scrap {at}", 1, day_at(days), sender.part_number))
-      earlier = [1, 3, 90].map(days => (days, forecast(pumps, "demand=9&days={days}")))
+      earlier = [1, 3, 90].map(days => (days, forecast(pumps, "demand=9&days={days}&sales=50")))
       core = if purchase is some(ordered) {
         core_ids(deliver(ordered.int_at("id"), 1, day_at(-days_ago)))[0]
       } else {
@@ -2492,8 +2568,8 @@ test "a core that arrives and is graded scrap never raises a forecast" (
       expect inspect(core, "scrap").status() == 200
 
       for (days, before) in earlier {
-        after = forecast(pumps, "demand=9&days={days}")
-        for path in ["expected_rebuilds.total", "expected_returns"] {
+        after = forecast(pumps, "demand=9&days={days}&sales=50")
+        for path in ["expected_rebuilds.total", "expected_returns", "expected_new_returns"] {
           expect number_at(after, path) <= number_at(before, path)
         }
       }

@@ -15,8 +15,9 @@ pub fn Tally.scrap_share(self) -> Share {
   F64(@scrap) / F64(@good.total() + @damaged.total() + @scrap)
 }
 
-// The cores that should arrive within a forecast's days. Returns already leave out scrap.
-pub data Coming { returns: Hundredths, on_order: OnOrder }
+// The cores that should arrive within a forecast's days. Returns, whether for open deposits or
+// for planned sales, already leave out scrap.
+pub data Coming { returns: Hundredths, new_returns: Hundredths, on_order: OnOrder }
 
 // The chance that a core of each kind becomes a rebuilt part. A usable one is good or damaged.
 pub data Rates { good: Chance, damaged: Chance, usable: Chance, ungraded: Chance }
@@ -92,9 +93,17 @@ pub fn rates(tally: Tally) -> Rates? {
 fn survivors(cores: Hundredths, chance: Chance) -> Int { (cores * chance + certain / 2) / certain }
 
 // The rebuilt parts to expect, in hundredths, by where their cores are now.
-pub data Rebuilds { from_graded: Int, from_ungraded: Int, from_returns: Int, from_orders: Int }
+pub data Rebuilds {
+  from_graded: Int,
+  from_ungraded: Int,
+  from_returns: Int,
+  from_orders: Int,
+  from_new_returns: Int,
+}
 
-pub fn Rebuilds.total(self) -> Int { @from_graded + @from_ungraded + @from_returns + @from_orders }
+pub fn Rebuilds.total(self) -> Int {
+  @from_graded + @from_ungraded + @from_returns + @from_orders + @from_new_returns
+}
 
 // Whether some hundredths of a part are an exact amount, in hundred-millionths, after `roundings`
 // of up to half a hundredth each.
@@ -110,6 +119,7 @@ pub fn rebuilds(tally: Tally, chances: Rates, coming: Coming) -> Rebuilds {
   claim 0 <= result.from_ungraded <= 100 * tally.ungraded
   claim 0 <= result.from_returns <= coming.returns
   claim 0 <= result.from_orders <= 100 * coming.on_order
+  claim 0 <= result.from_new_returns <= coming.new_returns
 
   // Every other core counts, at the rate for its kind.
   claim is_rounded(
@@ -120,6 +130,7 @@ pub fn rebuilds(tally: Tally, chances: Rates, coming: Coming) -> Rebuilds {
   claim is_rounded(result.from_ungraded, 100 * tally.ungraded * chances.ungraded, 1)
   claim is_rounded(result.from_returns, coming.returns * chances.usable, 1)
   claim is_rounded(result.from_orders, 100 * coming.on_order * chances.ungraded, 1)
+  claim is_rounded(result.from_new_returns, coming.new_returns * chances.usable, 1)
 
   Rebuilds {
     from_graded: survivors(100 * tally.good.waiting, chances.good)
@@ -127,6 +138,7 @@ pub fn rebuilds(tally: Tally, chances: Rates, coming: Coming) -> Rebuilds {
     from_ungraded: survivors(100 * tally.ungraded, chances.ungraded),
     from_returns: survivors(coming.returns, chances.usable),
     from_orders: survivors(100 * coming.on_order, chances.ungraded),
+    from_new_returns: survivors(coming.new_returns, chances.usable),
   }
 }
 
@@ -135,7 +147,8 @@ pub fn rebuilds(tally: Tally, chances: Rates, coming: Coming) -> Rebuilds {
 pub proof fn scrap_never_helps(tally: Tally, worse: Tally, coming: Coming, fewer: Coming) {
   require worse == Tally { ..tally, scrap: worse.scrap, ungraded: worse.ungraded }
   require worse.scrap >= tally.scrap and worse.ungraded <= tally.ungraded
-  require fewer.returns <= coming.returns and fewer.on_order <= coming.on_order
+  require fewer.returns <= coming.returns and fewer.new_returns <= coming.new_returns
+  require fewer.on_order <= coming.on_order
 
   claim if rates(tally) is some(before) and rates(worse) is some(after) {
     rebuilds(worse, after, fewer).total() <= rebuilds(tally, before, coming).total()
@@ -154,6 +167,7 @@ pub proof fn scrap_never_helps(tally: Tally, worse: Tally, coming: Coming, fewer
 
     // The returns that are still to come have the usable rate, which scrap leaves alone.
     fewer_survivors(fewer.returns, coming.returns, after.usable, before.usable)
+    fewer_survivors(fewer.new_returns, coming.new_returns, after.usable, before.usable)
   }
 }
 

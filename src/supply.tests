@@ -11,8 +11,14 @@ test "each grade has its own survival rate, and an ungraded core risks being scr
   // Of forty graded cores, thirty are usable, and 20 * 0.9 + 10 * 0.5 = 23 should survive.
   chances = Rates { good: 900_000, damaged: 500_000, usable: 766_666, ungraded: 575_000 }
   expect rates(tally) == chances
-  expect rebuilds(tally, chances, Coming { returns: 400, on_order: 2 })
-    == Rebuilds { from_graded: 1200, from_ungraded: 575, from_returns: 307, from_orders: 115 }
+  expect rebuilds(tally, chances, Coming { returns: 400, new_returns: 300, on_order: 2 })
+    == Rebuilds {
+      from_graded: 1200,
+      from_ungraded: 575,
+      from_returns: 307,
+      from_orders: 115,
+      from_new_returns: 230,
+    }
 }
 
 test "a grade with no results goes by the other, and with none at all there are no rates" {
@@ -33,13 +39,18 @@ test "cores are bought to allow for those that won't survive" {
 
 test "the largest counts don't overflow" (tally: Tally, returns: Count, demand: Count) {
   chances = rates(tally) else return
-  expected = rebuilds(tally, chances, Coming { returns: 100 * returns, on_order: 0 }).total()
+  expected = rebuilds(tally, chances, Coming {
+    returns: 100 * returns,
+    new_returns: 100_000_000,
+    on_order: 0,
+  }).total()
+
   expect (cores_to_buy(demand, expected, chances.ungraded) == 0) == (expected >= 100 * demand)
 }
 
 test "nor do the largest orders" (tally: Tally, on_order: OnOrder, demand: Count) {
   chances = rates(tally) else return
-  expected = rebuilds(tally, chances, Coming { returns: 0, on_order })
+  expected = rebuilds(tally, chances, Coming { returns: 0, new_returns: 0, on_order })
   expect (more_to_buy(demand, expected, on_order, chances.ungraded) == 0)
     == (expected.total() >= 100 * demand)
 }
