@@ -108,4 +108,6 @@ Each account has one role. An admin can also do any staff job. Dealers see only 
 - The lists' filters and pages.
 - Crashes and retries during a sale or an inspection, and races, in as few as 8 orders each.
 
-The scripts in test/ need Python 3 and `psql`. They race two copies of the server, run one on 200,000 deposits, and time one while Postgres's statistics are out of date.
+The scripts in test/ need Python 3 and `psql`. They race two copies of the server, time one while Postgres's statistics are out of date, and try the largest deliveries and orders. One on 200,000 deposits takes over a minute, so run it by hand after `stet build`:
+
+    PORT=8090 PROGRAM=tmp/main DATA=$(mktemp -d) kit/bin/with-database slow/large_history.py

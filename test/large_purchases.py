@@ -1,5 +1,5 @@
 #!/usr/bin/env python3
-"""The largest delivery is booked in quickly, whatever Postgres's statistics say."""
+"""The largest delivery is quick, whatever Postgres's statistics say, and so is the largest demand."""
 import sys
 import time
 
@@ -59,3 +59,23 @@ with running():
         select {dealer}, 'r' || i, 'P-100', {family} from generate_series(1, 50000) i;
         analyze purchase, core""")
     buy_the_most("statistics of mostly returns")
+
+    # One scrap core in four means that a demand takes more cores than parts.
+    call("POST", "/cores/1/inspection", {"grade": "scrap"})
+    path = f"/families/{family}/forecast?demand=1000000000&days=36500&sales=1000000"
+    to_buy = timed("GET", path)["cores_to_buy"]
+    assert to_buy == 1_333_333_334 - 30_056  # That many are here, and ungraded.
+
+    run_sql(f"""
+        insert into purchase (reference, part_number, family_id, quantity, due_on)
+        select 'p' || i, 'P-100', {family}, {LARGEST}, date '{days_ago(-1)}' + i % 36500
+        from generate_series(1, {to_buy // LARGEST}) i""")
+    assert timed("GET", path)["cores_to_buy"] == to_buy % LARGEST
+    last = order("the rest", to_buy % LARGEST)
+    timed("PUT", f"/purchases/{last}/due", {"due_on": days_ago(-36500)})
+    forecast = timed("GET", path)
+    assert (forecast["on_order"], forecast["cores_to_buy"]) == (to_buy, 0)
+
+    timed("POST", f"/purchases/{last}/close")
+    closed = timed("GET", f"/purchases?family_id={family}&status=closed")["items"]
+    assert [purchase["id"] for purchase in closed] == [last]

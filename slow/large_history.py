@@ -1,9 +1,11 @@
 #!/usr/bin/env python3
 """Calls each route with ten years of history, all of it one dealer's and in one family."""
+import pathlib
 import sys
 import time
 
 sys.dont_write_bytecode = True
+sys.path.append(str(pathlib.Path(__file__).parent.parent / "test"))
 from support.service import add_dealer, add_pumps, call, days_ago, run_sql, running
 
 
@@ -77,3 +79,7 @@ with running():
     assert forecast["expected_rebuilds"]["from_ungraded"] == 8006.41  # Of 10,008 cores.
     assert 0 < forecast["expected_returns"] < 20000
     assert 1_249_900_000 < forecast["cores_to_buy"] < 1_250_000_000
+
+    # From 75% to 85% of past sales gave a core, depending on how the open ones end.
+    forecast = timed("GET", f"/families/{family}/forecast?demand=1&days=36500&sales=1000000")
+    assert 750_000 < forecast["expected_new_returns"] < 850_000
