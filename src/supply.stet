@@ -188,7 +188,7 @@ pub spec fn is_covered(demand: Int, expected: Int, bought: Int, chance: Int) -> 
 }
 
 // Returns the fewest cores that cover the demand, or none if no number of them would.
-pub fn cores_to_buy(demand: Count, expected: Hundredths, chance: Chance) -> Int? {
+pub fn cores_to_buy(demand: Count, expected: Size, chance: Chance) -> Int? {
   claim (result is none) == (chance == 0 and expected < 100 * demand)
   claim if result is some(bought) { bought >= 0 and is_covered(demand, expected, bought, chance) }
   claim if result is some(bought) and bought > 0 {
