@@ -1,7 +1,8 @@
 # Notes
 
 ## Open questions about the spec
-None.
+- **Should planned sales allow for the cores that repeat buyers keep?** Here they go by the estimate of delays alone, as the ticket says, and for such dealers that expects nearly every core back. For one who buys 5 a day and returns 4, with 90-day deposits and 300 days of history, `sales=450` gave 162.52 + 269.43 returns in 90 days, where 360 would come. So the planner is told to buy too few. The alternative is to scale the new returns to the cores that past sales really gave, as the second estimate in `expected_returns` does.
+- **Should a clerk be able to take back a mistyped delivery?** Here it's final, like any arrival. If 100 are booked in where 10 came, the other 90 count as ungraded cores for good. Grading them scrap is the only way out, and in a family with ten good cores that cut the ungraded rate from 1 to 0.1.
 
 ## Rules that must always hold
 1. A core settles at most one deposit, and no deposit is refunded twice.

@@ -3,7 +3,7 @@
 An HTTP service on Postgres that matches the worn parts ("cores") that dealers return to their deposits, and forecasts how many rebuilt parts those returns can support.
 
 ## Running it
-It needs Postgres 14 or later, and creates its own tables. Several copies can share a database.
+It needs Postgres 14 or later, and creates its own tables. Several copies can share a database. A build from before purchases can't read a bought core, so upgrade every copy before the first delivery.
 
     stet build
     export ADMIN_TOKEN=$(openssl rand -hex 16)
@@ -26,6 +26,15 @@ This follows one pump from its sale to a forecast, on a new database:
     api /cores/1/inspection '{"grade": "damaged"}'    # "refund_cents":20000
     api /cores/1/rebuild '{"survived": true}'
     api '/families/1/forecast?demand=5&days=90'       # "cores_to_buy":5
+
+This goes on to buy those five, and follows the purchase back into the forecast:
+
+    api /purchases '{"reference": "PO-1", "part_number": "P-100", "quantity": 5, "due_on": "'$(date -u +%F)'"}'
+    api '/families/1/forecast?demand=5'               # "on_order":5, "cores_to_buy":0
+    api /purchases/1/deliveries '{"quantity": 3}'     # "core_ids":[2,3,4]
+    api '/families/1/forecast?demand=5'               # "on_order":2, "from_ungraded":3.00, "cores_to_buy":0
+    api /purchases/1/close '{}'                       # "received":3, "outstanding":0
+    api '/families/1/forecast?demand=5'               # "on_order":0, "cores_to_buy":2
 
 ## Routes
 Each account has one role. An admin can also do any staff job. Dealers see only their own deposits and cores, and staff see all of them. A `?` marks what's optional.
@@ -76,37 +85,46 @@ Each account has one role. An admin can also do any staff job. Dealers see only 
 - `expected_rebuilds` applies those rates to the graded cores, the ungraded ones, those on order (at the ungraded rate) and both kinds of expected returns (at the usable rate).
 - `cores_to_buy` covers the rest of the demand at the ungraded rate. It's what would be needed with nothing on order, less `on_order`, and never below 0. It's null if some are needed and that rate is zero, since no number would do.
 
-**For repeat buyers who keep some cores, the forecast counts on cores from sales not yet made.** The records can't say which sale a core came from, so its delay is counted from the deposit that it took. For such a dealer that's an older sale than the real one, and today's deposits are expected to be settled by later sales' cores in the same way. That's roughly right while sales go on, but too high if they slow, and far too high once they stop. In one trial, 30 days after a steady dealer's last sale, it expected 314 cores when none was left to come.
+It has these limits:
+- **Sales are taken as even** over the forecast's days. If they'll mostly come late, fewer of their cores will be back in time.
+- **Bought cores are taken as no worse than the family's average.** A poor supplier only shows once its cores are graded, and then lowers the rates for every ungraded core.
+- **For repeat buyers who keep some cores, the returns are still too high if sales slow,** whatever `sales` says. The records can't say which sale a core came from, so its delay is counted from the deposit that it took. For such a dealer that's an older sale than the real one, and today's deposits are expected to be settled by later sales' cores in the same way. So `expected_returns` counts on cores from sales not yet made, and is far too high once they stop. In one trial, 30 days after a steady dealer's last sale, it expected 314 cores when none was left to come.
+- **For the same dealers, `sales` can promise too much even if sales hold.** Nearly all of their older deposits get matched, so nearly every planned sale is expected to bring a core. For a steady dealer who keeps one core in five, the two kinds of returns came to 432 in 90 days, where 360 would come.
 
 ## How sure it is
 **Proved,** for the calls that return. No proof sees what a SQL statement does, so each says where it stops.
 - **Matching.** Of the cores and deposits that are put up for matching, a core only takes a deposit that it arrived in time for, and no two take the same one. If any is still open for it, it gets the one nearest expiry, and the first of a tie. So none is left free while a core that was in time for it goes without. Finding those rows, and saving the matches, isn't proved.
 - **Refunds.** A refund is never negative or more than was paid. A good core earns all of it, and another earns its percentage, rounded down to a cent. Saving a deposit's terms, reading them back and saving the refund are only tested.
-- **The forecast's reply,** given the counts of a family's cores and the expected returns. Counting the cores is only tested.
+- **The forecast's reply,** given the counts of a family's cores and orders, and both kinds of expected returns. Counting the cores and the orders is only tested.
   - A grade's survival rate is the share of its tried cores that survived, to the nearest millionth, or the other grade's if it has none. The usable rate is their average over the good and damaged cores, and the ungraded rate over all graded cores, with scrap as zero. Those two are rounded down to a millionth.
   - A grade's workshop results are its cores that survived and those that failed.
-  - The expected rebuilds are those rates applied to the good and damaged cores that are waiting, the ungraded ones and (at the usable rate) the expected returns, to within a hundredth of a part each. The total is their sum.
-  - By the reply's own total and ungraded rate, the cores to buy cover the demand to the nearest hundredth of a part, and one fewer wouldn't. It's null only if no number would do.
-  - So long as the expected returns are no higher, neither more scrap nor grading a core as scrap raises the expected rebuilds. What scrap does to the expected returns is only tested.
-- **Expected returns** are no more than the open deposits in the history that's given. That's only a limit, so the estimate itself, and reading the history, are only tested.
+  - The expected rebuilds are those rates applied to the good and damaged cores that are waiting, the ungraded ones, those on order (at the ungraded rate) and both kinds of expected returns (at the usable rate), to within a hundredth of a part each. The total is their sum.
+  - At the reply's own ungraded rate, the cores on order and those to buy cover what its other rebuilds leave of the demand, to the nearest hundredth of a part, and buying one fewer wouldn't. There are none to buy just when the total meets the demand, and it's null only if no number would do.
+  - With `cores_to_buy` more on order, and nothing else changed, there are none to buy.
+  - So long as the cores on order and both kinds of expected returns are no higher, neither more scrap nor grading a core as scrap raises the expected rebuilds. What scrap does to the expected returns is only tested.
+- **Expected returns** are no more than the open deposits in the history that's given. That's only a limit, so the estimate itself, its allowance for ungraded cores, and reading the history, are only tested. Planned sales bring no cores if `days` is 0, and that they bring no more cores than sales is checked on every call.
 - **Jobs.** The check for each staff job lets in that role and the admin, and nobody else. The check for a dealer lets in only dealers. Signing in, and which check each route has, are only tested.
 
 **Checked by the database** at run time, whoever writes:
 - A core has at most one deposit and a deposit one core, of the same dealer and family, and the core arrived in time.
 - The refund is no more than was paid, and scrap is never rebuilt.
+- A bought core has no dealer, deposit or refund, and is of its purchase's part.
+- A purchase's `received` is the number of its cores, and no more than was ordered. Its reference, part and quantity are never altered, nor anything else once it isn't open.
 - Account 1 has no token besides `ADMIN_TOKEN`.
-- A deposit, a core's dealer, an arrival, a match, a grade, a refund with its date, and a workshop result are never altered, except for the arrival date of a core with no deposit. Neither a deposit nor a core that has arrived is deleted.
-- No new deposit, arrival or correction leaves a core waiting beside a free deposit that it was in time for. This doesn't cover a core that's inserted as already arrived, which no route does, so an import has to match its own.
+- A deposit, a core's dealer or purchase, an arrival, a match, a grade, a refund with its date, and a workshop result are never altered, except for the arrival date of a core with no deposit. Neither a deposit nor a core that has arrived is deleted.
+- No new deposit, arrival or correction leaves a core waiting beside a free deposit that it was in time for. This doesn't cover a dealer's core that's inserted as already arrived, which no route does, so an import has to match its own.
 
 **Only tested,** besides what's named above:
 - That the stored match is the one nearest expiry, that a corrected core is matched as a new arrival would be, and that a late inspection changes nothing. Matches, refunds and forecasts are each compared with a plain model, and expected returns with steady businesses whose real returns are known.
-- That a core which arrives and is graded scrap never raises the expected returns, and so never the expected rebuilds.
+- That a core which arrives and is graded scrap never raises either kind of expected returns, and so never the expected rebuilds, whether it was returned or bought.
 - That no request gets a 500. A search sends generated requests to each route, on a database that also checks each match's expiry and each refund's amount.
 - That dealers are kept apart, and that no reply to one depends on another's records, apart from the gaps in ids (see NOTES.md).
+- That no dealer sees a purchase or a bought core.
+- That a forecast made during a delivery counts its cores once, and that a delivery of 10,000 takes under 10 seconds.
 - That each route's day ends at the depot's midnight, and that an unknown `TIME_ZONE` stops the start.
 - That a new token ends the account's last one.
 - The lists' filters and pages.
-- Crashes and retries during a sale or an inspection, and races, in as few as 8 orders each.
+- Crashes and retries during a sale, an inspection or a delivery, and races, in as few as 8 orders each.
 
 The scripts in test/ need Python 3 and `psql`. They race two copies of the server, time one while Postgres's statistics are out of date, and try the largest deliveries and orders. One on 200,000 deposits takes over a minute, so run it by hand after `stet build`:
 
