@@ -54,7 +54,7 @@ fn main() {
   http_config.validate(host)
 
   // A pallet of one dealer's cores is booked in all at once. With locks those writes take turns,
-  // where serializable ones would conflict. See `settling.DealerLock`.
+  // where serializable ones would conflict. See `settling.Lock`.
   var opened = db.open_from_settings(db.all_read_committed())
   opened.migrate<database.Migrations>()
 
