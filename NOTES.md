@@ -1,8 +1,7 @@
 # Notes
 
 ## Open questions about the spec
-- **Should planned sales allow for the cores that repeat buyers keep?** Here they go by the estimate of delays alone, as the ticket says, and for such dealers that expects nearly every core back. For one who buys 5 a day and returns 4, with 90-day deposits and 300 days of history, `sales=450` gave 162.52 + 269.43 returns in 90 days, where 360 would come. So the planner is told to buy too few. The alternative is to scale the new returns to the cores that past sales really gave, as the second estimate in `expected_returns` does.
-- **Should a clerk be able to take back a mistyped delivery?** Here it's final, like any arrival. If 100 are booked in where 10 came, the other 90 count as ungraded cores for good. Grading them scrap is the only way out, and in a family with ten good cores that cut the ungraded rate from 1 to 0.1.
+- **Should a clerk be able to take back a core that's already graded?** The ticket doesn't say, and a grade and a workshop result are final (rule 9). So here only ungraded cores are taken back: graded ones are passed over, even if they were booked in last, and don't count toward `too_many`. Extra cores that were graded scrap to be rid of them therefore stay, and still lower their family's ungraded rate. The alternative would let a clerk erase an inspector's and the workshop's records, and so move the survival rates.
 
 ## Rules that must always hold
 1. A core settles at most one deposit, and no deposit is refunded twice.
@@ -13,12 +12,15 @@
 6. A planner is told to buy enough cores to cover the demand, with those on order, and no more.
 7. A dealer never sees or changes another dealer's records, and never dates or grades a core.
 8. No core is left waiting beside a free deposit that it was in time for, even after a correction.
-9. A deposit, an arrival, a match, a grade, a refund and a workshop result are final. The only exception is that a clerk may correct the arrival date of a core that has no deposit. No correction changes a match or a refund.
+9. A deposit, an arrival, a match, a grade, a refund and a workshop result are final. The only exceptions are that a clerk may correct the arrival date of a core that has no deposit, and may take back a bought core that has no grade. No correction changes a match or a refund.
 10. An account has at most one token that works.
 11. A core that's booked in on its last day, by the depot's calendar, is in time.
 12. A bought core never takes a deposit or earns a refund, and no dealer sees it.
-13. No more cores arrive than were ordered, and none counts as both on order and arrived.
+13. A purchase's `received` is the number of its cores, and never more than was ordered. No core counts as both on order and arrived.
 14. Ordering `cores_to_buy` more, due within the forecast's days, brings it to 0.
+15. Taking back a whole delivery, straight after it's booked in, leaves the purchase and the forecast as they were before it.
+16. Taking back never touches a dealer's core, or another purchase's.
+17. A core that was taken back is in no list or forecast, and its id is never used again.
 
 ## Other rules
 - Dates are days in the depot's calendar (`TIME_ZONE`), from 1970 on. A sale or an arrival is dated today unless a date is sent, which may be in the past but not the future. A purchase may be due on any day.
@@ -28,7 +30,7 @@
 - A core with no deposit is still graded, rebuilt and forecast. If a deposit that it was in time for is recorded later, the earliest such core gets it.
 - Late paperwork undoes no match. An earlier arrival or sale that's recorded late only gets what's still unmatched, even where swapping two matches would have refunded one more core. So import history in order of date.
 - A corrected core is matched as a new arrival of that date would be. If it gets a deposit and is already graded, its refund is settled on the day of the correction. Its part, status, grade and workshop result stay.
-- Other mistakes are final, whether in a deposit, a delivery, a core's part, a matched core's date, a grade or a workshop result. A purchase with the wrong part or quantity can be closed, and ordered again under another reference.
+- Other mistakes are final, whether in a deposit, a core's part, a matched core's date, a grade or a workshop result. A purchase with the wrong part or quantity can be closed, and ordered again under another reference.
 - A good core earns the whole deposit. The deposit's terms say what percentage a damaged or a scrap one earns.
 - A scrap core uses up its deposit, even if it earns nothing. So a dealer with one deposit who sends a scrap core and then a good one gets nothing for the good one.
 - A core that fails in the workshop keeps its refund.
@@ -37,6 +39,8 @@
 - A dealer's references are unique among their deposits, and among their returns. They're compared exactly, so `INV-1` and `inv-1` are two sales. One deposit is for one part.
 - A purchase's reference is unique among all purchases, even closed ones, and is compared exactly.
 - An open purchase takes a delivery whenever it's due. A delivery that's dated in the future gets 400 even if the purchase isn't open.
+- Taking back goes by purchase and not by delivery, and has no time limit. No record is kept of the cores that it removes.
+- A delivery that's sent again under its `Idempotency-Key` gets its first `core_ids` and books in nothing, even if those cores have since been taken back.
 - Ids may have gaps. They're counted across all dealers, so the gaps in a dealer's own show how many other deposits and cores there are, though not whose they are or what they hold.
 - A dealer may have 10,000 returns on the way. Money is in cents of one currency, up to 10^12. `return_days` and a forecast's `days` go up to 36,500.
 - There's no forecast (409 `no_history`) until the workshop has a result in that family. A grade with no results yet goes by the other grade's.
