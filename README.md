@@ -61,6 +61,7 @@ Each account has one role. An admin can also do any staff job. Dealers see only 
 | `PUT /purchases/:id/due` | planner | `due_on` |
 | `POST /purchases/:id/close` | planner | Nothing. It gives up what's outstanding |
 | `POST /purchases/:id/deliveries` | clerk | `quantity`, `arrived_on?`. It answers with the new cores' `core_ids`, or 409 `over_delivery` if that's more than is outstanding |
+| `POST /purchases/:id/take-back` | clerk | `quantity` (1 to 10,000). It removes that many of the purchase's ungraded cores, those booked in last first, and answers with their `core_ids`, lowest first. If there aren't that many, it gets 409 `too_many` and removes none |
 | `GET /purchases`, `GET /purchases/:id` | staff | `family_id?`, `status?` |
 | `GET /families/:id/forecast` | planner | `demand`, `days?` (90), `sales?` (0, up to 1,000,000) |
 | `GET /healthz` | anyone | |
@@ -68,6 +69,7 @@ Each account has one role. An admin can also do any staff job. Dealers see only 
 - A core is `registered`, then `arrived`, then `scrapped` or `awaiting_rebuild`, and then `rebuilt` or `failed`.
 - A deposit is `open` or `expired`, then `matched` when its core arrives, and `settled` when that's graded.
 - A purchase is `open` until it has all come (`received`) or is `closed`. Then a delivery, a new date or a close gets 409 `not_open`.
+- Taking back lowers `received`, so a `received` purchase is `open` again, with the same `due_on`. A `closed` one stays closed, with nothing outstanding. The cores get 404 from then on.
 - A bought core starts as `arrived`. It has a `purchase_id` in place of a `dealer_id` and a `reference`, and never has a deposit.
 - A list takes `limit`, up to 100, and `after`, which is the last page's `next`.
 - A write that's sent again within a day with the same `Idempotency-Key` header gets the first reply. Asking for a token always makes a new one.
@@ -109,9 +111,9 @@ It has these limits:
 - A core has at most one deposit and a deposit one core, of the same dealer and family, and the core arrived in time.
 - The refund is no more than was paid, and scrap is never rebuilt.
 - A bought core has no dealer, deposit or refund, and is of its purchase's part.
-- A purchase's `received` is the number of its cores, and no more than was ordered. Its reference, part and quantity are never altered, nor anything else once it isn't open.
+- A purchase's `received` is the number of its cores, and no more than was ordered. Its reference, part and quantity are never altered, and once it isn't open, the only change that it takes is a fall in `received`.
 - Account 1 has no token besides `ADMIN_TOKEN`.
-- A deposit, a core's dealer or purchase, an arrival, a match, a grade, a refund with its date, and a workshop result are never altered, except for the arrival date of a core with no deposit. Neither a deposit nor a core that has arrived is deleted.
+- A deposit, a core's dealer or purchase, an arrival, a match, a grade, a refund with its date, and a workshop result are never altered, except for the arrival date of a core with no deposit. No deposit is deleted, nor a dealer's core that has arrived, nor any core that has a grade.
 - No new deposit, arrival or correction leaves a core waiting beside a free deposit that it was in time for. This doesn't cover a dealer's core that's inserted as already arrived, which no route does, so an import has to match its own.
 
 **Only tested,** besides what's named above:

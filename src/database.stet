@@ -360,5 +360,27 @@ pub Migrations is db.Schema {
       "purchase",
       "received = (select count(*) from core where core.purchase_id = purchase.id)",
     ),
+
+    // A bought core may be taken back until it's graded. Deleting it later would erase its grade.
+    db_rules.on_delete(
+      "returned_or_graded_core_is_kept",
+      "core",
+      "old.status = 'registered' or (old.purchase_id is not null and old.grade is null)",
+    ),
+    db_rules.drop("arrived_core_is_kept"),
+
+    // So a purchase that isn't open may still lose cores, though nothing else about it may change.
+    db_rules.on_update(
+      "purchase_is_final_but_for_take_backs",
+      "purchase",
+      """
+        new.reference = old.reference
+          and new.part_number = old.part_number and new.quantity = old.quantity
+          and (old.status = 'open' or (
+            new.received < old.received
+              and new.due_on = old.due_on and new.is_closed = old.is_closed))
+        """,
+    ),
+    db_rules.drop("purchase_is_final"),
   ]
 }

@@ -1246,6 +1246,187 @@ test "planned sales bring the cores that have time to come back" {
   })
 }
 
+// ## Taking back bought cores
+
+fn take_back(purchase: Int, quantity: Int, clerk: TestClient = admin()) -> Reply {
+  clerk.post("/purchases/{purchase}/take-back", json.object().put("quantity", quantity).finish())
+}
+
+fn taken_ids(reply: Reply) -> List<Int> {
+  expect reply.status() == 200
+  json.decode<List<Int>>(reply.json_at("core_ids"))
+}
+
+// Ten pumps were bought and graded good, and eight survived, so the ungraded rate is 0.8.
+fn open_buying_business() -> Business {
+  business = open_business()
+  for at, core in core_ids(deliver(order("earlier", 10).int_at("id"), 10)) {
+    _ = inspect(core, "good")
+    _ = rebuild(core, at < 8)
+  }
+
+  business
+}
+
+fn forecast_for_80(family: Int) -> Reply {
+  planned = forecast(family, "demand=80&days=90")
+  expect planned.json_at("survival_rates.ungraded") == "0.800000"
+  planned
+}
+
+test "a clerk who books in 100 for 10 takes back the last 90, which are on order again" {
+  with_server(() => {
+    pumps = open_buying_business().pumps
+    cleo = add_person("cleo", "clerk").client
+    id = order("a", 100).int_at("id")
+    ids = core_ids(deliver(id, 100, clerk: cleo)).sorted()
+
+    expect taken_ids(take_back(id, 90, cleo)) == ids[10..]
+    expect_purchase(id, "open", received: 10, outstanding: 90)
+    expect cores_of(id) == ids[..10] and all_items(cleo, "/cores").size == 20
+    for core in ids[10..] { expect cleo.get("/cores/{core}").status() == 404 }
+    for reply in [
+      receive(ids[10], day_at(0)),
+      correct(ids[10], day_at(0)),
+      inspect(ids[10], "good"),
+      rebuild(ids[10], true),
+    ] {
+      expect reply.status() == 404
+    }
+
+    expect_fields(forecast_for_80(pumps), [
+      ("on_order", "90"),
+      ("expected_rebuilds.from_ungraded", "8.00"),
+      ("expected_rebuilds.from_orders", "72.00"),
+      ("expected_rebuilds.total", "80.00"),
+      ("cores_to_buy", "0"),
+    ])
+  })
+}
+
+test "cores that are taken back from a late purchase are overdue again, and can still come" {
+  with_server(() => {
+    pumps = open_buying_business().pumps
+    id = order("a", 100, day_at(-1)).int_at("id")
+    expect_fields(forecast_for_80(pumps), [("overdue", "100"), ("cores_to_buy", "100")])
+    mistyped = core_ids(deliver(id, 100))
+    expect_fields(forecast_for_80(pumps), [("overdue", "0"), ("cores_to_buy", "0")])
+
+    _ = take_back(id, 90)
+    expect admin().get("/purchases/{id}").text_at("due_on") == day_at(-1)
+    expect_fields(forecast_for_80(pumps), [
+      ("overdue", "90"),
+      ("on_order", "0"),
+      ("expected_rebuilds.total", "8.00"),
+      ("cores_to_buy", "90"),
+    ])
+
+    expect move_due(id, day_at(30)).status() == 200
+    expect forecast_for_80(pumps).int_at("cores_to_buy") == 0
+    expect_conflict(deliver(id, 91), "over_delivery")
+    rest = core_ids(deliver(id, 90))
+    expect rest.size == 90 and rest.all(core => mistyped.all(old_core => old_core < core))
+    expect_purchase(id, "received", received: 100, outstanding: 0)
+  })
+}
+
+test "the cores that were booked in last are taken back first, whatever their arrival dates" {
+  with_server(() => {
+    pumps = open_buying_business().pumps
+    id = order("a", 20).int_at("id")
+    before = forecast_for_80(pumps).body
+    first = core_ids(deliver(id, 5, day_at(0)))
+    second = core_ids(deliver(id, 4, day_at(-3)))
+
+    expect taken_ids(take_back(id, 6)) == first[3..] + second
+    expect_purchase(id, "open", received: 3, outstanding: 17)
+    expect_conflict(take_back(id, 4), "too_many")
+    expect cores_of(id) == first[..3]
+
+    expect taken_ids(take_back(id, 3)) == first[..3]
+    expect_purchase(id, "open", received: 0, outstanding: 20)
+    expect forecast_for_80(pumps).body == before
+    expect_conflict(take_back(id, 1), "too_many")
+  })
+}
+
+test "a closed purchase stays closed when cores are taken back" {
+  with_server(() => {
+    pumps = open_buying_business().pumps
+    id = order("a", 20).int_at("id")
+    _ = deliver(id, 12)
+    _ = close(id)
+
+    expect taken_ids(take_back(id, 2)).size == 2
+    expect_purchase(id, "closed", received: 10, outstanding: 0)
+    expect_fields(forecast_for_80(pumps), [
+      ("on_order", "0"),
+      ("expected_rebuilds.total", "8.00"),
+      ("cores_to_buy", "90"),
+    ])
+    expect_conflict(deliver(id, 1), "not_open")
+  })
+}
+
+test "taking back leaves another purchase's cores and a dealer's alone" {
+  with_server(() => {
+    Business { pumps, ann, .. } = open_buying_business()
+    id = order("a", 5).int_at("id")
+    own = core_ids(deliver(id, 5))
+    other = order("b", 5).int_at("id")
+    others = core_ids(deliver(other, 5))
+      + [send_back(ann, "r1", day_at(0)).int_at("id"), register(ann, "r2").int_at("id")]
+    paths = others.map(core => "/cores/{core}") + ["/purchases/{other}"]
+    before = paths.map(path => admin().get(path).body)
+
+    expect_conflict(take_back(id, 6), "too_many")
+    expect taken_ids(take_back(id, 5)) == own
+    expect paths.map(path => admin().get(path).body) == before
+    expect forecast_for_80(pumps).json_at("expected_rebuilds.from_ungraded") == "4.80"
+  })
+}
+
+test "a graded core is never taken back, even if it was booked in last" {
+  with_server(() => {
+    _ = open_business()
+    id = order("a", 8).int_at("id")
+    ids = core_ids(deliver(id, 8))
+    for (at, grade) in [(2, "scrap"), (4, "damaged"), (5, "good"), (7, "good")] {
+      _ = inspect(ids[at], grade)
+    }
+
+    _ = rebuild(ids[5], false)
+    _ = rebuild(ids[7], true)
+    before = all_items(admin(), "/cores")
+
+    expect_conflict(take_back(id, 5), "too_many")
+    expect all_items(admin(), "/cores") == before
+    expect taken_ids(take_back(id, 3)) == [ids[1], ids[3], ids[6]]
+    expect all_items(admin(), "/cores") == [0, 2, 4, 5, 7].map(at => before[at])
+    expect_purchase(id, "open", received: 5, outstanding: 3)
+  })
+}
+
+test "only a clerk takes back, 1 to 10,000 cores of a known purchase" {
+  with_server(() => {
+    _ = open_business()
+    id = order("a", 5).int_at("id")
+    _ = deliver(id, 5)
+    unsaid = admin().post("/purchases/{id}/take-back", "\{}")
+    for reply in [take_back(id, 0), take_back(id, 10_001), unsaid] {
+      expect reply.status() == 400 and reply.contains("quantity")
+    }
+
+    for role in ["planner", "inspector", "workshop", "dealer"] {
+      expect take_back(id, 1, add_person(role, role).client).status() == 403
+    }
+
+    expect take_back(999, 1).status() == 404
+    expect_conflict(take_back(id, 10_000), "too_many")
+    expect_purchase(id, "received", received: 5, outstanding: 0)
+  })
+}
+
 // ## The depot's calendar
 
 // Runs a scene that begins within a few seconds after `utc`.
@@ -1498,6 +1679,7 @@ test "each job's routes refuse every other role" {
         ("clerk", client.post("/cores/1/arrival", "")),
         ("clerk", client.put("/cores/1/arrival", "")),
         ("clerk", client.post("/purchases/1/deliveries", "")),
+        ("clerk", client.post("/purchases/1/take-back", "")),
         ("dealer", client.post("/cores", "")),
         ("dealer", client.delete("/cores/1")),
         ("inspector", client.post("/cores/1/inspection", "")),
@@ -1528,6 +1710,9 @@ fn set_up_dealer(name: Str) -> Customer {
   _ = correct(send_back(dealer, "{name} mistyped", "2016-12-01").int_at("id"), "2026-12-01")
   _ = move_due(order("bought beside {name}", 9).int_at("id"), day_at(9))
   _ = deliver(order("delivered beside {name}", 999).int_at("id"), 1)
+  mistyped = order("mistyped beside {name}", 99).int_at("id")
+  _ = deliver(mistyped, 99)
+  _ = take_back(mistyped, 1)
   _ = close(order("closed beside {name}", 9).int_at("id"))
   for list in ["/cores", "/deposits"] {
     _ = dealer.client.get("{list}?after={dealer.client.get("{list}?limit=1").text_at("next")}")
@@ -1707,7 +1892,7 @@ test "the database refuses a write that breaks a rule, whoever sends it" {
     expect_refused("match_is_final", "update core set deposit_id = null where id = 2")
     expect_refused("refund_is_final", "update core set refund_cents = 1 where id = 1")
     expect_refused("deposit_is_final", "update deposit set paid_cents = 1 where id = 2")
-    expect_refused("arrived_core_is_kept", "delete from core where id = 1")
+    expect_refused("returned_or_graded_core_is_kept", "delete from core where id = 1")
     expect_refused("scrap_stays_scrap", "update core set status = 'rebuilt' where id = 1")
     expect_refused(
       "grade_is_final",
@@ -1778,17 +1963,18 @@ test "the database keeps an arrival, a workshop result and a deposit as they wer
   })
 }
 
-test "the database keeps what was ordered, and never reopens a purchase" {
+test "the database keeps what was ordered, and never reopens a closed purchase" {
   with_server(() => {
     _ = open_business()
     _ = order("1: open", 5)
     _ = close(order("2: closed", 5).int_at("id"))
 
-    expect_refused("purchase_is_final", "update purchase set quantity = 6 where id = 1")
-    expect_refused("purchase_is_final", "update purchase set reference = 'a' where id = 1")
-    expect_refused("purchase_is_final", "update purchase set part_number = 'P-200' where id = 1")
-    expect_refused("purchase_is_final", "update purchase set is_closed = false where id = 2")
-    expect_refused("purchase_is_final", "update purchase set due_on = '2027-04-01' where id = 2")
+    rule = "purchase_is_final_but_for_take_backs"
+    expect_refused(rule, "update purchase set quantity = 6 where id = 1")
+    expect_refused(rule, "update purchase set reference = 'a' where id = 1")
+    expect_refused(rule, "update purchase set part_number = 'P-200' where id = 1")
+    expect_refused(rule, "update purchase set is_closed = false where id = 2")
+    expect_refused(rule, "update purchase set due_on = '2027-04-01' where id = 2")
   })
 }
 
@@ -2131,6 +2317,9 @@ fn set_up_trade(name: Str) -> Customer {
   for i in 0..2 { _ = register(dealer, "on the way {i}") }
   _ = move_due(order("{name} open", 9).int_at("id"), day_at(9))
   _ = inspect(core_ids(deliver(order("{name} partly here", 9).int_at("id"), 2))[0], "good")
+  mistyped = order("{name} mistyped", 4).int_at("id")
+  _ = deliver(mistyped, 4)
+  _ = take_back(mistyped, 1)
   _ = close(order("{name} closed", 9).int_at("id"))
   Customer { people: [admin(), dealer.client] }
 }

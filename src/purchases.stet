@@ -1,4 +1,5 @@
-// A planner records the cores that they've ordered from elsewhere, and a clerk books them in.
+// A planner records the cores that they've ordered from elsewhere, and a clerk books them in,
+// or takes back those that were booked in by mistake.
 import error
 import json { Json }
 import sql { Row }
@@ -19,6 +20,7 @@ pub fn add_routes(edit router: http.Router<Text>) {
   router.change("PUT /purchases/:id/due", set_due_date)
   router.change("POST /purchases/:id/close", close)
   router.change("POST /purchases/:id/deliveries", record_delivery)
+  router.change("POST /purchases/:id/take-back", take_back)
 }
 
 type Quantity = Int where 1 <= it <= 10_000
@@ -69,8 +71,12 @@ fn order(planner: Planner, edit tx: Tx, new: NewPurchase) -> Created<Purchase> {
 }
 
 // Changes to one purchase take turns, so each sees what the last one left outstanding.
+fn lock_purchase(edit tx: Tx, staff: Staff<Text>, id: Int) -> Purchase {
+  error.found(tx.find_for_update<Purchase>(access.all_purchases(staff), id))
+}
+
 fn lock_open_purchase(edit tx: Tx, staff: Staff<Text>, id: Int) -> Purchase {
-  purchase = error.found(tx.find_for_update<Purchase>(access.all_purchases(staff), id))
+  purchase = lock_purchase(edit tx, staff, id)
   if purchase.status != :open {
     fail error.conflict("That purchase has all come, or is closed.", code: "not_open")
   }
@@ -118,4 +124,27 @@ fn record_delivery(clerk: Clerk, edit tx: Tx, id: Int, delivery: Delivery) -> Cr
     """)
 
   Created(Delivered { core_ids })
+}
+
+data TakeBack is Json { quantity: Quantity }
+data TakenBack is Json { core_ids: List<Int> }
+
+// A grade is final, so this only removes cores that have none.
+fn take_back(clerk: Clerk, edit tx: Tx, id: Int, wanted: TakeBack) -> TakenBack {
+  purchase = lock_purchase(edit tx, clerk.staff, id)
+  ungraded = access.all_cores(clerk.staff).where("purchase_id = {id} and grade is null")
+
+  // Deliveries take turns, so a later one has higher ids. An inspector only locks the core, so
+  // these are locked too, and one that's graded meanwhile is passed over for the next.
+  core_ids = tx.all<Int>(
+    "select id from {ungraded} order by id desc limit {wanted.quantity} for update"
+  ).reversed()
+  if core_ids.size < wanted.quantity {
+    fail error.conflict("That purchase doesn't have so many ungraded cores.", code: "too_many")
+  }
+
+  tx.must_change("delete from {ungraded} where id >= {core_ids[0]}")
+  received = purchase.received - wanted.quantity
+  tx.save(access.all_purchases(clerk.staff), purchase, Purchase { ..purchase, received })
+  TakenBack { core_ids }
 }
