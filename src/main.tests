@@ -2018,6 +2018,58 @@ test "the database keeps a bought core from dealers, deposits and refunds, and t
   })
 }
 
+test "the database lets only ungraded bought cores go, and a finished purchase only lose cores" {
+  with_server(() => {
+    ann = open_business().ann
+    _ = deliver(order("1: received", 4).int_at("id"), 4)
+    _ = deliver(order("2: closed", 4).int_at("id"), 2)
+    _ = close(2)
+    for (core, grade) in [(1, "scrap"), (2, "good"), (3, "good")] { _ = inspect(core, grade) }
+    _ = rebuild(3, true)
+    _ = send_back(ann, "7: unmatched", "2027-02-01")
+
+    // These lower `received` too, so that it's no other rule that refuses them.
+    for core in [1, 2, 3, 7] {
+      expect_refused(
+        "returned_or_graded_core_is_kept",
+        """
+          with gone as (delete from core where id = {core} returning purchase_id)
+          update purchase set received = received - 1 where id = (select purchase_id from gone)
+          """,
+      )
+    }
+
+    for (core, due_on, is_closed) in [
+      (4, "2027-04-01", false),
+      (4, "2027-03-01", true),
+      (6, "2027-04-01", true),
+      (6, "2027-03-01", false),
+    ] {
+      expect_refused(
+        "purchase_is_final_but_for_take_backs",
+        """
+          with gone as (delete from core where id = {core} returning purchase_id)
+          update purchase
+          set received = received - 1, due_on = {due_on}::text::date, is_closed = {is_closed}
+          where id = (select purchase_id from gone)
+          """,
+      )
+    }
+
+    expect_refused(
+      "purchase_is_final_but_for_take_backs",
+      """
+        with added as (
+          insert into core (purchase_id, part_number, family_id, arrived_on, status)
+          select id, part_number, family_id, due_on, 'arrived' from purchase where id = 2)
+        update purchase set received = 3 where id = 2
+        """,
+    )
+    expect_refused("received_counts_its_cores", "delete from core where id = 4")
+    expect_refused("received_counts_its_cores", "update purchase set received = 3 where id = 1")
+  })
+}
+
 fn insert_deposit(dealer: Person, family: Int, sold_on: Str, expires_on: Str) -> sql.Statement {
   """
     insert into deposit (dealer_id, reference, part_number, family_id, paid_cents, sold_on,
@@ -2100,6 +2152,33 @@ test "whatever fails during a delivery, a retry books in its cores once" {
     _ = simulate(() => deliver(id, 4, clerk: clerk))
     expect core_ids(deliver(id, 4, clerk: clerk)) == cores_of(id)
     expect_purchase(id, "open", received: 4, outstanding: 6)
+  })
+}
+
+test "whatever fails while cores are taken back, a retry removes them once" {
+  set_time_limit(5m)
+  with_server(() => {
+    _ = open_business()
+    id = order("a", 10).int_at("id")
+    ids = core_ids(deliver(id, 10))
+    clerk = admin().with_header("idempotency-key", "k")
+
+    _ = simulate(() => take_back(id, 4, clerk))
+    expect taken_ids(take_back(id, 4, clerk)) == ids[6..]
+    expect_purchase(id, "open", received: 6, outstanding: 4)
+  })
+}
+
+test "a delivery that's sent again doesn't bring back the cores that were taken back" {
+  with_server(() => {
+    _ = open_business()
+    id = order("a", 10).int_at("id")
+    clerk = admin().with_header("idempotency-key", "k")
+    ids = core_ids(deliver(id, 10, clerk: clerk))
+
+    _ = take_back(id, 9)
+    expect core_ids(deliver(id, 10, clerk: clerk)) == ids
+    expect_purchase(id, "open", received: 1, outstanding: 9)
   })
 }
 
@@ -2248,6 +2327,73 @@ test "a forecast that's made during a delivery counts its cores once" {
     }))
 
     expect replies[0].status() == 201
+    for planned in replies[1..] {
+      expect_fields(planned, [("expected_rebuilds.total", "10.00"), ("cores_to_buy", "10")])
+    }
+  })
+}
+
+test "of two calls to take back at the same time, one is refused if there aren't cores for both" {
+  with_server(() => {
+    _ = open_business()
+    id = order("a", 10).int_at("id")
+    ids = core_ids(deliver(id, 10))
+
+    replies = simulate(only: [], () => tasks.map_index(2, _ => take_back(id, 6)))
+    kept = if replies[0].status() == 200 { 0 } else { 1 }
+    expect taken_ids(replies[kept]) == ids[4..]
+    expect_conflict(replies[1 - kept], "too_many")
+
+    clerk = admin().with_header("idempotency-key", "k")
+    for _ in 0..2 { expect taken_ids(take_back(id, 2, clerk)) == ids[2..4] }
+    expect_purchase(id, "open", received: 2, outstanding: 8)
+  })
+}
+
+test "a core is either graded or taken back, when both are tried at the same time" {
+  with_server(() => {
+    _ = open_business()
+    id = order("a", 3).int_at("id")
+    ids = core_ids(deliver(id, 3))
+
+    statuses = at_once(() => inspect(ids[2], "good"), () => take_back(id, 2))
+    expect statuses == [200, 200] or statuses == [404, 200]
+    expect cores_of(id) == [ids[if statuses[0] == 200 { 2 } else { 0 }]]
+    expect_purchase(id, "open", received: 1, outstanding: 2)
+  })
+}
+
+test "a delivery and a call to take back at the same time take turns" {
+  with_server(() => {
+    _ = open_business()
+    id = order("a", 10).int_at("id")
+    first = core_ids(deliver(id, 4))
+
+    replies = simulate(only: [], () => {
+      tasks.map_index(2, i => if i == 0 { deliver(id, 3) } else { take_back(id, 2) })
+    })
+
+    (second, taken) = (core_ids(replies[0]), taken_ids(replies[1]))
+    expect taken == first[2..] or taken == second[1..]
+    expect cores_of(id) == (first + second).filter(core => not taken.has(core))
+    expect_purchase(id, "open", received: 5, outstanding: 5)
+  })
+}
+
+test "a forecast that's made while cores are taken back counts them once" {
+  with_server(() => {
+    Business { pumps, ann, .. } = open_business()
+    _ = rebuild(graded_core(ann, "r1", "good"), true)
+    id = order("a", 10).int_at("id")
+    _ = deliver(id, 10)
+
+    replies = simulate(only: [], () => tasks.map_index(4, i => if i == 0 {
+      take_back(id, 6)
+    } else {
+      forecast(pumps, "demand=20")
+    }))
+
+    expect replies[0].status() == 200
     for planned in replies[1..] {
       expect_fields(planned, [("expected_rebuilds.total", "10.00"), ("cores_to_buy", "10")])
     }
