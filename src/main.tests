@@ -2602,6 +2602,89 @@ test "matches and refunds agree with a model, in any order of paperwork" (action
   })
 }
 
+// ## Purchases against a model
+
+type Clerical = book_in(Few, SmallDay) | remove(Few) | grade(Pick, Verdict) | give_up
+
+type Clericals = List<(Bool, Clerical)> where it.size <= 20
+
+// Its cores are in the order that they were booked in.
+data ModelPurchase {
+  id: Int,
+  here: List<Int> = [],
+  graded: List<Int> = [],
+  is_closed: Bool = false,
+}
+
+const model_quantity = 6
+
+fn ModelPurchase.outstanding(self) -> Int {
+  if @is_closed { 0 } else { model_quantity - @here.size }
+}
+
+fn ModelPurchase.status(self) -> Str {
+  if @is_closed { "closed" } else if @outstanding() == 0 { "received" } else { "open" }
+}
+
+test "two purchases agree with a model, in any order of deliveries, grades and taking back" (
+  steps: Clericals,
+) {
+  set_time_limit(5m)
+  with_server(() => {
+    _ = open_business()
+    var bought =
+      ["a", "b"].map(name => ModelPurchase { id: order(name, model_quantity).int_at("id") })
+    var used = Set<Int>()
+
+    // Each begins with some cores, so that most steps have something to act on.
+    start: List<(Bool, Clerical)> = [(true, :book_in(3, 2)), (false, :book_in(4, 2))]
+    for (is_first, step) in start + steps {
+      edit model = bought[if is_first { 0 } else { 1 }]
+      ungraded = model.here.filter(core => not model.graded.has(core))
+      match step {
+        :book_in(quantity, day) => {
+          reply = deliver(model.id, quantity, day_at(-day))
+          if quantity > model.outstanding() {
+            expect_conflict(
+              reply,
+              if model.status() == "open" { "over_delivery" } else { "not_open" },
+            )
+          } else {
+            for core in core_ids(reply).sorted() {
+              expect not used.has(core)
+              used.add(core)
+              model.here.push(core)
+            }
+          }
+        }
+        :remove(quantity) => {
+          reply = take_back(model.id, quantity)
+          if quantity > ungraded.size {
+            expect_conflict(reply, "too_many")
+          } else {
+            last = ungraded.last_items(quantity)
+            expect taken_ids(reply) == last.sorted()
+            model.here.retain(core => not last.has(core))
+          }
+        }
+        :grade(pick, verdict) => if ungraded.get(pick) is some(core) {
+          expect inspect(core, verdict.name).status() == 200
+          model.graded.push(core)
+        }
+        :give_up => {
+          expect close(model.id).status() == if model.status() == "open" { 200 } else { 409 }
+          if model.status() == "open" { model.is_closed = true }
+        }
+      }
+    }
+
+    for model in bought {
+      expect_purchase(model.id, model.status(), model.here.size, model.outstanding())
+      expect cores_of(model.id) == model.here
+    }
+  })
+}
+
 // ## Forecasts against a model
 
 table Fate        | grade: Str? | survived: Bool? {
@@ -2649,31 +2732,52 @@ data Plans { sales: PlannedSales, return_days: Few }
 type DueIn = Int where -2 <= it <= 7
 
 // A purchase of three cores that each have a fate, and of `later` more that haven't been delivered.
-data PastPurchase { sender: Sender, due_in: DueIn, fates: [Fate; 3], later: Later, is_closed: Bool }
+// At the end, a clerk asks to take back `mistyped` of its cores.
+data PastPurchase {
+  sender: Sender,
+  due_in: DueIn,
+  fates: [Fate; 3],
+  later: Later,
+  is_closed: Bool,
+  mistyped: Later,
+}
+
 type PastPurchases = List<PastPurchase> where it.size <= 3
 
 fn PastPurchase.undelivered(self) -> Int { @fates.count(fate => fate == :still_out) + @later }
 
+fn PastPurchase.taken_back(self) -> Int {
+  if @mistyped <= @fates.count(fate => fate == :ungraded) { @mistyped } else { 0 }
+}
+
+fn deliver_one(purchase: Int, fate: Fate) {
+  core = core_ids(deliver(purchase, 1))[0]
+  _ = inspect(core, fate.grade else return)
+  _ = rebuild(core, fate.survived else return)
+}
+
 fn record_purchase(reference: Str, purchase: PastPurchase) {
-  PastPurchase { sender, due_in, fates, later, is_closed } = purchase
+  PastPurchase { sender, due_in, fates, later, is_closed, mistyped } = purchase
   id = order(reference, fates.size + later, day_at(due_in), sender.part_number).int_at("id")
-  for fate in fates.filter(fate => fate != :still_out) {
-    core = core_ids(deliver(id, 1))[0]
-    _ = inspect(core, fate.grade else continue)
-    _ = rebuild(core, fate.survived else continue)
-  }
+  for fate in fates.filter(fate => fate != :still_out) { deliver_one(id, fate) }
 
   if is_closed {
     expect close(id).status() == if purchase.undelivered() > 0 { 200 } else { 409 }
   }
+
+  if mistyped > 0 {
+    expect take_back(id, mistyped).status() == if purchase.taken_back() > 0 { 200 } else { 409 }
+  }
 }
 
-// The pumps that are still to be delivered, and are due in one of these numbers of days.
+// The pumps that are still to be delivered, and are due in one of these numbers of days. A purchase
+// that had all come couldn't be closed.
 fn model_due(bought: [PastPurchase], first: Int, last: Int) -> Int {
   bought
-    .filter(purchase => purchase.sender.family == 0 and not purchase.is_closed)
+    .filter(purchase => purchase.sender.family == 0)
+    .filter(purchase => not purchase.is_closed or purchase.undelivered() == 0)
     .filter(purchase => first <= purchase.due_in <= last)
-    .sum(purchase => purchase.undelivered())
+    .sum(purchase => purchase.undelivered() + purchase.taken_back())
 }
 
 // The model works from the lists that anyone could read, and shares no code with the forecast.
@@ -2909,5 +3013,38 @@ test "a core that arrives and is graded scrap never raises a forecast" (
         }
       }
     }
+  })
+}
+
+test "taking back a whole delivery leaves the purchase, the cores and the forecast as they were" (
+  sales: PastSales,
+  bought: PastPurchases,
+  earlier: [Fate; 3],
+  due_in: DueIn,
+  quantity: Few,
+  later: Later,
+  days_ago: FewDays,
+) {
+  set_time_limit(5m)
+  with_server(() => {
+    Business { pumps, ann, .. } = open_business()
+    dealers = [ann, add_person("bo", "dealer")]
+    for at, sale in sales { record_sale(dealers[sale.sender.dealer], "{at}", sale) }
+    for at, purchase in bought { record_purchase("{at}", purchase) }
+    _ = rebuild(graded_core(ann, "so that there's a forecast", "good", "2026-01-01"), true)
+
+    arrived = earlier.filter(fate => fate != :still_out)
+    id = order("mistyped", arrived.size + quantity + later, day_at(due_in)).int_at("id")
+    for fate in arrived { deliver_one(id, fate) }
+
+    paths = [
+      "/purchases",
+      "/cores?limit=100",
+      "/families/{pumps}/forecast?demand=30&days=3&sales=9",
+    ]
+    before = paths.map(path => admin().get(path).body)
+    delivered = core_ids(deliver(id, quantity, day_at(-days_ago)))
+    expect taken_ids(take_back(id, quantity)) == delivered
+    expect paths.map(path => admin().get(path).body) == before
   })
 }
