@@ -1,5 +1,6 @@
 #!/usr/bin/env python3
-"""The largest delivery is quick, whatever Postgres's statistics say, and so is the largest demand."""
+"""The largest delivery and take-back are quick, whatever Postgres's statistics say, and so is the
+largest demand."""
 import sys
 import time
 
@@ -23,8 +24,19 @@ def order(reference, quantity):
     return timed("POST", "/purchases", {**purchase, "quantity": quantity})["id"]
 
 
+def take_back_the_most(purchase, key):
+    path, body = f"/purchases/{purchase}", {"quantity": LARGEST}
+    before = call("GET", path)
+    cores = timed("POST", f"{path}/deliveries", body)["core_ids"]
+    for _ in range(2):
+        assert timed("POST", f"{path}/take-back", body, key=key)["core_ids"] == sorted(cores)
+    assert call("GET", path) == before
+    assert timed("GET", f"/cores?purchase_id={purchase}")["items"] == []
+
+
 def buy_the_most(reference):
     purchase = order(reference, LARGEST)
+    take_back_the_most(purchase, f"mistyped, with {reference}")
     path, body = f"/purchases/{purchase}/deliveries", {"quantity": LARGEST}
     cores = timed("POST", path, body, key=reference)["core_ids"]
     assert len(set(cores)) == LARGEST
@@ -48,6 +60,8 @@ with running():
     call("POST", f"/purchases/{first}/deliveries", {"quantity": 20})
     run_sql("analyze purchase, core")
     for _ in range(20):
+        call("POST", f"/purchases/{first}/deliveries", {"quantity": 2})
+        call("POST", f"/purchases/{first}/take-back", {"quantity": 2})
         call("POST", f"/purchases/{first}/deliveries", {"quantity": 2})
     buy_the_most("statistics of a few cores")
 
