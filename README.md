@@ -36,6 +36,15 @@ This goes on to buy those five, and follows the purchase back into the forecast:
     api /purchases/1/close '{}'                       # "received":3, "outstanding":0
     api '/families/1/forecast?demand=5'               # "on_order":0, "cores_to_buy":2
 
+To put a mistyped delivery right, a clerk takes back the extra cores. Here 10 came, and 100 were booked in:
+
+    api /purchases '{"reference": "PO-2", "part_number": "P-100", "quantity": 100, "due_on": "'$(date -u +%F)'"}'
+    api /purchases/2/deliveries '{"quantity": 100}'   # "core_ids":[5,6,…,104]
+    api /purchases/2/take-back '{"quantity": 90}'     # "core_ids":[15,16,…,104]
+    api /purchases/2                                  # "received":10, "outstanding":90, "status":"open"
+
+Don't grade the extra cores as scrap to be rid of them. A grade is final, so a graded core can't be taken back.
+
 ## Routes
 Each account has one role. An admin can also do any staff job. Dealers see only their own deposits and cores, and staff see all of them. A `?` marks what's optional.
 
@@ -122,12 +131,13 @@ It has these limits:
 - That no request gets a 500. A search sends generated requests to each route, on a database that also checks each match's expiry and each refund's amount.
 - That dealers are kept apart, and that no reply to one depends on another's records, apart from the gaps in ids (see NOTES.md).
 - That no dealer sees a purchase or a bought core.
-- That a forecast made during a delivery counts its cores once, and that a delivery of 10,000 takes under 10 seconds.
+- That taking back removes the purchase's own last ungraded cores and no others, that their ids aren't used again, and that taking back a whole delivery straight away leaves the purchase and the forecast as they were. Deliveries and taking back are compared with a plain model too.
+- That a forecast made while cores are delivered or taken back counts them once, and that delivering or taking back 10,000 takes under 10 seconds.
 - That each route's day ends at the depot's midnight, and that an unknown `TIME_ZONE` stops the start.
 - That a new token ends the account's last one.
 - The lists' filters and pages.
-- Crashes and retries during a sale, an inspection or a delivery, and races, in as few as 8 orders each.
+- Crashes and retries during a sale, an inspection, a delivery or a take-back, and races, in as few as 8 orders each.
 
-The scripts in test/ need Python 3 and `psql`. They race two copies of the server, time one while Postgres's statistics are out of date, and try the largest deliveries and orders. One on 200,000 deposits takes over a minute, so run it by hand after `stet build`:
+The scripts in test/ need Python 3 and `psql`. They race two copies of the server, time one while Postgres's statistics are out of date, and try the largest deliveries, take-backs and orders. One on 200,000 deposits takes over a minute, so run it by hand after `stet build`:
 
     PORT=8090 PROGRAM=tmp/main DATA=$(mktemp -d) kit/bin/with-database slow/large_history.py
