@@ -1,7 +1,7 @@
 # Notes
 
 ## Open questions about the spec
-- **Should a clerk be able to take back a core that's already graded?** The ticket doesn't say, and a grade and a workshop result are final (rule 9). So here only ungraded cores are taken back: graded ones are passed over, even if they were booked in last, and don't count toward `too_many`. Extra cores that were graded scrap to be rid of them therefore stay, and still lower their family's ungraded rate. The alternative would let a clerk erase an inspector's and the workshop's records, and so move the survival rates.
+- **Should a clerk be able to take back a core that's already graded?** The ticket doesn't say, and a grade and a workshop result are final (rule 9). So here only ungraded cores are taken back: graded ones are passed over, even if they were booked in last, and asking for more than are ungraded gets 409 `too_many`. Extra cores that were graded scrap to be rid of them therefore stay, and still lower their family's ungraded rate. The alternative would let a clerk erase an inspector's and the workshop's records, and so move the survival rates.
 
 ## Rules that must always hold
 1. A core settles at most one deposit, and no deposit is refunded twice.
