@@ -103,17 +103,17 @@ It has these limits:
 - **For the same dealers, `sales` can promise too much even if sales hold.** Nearly all of their older deposits get matched, so nearly every planned sale is expected to bring a core. For a steady dealer who keeps one core in five, the two kinds of returns came to 432 in 90 days, where 360 would come.
 
 ## How sure it is
-**Proved,** for the calls that return. No proof sees what a SQL statement does, so each says where it stops.
-- **Matching.** Of the cores and deposits that are put up for matching, a core only takes a deposit that it arrived in time for, and no two take the same one. If any is still open for it, it gets the one nearest expiry, and the first of a tie. So none is left free while a core that was in time for it goes without. Finding those rows, and saving the matches, isn't proved.
-- **Refunds.** A refund is never negative or more than was paid. A good core earns all of it, and another earns its percentage, rounded down to a cent. Saving a deposit's terms, reading them back and saving the refund are only tested.
-- **The forecast's reply,** given the counts of a family's cores and orders, and both kinds of expected returns. Counting the cores and the orders is only tested.
-  - A grade's survival rate is the share of its tried cores that survived, to the nearest millionth, or the other grade's if it has none. The usable rate is their average over the good and damaged cores, and the ungraded rate over all graded cores, with scrap as zero. Those two are rounded down to a millionth.
-  - A grade's workshop results are its cores that survived and those that failed.
-  - The expected rebuilds are those rates applied to the good and damaged cores that are waiting, the ungraded ones, those on order (at the ungraded rate) and both kinds of expected returns (at the usable rate), to within a hundredth of a part each. The total is their sum.
-  - At the reply's own ungraded rate, the cores on order and those to buy cover what its other rebuilds leave of the demand, to the nearest hundredth of a part, and buying one fewer wouldn't. There are none to buy just when the total meets the demand, and it's null only if no number would do.
+**Proved,** for any call that gets an answer. The proofs cover the calculations, and not the SQL around them. So finding a core's deposits, counting cores and orders, and saving and reading back terms, matches and refunds are only tested, or checked by the database as listed below.
+- **Matching.** A core only takes a deposit that it arrived in time for, and no two cores take the same one. If any is still open for it, it gets the one nearest expiry, and the first of a tie. So no deposit is left free while a core that was in time for it goes without.
+- **Refunds.** A refund is never negative or more than was paid. A good core earns all of it, and a damaged or scrap one earns its percentage, rounded down to a cent.
+- **The forecast's sums,** which take the expected returns as given.
+  - A grade's workshop results are its cores that survived and those that failed. Its survival rate is the share that survived, or the other grade's rate if it has no results.
+  - The usable rate is the average rate of the good and damaged cores. The ungraded rate is the average of all graded cores, with scrap as zero. Every rate is right to within a millionth.
+  - The expected rebuilds count waiting cores at their grade's rate, ungraded cores and those on order at the ungraded rate, and expected returns at the usable rate. Each amount is right to within a hundredth of a part, and the total is their sum.
+  - `cores_to_buy` is the fewest cores that, with those on order, cover the rest of the demand at the ungraded rate, to the nearest hundredth of a part. It's 0 just when the total meets the demand, and null only if no number would do.
   - With `cores_to_buy` more on order, and nothing else changed, there are none to buy.
-  - So long as the cores on order and both kinds of expected returns are no higher, neither more scrap nor grading a core as scrap raises the expected rebuilds. What scrap does to the expected returns is only tested.
-- **Expected returns** are no more than the open deposits in the history that's given. That's only a limit, so the estimate itself, its allowance for ungraded cores, and reading the history, are only tested. Planned sales bring no cores if `days` is 0, and that they bring no more cores than sales is checked on every call.
+  - Scrap never raises the expected rebuilds, unless the expected returns rise. They can rise when a returned core is graded scrap, and take the total up with them (REVIEWS.md has a case).
+- **Expected returns have only a proved limit.** `expected_returns` is never more than the number of open deposits. `expected_new_returns` is 0 if `days` is 0, and every call checks that it's no more than `sales`. Nothing proves that either is a good estimate.
 - **Jobs.** The check for each staff job lets in that role and the admin, and nobody else. The check for a dealer lets in only dealers. Signing in, and which check each route has, are only tested.
 
 **Checked by the database** at run time, whoever writes:
@@ -126,8 +126,8 @@ It has these limits:
 - No new deposit, arrival or correction leaves a core waiting beside a free deposit that it was in time for. This doesn't cover a dealer's core that's inserted as already arrived, which no route does, so an import has to match its own.
 
 **Only tested,** besides what's named above:
-- That the stored match is the one nearest expiry, that a corrected core is matched as a new arrival would be, and that a late inspection changes nothing. Matches, refunds and forecasts are each compared with a plain model, and expected returns with steady businesses whose real returns are known.
-- That a core which arrives and is graded scrap never raises either kind of expected returns, and so never the expected rebuilds, whether it was returned or bought.
+- That the stored match is the one nearest expiry, that a corrected core is matched as a new arrival would be, and that a late inspection changes nothing. Matches, refunds and forecasts are each compared with a plain model, and expected returns with steady businesses whose real returns are known. Those businesses have no scrap. With scrap and varied delays, `expected_returns` runs low: by a sixth in a trial with 20% scrap (see REVIEWS.md).
+- That once a returned or bought core is graded scrap, the expected returns and rebuilds are no higher than just before it arrived.
 - That no request gets a 500. A search sends generated requests to each route, on a database that also checks each match's expiry and each refund's amount.
 - That dealers are kept apart, and that no reply to one depends on another's records, apart from the gaps in ids (see NOTES.md).
 - That no dealer sees a purchase or a bought core.
