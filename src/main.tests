@@ -1663,6 +1663,41 @@ test "filters combine, and pages give each row once, in the order recorded" {
   })
 }
 
+fn expect_invalid(reply: Reply, field: Str) {
+  expect (field, reply.status()) == (field, 400) and reply.text_at("field") == field
+}
+
+test "a slip in a filter is refused, and doesn't list every refund again" {
+  with_server(() => {
+    Business { pumps, ann, .. } = open_business()
+    for reference in ["a", "b"] { _ = sell(ann, reference) }
+    settled = ["r1", "r2"].map(reference => graded_core(ann, reference, "good"))
+    _ = send_back(ann, "r3", "2027-02-01")
+
+    for (target, field) in [
+      ("/cores?settled_on=", "settled_on"),
+      ("/cores?settled=2027-01-01", "settled"),
+      ("/cores?reference=", "reference"),
+      ("/cores?status=", "status"),
+      ("/deposits?reference=INV-1", "reference"),
+      ("/accounts?role=dealer", "role"),
+      ("/families?name=Pumps", "name"),
+      ("/parts?family=1", "family"),
+      ("/purchases?status=", "status"),
+    ] {
+      expect_invalid(admin().get(target), field)
+    }
+
+    expect_invalid(forecast(pumps, "demand=1&day=3"), "day")
+    expect_invalid(forecast(pumps, "demand=1&sale=450"), "sale")
+
+    todays = "/cores?family_id={pumps}&settled_on={day_at(0)}&limit=1&after="
+    first = admin().get(todays)
+    expect first.int_at("items.size") == 1 and first.int_at("items.0.id") == settled[0]
+    expect admin().get(todays + first.text_at("next")).int_at("items.0.id") == settled[1]
+  })
+}
+
 // ## Who may do what
 
 test "each job's routes refuse every other role" {
