@@ -1698,6 +1698,76 @@ test "a slip in a filter is refused, and doesn't list every refund again" {
   })
 }
 
+// Each route that reads a query, and the parameters that README.md gives it.
+const queries: List<(Str, Str)> = [
+  ("/accounts?", "limit after"),
+  ("/families?", "limit after"),
+  ("/parts?", "limit after family_id"),
+  ("/deposits?", "limit after dealer_id family_id status"),
+  ("/cores?", "limit after dealer_id purchase_id family_id status reference settled_on"),
+  ("/purchases?", "limit after family_id status"),
+  ("/families/1/forecast?demand=5&", "demand days sales"),
+]
+
+// For each parameter, a value that changes the reply of any route that takes it.
+fn telling_value(target: Str, name: Str) -> Text {
+  match name {
+    "after" => json.parse(admin().get("{target}limit=1").body).at("next").opt_text() else "1"
+    "status" => if target == "/cores?" { "arrived" } else { "open" }
+    "reference" => "r1"
+    "settled_on" => day_at(0)
+    else => "1"
+  }
+}
+
+test "each parameter of a list or a forecast either changes the reply, or is refused by name" {
+  set_time_limit(5m)
+  with_server(() => {
+    ann = open_business().ann
+    add_every_status(ann)
+    add_every_purchase()
+    names = Set.of(queries.flat_map(((_, taken)) => taken.words().list()))
+
+    for (usual_target, taken) in queries {
+      usual = admin().get(usual_target)
+      expect usual.status() == 200
+      for name in names {
+        target = if name == "demand" { usual_target.trim_suffix("demand=5&") } else { usual_target }
+        value = telling_value(usual_target, name)
+        is_taken = taken.words().has(name)
+
+        // A name may be percent-encoded.
+        for spelling in ["{name}", "%{name[0].hex(2)}{name[1..]}"] {
+          reply = admin().get("{target}{spelling}={value}")
+          if is_taken {
+            expect reply.status() == 200 and reply.body != usual.body
+          } else {
+            expect_invalid(reply, name)
+          }
+        }
+
+        for empty in ["{name}=", "{name}"] {
+          reply = admin().get("{target}{empty}")
+          if is_taken and name == "after" {
+            expect reply.body == usual.body
+          } else {
+            expect_invalid(reply, name)
+          }
+        }
+
+        if not is_taken { continue }
+        for twice in ["{name}={value}&{name}={value}", "{name}=&{name}={value}"] {
+          expect_invalid(admin().get("{target}{twice}"), name)
+        }
+
+        for slip in ["{name}s", "{name[..name.size - 1]}", name.upper_ascii()] {
+          expect_invalid(admin().get("{target}{slip}={value}"), slip)
+        }
+      }
+    }
+  })
+}
+
 // ## Who may do what
 
 test "each job's routes refuse every other role" {
