@@ -21,6 +21,7 @@
 15. Taking back a whole delivery, straight after it's booked in, leaves the purchase and the forecast as they were before it.
 16. Taking back never touches a dealer's core, or another purchase's.
 17. A core that was taken back is in no list or forecast, and its id is never used again.
+18. A list or a forecast never ignores a parameter that it was sent, other than an empty `after`.
 
 ## Other rules
 - Dates are days in the depot's calendar (`TIME_ZONE`), from 1970 on. A sale or an arrival is dated today unless a date is sent, which may be in the past but not the future. A purchase may be due on any day.

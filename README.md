@@ -80,7 +80,8 @@ Each account has one role. An admin can also do any staff job. Dealers see only 
 - A purchase is `open` until it has all come (`received`) or is `closed`. Then a delivery, a new date or a close gets 409 `not_open`.
 - Taking back lowers `received`, so a `received` purchase is `open` again, with the same `due_on`. A `closed` one stays closed, with nothing outstanding. The cores get 404 from then on.
 - A bought core starts as `arrived`. It has a `purchase_id` in place of a `dealer_id` and a `reference`, and never has a deposit.
-- A list takes `limit`, up to 100, and `after`, which is the last page's `next`.
+- A list takes `limit`, up to 100, and `after`, which is the last page's `next`, or empty for the first page.
+- A list or a forecast gets 400 for a parameter that it doesn't take, one that's sent twice, or an empty one other than a list's `after`. The reply's `field` names it.
 - A write that's sent again within a day with the same `Idempotency-Key` header gets the first reply. Asking for a token always makes a new one.
 
 ## The forecast
@@ -135,7 +136,7 @@ It has these limits:
 - That a forecast made while cores are delivered or taken back counts them once, and that delivering or taking back 10,000 takes under 10 seconds.
 - That each route's day ends at the depot's midnight, and that an unknown `TIME_ZONE` stops the start.
 - That a new token ends the account's last one.
-- The lists' filters and pages.
+- The lists' filters and pages, and that no list or forecast ignores a parameter.
 - Crashes and retries during a sale, an inspection, a delivery or a take-back, and races, in as few as 8 orders each.
 
 The scripts in test/ need Python 3 and `psql`. They race two copies of the server, time one while Postgres's statistics are out of date, and try the largest deliveries, take-backs and orders. One on 200,000 deposits takes over a minute, so run it by hand after `stet build`:

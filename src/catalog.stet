@@ -7,7 +7,7 @@ import server/http { Created, SignedIn }
 import server/row_ids { Id }
 import server/verbs { Verbs }
 import ./access { Clerk, Families, Parts }
-import ./inputs { Label, Paging }
+import ./inputs { Label, Only, Paged, Paging }
 import ./refunds { Percent }
 
 pub fn add_routes(edit router: http.Router<Text>) {
@@ -29,7 +29,7 @@ pub data Terms is Json, Row {
 pub data Family is Json, Row { id: Id<Families>, name: Text, terms: Terms }
 data NewFamily is Json { name: Label, terms: Terms }
 
-fn list_families(_: SignedIn<Text>, paging: Paging) -> Page<Family> {
+fn list_families(_: SignedIn<Text>, _: Only<Paging>, paging: Paging) -> Page<Family> {
   db.page<Family>(access.families(), "id", paging.page())
 }
 
@@ -58,7 +58,12 @@ data Part is Json, Row { id: Id<Parts>, part_number: Text, family_id: Int }
 data PartFilter is http.Query { family_id: Int? = none }
 data NewPart is Json { part_number: Label, family_id: Int }
 
-fn list_parts(_: SignedIn<Text>, filter: PartFilter, paging: Paging) -> Page<Part> {
+fn list_parts(
+  _: SignedIn<Text>,
+  _: Only<Paged<PartFilter>>,
+  filter: PartFilter,
+  paging: Paging,
+) -> Page<Part> {
   var parts = access.parts()
   if filter.family_id is some(id) { parts = parts.where("family_id = {id}") }
   db.page<Part>(parts, "id", paging.page())

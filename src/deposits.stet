@@ -11,7 +11,7 @@ import server/verbs { Verbs }
 import ./access { Clerk, Deposits }
 import ./accounts
 import ./catalog
-import ./inputs { Day, Label, Paging }
+import ./inputs { Day, Label, Only, Paged, Paging }
 import ./refunds { Cents, Percent }
 import ./settling
 
@@ -57,7 +57,12 @@ fn with_status(deposits: sql.Rows<Deposits>) -> sql.Rows<Deposit> {
 
 data Filter is http.Query { dealer_id: Int? = none, family_id: Int? = none, status: Status? = none }
 
-fn list_deposits(user: MaybeStaff<Text>, filter: Filter, paging: Paging) -> Page<Deposit> {
+fn list_deposits(
+  user: MaybeStaff<Text>,
+  _: Only<Paged<Filter>>,
+  filter: Filter,
+  paging: Paging,
+) -> Page<Deposit> {
   var rows = with_status(access.visible_deposits(user))
   if filter.dealer_id is some(id) { rows = rows.where("dealer_id = {id}") }
   if filter.family_id is some(id) { rows = rows.where("family_id = {id}") }

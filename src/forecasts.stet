@@ -11,7 +11,7 @@ import ./access { Planner }
 import ./amounts { Count, OnOrder }
 import ./catalog { Family }
 import ./delays { Cohort, Sales }
-import ./inputs
+import ./inputs { Only }
 import ./refunds { Grade }
 import ./returns { Status }
 import ./supply { Coming, Graded, Rates, Tally, are_rates_of, is_covered, is_rounded }
@@ -56,7 +56,13 @@ data Forecast {
 
 Forecast is Json { writes_null = true }
 
-fn forecast(planner: Planner, edit tx: Tx, id: Int, question: Question) -> Forecast {
+fn forecast(
+  planner: Planner,
+  edit tx: Tx,
+  id: Int,
+  _: Only<Question>,
+  question: Question,
+) -> Forecast {
   Question { demand, days, sales } = question
   terms = error.found(tx.find<Family>(access.families(), id)).terms
   tally = read_tally(edit tx, planner, id)

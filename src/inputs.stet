@@ -1,12 +1,38 @@
 // What several routes read from a request.
 import error
+import format
 import settings
 import time { Date }
+import url
 import zone { Zone }
+import server/http
 import server/owned
 
 // A list's `after` and `limit`, from the query string.
 pub type Paging = owned.Wanted<100>
+
+// The library skips a parameter that it doesn't know or that's empty, so a slip in a filter would
+// list every row. A handler that reads a query takes this first, to refuse any but Q's.
+pub type Only<Q> {}
+
+pub Only<Q: http.Query> is http.Input {
+  source = :request
+  fn read(request: http.Request, _name: Str) -> Only<Q> {
+    (_, query) = request.target().cut('?')
+    for url.Param { name, value } in url.parse_query(query else "") {
+      if not names_in<Q>.has(name) { fail invalid(name, "isn't a parameter of this route") }
+      if value.is_empty() and name != "after" { fail invalid(name, "is empty") }
+    }
+
+    Only {}
+  }
+}
+
+const names_in<Q: http.Query>: List<Str> = format.names_of<Q, http.InQuery>()
+
+// The parameters of a list that has filters.
+pub data Paged<Filter> { filter: format.Flat<Filter>, paging: format.Flat<Paging> }
+pub Paged<Filter: http.Query> is http.Query
 
 // A name, a part number or a reference.
 pub type Label = Text where 1 <= it.char_count() <= 100

@@ -11,7 +11,7 @@ import server/row_ids { Id }
 import server/verbs { Verbs }
 import ./access { Clerk, Planner, Purchases }
 import ./catalog
-import ./inputs { Day, Label, Paging }
+import ./inputs { Day, Label, Only, Paged, Paging }
 
 pub fn add_routes(edit router: http.Router<Text>) {
   router.read("GET /purchases", list_purchases)
@@ -44,7 +44,12 @@ data Purchase is Json, Row {
 
 data Filter is http.Query { family_id: Int? = none, status: Status? = none }
 
-fn list_purchases(staff: Staff<Text>, filter: Filter, paging: Paging) -> Page<Purchase> {
+fn list_purchases(
+  staff: Staff<Text>,
+  _: Only<Paged<Filter>>,
+  filter: Filter,
+  paging: Paging,
+) -> Page<Purchase> {
   var rows = access.all_purchases(staff).read_only()
   if filter.family_id is some(id) { rows = rows.where("family_id = {id}") }
   if filter.status is some(status) { rows = rows.where("status = {status}") }

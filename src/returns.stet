@@ -10,7 +10,7 @@ import server/row_ids { Id }
 import server/verbs { Verbs }
 import ./access { Cores, Dealer }
 import ./catalog
-import ./inputs { Day, Label, Paging }
+import ./inputs { Day, Label, Only, Paged, Paging }
 import ./refunds { Grade }
 
 pub fn add_routes(edit router: http.Router<Text>) {
@@ -51,7 +51,12 @@ data Filter is http.Query {
   settled_on: Day? = none,
 }
 
-fn list_cores(user: MaybeStaff<Text>, filter: Filter, paging: Paging) -> Page<Core> {
+fn list_cores(
+  user: MaybeStaff<Text>,
+  _: Only<Paged<Filter>>,
+  filter: Filter,
+  paging: Paging,
+) -> Page<Core> {
   var rows = access.visible_cores(user)
   if filter.dealer_id is some(id) { rows = rows.where("dealer_id = {id}") }
   if filter.purchase_id is some(id) { rows = rows.where("purchase_id = {id}") }
