@@ -231,6 +231,52 @@ test "a sale is recorded once, and only if it could have happened" {
   })
 }
 
+test "a sale isn't recorded again in other capitals, or with spaces around it" {
+  with_server(() => {
+    ann = open_business().ann
+    expect sell(ann, "INV-1").status() == 201
+    for twin in ["inv-1", "INV-1 ", " Inv-1"] {
+      expect_conflict(sell(ann, twin), "reference_taken")
+    }
+
+    for other in ["INV-10", "INV 1"] { expect sell(ann, other).status() == 201 }
+    expect sell(add_person("bo", "dealer"), "inv-1").status() == 201
+
+    typed = sell(ann, "Ab-2 ").int_at("id")
+    expect ann.client.get("/deposits/{typed}").text_at("reference") == "Ab-2 "
+    expect_conflict(sell(ann, "AB-2"), "reference_taken")
+
+    // Other references are compared exactly.
+    for reference in ["INV-1", "inv-1", "INV-1 "] {
+      expect register(ann, reference).status() == 201 and order(reference, 1).status() == 201
+    }
+  })
+}
+
+const stored_twins: Sql = """
+  insert into account (name, role) values ('ann', 'dealer');
+  insert into family (name, return_days, damaged_refund_percent, scrap_refund_percent)
+  values ('Pumps', 180, 50, 0);
+  insert into part (part_number, family_id) values ('P-100', 1);
+  insert into deposit (dealer_id, reference, part_number, family_id, paid_cents, sold_on,
+    expires_on, damaged_refund_percent, scrap_refund_percent)
+  select 2, reference, 'P-100', 1, 40000, '2027-01-01', '2027-06-30', 50, 0
+  from unnest(array['INV-1', 'inv-1']) reference
+  """
+
+test "twin references that an earlier build stored stay, and each can take a core" {
+  test_db.run(main, database.Migrations.steps[..42], inserts: [stored_twins], () => {
+    token = admin().post("/accounts/2/token", "").text_at("token")
+    ann = Person { id: 2, client: with_token("ann", token) }
+    for (id, reference) in [(1, "INV-1"), (2, "inv-1")] {
+      expect ann.client.get("/deposits/{id}").text_at("reference") == reference
+      expect deposit_of(send_back(ann, reference, "2027-02-01")) == id
+    }
+
+    expect_conflict(sell(ann, "Inv-1"), "reference_taken")
+  })
+}
+
 test "a dealer sees only their own deposits" {
   with_server(() => {
     (ann, bo) = (open_business().ann, add_person("bo", "dealer"))
@@ -2306,6 +2352,14 @@ test "a return is either withdrawn or booked in, when both are tried at the same
     status = admin().get("/deposits/{deposit}").text_at("status")
     expect (statuses == [204, 404] and status == "open")
       or (statuses == [409, 200] and status == "matched")
+  })
+}
+
+test "of two spellings of one sale at the same time, one is recorded" {
+  with_server(() => {
+    ann = open_business().ann
+    expect at_once(() => sell(ann, "INV-3"), () => sell(ann, "inv-3", part_number: "M-7")).sorted()
+      == [201, 409]
   })
 }
 
