@@ -382,5 +382,26 @@ pub Migrations is db.Schema {
         """,
     ),
     db_rules.drop("purchase_is_final"),
+
+    // Two references are one sale if they differ only in the case of A to Z, or in blanks at either
+    // end. Such twins may already be stored, so this is a rule for new rows and not a unique index.
+    db.step(
+      "index_deposits_by_sale",
+      """
+        create index concurrently if not exists deposit_by_sale
+          on deposit (lower(btrim(reference, E' \\t\\n\\r') collate "C"), dealer_id)
+        """,
+    ),
+    db_rules.on_insert(
+      "sale_is_recorded_once",
+      "deposit",
+      """
+        not exists (
+          select 1 from deposit
+          where deposit.dealer_id = new.dealer_id and deposit.id <> new.id
+            and lower(btrim(deposit.reference, E' \\t\\n\\r') collate "C")
+              = lower(btrim(new.reference, E' \\t\\n\\r') collate "C"))
+        """,
+    ),
   ]
 }

@@ -253,6 +253,44 @@ test "a sale isn't recorded again in other capitals, or with spaces around it" {
   })
 }
 
+// Besides ASCII's letters and blanks, these have some that a looser comparison would take for them.
+const pieces: List<Text> = [
+  "t",
+  "T",
+  "k",
+  "\u{212A}",
+  "é",
+  "É",
+  "%",
+  " ",
+  "\t",
+  "\n",
+  "\r",
+  "\u{A0}",
+]
+
+type Piece = Int where 0 <= it < 12
+type Spelling = List<Piece> where 1 <= it.size <= 3
+type Spellings = List<Spelling> where it.size <= 30
+
+test "a deposit is refused just if its dealer has that sale under any spelling" (drawn: Spellings) {
+  set_time_limit(5m)
+  with_server(() => {
+    ann = open_business().ann
+    var sales = Set<Text>()
+    for reference in pieces + drawn.map(spelling => spelling.map(at => pieces[at]).join("")) {
+      sale = reference.trim().lower_ascii()
+      if sales.has(sale) {
+        expect_conflict(sell(ann, reference), "reference_taken")
+      } else {
+        expect sell(ann, reference).text_at("reference") == reference
+      }
+
+      sales.add(sale)
+    }
+  })
+}
+
 const stored_twins: Sql = """
   insert into account (name, role) values ('ann', 'dealer');
   insert into family (name, return_days, damaged_refund_percent, scrap_refund_percent)
@@ -2228,6 +2266,14 @@ fn insert_deposit(dealer: Person, family: Int, sold_on: Str, expires_on: Str) ->
     values ({dealer.id}, 'by hand', 'P-100', {family}, 40000, {sold_on}::text::date,
       {expires_on}::text::date, 50, 0)
     """
+}
+
+test "the database refuses another spelling of a sale" {
+  with_server(() => {
+    Business { pumps, ann, .. } = open_business()
+    _ = sell(ann, " \tBy Hand\r\n")
+    expect_refused("sale_is_recorded_once", insert_deposit(ann, pumps, "2027-01-01", "2027-02-01"))
+  })
 }
 
 test "the database refuses to leave a core waiting beside a free deposit that it was in time for" {
