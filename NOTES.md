@@ -22,6 +22,7 @@
 16. Taking back never touches a dealer's core, or another purchase's.
 17. A core that was taken back is in no list or forecast, and its id is never used again.
 18. A list or a forecast never ignores a parameter that it was sent, other than an empty `after`.
+19. No new deposit has the reference of another of its dealer's, even in other capitals or with blanks around it.
 
 ## Other rules
 - Dates are days in the depot's calendar (`TIME_ZONE`), from 1970 on. A sale or an arrival is dated today unless a date is sent, which may be in the past but not the future. A purchase may be due on any day.
@@ -37,7 +38,8 @@
 - A core that fails in the workshop keeps its refund.
 - The service records what is owed, and moves no money.
 - A part number is matched exactly as it's spelled, and stays in one family.
-- A dealer's references are unique among their deposits, and among their returns. They're compared exactly, so `INV-1` and `inv-1` are two sales. One deposit is for one part.
+- A deposit's reference is stored as typed, but compared without the case of A to Z, or any spaces, tabs, line feeds and carriage returns at either end. Nothing else is overlooked, so `É` and `é` differ, and so does a no-break space. Twins that an earlier build stored stay, and each can be refunded. One deposit is for one part.
+- A return's reference is unique among its dealer's returns, and is compared exactly.
 - A purchase's reference is unique among all purchases, even closed ones, and is compared exactly.
 - An open purchase takes a delivery whenever it's due. A delivery that's dated in the future gets 400 even if the purchase isn't open.
 - Taking back goes by purchase and not by delivery, and has no time limit. No record is kept of the cores that it removes.

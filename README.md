@@ -76,6 +76,7 @@ Each account has one role. An admin can also do any staff job. Dealers see only 
 | `GET /healthz` | anyone | |
 
 - A core is `registered`, then `arrived`, then `scrapped` or `awaiting_rebuild`, and then `rebuilt` or `failed`.
+- A deposit gets 409 `reference_taken` if its dealer has one whose reference differs only in the case of A to Z, or in spaces, tabs or line breaks at either end.
 - A deposit is `open` or `expired`, then `matched` when its core arrives, and `settled` when that's graded.
 - A purchase is `open` until it has all come (`received`) or is `closed`. Then a delivery, a new date or a close gets 409 `not_open`.
 - Taking back lowers `received`, so a `received` purchase is `open` again, with the same `due_on`. A `closed` one stays closed, with nothing outstanding. The cores get 404 from then on.
@@ -119,6 +120,7 @@ It has these limits:
 
 **Checked by the database** at run time, whoever writes:
 - A core has at most one deposit and a deposit one core, of the same dealer and family, and the core arrived in time.
+- No new deposit has another spelling of one of its dealer's references.
 - The refund is no more than was paid, and scrap is never rebuilt.
 - A bought core has no dealer, deposit or refund, and is of its purchase's part.
 - A purchase's `received` is the number of its cores, and no more than was ordered. Its reference, part and quantity are never altered, and once it isn't open, the only change that it takes is a fall in `received`.

@@ -93,19 +93,35 @@ fn record_deposit(clerk: Clerk, edit tx: Tx, new: NewDeposit) -> Created<Deposit
   if expires_on < sold_on { fail inputs.invalid("expires_on", "is before the sale") }
 
   lock = settling.lock_dealer(edit tx, clerk.staff, new.dealer_id)
-  id = tx.execute_one<Int>("""
+  require_new_sale(edit tx, clerk, new.dealer_id, new.reference)
+  id = row.required(tx.execute_one<Int>("""
     insert into {access.deposits_to_add(clerk)} (dealer_id, reference, part_number, family_id,
       paid_cents, sold_on, expires_on, damaged_refund_percent, scrap_refund_percent)
     values ({new.dealer_id}, {new.reference}, {new.part_number}, {family.id},
       {new.paid_cents}, {sold_on}, {expires_on}, {family.terms.damaged_refund_percent},
       {family.terms.scrap_refund_percent})
-    on conflict (dealer_id, reference) do nothing returning id
-    """)
-    else fail error.conflict("That sale is already recorded.", code: "reference_taken")
+    returning id
+    """))
 
   // The paperwork may be behind, so the core may be here already.
   settling.match_waiting_cores(edit tx, lock, family.id.value, sold_on, expires_on)
 
   rows = with_status(access.all_deposits(clerk.staff))
   Created(row.required(tx.find<Deposit>(rows, id)))
+}
+
+const blanks: Sql = "' ' || chr(9) || chr(10) || chr(13)"
+
+// Call this under the dealer's lock. It compares references just as the index `deposit_by_sale`
+// does, so that Postgres can use that.
+fn require_new_sale(edit tx: Tx, clerk: Clerk, dealer_id: Int, reference: Str) {
+  is_taken = row.required(tx.one<Bool>("""
+    select count(*) > 0 from {access.all_deposits(clerk.staff)}
+    where dealer_id = {dealer_id}
+      and lower(btrim(reference, {blanks}) collate "C")
+        = lower(btrim({reference}, {blanks}) collate "C")
+    """))
+  if is_taken {
+    fail error.conflict("That sale is already recorded.", code: "reference_taken")
+  }
 }

@@ -31,6 +31,18 @@ with running(PORT), running(PORT + 1):
         for job in work:
             job.result()
 
+    # Each copy is sent its own spelling of one sale, and only one of them records it.
+    bo, _ = add_dealer("bo")
+
+    def sell_as(reference, port):
+        sale = {"dealer_id": bo, "reference": reference, "part_number": "P-100", "paid_cents": 1}
+        return call("POST", "/deposits", sale, port=port, status=(201, 409)).get("code", "recorded")
+
+    with ThreadPoolExecutor(2) as pool:
+        for i in range(30):
+            outcomes = pool.map(sell_as, [f"INV-{i}", f"inv-{i}"], [PORT, PORT + 1])
+            assert sorted(outcomes) == ["recorded", "reference_taken"]
+
 # What was saved outlasts both copies. Every deposit was refunded in full, and just once.
 with running():
     deposits = call("GET", "/deposits?limit=100", token=token)["items"]

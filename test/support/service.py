@@ -17,7 +17,7 @@ def days_ago(days):
 
 
 def call(method, path, body=None, token=ADMIN, port=PORT, status=None, key=None):
-    """Returns the reply's JSON. Its status has to be `status`, or else a 2xx."""
+    """Returns the reply's JSON. Its status has to be `status`, or in it, or else a 2xx."""
     request = urllib.request.Request(
         f"http://127.0.0.1:{port}{path}",
         None if body is None else json.dumps(body).encode(),
@@ -31,8 +31,8 @@ def call(method, path, body=None, token=ADMIN, port=PORT, status=None, key=None)
     except urllib.error.HTTPError as refusal:
         reply = refusal
     text = reply.read()
-    is_expected = reply.status == status if status else 200 <= reply.status < 300
-    assert is_expected, f"{method} {path}: {reply.status} {text}"
+    expected = [status] if isinstance(status, int) else status or range(200, 300)
+    assert reply.status in expected, f"{method} {path}: {reply.status} {text}"
     return json.loads(text)
 
 
