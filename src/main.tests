@@ -637,6 +637,83 @@ test "a corrected core takes the free deposit nearest expiry, and never another 
   })
 }
 
+fn correct_part(core: Int, part_number: Str, arrived_on: Str? = none) -> Reply {
+  var body = json.object().put("part_number", part_number)
+  if arrived_on is some(day) { body = body.put("arrived_on", day) }
+  admin().put("/cores/{core}/arrival", body.finish())
+}
+
+test "a core that was booked in under the wrong part gets its refund once that's put right" {
+  with_server(() => {
+    Business { pumps, motors, ann } = open_business()
+    deposit = sell(ann, "a", day_at(-10)).int_at("id")
+    core = inspect(send_back(ann, "r1", day_at(-3), "M-7").int_at("id"), "damaged").int_at("id")
+    _ = rebuild(core, true)
+
+    corrected = correct_part(core, "P-100")
+    expect corrected.status() == 200
+    expect_fields(corrected, [
+      ("part_number", `"P-100"`),
+      ("family_id", "{pumps}"),
+      ("arrived_on", json.quote(day_at(-3))),
+      ("status", `"rebuilt"`),
+      ("grade", `"damaged"`),
+      ("deposit_id", "{deposit}"),
+      ("refund_cents", "20000"),
+      ("settled_on", json.quote(day_at(0))),
+    ])
+    expect forecast(pumps, "demand=1").json_at("workshop_results") == `{"good":0,"damaged":1}`
+    expect_conflict(forecast(motors, "demand=1"), "no_history")
+
+    for part_number in ["M-7", "P-200"] {
+      expect_conflict(correct_part(core, part_number), "already_matched")
+    }
+
+    expect ann.client.get("/cores/{core}").body == corrected.body
+  })
+}
+
+test "a correction keeps whichever of the date and the part isn't sent, and both if it's refused" {
+  with_server(() => {
+    Business { pumps, ann, .. } = open_business()
+    deposit = sell(ann, "a", day_at(-200), day_at(-20)).int_at("id")
+    first = send_back(ann, "r1", day_at(0), "M-7").int_at("id")
+    mistyped = send_back(ann, "r2", day_at(0), "M-7")
+    second = mistyped.int_at("id")
+
+    late = correct_part(first, "P-100")
+    expect late.status() == 200 and late.int_at("family_id") == pumps and deposit_of(late) is none
+    expect correct(first, day_at(-19)).body == late.body.replace(day_at(0), day_at(-19))
+
+    for body in ["\{}", `{"arrived_on":null,"part_number":null}`] {
+      expect_invalid(admin().put("/cores/{second}/arrival", body), "arrived_on")
+    }
+
+    expect_invalid(correct_part(second, "X-1", day_at(-1)), "part_number")
+    expect_invalid(correct_part(second, "P-100", day_at(1)), "arrived_on")
+    expect ann.client.get("/cores/{second}").body == mistyped.body
+
+    in_time = correct_part(second, "P-100", day_at(-20))
+    expect deposit_of(in_time) == deposit and in_time.json_at("refund_cents") == "null"
+    expect_conflict(correct_part(register(ann, "r3").int_at("id"), "M-7"), "not_arrived")
+  })
+}
+
+test "a bought core's part can't be corrected, though its date can" {
+  with_server(() => {
+    _ = open_business()
+    core = core_ids(deliver(order("a", 1).int_at("id"), 1))[0]
+    before = admin().get("/cores/{core}").body
+    for part_number in ["P-100", "P-200", "M-7", "X-1"] {
+      expect_conflict(correct_part(core, part_number), "bought_core")
+      expect_conflict(correct_part(core, part_number, day_at(-2)), "bought_core")
+    }
+
+    expect admin().get("/cores/{core}").body == before
+    expect correct(core, day_at(-1)).body == before.replace(day_at(0), day_at(-1))
+  })
+}
+
 // ## Purchases
 
 fn order(
