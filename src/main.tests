@@ -2518,6 +2518,29 @@ test "a core that's corrected just as its deposit is recorded is refunded" {
   })
 }
 
+test "a core whose part is corrected just as its deposit is recorded is refunded" {
+  with_server(() => {
+    ann = open_business().ann
+    core = graded_core(ann, "r1", "damaged")
+
+    expect at_once(() => sell(ann, "a", part_number: "M-7"), () => correct_part(core, "M-7"))
+      == [201, 200]
+    expect admin().get("/cores/{core}").int_at("refund_cents") == 20_000
+  })
+}
+
+test "corrections of a core's date and of its part at the same time are both kept" {
+  with_server(() => {
+    ann = open_business().ann
+    deposit = sell(ann, "a").int_at("id")
+    core = send_back(ann, "r1", "2017-02-01", "M-7").int_at("id")
+
+    expect at_once(() => correct(core, "2027-02-01"), () => correct_part(core, "P-100"))
+      == [200, 200]
+    expect deposit_of(admin().get("/cores/{core}")) == deposit
+  })
+}
+
 test "of a correction and an arrival at the same time, one gets the last deposit" {
   with_server(() => {
     ann = open_business().ann
@@ -2781,10 +2804,11 @@ type Action =
   | arrival(Sender, SmallDay)
   | mistyped_arrival(Sender)
   | correction(Pick, SmallDay)
+  | part_correction(Pick, Sender, SmallDay?)
   | inspection(Pick, Verdict)
   | new_terms(Sender, Shares)
 
-type Actions = List<Action> where it.size <= 26
+type Actions = List<Action> where it.size <= 30
 
 // The percentage of its deposit that a poor core earns.
 type Share = Int where 0 <= it <= 100
@@ -2795,6 +2819,7 @@ data ModelDeposit { id: Int, sender: Sender, from: Int, to: Int, paid: Int, shar
 data ModelCore {
   id: Int,
   sender: Sender,
+  part: Sender,  // Only its part and family count.
   day: Int,
   deposit: ModelDeposit? = none,
   verdict: Verdict? = none,
@@ -2808,7 +2833,7 @@ fn model_match(edit returned: List<ModelCore>, edit open: List<ModelDeposit>) {
     if core.deposit is not none { continue }
     at = open.find_where(deposit => {
       deposit.sender.dealer == core.sender.dealer
-        and deposit.sender.family == core.sender.family
+        and deposit.sender.family == core.part.family
         and deposit.from <= core.day <= deposit.to
     }) else continue
 
@@ -2849,17 +2874,28 @@ test "matches and refunds agree with a model, in any order of paperwork" (action
         }
         :arrival(sender, day) => {
           reply = send_back(dealers[sender.dealer], "{step}", "2027-02-0{day}", sender.part_number)
-          returned.push(ModelCore { id: reply.int_at("id"), sender, day })
+          returned.push(ModelCore { id: reply.int_at("id"), sender, part: sender, day })
         }
         :mistyped_arrival(sender) => {
+          // That's before any sale.
           reply = send_back(dealers[sender.dealer], "{step}", "2017-02-01", sender.part_number)
-          returned.push(ModelCore { id: reply.int_at("id"), sender, day: 0 })  // Before any sale.
+          returned.push(ModelCore { id: reply.int_at("id"), sender, part: sender, day: 0 })
         }
         :correction(pick, day) => if not returned.is_empty() {
           edit core = returned[pick % returned.size]
           expect correct(core.id, "2027-02-0{day}").status()
             == if core.deposit is none { 200 } else { 409 }
           if core.deposit is none { core.day = day }
+        }
+        :part_correction(pick, part, day) => if not returned.is_empty() {
+          edit core = returned[pick % returned.size]
+          date = day.map(sent => "2027-02-0{sent}")
+          expect correct_part(core.id, part.part_number, date).status()
+            == if core.deposit is none { 200 } else { 409 }
+          if core.deposit is none {
+            core.part = part
+            if day is some(sent) { core.day = sent }
+          }
         }
         :inspection(pick, verdict) => if not returned.is_empty() {
           edit core = returned[pick % returned.size]
@@ -2878,6 +2914,7 @@ test "matches and refunds agree with a model, in any order of paperwork" (action
 
     for core in returned {
       stored = admin().get("/cores/{core.id}")
+      expect stored.text_at("part_number") == core.part.part_number
       expect deposit_of(stored) == core.deposit?.id
       expect stored.json_at("refund_cents").to_int() == model_refund(core)
     }
