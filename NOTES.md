@@ -12,7 +12,7 @@
 6. A planner is told to buy enough cores to cover the demand, with those on order, and no more.
 7. A dealer never sees or changes another dealer's records, and never dates or grades a core.
 8. No core is left waiting beside a free deposit that it was in time for, even after a correction.
-9. A deposit, an arrival, a match, a grade, a refund and a workshop result are final. The only exceptions are that a clerk may correct the arrival date of a core that has no deposit, and may take back a bought core that has no grade. No correction changes a match or a refund.
+9. A deposit, an arrival, a match, a grade, a refund and a workshop result are final. The only exceptions are that a clerk may correct the arrival date of a core that has no deposit, and its part too unless it was bought, and may take back a bought core that has no grade. No correction changes a match or a refund.
 10. An account has at most one token that works.
 11. A core that's booked in on its last day, by the depot's calendar, is in time.
 12. A bought core never takes a deposit or earns a refund, and no dealer sees it.
@@ -31,8 +31,8 @@
 - A deposit expires `return_days` after the sale, unless it has its own date. It keeps the terms that its family had when it was recorded.
 - A core with no deposit is still graded, rebuilt and forecast. If a deposit that it was in time for is recorded later, the earliest such core gets it.
 - Late paperwork undoes no match. An earlier arrival or sale that's recorded late only gets what's still unmatched, even where swapping two matches would have refunded one more core. So import history in order of date.
-- A corrected core is matched as a new arrival of that date would be. If it gets a deposit and is already graded, its refund is settled on the day of the correction. Its part, status, grade and workshop result stay.
-- Other mistakes are final, whether in a deposit, a core's part, a matched core's date, a grade or a workshop result. A purchase with the wrong part or quantity can be closed, and ordered again under another reference.
+- A corrected core is matched as a new arrival of that date and part would be. If it gets a deposit and is already graded, its refund is settled on the day of the correction. Its status, grade and workshop result stay, and count in its new part's family. In a correction, a null is a field that wasn't sent.
+- Other mistakes are final, whether in a deposit, a matched core's date or part, a grade or a workshop result. A purchase with the wrong part or quantity can be closed, and ordered again under another reference.
 - A good core earns the whole deposit. The deposit's terms say what percentage a damaged or a scrap one earns.
 - A scrap core uses up its deposit, even if it earns nothing. So a dealer with one deposit who sends a scrap core and then a good one gets nothing for the good one.
 - A core that fails in the workshop keeps its refund.

@@ -62,7 +62,7 @@ Each account has one role. An admin can also do any staff job. Dealers see only 
 | `POST /cores` | dealer | `reference`, `part_number` |
 | `DELETE /cores/:id` | dealer | Nothing. It works until the core arrives |
 | `POST /cores/:id/arrival` | clerk | `arrived_on?`, and `part_number?` if it isn't the part that was registered |
-| `PUT /cores/:id/arrival` | clerk | `arrived_on`, to correct the date of a core that has no deposit, which is then matched by that date. Any other gets 409 `already_matched` or `not_arrived` |
+| `PUT /cores/:id/arrival` | clerk | `arrived_on`, `part_number` or both, to correct a core that has no deposit. It keeps whichever isn't sent, moves to its part's family, and is then matched. Any other core gets 409 `already_matched` or `not_arrived`, and a part for a bought core gets 409 `bought_core` |
 | `POST /cores/:id/inspection` | inspector | `grade`: `good`, `damaged` or `scrap` |
 | `POST /cores/:id/rebuild` | workshop | `survived` |
 | `GET /cores`, `GET /cores/:id` | any role | `dealer_id?`, `purchase_id?`, `family_id?`, `status?`, `reference?`, and `settled_on?` for a day's refunds |
@@ -125,7 +125,7 @@ It has these limits:
 - A bought core has no dealer, deposit or refund, and is of its purchase's part.
 - A purchase's `received` is the number of its cores, and no more than was ordered. Its reference, part and quantity are never altered, and once it isn't open, the only change that it takes is a fall in `received`.
 - Account 1 has no token besides `ADMIN_TOKEN`.
-- A deposit, a core's dealer or purchase, an arrival, a match, a grade, a refund with its date, and a workshop result are never altered, except for the arrival date of a core with no deposit. No deposit is deleted, nor a dealer's core that has arrived, nor any core that has a grade.
+- A deposit, a core's dealer or purchase, an arrival, a match, a grade, a refund with its date, and a workshop result are never altered, except for the arrival date and part of a core with no deposit. No deposit is deleted, nor a dealer's core that has arrived, nor any core that has a grade.
 - No new deposit, arrival or correction leaves a core waiting beside a free deposit that it was in time for. This doesn't cover a dealer's core that's inserted as already arrived, which no route does, so an import has to match its own.
 
 **Only tested,** besides what's named above:

@@ -71,6 +71,12 @@ with running():
     deposit = timed("PUT", f"/cores/{core - 1}/arrival", {"arrived_on": days_ago(1)})["deposit_id"]
     assert call("GET", f"/deposits/{deposit}")["expires_on"] == days_ago(298 - 365)
 
+    # Another is moved to a second family, and then back to that day in the first.
+    add_pumps("Motors", "M-7")
+    moved = {"part_number": "M-7", "arrived_on": days_ago(1)}
+    assert timed("PUT", f"/cores/{core - 2}/arrival", moved)["deposit_id"] is None
+    assert timed("PUT", f"/cores/{core - 2}/arrival", {"part_number": "P-100"})["deposit_id"]
+
     for path in ["/deposits?", "/deposits?status=open&", "/cores?", "/cores?status=arrived&"]:
         assert len(timed("GET", f"{path}limit=100", token=token)["items"]) == 100
 

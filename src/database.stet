@@ -403,5 +403,40 @@ pub Migrations is db.Schema {
               = lower(btrim(new.reference, E' \\t\\n\\r') collate "C"))
         """,
     ),
+
+    // A core's part may be corrected too, until it has a deposit. `same_part_as_purchase` still
+    // keeps a bought core's.
+    db_rules.on_update(
+      "date_and_part_are_final_once_matched",
+      "core",
+      """
+        old.arrived_on is null or (
+          new.arrived_on is not null and (old.deposit_id is null or (
+            new.arrived_on = old.arrived_on
+              and new.part_number = old.part_number and new.family_id = old.family_id)))
+        """,
+    ),
+
+    // So a move to another family could leave a core waiting, just as a new date could.
+    db_rules.on_update(
+      "no_core_waits_on_date_or_family",
+      "core",
+      """
+        (new.arrived_on is not distinct from old.arrived_on and new.family_id = old.family_id)
+          or exists (
+            select 1 from core
+            where core.dealer_id = new.dealer_id and core.family_id = new.family_id
+              and core.id = new.id and core.deposit_id is not null)
+          or not exists (
+            select deposit.id from deposit
+            where deposit.dealer_id = new.dealer_id and deposit.family_id = new.family_id
+              and deposit.sold_on <= new.arrived_on and deposit.expires_on >= new.arrived_on
+            except
+            select core.deposit_id from core
+            where core.dealer_id = new.dealer_id and core.family_id = new.family_id)
+        """,
+    ),
+    db_rules.drop("no_core_waits_on_arrival_date"),
+    db_rules.drop("arrival_is_final_once_matched"),
   ]
 }

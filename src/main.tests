@@ -604,8 +604,6 @@ test "only a clerk corrects an arrival, of a core that has come, to a day that i
       expect reply.status() == 400 and reply.contains("arrived_on")
     }
 
-    other_part = `{"arrived_on":"2027-01-08","part_number":"P-200"}`
-    expect admin().put("/cores/{core}/arrival", other_part).status() == 400
     for client in [ann.client, add_person("ines", "inspector").client] {
       expect correct(core, "2027-01-08", client).status() == 403
     }
@@ -2191,21 +2189,22 @@ test "the database keeps an arrival, a workshop result and a deposit as they wer
     _ = sell(ann, "2: expired", expires_on: "2027-01-31")
 
     expect_refused(
-      "arrival_is_final_once_matched",
+      "date_and_part_are_final_once_matched",
       "update core set arrived_on = '2027-02-02' where id = 1",
     )
     expect_refused(
-      "arrival_is_final_once_matched",
+      "date_and_part_are_final_once_matched",
       "update core set arrived_on = null, status = 'registered' where id = 3",
     )
     expect_refused(
-      "arrival_is_final_once_matched",
-      "update core set part_number = 'P-200' where id = 3",
+      "date_and_part_are_final_once_matched",
+      "update core set part_number = 'P-200' where id = 1",
     )
     expect_refused(
-      "arrival_is_final_once_matched",
-      "update core set part_number = 'M-7', family_id = {motors} where id = 3",
+      "same_dealer_and_family",
+      "update core set part_number = 'M-7', family_id = {motors} where id = 1",
     )
+    expect_refused("part_number_family_id_fkey", "update core set part_number = 'M-7' where id = 3")
     expect_refused("core_keeps_its_source", "update core set dealer_id = {bo.id} where id = 3")
     expect_refused("core_keeps_its_source", "update core set dealer_id = {bo.id} where id = 4")
 
@@ -2272,6 +2271,7 @@ test "the database keeps a bought core from dealers, deposits and refunds, and t
     )
     expect_refused("core_keeps_its_source", "update core set purchase_id = 2 where id = 1")
     expect_refused("same_part_as_purchase", insert_bought_core(1, "P-200", pumps))
+    expect_refused("same_part_as_purchase", "update core set part_number = 'P-200' where id = 1")
 
     expect_refused("received_within_order", "update purchase set received = 4 where id = 1")
     expect_refused("received_counts_its_cores", insert_bought_core(1, "P-100", pumps))
@@ -2368,11 +2368,17 @@ test "the database refuses to leave a core waiting beside a free deposit that it
       // For the first core that's a correction, and for the second an arrival.
       for id in [1, 2] {
         expect_refused(
-          "no_core_waits_on_arrival_date",
+          "no_core_waits_on_date_or_family",
           "update core set status = 'arrived', arrived_on = {day}::text::date where id = {id}",
         )
       }
     }
+
+    motor = send_back(ann, "3: booked in as a motor", "2027-02-05", "M-7").int_at("id")
+    expect_refused(
+      "no_core_waits_on_date_or_family",
+      "update core set part_number = 'P-100', family_id = {pumps} where id = {motor}",
+    )
 
     // A day outside either end isn't in time, so these are saved, and nothing is matched.
     expect sell(ann, "too early", "2027-01-01", "2027-01-09").text_at("status") == "expired"

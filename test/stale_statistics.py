@@ -55,6 +55,9 @@ def try_new_dealer(name, sales):
     assert timed("POST", f"/cores/{core}/inspection", {"grade": "good"})["refund_cents"] is None
     for day in [days_ago(1), days_ago(0)]:
         assert timed("PUT", f"/cores/{core}/arrival", {"arrived_on": day})["deposit_id"] is None
+    for part_number in ["other", name]:
+        corrected = timed("PUT", f"/cores/{core}/arrival", {"part_number": part_number})
+        assert corrected["deposit_id"] is None
     assert sell("after its core")["refund_cents"] == 700
     timed("POST", f"/cores/{core}/rebuild", {"survived": True})
     timed("GET", f"/families/{family}/forecast?demand=1")
@@ -73,6 +76,7 @@ with running():
         alter table deposit set (autovacuum_enabled = false);
         alter table core set (autovacuum_enabled = false)""")
 
+    add_pumps("other", part_number="other")
     try_new_dealer("no statistics", SALES)
 
     run_sql("analyze deposit, core")
