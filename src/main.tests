@@ -1405,6 +1405,112 @@ test "planned sales bring the cores that have time to come back" {
   })
 }
 
+// ## Dealers' cores beside bought ones
+
+// Grades a core, and gives it a workshop result, as far as its fate goes.
+fn meet_fate(core: Int, fate: Fate) {
+  _ = inspect(core, fate.grade else return)
+  _ = rebuild(core, fate.survived else return)
+}
+
+fn buy(reference: Str, quantity: Int, fate: Fate) {
+  for core in core_ids(deliver(order(reference, quantity).int_at("id"), quantity)) {
+    meet_fate(core, fate)
+  }
+}
+
+test "one bad purchase doesn't write off the dealers' cores" {
+  set_time_limit(5m)
+  with_server(() => {
+    Business { pumps, ann, .. } = open_business()
+    set_terms(pumps, 180, 50, 0)
+    sell_many(ann, 100, days_ago: 300)
+    for core in send_many(ann, 100, days_ago: 270)[..20] { meet_fate(core, :good_rebuilt) }
+    sell_many(add_person("bo", "dealer"), 100, days_ago: 10)
+
+    expected = [
+      ("expected_returns", "100.00"),
+      ("expected_rebuilds.from_ungraded", "80.00"),
+      ("expected_rebuilds.total", "180.00"),
+      ("cores_to_buy", "0"),
+    ]
+    expect_fields(forecast(pumps, "demand=180"), expected)
+
+    buy("bad", 80, :scrap)
+    expect_fields(forecast(pumps, "demand=180"), expected)
+    expect_fields(forecast(pumps, "demand=200"), [
+      ("survival_rates.ungraded", "0.200000"),
+      ("survival_rates.ungraded_returns", "1.000000"),
+      ("cores_to_buy", "100"),
+    ])
+    expect forecast(pumps, "demand=180&sales=90").json_at("expected_new_returns") == "60.00"
+  })
+}
+
+test "a dealer's ungraded cores go by dealers' grades, and bought ones by all grades" {
+  with_server(() => {
+    Business { pumps, ann, .. } = open_business()
+    for (fate, count) in [
+      (Fate.good_rebuilt, 3),
+      (:good_failed, 1),
+      (:good_waiting, 2),
+      (:scrap, 2),
+      (:ungraded, 8),
+    ] {
+      for i in 0..count {
+        meet_fate(send_back(ann, "{fate.name} {i}", day_at(0)).int_at("id"), fate)
+      }
+    }
+
+    for (fate, count) in [
+      (Fate.damaged_rebuilt, 1),
+      (:damaged_failed, 1),
+      (:scrap, 10),
+      (:ungraded, 4),
+    ] {
+      buy(fate.name, count, fate)
+    }
+
+    _ = order("due today", 10)
+    expect_fields(forecast(pumps, "demand=20"), [
+      ("survival_rates.ungraded", "0.275000"),
+      ("survival_rates.ungraded_returns", "0.562500"),
+      ("expected_rebuilds.from_graded", "1.50"),
+      ("expected_rebuilds.from_ungraded", "5.60"),
+      ("expected_rebuilds.from_orders", "2.75"),
+      ("expected_rebuilds.total", "9.85"),
+      ("cores_to_buy", "37"),
+    ])
+  })
+}
+
+test "dealers' cores go by the bought ones until one of their own is graded" {
+  with_server(() => {
+    Business { pumps, ann, .. } = open_business()
+    buy("good", 8, :good_rebuilt)
+    buy("scrap", 2, :scrap)
+    sell_many(ann, 5, days_ago: 200)
+    ids = send_many(ann, 5, days_ago: 170)
+    sell_many(add_person("bo", "dealer"), 10, days_ago: 0)
+    expect_fields(forecast(pumps, "demand=20"), [
+      ("survival_rates.ungraded_returns", "0.800000"),
+      ("expected_rebuilds.from_ungraded", "4.00"),
+      ("expected_returns", "8.00"),
+      ("expected_rebuilds.total", "12.00"),
+    ])
+
+    _ = inspect(ids[0], "good")
+    expect_fields(forecast(pumps, "demand=20"), [
+      ("survival_rates.ungraded", "0.818181"),
+      ("survival_rates.ungraded_returns", "1.000000"),
+      ("expected_rebuilds.from_graded", "1.00"),
+      ("expected_rebuilds.from_ungraded", "4.00"),
+      ("expected_returns", "10.00"),
+      ("expected_rebuilds.total", "15.00"),
+    ])
+  })
+}
+
 // ## Taking back bought cores
 
 fn take_back(purchase: Int, quantity: Int, clerk: TestClient = admin()) -> Reply {
@@ -3044,8 +3150,7 @@ fn record_sale(dealer: Person, reference: Str, sale: PastSale) {
   if sale.fate == :still_out or sold + sale.delay > 0 { return }
 
   _ = receive(core, day_at(sold + sale.delay))
-  _ = inspect(core, sale.fate.grade else return)
-  _ = rebuild(core, sale.fate.survived else return)
+  meet_fate(core, sale.fate)
 }
 
 type Later = Int where 0 <= it <= 3
@@ -3075,11 +3180,7 @@ fn PastPurchase.taken_back(self) -> Int {
   if @mistyped <= @fates.count(fate => fate == :ungraded) { @mistyped } else { 0 }
 }
 
-fn deliver_one(purchase: Int, fate: Fate) {
-  core = core_ids(deliver(purchase, 1))[0]
-  _ = inspect(core, fate.grade else return)
-  _ = rebuild(core, fate.survived else return)
-}
+fn deliver_one(purchase: Int, fate: Fate) { meet_fate(core_ids(deliver(purchase, 1))[0], fate) }
 
 fn record_purchase(reference: Str, purchase: PastPurchase) {
   PastPurchase { sender, due_in, fates, later, is_closed, mistyped } = purchase
