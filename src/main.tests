@@ -3209,7 +3209,13 @@ fn model_due(bought: [PastPurchase], first: Int, last: Int) -> Int {
 // The model works from the lists that anyone could read, and shares no code with the forecast.
 data ListedDeposit is json.Json { id: Int, sold_on: Date, expires_on: Date }
 
-data ListedCore is json.Json { status: Text, grade: Text?, arrived_on: Date?, deposit_id: Int? }
+data ListedCore is json.Json {
+  dealer_id: Int?,
+  status: Text,
+  grade: Text?,
+  arrived_on: Date?,
+  deposit_id: Int?,
+}
 
 fn listed<T: json.Json + Owned>(path: Str, family: Int) -> List<T> {
   all_items(admin(), path, "family_id={family}&").map(item => json.decode<T>(item))
@@ -3268,9 +3274,16 @@ fn model_by_sales(sold: [ListedDeposit], returned: [ListedCore], days_ahead: Int
   if matched == 0 { 0.0 } else { future * F64(matched) / past }
 }
 
+// The graded cores that a dealer's ungraded one goes by.
+fn model_precedents(all_cores: [ListedCore]) -> List<ListedCore> {
+  graded = all_cores.filter(core => core.grade is not none)
+  dealers = graded.filter(core => core.dealer_id is not none)
+  if dealers.is_empty() { graded } else { dealers }
+}
+
 // Averages the cores that count as returns, each by its chance of being usable.
 fn model_usable_share(returned: [ListedCore]) -> F64 {
-  graded = returned.filter(core => core.grade is not none)
+  graded = model_precedents(returned)
   not_scrap = F64(graded.count(core => core.status != "scrapped")) / F64(graded.size)
   counted = returned.filter(core => core.deposit_id is not none and core.status != "scrapped")
   var share = 0.0
@@ -3357,7 +3370,13 @@ test "a forecast agrees with a model of the family's records" (
     rate = model_survivors(graded, returned) / F64(graded.size)
     usable = graded.filter(core => core.status != "scrapped")
     usable_rate = model_survivors(usable, returned) / F64(usable.size)
-    ungraded = F64(returned.count(core => core.status == "arrived"))
+    precedents = model_precedents(returned)
+    returns_rate = model_survivors(precedents, returned) / F64(precedents.size)
+    var from_ungraded = 0.0
+    for core in returned.filter(core => core.status == "arrived") {
+      from_ungraded += if core.dealer_id is none { rate } else { returns_rate }
+    }
+
     returns = number_at(planned, "expected_returns")
     new_returns = number_at(planned, "expected_new_returns")
     on_order = model_due(bought, 0, days)
@@ -3369,9 +3388,10 @@ test "a forecast agrees with a model of the family's records" (
       ("survival_rates.good", model_survival(returned, "good"), half_a_millionth),
       ("survival_rates.damaged", model_survival(returned, "damaged"), half_a_millionth),
       ("survival_rates.usable", usable_rate, 3.0 * half_a_millionth),  // It's then rounded down.
-      ("survival_rates.ungraded", rate, 3.0 * half_a_millionth),       // So is this.
+      ("survival_rates.ungraded", rate, 3.0 * half_a_millionth),       // So are these two.
+      ("survival_rates.ungraded_returns", returns_rate, 3.0 * half_a_millionth),
       ("expected_rebuilds.from_graded", model_survivors(waiting, returned), 2.0 * half_a_hundredth),
-      ("expected_rebuilds.from_ungraded", ungraded * rate, half_a_hundredth),
+      ("expected_rebuilds.from_ungraded", from_ungraded, half_a_hundredth),
       ("expected_rebuilds.from_returns", returns * usable_rate, half_a_hundredth),
       ("expected_rebuilds.from_orders", F64(on_order) * rate, half_a_hundredth),
     ] {
@@ -3438,6 +3458,38 @@ test "a core that arrives and is graded scrap never raises a forecast" (
           expect number_at(after, path) <= number_at(before, path)
         }
       }
+    }
+  })
+}
+
+test "once a dealer's core is graded, bought scrap changes nothing that's expected from dealers" (
+  sales: PastSales,
+  bought: [Fate; 3],
+  verdict: Verdict,
+  scrap: Few,
+) {
+  set_time_limit(5m)
+  with_server(() => {
+    Business { pumps, ann, .. } = open_business()
+    dealers = [ann, add_person("bo", "dealer")]
+    for at, sale in sales { record_sale(dealers[sale.sender.dealer], "{at}", sale) }
+
+    // No bought core is left ungraded, so `from_ungraded` is all from dealers.
+    for at, fate in bought {
+      if fate.grade is not none { buy("{at}", 1, fate) }
+    }
+
+    // Whatever was drawn, there's a forecast, an ungraded return, and deposits to expect cores for.
+    buy("tried", 1, :good_rebuilt)
+    _ = graded_core(ann, "with no deposit", verdict.name, "2026-01-01")
+    for days_ago in [6, 0] { sell_many(ann, 2, days_ago) }
+    _ = send_many(ann, 1, days_ago: 3)
+
+    before = forecast(pumps, "demand=9&sales=50")
+    buy("bad", scrap, :scrap)
+    after = forecast(pumps, "demand=9&sales=50")
+    for path in ["expected_returns", "expected_new_returns", "expected_rebuilds"] {
+      expect after.json_at(path) == before.json_at(path)
     }
   })
 }
