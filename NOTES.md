@@ -23,6 +23,7 @@
 17. A core that was taken back is in no list or forecast, and its id is never used again.
 18. A list or a forecast never ignores a parameter that it was sent, other than an empty `after`.
 19. No new deposit has the reference of another of its dealer's, even in other capitals or with blanks around it.
+20. Once a dealer's core has been graded in a family, grading a bought core as scrap never changes what's expected from dealers' cores.
 
 ## Other rules
 - Dates are days in the depot's calendar (`TIME_ZONE`), from 1970 on. A sale or an arrival is dated today unless a date is sent, which may be in the past but not the future. A purchase may be due on any day.
@@ -47,5 +48,5 @@
 - Ids may have gaps. They're counted across all dealers, so the gaps in a dealer's own show how many other deposits and cores there are, though not whose they are or what they hold.
 - A dealer may have 10,000 returns on the way. Money is in cents of one currency, up to 10^12. `return_days` and a forecast's `days` go up to 36,500.
 - There's no forecast (409 `no_history`) until the workshop has a result in that family. A grade with no results yet goes by the other grade's.
-- A forecast allows for the scrap among ungraded returns by the share of scrap in all of the family's graded cores, including bought ones and others with no deposit.
+- A forecast allows for the scrap among ungraded returns by the share of scrap in the family's graded cores from dealers, with or without a deposit. While it has none, the bought ones stand in. A bought core's workshop result always counts toward its grade's rate, for dealers' cores too.
 - A forecast leaves out returns after an expiry, the workshop's lead time, orders that are overdue or due after its last day, and sales that the planner doesn't give it (though not always their cores, as README.md says). Registering a return doesn't change it, since that core's deposit is already counted.

@@ -90,17 +90,17 @@ Each account has one role. An admin can also do any staff job. Dealers see only 
 
 - `expected_returns` is how many open deposits should have a good or damaged core back within `days`. It goes by the family's past delays, in a Kaplan-Meier estimate, so cores that are still out or never came count too. It's the lower of two numbers: what the open deposits should give at their ages, and what all sales should give at the rate that sales have really given cores.
   - Both leave out scrap. A deposit whose core is graded scrap counts as one whose core hasn't come, except that it isn't among the open deposits.
-  - An ungraded core counts as a return, and the result is then multiplied by the share of past returns that should prove usable. In that share a good or damaged core counts as 1, and an ungraded one as the share of the family's graded cores that weren't scrap.
+  - An ungraded core counts as a return, and the result is then multiplied by the share of past returns that should prove usable. In that share a good or damaged core counts as 1, and an ungraded one as the share of the dealers' graded cores that weren't scrap.
 - `expected_new_returns` is how many usable cores should come back for `sales`, the parts that the planner expects to sell from tomorrow through the last day. Each has the chance, by the same delays, that its core is back by the last day and within the family's present `return_days`. It allows for ungraded cores by the same share.
 - `on_order` is how many outstanding cores are due from today through the forecast's last day. `overdue` is how many were due before today, which aren't counted on. Those due later are in neither.
-- `survival_rates` are the workshop's results for each grade. `usable` is their average over the good and damaged cores. `ungraded` also allows for the share that turn out to be scrap.
+- `survival_rates` are the workshop's results for each grade. `usable` is their average over the good and damaged cores. `ungraded` also allows for the share that turn out to be scrap. `ungraded_returns` is worked out in the same way, from the same `good` and `damaged` rates, but over the dealers' graded cores alone, with or without a deposit. Until a dealer's core is graded in the family, it and the share above go by all of the family's graded cores.
 - `workshop_results` is how many `good` and `damaged` cores the workshop has tried, whether they survived or failed. The rates rest on just those, and a grade with none goes by the other's.
-- `expected_rebuilds` applies those rates to the graded cores, the ungraded ones, those on order (at the ungraded rate) and both kinds of expected returns (at the usable rate).
+- `expected_rebuilds` applies those rates to the graded cores, dealers' ungraded cores (at `ungraded_returns`), bought ungraded cores and those on order (at `ungraded`) and both kinds of expected returns (at `usable`).
 - `cores_to_buy` covers the rest of the demand at the ungraded rate. It's what would be needed with nothing on order, less `on_order`, and never below 0. It's null if some are needed and that rate is zero, since no number would do.
 
 It has these limits:
 - **Sales are taken as even** over the forecast's days. If they'll mostly come late, fewer of their cores will be back in time.
-- **Bought cores are taken as no worse than the family's average.** A poor supplier only shows once its cores are graded, and then lowers the rates for every ungraded core.
+- **Bought cores are taken as no worse than the family's average.** A poor supplier only shows once its cores are graded, and then lowers the rate for every supplier's. If their cores fail in the workshop, that lowers the rates for dealers' cores too.
 - **For repeat buyers who keep some cores, the returns are still too high if sales slow,** whatever `sales` says. The records can't say which sale a core came from, so its delay is counted from the deposit that it took. For such a dealer that's an older sale than the real one, and today's deposits are expected to be settled by later sales' cores in the same way. So `expected_returns` counts on cores from sales not yet made, and is far too high once they stop. In one trial, 30 days after a steady dealer's last sale, it expected 314 cores when none was left to come.
 - **For the same dealers, `sales` can promise too much even if sales hold.** Nearly all of their older deposits get matched, so nearly every planned sale is expected to bring a core. For a steady dealer who keeps one core in five, the two kinds of returns came to 432 in 90 days, where 360 would come.
 
@@ -110,11 +110,12 @@ It has these limits:
 - **Refunds.** A refund is never negative or more than was paid. A good core earns all of it, and a damaged or scrap one earns its percentage, rounded down to a cent.
 - **The forecast's sums,** which take the expected returns as given.
   - A grade's workshop results are its cores that survived and those that failed. Its survival rate is the share that survived, or the other grade's rate if it has no results.
-  - The usable rate is the average rate of the good and damaged cores. The ungraded rate is the average of all graded cores, with scrap as zero. Every rate is right to within a millionth.
-  - The expected rebuilds count waiting cores at their grade's rate, ungraded cores and those on order at the ungraded rate, and expected returns at the usable rate. Each amount is right to within a hundredth of a part, and the total is their sum.
+  - The usable rate is the average rate of the good and damaged cores. The ungraded rate is the average of all graded cores, with scrap as zero. `ungraded_returns` is that average over the dealers' graded cores, or equals the ungraded rate if there are none. Every rate is right to within a millionth.
+  - The expected rebuilds count waiting cores at their grade's rate, dealers' ungraded cores at `ungraded_returns`, bought ones and those on order at the ungraded rate, and expected returns at the usable rate. Each amount is right to within a hundredth of a part, and the total is their sum.
   - `cores_to_buy` is the fewest cores that, with those on order, cover the rest of the demand at the ungraded rate, to the nearest hundredth of a part. It's 0 just when the total meets the demand, and null only if no number would do.
   - With `cores_to_buy` more on order, and nothing else changed, there are none to buy.
   - Scrap never raises the expected rebuilds, unless the expected returns rise. They can rise when a returned core is graded scrap, and take the total up with them (REVIEWS.md has a case).
+  - Once a dealer's core is graded, more bought scrap changes no rate but the ungraded one, nor the share of dealers' ungraded cores that's taken for scrap.
 - **Expected returns have only a proved limit.** `expected_returns` is never more than the number of open deposits. `expected_new_returns` is 0 if `days` is 0, and every call checks that it's no more than `sales`. Nothing proves that either is a good estimate.
 - **Jobs.** The check for each staff job lets in that role and the admin, and nobody else. The check for a dealer lets in only dealers. Signing in, and which check each route has, are only tested.
 
@@ -131,6 +132,7 @@ It has these limits:
 **Only tested,** besides what's named above:
 - That the stored match is the one nearest expiry, that a corrected core is matched as a new arrival would be, and that a late inspection changes nothing. Matches, refunds and forecasts are each compared with a plain model, and expected returns with steady businesses whose real returns are known. Those businesses have no scrap. With scrap and varied delays, `expected_returns` runs low: by a sixth in a trial with 20% scrap (see REVIEWS.md).
 - That once a returned or bought core is graded scrap, the expected returns and rebuilds are no higher than just before it arrived.
+- That once a dealer's core is graded, a purchase of scrap leaves the expected returns and rebuilds as they were.
 - That no request gets a 500. A search sends generated requests to each route, on a database that also checks each match's expiry and each refund's amount.
 - That dealers are kept apart, and that no reply to one depends on another's records, apart from the gaps in ids (see NOTES.md).
 - That no dealer sees a purchase or a bought core.

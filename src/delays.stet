@@ -41,9 +41,9 @@ fn still_out_by_day(history: [Cohort]) -> List<F64> {
   shares
 }
 
-// Returns the share of the history's returns that should prove usable, if the ungraded ones are
-// scrap as often as the graded cores were. The estimates below take every return to be usable, and
-// are multiplied by this before they're rounded.
+// Returns the share of the history's returns that should prove usable, if `scrap_share` of the
+// ungraded ones are scrap. The estimates below take every return to be usable, and are multiplied
+// by this before they're rounded.
 pub fn usable_share(history: [Cohort], scrap_share: Share) -> Share {
   returned = history.filter(cohort => cohort.is_returned)
   if returned.is_empty() { return 1.0 }

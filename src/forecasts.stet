@@ -14,7 +14,7 @@ import ./delays { Cohort, Sales }
 import ./inputs { Only }
 import ./refunds { Grade }
 import ./returns { Status }
-import ./supply { Coming, Graded, Rates, Tally, are_rates_of, is_covered, is_rounded }
+import ./supply { Coming, Graded, Rates, Stock, Tally, are_rates_of, is_covered, is_rounded }
 
 pub fn add_routes(edit router: http.Router<Text>) {
   router.query("GET /families/:id/forecast", forecast)
@@ -27,7 +27,13 @@ data Question is http.Query { demand: Count, days: DaysAhead = 90, sales: Planne
 type Parts = Decimal(2)
 type Rate = Decimal(6)
 
-data SurvivalRates { good: Rate, damaged: Rate, usable: Rate, ungraded: Rate }
+data SurvivalRates {
+  good: Rate,
+  damaged: Rate,
+  usable: Rate,
+  ungraded: Rate,
+  ungraded_returns: Rate,
+}
 
 // How many tried cores the survival rates rest on.
 data WorkshopResults { good: Int, damaged: Int }
@@ -65,14 +71,14 @@ fn forecast(
 ) -> Forecast {
   Question { demand, days, sales } = question
   terms = error.found(tx.find<Family>(access.families(), id)).terms
-  tally = read_tally(edit tx, planner, id)
-  rates = supply.rates(tally)
+  stock = read_stock(edit tx, planner, id)
+  rates = supply.rates(stock)
     else fail error.conflict("The workshop has no results for this family yet.", code: "no_history")
 
   today = inputs.today()
   through = today.plus_days(days) else panic("days is at most a century")
   history = read_history(edit tx, planner, id, today)
-  usable = delays.usable_share(history, tally.scrap_share())
+  usable = delays.usable_share(history, stock.returns_scrap_share())
   Orders { on_order, overdue } = read_orders(edit tx, planner, id, today, through)
   coming = Coming {
     returns: delays.expected_returns(
@@ -85,32 +91,34 @@ fn forecast(
     on_order,
   }
 
-  plan(demand, through, tally, rates, coming, overdue)
+  plan(demand, through, stock, rates, coming, overdue)
 }
 
 // The claims are about the reply's own fields, so a number can't end up under another's name.
 fn plan(
   demand: Count,
   through: Date,
-  tally: Tally,
+  stock: Stock,
   rates: Rates,
   coming: Coming,
   overdue: Int,
 ) -> Forecast {
-  proved require are_rates_of(tally, rates.good, rates.damaged, rates.usable, rates.ungraded)
+  proved require are_rates_of(
+    stock, rates.good, rates.damaged, rates.usable, rates.ungraded, rates.ungraded_returns,
+  )
 
   claim result.through == through and result.demand == demand
   claim result.expected_returns.units == coming.returns
   claim result.expected_new_returns.units == coming.new_returns
   claim result.on_order == coming.on_order and result.overdue == overdue
-  claim shows_rates_of(tally, result.survival_rates)
-  claim result.workshop_results.good == tally.good.rebuilt + tally.good.failed
-  claim result.workshop_results.damaged == tally.damaged.rebuilt + tally.damaged.failed
-  claim shows_rebuilds_of(tally, result)
+  claim shows_rates_of(stock, result.survival_rates)
+  claim result.workshop_results.good == stock.all.good.rebuilt + stock.all.good.failed
+  claim result.workshop_results.damaged == stock.all.damaged.rebuilt + stock.all.damaged.failed
+  claim shows_rebuilds_of(stock, result)
   claim buys_just_enough(result)
   claim (result.cores_to_buy == 0) == (result.expected_rebuilds.total.units >= 100 * demand)
 
-  rebuilds = supply.rebuilds(tally, rates, coming)
+  rebuilds = supply.rebuilds(stock, rates, coming)
 
   Forecast {
     through,
@@ -124,8 +132,12 @@ fn plan(
       damaged: Rate.units(rates.damaged),
       usable: Rate.units(rates.usable),
       ungraded: Rate.units(rates.ungraded),
+      ungraded_returns: Rate.units(rates.ungraded_returns),
     },
-    workshop_results: WorkshopResults { good: tally.good.tried(), damaged: tally.damaged.tried() },
+    workshop_results: WorkshopResults {
+      good: stock.all.good.tried(),
+      damaged: stock.all.damaged.tried(),
+    },
     expected_rebuilds: ExpectedRebuilds {
       from_graded: Parts.units(rebuilds.from_graded),
       from_ungraded: Parts.units(rebuilds.from_ungraded),
@@ -142,28 +154,32 @@ fn plan(
 pub proof fn ordering_leaves_none_to_buy(
   demand: Count,
   through: Date,
-  tally: Tally,
+  stock: Stock,
   rates: Rates,
   coming: Coming,
   on_order: OnOrder,
   overdue: Int,
 ) {
-  require are_rates_of(tally, rates.good, rates.damaged, rates.usable, rates.ungraded)
+  require are_rates_of(
+    stock, rates.good, rates.damaged, rates.usable, rates.ungraded, rates.ungraded_returns,
+  )
 
-  claim if plan(demand, through, tally, rates, coming, overdue).cores_to_buy is some(bought)
+  claim if plan(demand, through, stock, rates, coming, overdue).cores_to_buy is some(bought)
       and on_order == coming.on_order + bought {
-    plan(demand, through, tally, rates, Coming { ..coming, on_order }, overdue).cores_to_buy == 0
+    plan(demand, through, stock, rates, Coming { ..coming, on_order }, overdue).cores_to_buy == 0
   }
 }
 
-spec fn shows_rates_of(tally: Tally, shown: SurvivalRates) -> Bool {
-  SurvivalRates { good, damaged, usable, ungraded } = shown
-  are_rates_of(tally, good.units, damaged.units, usable.units, ungraded.units)
+spec fn shows_rates_of(stock: Stock, shown: SurvivalRates) -> Bool {
+  SurvivalRates { good, damaged, usable, ungraded, ungraded_returns } = shown
+  are_rates_of(
+    stock, good.units, damaged.units, usable.units, ungraded.units, ungraded_returns.units,
+  )
 }
 
 // Scrap, overdue orders and the cores that the workshop has used are in none of these amounts.
-spec fn shows_rebuilds_of(tally: Tally, shown: Forecast) -> Bool {
-  SurvivalRates { good, damaged, usable, ungraded } = shown.survival_rates
+spec fn shows_rebuilds_of(stock: Stock, shown: Forecast) -> Bool {
+  SurvivalRates { good, damaged, usable, ungraded, ungraded_returns } = shown.survival_rates
   ExpectedRebuilds {
     from_graded,
     from_ungraded,
@@ -173,10 +189,13 @@ spec fn shows_rebuilds_of(tally: Tally, shown: Forecast) -> Bool {
     total,
   } = shown.expected_rebuilds
 
-  waiting = 100 * tally.good.waiting * good.units + 100 * tally.damaged.waiting * damaged.units
+  waiting =
+    100 * stock.all.good.waiting * good.units + 100 * stock.all.damaged.waiting * damaged.units
+  not_graded = 100 * stock.returned.ungraded * ungraded_returns.units
+    + 100 * (stock.all.ungraded - stock.returned.ungraded) * ungraded.units
 
   is_rounded(from_graded.units, waiting, 2)
-    and is_rounded(from_ungraded.units, 100 * tally.ungraded * ungraded.units, 1)
+    and is_rounded(from_ungraded.units, not_graded, 1)
     and is_rounded(from_returns.units, shown.expected_returns.units * usable.units, 1)
     and is_rounded(from_orders.units, 100 * shown.on_order * ungraded.units, 1)
     and is_rounded(from_new_returns.units, shown.expected_new_returns.units * usable.units, 1)
@@ -200,14 +219,19 @@ spec fn buys_just_enough(shown: Forecast) -> Bool {
     and (bought == 0 or not is_covered(shown.demand, expected, shown.on_order + bought - 1, rate))
 }
 
-data Pile is Row { status: Status, grade: Grade?, count: Count }
+data Pile is Row { status: Status, grade: Grade?, is_returned: Bool, count: Count }
 
-fn read_tally(edit tx: Tx, planner: Planner, family_id: Int) -> Tally {
+fn read_stock(edit tx: Tx, planner: Planner, family_id: Int) -> Stock {
   piles = tx.all<Pile>("""
-    select status, grade, count(*) as count from {access.all_cores(planner.staff)}
-    where family_id = {family_id} group by status, grade
+    select status, grade, dealer_id is not null as is_returned, count(*) as count
+    from {access.all_cores(planner.staff)}
+    where family_id = {family_id} group by status, grade, is_returned
     """)
 
+  Stock { all: tally_of(piles), returned: tally_of(piles.filter(pile => pile.is_returned)) }
+}
+
+fn tally_of(piles: [Pile]) -> Tally {
   Tally {
     ungraded: count_of(piles, :arrived, none),
     good: graded_as(piles, :good),
@@ -217,7 +241,7 @@ fn read_tally(edit tx: Tx, planner: Planner, family_id: Int) -> Tally {
 }
 
 fn count_of(piles: [Pile], status: Status, grade: Grade?) -> Count {
-  piles.first_where(pile => pile.status == status and pile.grade == grade)?.count else 0
+  piles.filter(pile => pile.status == status and pile.grade == grade).sum(pile => pile.count)
 }
 
 fn graded_as(piles: [Pile], grade: Grade) -> Graded {
@@ -261,7 +285,7 @@ fn read_sales(edit tx: Tx, planner: Planner, family_id: Int, today: Date) -> Lis
 
 data Orders is Row { on_order: OnOrder, overdue: Int }
 
-// This sees the same moment as `read_tally`, so no delivery's cores are in both.
+// This sees the same moment as `read_stock`, so no delivery's cores are in both.
 fn read_orders(
   edit tx: Tx,
   planner: Planner,

@@ -951,7 +951,7 @@ test "a forecast counts the cores on hand and those to come, and says how many m
     expect planned.text_at("through") == "2027-03-11"
     expect planned.json_at("expected_returns") == "3.00"
     expect planned.json_at("survival_rates")
-      == `{"good":0.666667,"damaged":0.666667,"usable":0.666667,"ungraded":0.500000}`
+      == `{"good":0.666667,"damaged":0.666667,"usable":0.666667,"ungraded":0.500000,"ungraded_returns":0.500000}`
     expect planned.json_at("expected_rebuilds")
       == `{"from_graded":0.00,"from_ungraded":0.50,"from_returns":2.00,"from_orders":0.00,"from_new_returns":0.00,"total":2.50}`
     expect planned.int_at("cores_to_buy") == 15
@@ -991,7 +991,7 @@ test "a forecast gives each grade its own survival rate, and applies it to that 
     // Of twelve graded cores, eleven are usable, and 6 * 0.75 + 5 * 0.25 = 5.75 should survive.
     planned = forecast(pumps, "demand=7")
     expect planned.json_at("survival_rates")
-      == `{"good":0.750000,"damaged":0.250000,"usable":0.522727,"ungraded":0.479166}`
+      == `{"good":0.750000,"damaged":0.250000,"usable":0.522727,"ungraded":0.479166,"ungraded_returns":0.479166}`
     expect planned.json_at("expected_rebuilds")
       == `{"from_graded":1.75,"from_ungraded":1.44,"from_returns":0.00,"from_orders":0.00,"from_new_returns":0.00,"total":3.19}`
     expect planned.int_at("demand") == 7 and planned.int_at("cores_to_buy") == 8

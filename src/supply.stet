@@ -7,12 +7,25 @@ pub data Graded { waiting: Count, rebuilt: Count, failed: Count }
 pub fn Graded.tried(self) -> Int { @rebuilt + @failed }
 fn Graded.total(self) -> Int { @waiting + @tried() }
 
-// Every core of one family that has arrived.
+// Some cores that have arrived, by their grades.
 pub data Tally { ungraded: Count, good: Graded, damaged: Graded, scrap: Count }
 
-// Of the graded cores, of which there has to be one.
-pub fn Tally.scrap_share(self) -> Share {
-  F64(@scrap) / F64(@good.total() + @damaged.total() + @scrap)
+fn Tally.graded(self) -> Int { @good.total() + @damaged.total() + @scrap }
+
+// Every core of one family that has arrived, and those among them that dealers returned.
+pub data Stock { all: Tally, returned: Tally } where @returned.ungraded <= @all.ungraded
+
+fn Stock.ungraded_bought(self) -> Count { @all.ungraded - @returned.ungraded }
+
+// The cores that a dealer's ungraded one goes by. A supplier's grades say little about dealers'
+// cores, so they only count until one of those is graded.
+fn Stock.like_returns(self) -> Tally {
+  if @returned.graded() > 0 { @returned } else { @all }
+}
+
+// The chance that a dealer's ungraded core is scrap. Some core has to have been graded.
+pub fn Stock.returns_scrap_share(self) -> Share {
+  F64(@like_returns().scrap) / F64(@like_returns().graded())
 }
 
 // The cores that should arrive within a forecast's days. Returns, whether for open deposits or
@@ -20,7 +33,14 @@ pub fn Tally.scrap_share(self) -> Share {
 pub data Coming { returns: Hundredths, new_returns: Hundredths, on_order: OnOrder }
 
 // The chance that a core of each kind becomes a rebuilt part. A usable one is good or damaged.
-pub data Rates { good: Chance, damaged: Chance, usable: Chance, ungraded: Chance }
+// `ungraded` is for a bought core, and `ungraded_returns` for a dealer's.
+pub data Rates {
+  good: Chance,
+  damaged: Chance,
+  usable: Chance,
+  ungraded: Chance,
+  ungraded_returns: Chance,
+}
 
 // A grade that the workshop hasn't tried yet goes by the other one.
 fn survival(grade: Graded, other: Graded) -> Chance {
@@ -52,45 +72,82 @@ pub spec fn is_average_rate(
 }
 
 pub spec fn are_rates_of(
-  tally: Tally,
+  stock: Stock,
   good: Int,
   damaged: Int,
   usable: Int,
   ungraded: Int,
+  ungraded_returns: Int,
 ) -> Bool {
+  tally = stock.all
+
   is_share_that_survived(good, tally.good)
     and is_share_that_survived(damaged, tally.damaged)
     and (good == damaged or (has_results(tally.good) and has_results(tally.damaged)))
     and is_average_rate(usable, tally, good, damaged, scrap: 0)
     and is_average_rate(ungraded, tally, good, damaged, scrap: tally.scrap)
+    and if has_grades(stock.returned) {
+      is_average_rate(ungraded_returns, stock.returned, good, damaged, scrap: stock.returned.scrap)
+    } else {
+      ungraded_returns == ungraded
+    }
+}
+
+spec fn has_grades(tally: Tally) -> Bool {
+  tally.scrap > 0
+    or tally.good.waiting > 0
+    or tally.damaged.waiting > 0
+    or has_results(tally.good)
+    or has_results(tally.damaged)
 }
 
 spec fn has_results(grade: Graded) -> Bool { grade.rebuilt > 0 or grade.failed > 0 }
 
 // Returns none until the workshop has tried a core, since there's nothing to go by.
-pub fn rates(tally: Tally) -> Rates? {
-  claim (result is not none) == (has_results(tally.good) or has_results(tally.damaged))
+pub fn rates(stock: Stock) -> Rates? {
+  claim (result is not none) == (has_results(stock.all.good) or has_results(stock.all.damaged))
   claim if result is some(found) {
-    are_rates_of(tally, found.good, found.damaged, found.usable, found.ungraded)
+    are_rates_of(
+      stock, found.good, found.damaged, found.usable, found.ungraded, found.ungraded_returns,
+    )
   }
 
   // An ungraded core may turn out to be scrap, and that share of them is never counted on.
   claim if result is some(found) {
-    found.ungraded * (tally.good.total() + tally.damaged.total() + tally.scrap)
-      <= certain * (tally.good.total() + tally.damaged.total())
+    allows_for_scrap(found.ungraded, stock.all)
+      and allows_for_scrap(found.ungraded_returns, stock.returned)
   }
 
+  tally = stock.all
   if tally.good.tried() + tally.damaged.tried() == 0 { return none }
 
   good = survival(tally.good, tally.damaged)
   damaged = survival(tally.damaged, tally.good)
+  Rates {
+    good,
+    damaged,
+    usable: Tally { ..tally, scrap: 0 }.average(good, damaged),
+    ungraded: tally.average(good, damaged),
+    ungraded_returns: stock.like_returns().average(good, damaged),
+  }
+}
+
+spec fn allows_for_scrap(rate: Int, tally: Tally) -> Bool {
   usable = tally.good.total() + tally.damaged.total()
-  surviving = tally.good.total() * good + tally.damaged.total() * damaged
-  Rates { good, damaged, usable: surviving / usable, ungraded: surviving / (usable + tally.scrap) }
+  rate * (usable + tally.scrap) <= certain * usable
+}
+
+// The average rate of the graded cores, with scrap as zero.
+fn Tally.average(self, good: Chance, damaged: Chance) -> Chance {
+  require @graded() > 0
+
+  (@good.total() * good + @damaged.total() * damaged) / @graded()
 }
 
 // Rounds to the nearest hundredth, so that three cores with a chance of a third make one part.
-fn survivors(cores: Hundredths, chance: Chance) -> Int { (cores * chance + certain / 2) / certain }
+fn rounded(exact: Int) -> Int { (exact + certain / 2) / certain }
+
+fn survivors(cores: Hundredths, chance: Chance) -> Int { rounded(cores * chance) }
 
 // The rebuilt parts to expect, in hundredths, by where their cores are now.
 pub data Rebuilds {
@@ -111,12 +168,11 @@ pub spec fn is_rounded(hundredths: Int, exact: Int, roundings: Int) -> Bool {
   -500_000 * roundings <= hundredths * 1_000_000 - exact <= 500_000 * roundings
 }
 
-// Scrap's share isn't taken off the returns again. A bought core is taken to be as good as a
-// returned one that nobody has looked at yet.
-pub fn rebuilds(tally: Tally, chances: Rates, coming: Coming) -> Rebuilds {
+// Scrap's share isn't taken off the returns again.
+pub fn rebuilds(stock: Stock, chances: Rates, coming: Coming) -> Rebuilds {
   // No part is promised from scrap, or from a core that the workshop has already used.
-  claim 0 <= result.from_graded <= 100 * (tally.good.waiting + tally.damaged.waiting)
-  claim 0 <= result.from_ungraded <= 100 * tally.ungraded
+  claim 0 <= result.from_graded <= 100 * (stock.all.good.waiting + stock.all.damaged.waiting)
+  claim 0 <= result.from_ungraded <= 100 * stock.all.ungraded
   claim 0 <= result.from_returns <= coming.returns
   claim 0 <= result.from_orders <= 100 * coming.on_order
   claim 0 <= result.from_new_returns <= coming.new_returns
@@ -124,18 +180,26 @@ pub fn rebuilds(tally: Tally, chances: Rates, coming: Coming) -> Rebuilds {
   // Every other core counts, at the rate for its kind.
   claim is_rounded(
     result.from_graded,
-    100 * tally.good.waiting * chances.good + 100 * tally.damaged.waiting * chances.damaged,
+    100 * stock.all.good.waiting * chances.good + 100 * stock.all.damaged.waiting * chances.damaged,
     2,
   )
-  claim is_rounded(result.from_ungraded, 100 * tally.ungraded * chances.ungraded, 1)
+  claim is_rounded(
+    result.from_ungraded,
+    100 * stock.returned.ungraded * chances.ungraded_returns
+      + 100 * (stock.all.ungraded - stock.returned.ungraded) * chances.ungraded,
+    1,
+  )
   claim is_rounded(result.from_returns, coming.returns * chances.usable, 1)
   claim is_rounded(result.from_orders, 100 * coming.on_order * chances.ungraded, 1)
   claim is_rounded(result.from_new_returns, coming.new_returns * chances.usable, 1)
 
   Rebuilds {
-    from_graded: survivors(100 * tally.good.waiting, chances.good)
-      + survivors(100 * tally.damaged.waiting, chances.damaged),
-    from_ungraded: survivors(100 * tally.ungraded, chances.ungraded),
+    from_graded: survivors(100 * stock.all.good.waiting, chances.good)
+      + survivors(100 * stock.all.damaged.waiting, chances.damaged),
+    from_ungraded: rounded(
+      100 * stock.returned.ungraded * chances.ungraded_returns
+        + 100 * stock.ungraded_bought() * chances.ungraded
+    ),
     from_returns: survivors(coming.returns, chances.usable),
     from_orders: survivors(100 * coming.on_order, chances.ungraded),
     from_new_returns: survivors(coming.new_returns, chances.usable),
@@ -144,31 +208,74 @@ pub fn rebuilds(tally: Tally, chances: Rates, coming: Coming) -> Rebuilds {
 
 // However much more scrap there is, the forecast is no higher, if no more cores are expected.
 // That includes grading cores that are already here as scrap.
-pub proof fn scrap_never_helps(tally: Tally, worse: Tally, coming: Coming, fewer: Coming) {
-  require worse == Tally { ..tally, scrap: worse.scrap, ungraded: worse.ungraded }
-  require worse.scrap >= tally.scrap and worse.ungraded <= tally.ungraded
+pub proof fn scrap_never_helps(stock: Stock, worse: Stock, coming: Coming, fewer: Coming) {
+  require has_more_scrap(worse.all, stock.all) and has_more_scrap(worse.returned, stock.returned)
+  require worse.ungraded_bought() <= stock.ungraded_bought()
   require fewer.returns <= coming.returns and fewer.new_returns <= coming.new_returns
   require fewer.on_order <= coming.on_order
 
-  claim if rates(tally) is some(before) and rates(worse) is some(after) {
-    rebuilds(worse, after, fewer).total() <= rebuilds(tally, before, coming).total()
+  claim if rates(stock) is some(before) and rates(worse) is some(after) {
+    rebuilds(worse, after, fewer).total() <= rebuilds(stock, before, coming).total()
   }
 
-  if rates(tally) is some(before) and rates(worse) is some(after) {
+  if rates(stock) is some(before) and rates(worse) is some(after) {
     prove after.good == before.good and after.damaged == before.damaged
-    usable = tally.good.total() + tally.damaged.total()
-    surviving = tally.good.total() * before.good + tally.damaged.total() * before.damaged
-    larger_divisor(surviving, usable + tally.scrap, usable + worse.scrap)
+    scrap_lowers_average(stock.all, worse.all, before.good, before.damaged)
+    if stock.returned.graded() > 0 {
+      scrap_lowers_average(stock.returned, worse.returned, before.good, before.damaged)
+    }
 
-    // Scrap only lowers the rate for ungraded cores.
-    prove after.ungraded <= before.ungraded
-    fewer_survivors(100 * worse.ungraded, 100 * tally.ungraded, after.ungraded, before.ungraded)
+    // Scrap only lowers the rates for ungraded cores.
+    prove after.ungraded <= before.ungraded and after.ungraded_returns <= before.ungraded_returns
+    smaller_product(
+      100 * worse.returned.ungraded,
+      100 * stock.returned.ungraded,
+      after.ungraded_returns,
+      before.ungraded_returns,
+    )
+    smaller_product(
+      100 * worse.ungraded_bought(),
+      100 * stock.ungraded_bought(),
+      after.ungraded,
+      before.ungraded,
+    )
     fewer_survivors(100 * fewer.on_order, 100 * coming.on_order, after.ungraded, before.ungraded)
 
     // The returns that are still to come have the usable rate, which scrap leaves alone.
     fewer_survivors(fewer.returns, coming.returns, after.usable, before.usable)
     fewer_survivors(fewer.new_returns, coming.new_returns, after.usable, before.usable)
   }
+}
+
+spec fn has_more_scrap(worse: Tally, tally: Tally) -> Bool {
+  worse == Tally { ..tally, scrap: worse.scrap, ungraded: worse.ungraded }
+    and worse.scrap >= tally.scrap
+    and worse.ungraded <= tally.ungraded
+}
+
+// Once a dealer's core has been graded, bought scrap moves nothing that dealers' cores are counted
+// by.
+pub proof fn bought_scrap_spares_returns(stock: Stock, worse: Stock) {
+  require has_more_scrap(worse.all, stock.all)
+  require worse.returned == stock.returned and has_grades(stock.returned)
+
+  claim worse.returns_scrap_share() == stock.returns_scrap_share()
+  claim if rates(stock) is some(before) and rates(worse) is some(after) {
+    after == Rates { ..before, ungraded: after.ungraded }
+  }
+}
+
+proof fn scrap_lowers_average(tally: Tally, worse: Tally, good: Chance, damaged: Chance) {
+  require has_more_scrap(worse, tally) and tally.graded() > 0
+  claim worse.average(good, damaged) <= tally.average(good, damaged)
+
+  surviving = tally.good.total() * good + tally.damaged.total() * damaged
+  larger_divisor(surviving, tally.graded(), worse.graded())
+}
+
+proof fn smaller_product(few: Hundredths, many: Hundredths, low: Chance, high: Chance) {
+  require few <= many and low <= high
+  claim few * low <= many * high
 }
 
 proof fn larger_divisor(amount: Int, small: Int, large: Int) {

@@ -1,5 +1,7 @@
 const unused = Graded { waiting: 0, rebuilt: 0, failed: 0 }
 
+fn none_bought(tally: Tally) -> Stock { Stock { all: tally, returned: tally } }
+
 test "each grade has its own survival rate, and an ungraded core risks being scrap" {
   tally = Tally {
     ungraded: 10,
@@ -9,9 +11,20 @@ test "each grade has its own survival rate, and an ungraded core risks being scr
   }
 
   // Of forty graded cores, thirty are usable, and 20 * 0.9 + 10 * 0.5 = 23 should survive.
-  chances = Rates { good: 900_000, damaged: 500_000, usable: 766_666, ungraded: 575_000 }
-  expect rates(tally) == chances
-  expect rebuilds(tally, chances, Coming { returns: 400, new_returns: 300, on_order: 2 })
+  chances = Rates {
+    good: 900_000,
+    damaged: 500_000,
+    usable: 766_666,
+    ungraded: 575_000,
+    ungraded_returns: 575_000,
+  }
+
+  expect rates(none_bought(tally)) == chances
+  expect rebuilds(none_bought(tally), chances, Coming {
+    returns: 400,
+    new_returns: 300,
+    on_order: 2,
+  })
     == Rebuilds {
       from_graded: 1200,
       from_ungraded: 575,
@@ -24,9 +37,11 @@ test "each grade has its own survival rate, and an ungraded core risks being scr
 test "a grade with no results goes by the other, and with none at all there are no rates" {
   tried = Graded { waiting: 0, rebuilt: 3, failed: 1 }
   untried = Graded { ..unused, waiting: 5 }
-  expect rates(Tally { ungraded: 0, good: tried, damaged: untried, scrap: 0 })?.damaged == 750_000
-  expect rates(Tally { ungraded: 0, good: untried, damaged: tried, scrap: 0 })?.good == 750_000
-  expect rates(Tally { ungraded: 9, good: untried, damaged: unused, scrap: 9 }) is none
+  expect rates(none_bought(Tally { ungraded: 0, good: tried, damaged: untried, scrap: 0 }))?.damaged
+    == 750_000
+  expect rates(none_bought(Tally { ungraded: 0, good: untried, damaged: tried, scrap: 0 }))?.good
+    == 750_000
+  expect rates(none_bought(Tally { ungraded: 9, good: untried, damaged: unused, scrap: 9 })) is none
 }
 
 test "cores are bought to allow for those that won't survive" {
@@ -37,9 +52,9 @@ test "cores are bought to allow for those that won't survive" {
   expect cores_to_buy(10, 999, 0) is none
 }
 
-test "the largest counts don't overflow" (tally: Tally, returns: Count, demand: Count) {
-  chances = rates(tally) else return
-  expected = rebuilds(tally, chances, Coming {
+test "the largest counts don't overflow" (stock: Stock, returns: Count, demand: Count) {
+  chances = rates(stock) else return
+  expected = rebuilds(stock, chances, Coming {
     returns: 100 * returns,
     new_returns: 100_000_000,
     on_order: 0,
@@ -48,9 +63,9 @@ test "the largest counts don't overflow" (tally: Tally, returns: Count, demand: 
   expect (cores_to_buy(demand, expected, chances.ungraded) == 0) == (expected >= 100 * demand)
 }
 
-test "nor do the largest orders" (tally: Tally, on_order: OnOrder, demand: Count) {
-  chances = rates(tally) else return
-  expected = rebuilds(tally, chances, Coming { returns: 0, new_returns: 0, on_order })
+test "nor do the largest orders" (stock: Stock, on_order: OnOrder, demand: Count) {
+  chances = rates(stock) else return
+  expected = rebuilds(stock, chances, Coming { returns: 0, new_returns: 0, on_order })
   expect (more_to_buy(demand, expected, on_order, chances.ungraded) == 0)
     == (expected.total() >= 100 * demand)
 }
