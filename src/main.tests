@@ -10,7 +10,8 @@ import server/db { Db, Schema }
 import server/db_rules
 import server/request_search
 import server/scenarios {
-  Reply, TestClient, anonymous, as_user, becomes_true, kill, move_clock, run_command, start, wait,
+  Reply, TestClient, anonymous, as_user, becomes_true, kill, move_clock, run_command, set_peer,
+  start, wait,
 }
 import server/test_db
 import server/two_worlds
@@ -1821,6 +1822,27 @@ test "an unknown TIME_ZONE stops the start, before the database is changed" {
     start(["TIME_ZONE=Europe/Berlin"])
     expect becomes_true(1m, () => anonymous().get("/healthz").end is :status(200))
     expect not table_names().is_empty()
+  })
+}
+
+// ## Health
+
+test "/healthz gets 503 while Postgres can't be reached, and 200 once it's back" {
+  with_server(() => {
+    expect anonymous().get("/healthz").status() == 200
+
+    set_peer("sql", :down)
+    wait(10s)
+    expect admin().get("/families").status() == 503
+    health = anonymous().get("/healthz")
+    expect health.status() == 503
+    for secret in ["127.0.0.1", "5432", "app", "postgres"] {
+      expect not health.body.lower_ascii().contains(secret)
+    }
+
+    set_peer("sql", :ok)
+    wait(10s)
+    expect anonymous().get("/healthz").status() == 200
   })
 }
 
