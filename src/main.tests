@@ -1846,6 +1846,20 @@ test "/healthz gets 503 while Postgres can't be reached, and 200 once it's back"
   })
 }
 
+test "however Postgres goes away, /healthz soon says just what other calls find" {
+  outage: scenarios.PeerResponse = each(:down, :drop, :stall)
+  with_server(() => {
+    for (state, status) in [(outage, 503), (:ok, 200), (outage, 503), (:ok, 200)] {
+      set_peer("sql", state)
+      wait(10s)
+      asked_at = Clock.now()
+      expect anonymous().get("/healthz").status() == status
+      expect Clock.now() - asked_at < 5s
+      expect (admin().get("/families").end is :status(200)) == (status == 200)
+    }
+  })
+}
+
 // ## Lists
 
 // Follows a list to its last page, and returns each item's JSON. `query` is empty or ends with &.
