@@ -73,7 +73,7 @@ Each account has one role. An admin can also do any staff job. Dealers see only 
 | `POST /purchases/:id/take-back` | clerk | `quantity` (1 to 10,000). It removes that many of the purchase's ungraded cores, those booked in last first, and answers with their `core_ids`, lowest first. If there aren't that many, it gets 409 `too_many` and removes none |
 | `GET /purchases`, `GET /purchases/:id` | staff | `family_id?`, `status?` |
 | `GET /families/:id/forecast` | planner | `demand`, `days?` (90), `sales?` (0, up to 1,000,000) |
-| `GET /healthz` | anyone | |
+| `GET /healthz` | anyone | Nothing. It gets 503 unless Postgres answers within 3 seconds, and 200 again once it does, with no restart |
 
 - A core is `registered`, then `arrived`, then `scrapped` or `awaiting_rebuild`, and then `rebuilt` or `failed`.
 - A deposit gets 409 `reference_taken` if its dealer has one whose reference differs only in the case of A to Z, or in spaces, tabs or line breaks at either end.
@@ -139,6 +139,7 @@ It has these limits:
 - That taking back removes the purchase's own last ungraded cores and no others, that their ids aren't used again, and that taking back a whole delivery straight away leaves the purchase and the forecast as they were. Deliveries and taking back are compared with a plain model too.
 - That a forecast made while cores are delivered or taken back counts them once, and that delivering or taking back 10,000 takes under 10 seconds.
 - That each route's day ends at the depot's midnight, and that an unknown `TIME_ZONE` stops the start.
+- That `/healthz` gets 503 while Postgres refuses, drops or ignores connections, and 200 once it's back.
 - That a new token ends the account's last one.
 - The lists' filters and pages, and that no list or forecast ignores a parameter.
 - Crashes and retries during a sale, an inspection, a delivery or a take-back, and races, in as few as 8 orders each.

@@ -6,6 +6,7 @@ import cores
 import keys
 import settings
 import system
+import tasks
 import tzdata
 import zone { Zone }
 import server/config
@@ -33,7 +34,13 @@ fn add_routes(edit router: http.Router<Text>) {
   workshop.add_routes(edit router)
   purchases.add_routes(edit router)
   forecasts.add_routes(edit router)
-  router.health("/healthz", () => true)
+  router.health("/healthz", reaches_database)
+}
+
+// A database that has gone silent would otherwise keep a monitor waiting.
+fn reaches_database() -> Bool {
+  _ = tasks.limit_waits(3s, () => db.one<Int>("select 1")) catch _ { return false }
+  true
 }
 
 // HOSTS lists the names that the server answers to, and DATABASE_URL names the database.
