@@ -1,7 +1,7 @@
 # Notes
 
 ## Open questions about the spec
-- **Should a clerk be able to take back a core that's already graded?** The ticket doesn't say, and a grade and a workshop result are final (rule 9). So here only ungraded cores are taken back: graded ones are passed over, even if they were booked in last, and asking for more than are ungraded gets 409 `too_many`. Extra cores that were graded scrap to be rid of them therefore stay, and still lower their family's ungraded rate. The alternative would let a clerk erase an inspector's and the workshop's records, and so move the survival rates.
+None.
 
 ## Rules that must always hold
 1. A core settles at most one deposit, and no deposit is refunded twice.
@@ -24,6 +24,7 @@
 18. A list or a forecast never ignores a parameter that it was sent, other than an empty `after`.
 19. No new deposit has the reference of another of its dealer's, even in other capitals or with blanks around it.
 20. Once a dealer's core has been graded in a family, grading a bought core as scrap never changes what's expected from dealers' cores.
+21. A graded core is never taken back.
 
 ## Other rules
 - Dates are days in the depot's calendar (`TIME_ZONE`), from 1970 on. A sale or an arrival is dated today unless a date is sent, which may be in the past but not the future. A purchase may be due on any day.
@@ -43,7 +44,7 @@
 - A return's reference is unique among its dealer's returns, and is compared exactly.
 - A purchase's reference is unique among all purchases, even closed ones, and is compared exactly.
 - An open purchase takes a delivery whenever it's due. A delivery that's dated in the future gets 400 even if the purchase isn't open.
-- Taking back goes by purchase and not by delivery, and has no time limit. No record is kept of the cores that it removes.
+- Taking back goes by purchase and not by delivery, and has no time limit. No record is kept of the cores that it removes. It passes over graded cores, even if they were booked in last, so extra ones that were graded scrap stay, and still lower their family's `ungraded` rate.
 - A delivery that's sent again under its `Idempotency-Key` gets its first `core_ids` and books in nothing, even if those cores have since been taken back.
 - Ids may have gaps. They're counted across all dealers, so the gaps in a dealer's own show how many other deposits and cores there are, though not whose they are or what they hold.
 - A dealer may have 10,000 returns on the way. Money is in cents of one currency, up to 10^12. `return_days` and a forecast's `days` go up to 36,500.

@@ -83,7 +83,7 @@ Each account has one role. An admin can also do any staff job. Dealers see only 
 - A bought core starts as `arrived`. It has a `purchase_id` in place of a `dealer_id` and a `reference`, and never has a deposit.
 - A list takes `limit`, up to 100, and `after`, which is the last page's `next`, or empty for the first page.
 - A list or a forecast gets 400 for a parameter that it doesn't take, one that's sent twice, or an empty one other than a list's `after`. The reply's `field` names it.
-- A write that's sent again within a day with the same `Idempotency-Key` header gets the first reply. Asking for a token always makes a new one.
+- A write that's sent again within a day with the same `Idempotency-Key` header gets the first reply, if that was a success. A write that was refused runs again under its key, and may succeed this time. Asking for a token always makes a new one.
 
 ## The forecast
 `demand` is how many parts the planner needs rebuilt, beyond those already on the shelf.
@@ -103,6 +103,9 @@ It has these limits:
 - **Bought cores are taken as no worse than the family's average.** A poor supplier only shows once its cores are graded, and then lowers the rate for every supplier's. If their cores fail in the workshop, that lowers the rates for dealers' cores too.
 - **For repeat buyers who keep some cores, the returns are still too high if sales slow,** whatever `sales` says. The records can't say which sale a core came from, so its delay is counted from the deposit that it took. For such a dealer that's an older sale than the real one, and today's deposits are expected to be settled by later sales' cores in the same way. So `expected_returns` counts on cores from sales not yet made, and is far too high once they stop. In one trial, 30 days after a steady dealer's last sale, it expected 314 cores when none was left to come.
 - **For the same dealers, `sales` can promise too much even if sales hold.** Nearly all of their older deposits get matched, so nearly every planned sale is expected to bring a core. For a steady dealer who keeps one core in five, the two kinds of returns came to 432 in 90 days, where 360 would come.
+- **With scrap, `expected_returns` can run low,** and the planner then buys too many. In a trial with 20% scrap and varied delays, it was low by a sixth.
+- **In a young family, one slow core can raise `expected_returns` a long way.** If no other deposit has been out as long, all that are still out are expected to follow it. In one trial, a single return took it from 0 to 80.
+- **A depot that starts from old records has to enter the settled deposits and their cores, as well as the open ones.** Otherwise the history has too few returns. In one trial it expected 43 cores, where 120 would come.
 
 ## How sure it is
 **Proved,** for any call that gets an answer. The proofs cover the calculations, and not the SQL around them. So finding a core's deposits, counting cores and orders, and saving and reading back terms, matches and refunds are only tested, or checked by the database as listed below.
@@ -130,7 +133,7 @@ It has these limits:
 - No new deposit, arrival or correction leaves a core waiting beside a free deposit that it was in time for. This doesn't cover a dealer's core that's inserted as already arrived, which no route does, so an import has to match its own.
 
 **Only tested,** besides what's named above:
-- That the stored match is the one nearest expiry, that a corrected core is matched as a new arrival would be, and that a late inspection changes nothing. Matches, refunds and forecasts are each compared with a plain model, and expected returns with steady businesses whose real returns are known. Those businesses have no scrap. With scrap and varied delays, `expected_returns` runs low: by a sixth in a trial with 20% scrap (see REVIEWS.md).
+- That the stored match is the one nearest expiry, that a corrected core is matched as a new arrival would be, and that a late inspection changes nothing. Matches, refunds and forecasts are each compared with a plain model, and expected returns with steady businesses whose real returns are known. Those businesses have no scrap.
 - That once a returned or bought core is graded scrap, the expected returns and rebuilds are no higher than just before it arrived.
 - That once a dealer's core is graded, a purchase of scrap leaves the expected returns and rebuilds as they were.
 - That no request gets a 500. A search sends generated requests to each route, on a database that also checks each match's expiry and each refund's amount.

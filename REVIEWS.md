@@ -63,3 +63,7 @@ Worst first, with the same defaults as above. Cases 9, 10, 14, 15 and 16 weren't
 14. **A refused write runs again under its `Idempotency-Key`.** Taking back 5 from a purchase with no cores gets 409 `too_many`. After a delivery of 5, the same call with the same key gets 200 and removes them. A refused delivery does likewise. That's the server library's rule, and a common one, but README.md says without exception that a repeat "gets the first reply".
 15. **A misspelled or empty filter is ignored.** `GET /cores?settled_on=` and `?settled=2027-01-01` list every core, so a script that pays a day's refunds could pay them all again. A forecast with `day=3` is for 90 days. A misspelled field in a body gets 400.
 16. **`/healthz` answers 200 while Postgres can't be reached,** and calls that need it get 503. A monitor that watches only that route misses the outage.
+
+## 2027-01-08, the owner's answers
+
+Cases 11, 13, 15 and 16 are fixed, and so is the wrong part in case 12. The rest keep their behavior. Case 6 is now rule 21 in NOTES.md, and README.md describes cases 1, 9, 10 and 14.

@@ -2604,6 +2604,18 @@ test "a delivery that's sent again doesn't bring back the cores that were taken 
   })
 }
 
+test "a write that was refused runs again under its idempotency key" {
+  with_server(() => {
+    _ = open_business()
+    id = order("a", 5).int_at("id")
+    clerk = admin().with_header("idempotency-key", "k")
+    expect_conflict(take_back(id, 5, clerk), "too_many")
+
+    ids = core_ids(deliver(id, 5))
+    expect taken_ids(take_back(id, 5, clerk)) == ids
+  })
+}
+
 // ## Races
 
 // Sends two requests at the same time, and returns their statuses.
