@@ -268,19 +268,11 @@ pub proof fn bought_scrap_spares_returns(stock: Stock, worse: Stock) {
 proof fn scrap_lowers_average(tally: Tally, worse: Tally, good: Chance, damaged: Chance) {
   require has_more_scrap(worse, tally) and tally.graded() > 0
   claim worse.average(good, damaged) <= tally.average(good, damaged)
-
-  surviving = tally.good.total() * good + tally.damaged.total() * damaged
-  larger_divisor(surviving, tally.graded(), worse.graded())
 }
 
 proof fn smaller_product(few: Hundredths, many: Hundredths, low: Chance, high: Chance) {
   require few <= many and low <= high
   claim few * low <= many * high
-}
-
-proof fn larger_divisor(amount: Int, small: Int, large: Int) {
-  require amount >= 0 and 0 < small <= large
-  claim amount / large <= amount / small
 }
 
 proof fn fewer_survivors(few: Hundredths, many: Hundredths, low: Chance, high: Chance) {
