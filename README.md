@@ -3,7 +3,7 @@
 An HTTP service on Postgres that matches the worn parts ("cores") that dealers return to their deposits, and forecasts how many rebuilt parts those returns can support.
 
 ## Running it
-It needs Postgres 14 or later, and creates its own tables. Several copies can share a database. A build from before purchases can't read a bought core, so upgrade every copy before the first delivery.
+It needs Postgres 14 or later, and creates its own tables. Several copies can share a database. A build from before purchases can't read a bought core, so upgrade every copy before the first delivery. An older copy that's still serving gets 500, and saves nothing, for another spelling of a deposit's reference.
 
     stet build
     export ADMIN_TOKEN=$(openssl rand -hex 16)
@@ -145,7 +145,7 @@ It has these limits:
 - That `/healthz` gets 503 while Postgres refuses, drops or ignores connections, and 200 once it's back.
 - That a new token ends the account's last one.
 - The lists' filters and pages, and that no list or forecast ignores a parameter.
-- Crashes and retries during a sale, an inspection, a delivery or a take-back, and races, in as few as 8 orders each.
+- Crashes and retries during a sale, an inspection, a delivery or a take-back, and races, in as few as 7 orders each.
 
 The scripts in test/ need Python 3 and `psql`. They race two copies of the server, time one while Postgres's statistics are out of date, and try the largest deliveries, take-backs and orders. One on 200,000 deposits takes over a minute, so run it by hand after `stet build`:
 
