@@ -3,44 +3,37 @@
 import json
 import keys { FakeKeys }
 import sql
-import tasks
 import time { Date }
 import server/access_test { Customer }
 import server/db { Db, Schema }
 import server/db_rules
 import server/request_search
 import server/scenarios {
-  Reply, TestClient, anonymous, as_user, becomes_true, kill, move_clock, run_command, set_peer,
-  start, wait,
+  Reply, TestClient, anonymous, becomes_true, move_clock, run_command, set_peer, start, wait,
 }
 import server/test_db
 import server/two_worlds
+import ./scenes/support/calls {
+  Person, add_family, add_part, add_person, admin, all_items, close, cores_of, correct,
+  correct_part, deliver, forecast, inspect, move_due, order, rebuild, receive, register, sell,
+  set_terms, take_back, usual_terms, with_token,
+}
+import ./scenes/support/days { day_at, first_day, skip_days }
+import ./scenes/support/replies {
+  core_ids, deposit_of, expect_conflict, expect_fields, expect_invalid, number_at, taken_ids,
+}
 
 with scenarios
 
-const admin_token: Str = "the admin's token for tests"
+pub const admin_token: Str = "the admin's token for tests"
 
 // The test database accepts any client, so its password is empty.
 with Keys, KeyChecks =
   FakeKeys.with_keys([("DATABASE_URL", "".bytes), ("ADMIN_TOKEN", admin_token.bytes)])
 
-fn with_server(scene: fn()) { test_db.run(main, database.Migrations.steps, scene) }
+pub fn with_server(scene: fn()) { test_db.run(main, database.Migrations.steps, scene) }
 
 // ## Accounts
-
-fn with_token(name: Str, token: Str) -> TestClient {
-  as_user(name).with_header("authorization", "Bearer {token}")
-}
-
-fn admin() -> TestClient { with_token("admin", admin_token) }
-
-data Person { id: Int, client: TestClient }
-
-fn add_person(name: Str, role: Str) -> Person {
-  body = json.object().put("name", name).put("role", role).finish()
-  id = admin().post("/accounts", body).int_at("id")
-  Person { id, client: with_token(name, admin().post("/accounts/{id}/token", "").text_at("token")) }
-}
 
 test "only an admin hands out tokens, and a new token ends the last one" {
   with_server(() => {
@@ -87,12 +80,6 @@ test "staff can list the accounts, and dealers can't" {
 
 // ## The catalog
 
-const usual_terms: Str = `{"return_days":90,"damaged_refund_percent":50,"scrap_refund_percent":0}`
-
-fn add_family(client: TestClient, name: Str, terms: Str = usual_terms) -> Reply {
-  client.post("/families", "\{\"name\":{json.quote(name)},\"terms\":{terms}}")
-}
-
 test "a clerk adds a family once, on terms that refund no more than the deposit" {
   with_server(() => {
     clerk = add_person("cleo", "clerk").client
@@ -101,11 +88,6 @@ test "a clerk adds a family once, on terms that refund no more than the deposit"
     expect add_family(clerk, "Motors", usual_terms.replace("50", "101")).status() == 400
     expect add_family(add_person("ines", "inspector").client, "Motors").status() == 403
   })
-}
-
-fn add_part(client: TestClient, part_number: Str, family_id: Int) -> Reply {
-  body = json.object().put("part_number", part_number).put("family_id", family_id)
-  client.post("/parts", body.finish())
 }
 
 test "a part belongs to one family, which dealers can look up" {
@@ -147,38 +129,12 @@ fn open_business() -> Business {
   Business { pumps, motors, ann: add_person("ann", "dealer") }
 }
 
-fn sell(
-  dealer: Person,
-  reference: Str,
-  sold_on: Str = "2027-01-01",
-  expires_on: Str? = none,
-  part_number: Str = "P-100",
-  paid_cents: Int = 40_000,
-) -> Reply {
-  var body = json.object()
-    .put("dealer_id", dealer.id)
-    .put("reference", reference)
-    .put("part_number", part_number)
-    .put("paid_cents", paid_cents)
-    .put("sold_on", sold_on)
-  if expires_on is some(day) { body = body.put("expires_on", day) }
-  admin().post("/deposits", body.finish())
-}
-
 test "a deposit expires by its family's terms, unless it has a date of its own" {
   with_server(() => {
     ann = open_business().ann
     expect sell(ann, "a").text_at("expires_on") == "2027-04-01"
     expect sell(ann, "b", expires_on: "2027-01-01").text_at("expires_on") == "2027-01-01"
   })
-}
-
-fn set_terms(family: Int, return_days: Int, damaged_percent: Int, scrap_percent: Int) {
-  terms = json.object()
-    .put("return_days", return_days)
-    .put("damaged_refund_percent", damaged_percent)
-    .put("scrap_refund_percent", scrap_percent)
-  expect admin().put("/families/{family}/terms", terms.finish()).status() == 200
 }
 
 test "a deposit is saved as it was sent, dated today, and on its own family's terms" {
@@ -329,11 +285,6 @@ test "a dealer sees only their own deposits" {
 
 // ## Returns
 
-fn register(dealer: Person, reference: Str, part_number: Str = "P-100") -> Reply {
-  body = json.object().put("reference", reference).put("part_number", part_number)
-  dealer.client.post("/cores", body.finish())
-}
-
 test "a dealer registers a return once, and only they can withdraw it" {
   with_server(() => {
     (ann, bo) = (open_business().ann, add_person("bo", "dealer"))
@@ -353,15 +304,9 @@ test "a dealer registers a return once, and only they can withdraw it" {
 
 // ## Arrivals
 
-fn receive(core: Int, arrived_on: Str) -> Reply {
-  admin().post("/cores/{core}/arrival", json.object().put("arrived_on", arrived_on).finish())
-}
-
 fn send_back(dealer: Person, reference: Str, arrived_on: Str, part_number: Str = "P-100") -> Reply {
   receive(register(dealer, reference, part_number).int_at("id"), arrived_on)
 }
-
-fn deposit_of(core: Reply) -> Int? { core.json_at("deposit_id").to_int() }
 
 test "a core takes its own dealer's deposit that's nearest expiry, from any part in its family" {
   with_server(() => {
@@ -426,17 +371,6 @@ test "cores and deposits that are recorded at the same time are all paired" {
 }
 
 // ## Inspections and refunds
-
-fn inspect(core: Int, grade: Str, inspector: TestClient = admin()) -> Reply {
-  inspector.post("/cores/{core}/inspection", json.object().put("grade", grade).finish())
-}
-
-// Time passes quickest while the server is off.
-fn skip_days(days: Int) {
-  kill()
-  wait(24h * days)
-  start([])
-}
 
 test "a refund follows the core's grade, and the terms at the time of the sale" {
   with_server(() => {
@@ -535,10 +469,6 @@ test "a core is graded once, after it arrives, even by two inspectors at the sam
 
 // ## The workshop
 
-fn rebuild(core: Int, survived: Bool, workshop: TestClient = admin()) -> Reply {
-  workshop.post("/cores/{core}/rebuild", json.object().put("survived", survived).finish())
-}
-
 fn graded_core(dealer: Person, reference: Str, grade: Str, arrived_on: Str = "2027-02-01") -> Int {
   inspect(send_back(dealer, reference, arrived_on).int_at("id"), grade).int_at("id")
 }
@@ -560,10 +490,6 @@ test "the workshop records one result for a graded core, and none for scrap" {
 }
 
 // ## Correcting an arrival
-
-fn correct(core: Int, arrived_on: Str, clerk: TestClient = admin()) -> Reply {
-  clerk.put("/cores/{core}/arrival", json.object().put("arrived_on", arrived_on).finish())
-}
 
 test "a core whose arrival was mistyped gets its refund once the date is put right" {
   with_server(() => {
@@ -634,12 +560,6 @@ test "a corrected core takes the free deposit nearest expiry, and never another 
     expect admin().get("/cores/{second.int_at("id")}").body == second.body
     expect inspect(core, "good").int_at("refund_cents") == 40_000
   })
-}
-
-fn correct_part(core: Int, part_number: Str, arrived_on: Str? = none) -> Reply {
-  var body = json.object().put("part_number", part_number)
-  if arrived_on is some(day) { body = body.put("arrived_on", day) }
-  admin().put("/cores/{core}/arrival", body.finish())
 }
 
 test "a core that was booked in under the wrong part gets its refund once that's put right" {
@@ -715,29 +635,6 @@ test "a bought core's part can't be corrected, though its date can" {
 
 // ## Purchases
 
-fn order(
-  reference: Str,
-  quantity: Int,
-  due_on: Str = "2027-03-01",
-  part_number: Str = "P-100",
-  planner: TestClient = admin(),
-) -> Reply {
-  body = json.object()
-    .put("reference", reference)
-    .put("part_number", part_number)
-    .put("quantity", quantity)
-    .put("due_on", due_on)
-  planner.post("/purchases", body.finish())
-}
-
-fn expect_fields(reply: Reply, fields: [(Str, Str)]) {
-  for (path, value) in fields { expect (path, reply.json_at(path)) == (path, value) }
-}
-
-fn expect_conflict(reply: Reply, code: Str) {
-  expect reply.status() == 409 and reply.text_at("code") == code
-}
-
 test "a purchase is saved as it was sent, and only staff can read it" {
   with_server(() => {
     Business { motors, ann, .. } = open_business()
@@ -786,14 +683,6 @@ test "an order is recorded once, for 1 to 10,000 of a known part, due on any day
   })
 }
 
-fn move_due(purchase: Int, due_on: Str, planner: TestClient = admin()) -> Reply {
-  planner.put("/purchases/{purchase}/due", json.object().put("due_on", due_on).finish())
-}
-
-fn close(purchase: Int, planner: TestClient = admin()) -> Reply {
-  planner.post("/purchases/{purchase}/close", "")
-}
-
 test "a planner can move a purchase's date until they close it" {
   with_server(() => {
     _ = open_business()
@@ -816,27 +705,6 @@ test "a planner can move a purchase's date until they close it" {
     expect all_items(pia, "/purchases") == [closed.body, other.body]
     expect move_due(999, day_at(1)).status() == 404 and close(999).status() == 404
   })
-}
-
-fn deliver(
-  purchase: Int,
-  quantity: Int,
-  arrived_on: Str? = none,
-  clerk: TestClient = admin(),
-) -> Reply {
-  var body = json.object().put("quantity", quantity)
-  if arrived_on is some(day) { body = body.put("arrived_on", day) }
-  clerk.post("/purchases/{purchase}/deliveries", body.finish())
-}
-
-fn core_ids(delivery: Reply) -> List<Int> {
-  expect delivery.status() == 201
-  json.try_decode<List<Int>>(delivery.json_at("core_ids")) else panic("those aren't ids")
-}
-
-fn cores_of(purchase: Int, client: TestClient = admin()) -> List<Int> {
-  all_items(client, "/cores", "purchase_id={purchase}&")
-    .map(core => json.parse(core).at("id").int())
 }
 
 fn expect_purchase(id: Int, status: Str, received: Int, outstanding: Int) {
@@ -923,8 +791,6 @@ test "a bought core is graded, rebuilt and corrected, but takes no deposit and i
 }
 
 // ## Forecasts
-
-fn forecast(family: Int, query: Str) -> Reply { admin().get("/families/{family}/forecast?{query}") }
 
 // Five pumps were sold last year. Four came back after ten days: one was scrap, one failed in the
 // workshop, and two were rebuilt. So 3 in 5 give a usable core, and two thirds of those survive.
@@ -1514,15 +1380,6 @@ test "dealers' cores go by the bought ones until one of their own is graded" {
 
 // ## Taking back bought cores
 
-fn take_back(purchase: Int, quantity: Int, clerk: TestClient = admin()) -> Reply {
-  clerk.post("/purchases/{purchase}/take-back", json.object().put("quantity", quantity).finish())
-}
-
-fn taken_ids(reply: Reply) -> List<Int> {
-  expect reply.status() == 200
-  json.decode<List<Int>>(reply.json_at("core_ids"))
-}
-
 // Ten pumps were bought and graded good, and eight survived, so the ungraded rate is 0.8.
 fn open_buying_business() -> Business {
   business = open_business()
@@ -1862,18 +1719,6 @@ test "however Postgres goes away, /healthz soon says just what other calls find"
 
 // ## Lists
 
-// Follows a list to its last page, and returns each item's JSON. `query` is empty or ends with &.
-fn all_items(client: TestClient, path: Str, query: Str = "", limit: Int = 100) -> List<Text> {
-  var items = List<Text>(), after = ""
-  loop {
-    page = client.get("{path}?{query}limit={limit}&after={after}")
-    size = page.int_at("items.size")
-    expect size <= limit
-    for at in 0..size { items.push(page.json_at("items.{at}")) }
-    after = json.parse(page.body).at("next").opt_text() else return items
-  }
-}
-
 // Returns a field as a query would spell it, or none if it's null.
 fn query_value(item: Str, field: Str) -> Text? {
   value = json.parse(item).at(field).json()
@@ -1962,10 +1807,6 @@ test "filters combine, and pages give each row once, in the order recorded" {
       expect ids == List.filled_by(size, at => at + 1)
     }
   })
-}
-
-fn expect_invalid(reply: Reply, field: Str) {
-  expect (field, reply.status()) == (field, 400) and reply.text_at("field") == field
 }
 
 test "a slip in a filter is refused, and doesn't list every refund again" {
@@ -3185,12 +3026,6 @@ type Demand = Int where 0 <= it <= 20
 data PastSale { sender: Sender, days_ago: FewDays, lasts: FewDays, delay: FewDays, fate: Fate }
 type PastSales = List<PastSale> where it.size <= 12
 
-fn first_day() -> Date { Date.of(2027, 3, 1) else panic("that's a date") }
-
-fn day_at(offset: Int) -> Text {
-  "{first_day().plus_days(offset) else panic("it's within a few years")}"
-}
-
 fn record_sale(dealer: Person, reference: Str, sale: PastSale) {
   (sold, part_number) = (-sale.days_ago, sale.sender.part_number)
   _ = sell(dealer, reference, day_at(sold), day_at(sold + sale.lasts), part_number)
@@ -3379,10 +3214,6 @@ fn model_survivors(some_cores: [ListedCore], all_cores: [ListedCore]) -> F64 {
   var total = 0.0
   for core in some_cores { total += model_survival(all_cores, core.grade else "scrap") }
   total
-}
-
-fn number_at(reply: Reply, path: Str) -> F64 {
-  reply.json_at(path).to_float() else panic("{path} isn't a number")
 }
 
 // The most that rounding can move a number of parts, or a rate.

@@ -1,0 +1,31 @@
+// Reads a reply, or checks what it says.
+import json
+import server/scenarios { Reply }
+
+pub fn deposit_of(core: Reply) -> Int? { core.json_at("deposit_id").to_int() }
+
+pub fn core_ids(delivery: Reply) -> List<Int> {
+  expect delivery.status() == 201
+  json.try_decode<List<Int>>(delivery.json_at("core_ids")) else panic("those aren't ids")
+}
+
+pub fn taken_ids(reply: Reply) -> List<Int> {
+  expect reply.status() == 200
+  json.decode<List<Int>>(reply.json_at("core_ids"))
+}
+
+pub fn number_at(reply: Reply, path: Str) -> F64 {
+  reply.json_at(path).to_float() else panic("{path} isn't a number")
+}
+
+pub fn expect_fields(reply: Reply, fields: [(Str, Str)]) {
+  for (path, value) in fields { expect (path, reply.json_at(path)) == (path, value) }
+}
+
+pub fn expect_conflict(reply: Reply, code: Str) {
+  expect reply.status() == 409 and reply.text_at("code") == code
+}
+
+pub fn expect_invalid(reply: Reply, field: Str) {
+  expect (field, reply.status()) == (field, 400) and reply.text_at("field") == field
+}
