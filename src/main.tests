@@ -1,7 +1,6 @@
 // These tests run the real server beside an empty database, on a simulated network and clock, which
 // starts on 2027-03-01.
 import json
-import keys { FakeKeys }
 import sql
 import time { Date }
 import server/access_test { Customer }
@@ -13,275 +12,21 @@ import server/scenarios {
 }
 import server/test_db
 import server/two_worlds
+import ./scenes/support/business {
+  Business, Fate, add_mixed_history, buy, graded_core, meet_fate, open_business, sell_many,
+  send_back, send_many,
+}
 import ./scenes/support/calls {
   Person, add_family, add_part, add_person, admin, all_items, close, cores_of, correct,
   correct_part, deliver, forecast, inspect, move_due, order, rebuild, receive, register, sell,
-  set_terms, take_back, usual_terms, with_token,
+  set_terms, take_back, usual_terms,
 }
 import ./scenes/support/days { day_at, first_day, skip_days }
 import ./scenes/support/replies {
   core_ids, deposit_of, expect_conflict, expect_fields, expect_invalid, number_at, taken_ids,
 }
 
-with scenarios
-
-pub const admin_token: Str = "the admin's token for tests"
-
-// The test database accepts any client, so its password is empty.
-with Keys, KeyChecks =
-  FakeKeys.with_keys([("DATABASE_URL", "".bytes), ("ADMIN_TOKEN", admin_token.bytes)])
-
-pub fn with_server(scene: fn()) { test_db.run(main, database.Migrations.steps, scene) }
-
-// ## Accounts
-
-test "only an admin hands out tokens, and a new token ends the last one" {
-  with_server(() => {
-    clerk = add_person("cleo", "clerk")
-    expect clerk.client.post("/accounts/1/token", "").status() == 403
-    expect admin().post("/accounts/{clerk.id}/token", "").status() == 201
-    expect clerk.client.post("/accounts/1/token", "").status() == 401
-    expect anonymous().post("/accounts/1/token", "").status() == 401
-  })
-}
-
-test "the first admin is refused a new token, which couldn't end ADMIN_TOKEN" {
-  with_server(() => {
-    refusal = admin().post("/accounts/1/token", "")
-    expect refusal.status() == 409 and refusal.text_at("code") == "token_is_a_setting"
-  })
-}
-
-test "of all the tokens that an account has been given, only the last one works" {
-  with_server(() => {
-    people = [Person { id: 1, client: admin() }]
-      + access.Role.all.map(role => add_person(role.name, role.name))
-    for person in people {
-      var holders: List<TestClient> = [person.client]
-      for _ in 0..2 {
-        reply = admin().post("/accounts/{person.id}/token", "")
-        expect reply.status() == if person.id == 1 { 409 } else { 201 }
-        if reply.status() == 201 { holders.push(with_token("next", reply.text_at("token"))) }
-      }
-
-      for at, holder in holders {
-        expect holder.get("/families").status() == if at == holders.size - 1 { 200 } else { 401 }
-      }
-    }
-  })
-}
-
-test "staff can list the accounts, and dealers can't" {
-  with_server(() => {
-    expect add_person("ann", "dealer").client.get("/accounts").status() == 403
-    expect add_person("cleo", "clerk").client.get("/accounts").text_at("items.1.name") == "ann"
-  })
-}
-
-// ## The catalog
-
-test "a clerk adds a family once, on terms that refund no more than the deposit" {
-  with_server(() => {
-    clerk = add_person("cleo", "clerk").client
-    expect add_family(clerk, "Pumps").json_at("terms") == usual_terms
-    expect add_family(clerk, "Pumps").status() == 409
-    expect add_family(clerk, "Motors", usual_terms.replace("50", "101")).status() == 400
-    expect add_family(add_person("ines", "inspector").client, "Motors").status() == 403
-  })
-}
-
-test "a part belongs to one family, which dealers can look up" {
-  with_server(() => {
-    pumps = add_family(admin(), "Pumps").int_at("id")
-    motors = add_family(admin(), "Motors").int_at("id")
-    expect add_part(admin(), "P-100", pumps).status() == 201
-    expect add_part(admin(), "M-7", motors).status() == 201
-    expect add_part(admin(), "P-100", motors).status() == 409
-    expect add_part(admin(), "P-200", 999).status() == 400
-
-    dealer = add_person("ann", "dealer").client
-    expect dealer.get("/families").int_at("items.size") == 2
-    parts = dealer.get("/parts?family_id={motors}")
-    expect parts.int_at("items.size") == 1 and parts.text_at("items.0.part_number") == "M-7"
-  })
-}
-
-test "a family's terms can be changed" {
-  with_server(() => {
-    id = add_family(admin(), "Pumps").int_at("id")
-    longer = usual_terms.replace("90", "180")
-    expect admin().put("/families/{id}/terms", longer).status() == 200
-    expect admin().get("/families").json_at("items.0.terms") == longer
-    expect admin().put("/families/999/terms", longer).status() == 404
-  })
-}
-
-// ## Deposits
-
-// A business with a family of two pumps, a family of one motor, and a dealer.
-data Business { pumps: Int, motors: Int, ann: Person }
-
-fn open_business() -> Business {
-  pumps = add_family(admin(), "Pumps").int_at("id")
-  for part_number in ["P-100", "P-200"] { _ = add_part(admin(), part_number, pumps) }
-  motors = add_family(admin(), "Motors").int_at("id")
-  _ = add_part(admin(), "M-7", motors)
-  Business { pumps, motors, ann: add_person("ann", "dealer") }
-}
-
-test "a deposit expires by its family's terms, unless it has a date of its own" {
-  with_server(() => {
-    ann = open_business().ann
-    expect sell(ann, "a").text_at("expires_on") == "2027-04-01"
-    expect sell(ann, "b", expires_on: "2027-01-01").text_at("expires_on") == "2027-01-01"
-  })
-}
-
-test "a deposit is saved as it was sent, dated today, and on its own family's terms" {
-  with_server(() => {
-    ann = open_business().ann
-    terms = `{"return_days":30,"damaged_refund_percent":60,"scrap_refund_percent":15}`
-    valves = add_family(admin(), "Valves", terms).int_at("id")
-    _ = add_part(admin(), "V-1", valves)
-
-    sale = json.object()
-      .put("dealer_id", ann.id)
-      .put("reference", "a")
-      .put("part_number", "V-1")
-      .put("paid_cents", 12_345)
-    saved = admin().post("/deposits", sale.finish())
-    for (field, value) in [
-      ("dealer_id", "{ann.id}"),
-      ("reference", `"a"`),
-      ("part_number", `"V-1"`),
-      ("family_id", "{valves}"),
-      ("paid_cents", "12345"),
-      ("sold_on", `"2027-03-01"`),
-      ("expires_on", `"2027-03-31"`),
-      ("damaged_refund_percent", "60"),
-      ("scrap_refund_percent", "15"),
-    ] {
-      expect saved.json_at(field) == value
-    }
-
-    set_terms(valves, 1, 2, 3)
-    expect ann.client.get("/deposits/{saved.int_at("id")}").body == saved.body
-  })
-}
-
-test "a sale is recorded once, and only if it could have happened" {
-  with_server(() => {
-    ann = open_business().ann
-    expect sell(ann, "a", sold_on: "2027-03-01").status() == 201
-    expect sell(ann, "a").status() == 409
-
-    for (field, reply) in [
-      ("sold_on", sell(ann, "b", sold_on: "2027-03-02")),
-      ("sold_on", sell(ann, "b", sold_on: "0027-01-01")),
-      ("expires_on", sell(ann, "b", expires_on: "2026-12-31")),
-      ("part_number", sell(ann, "b", part_number: "X-1")),
-      ("paid_cents", sell(ann, "b", paid_cents: -1)),
-      ("dealer_id", sell(add_person("cleo", "clerk"), "b")),
-    ] {
-      expect reply.status() == 400 and reply.contains(field)
-    }
-  })
-}
-
-test "a sale isn't recorded again in other capitals, or with spaces around it" {
-  with_server(() => {
-    ann = open_business().ann
-    expect sell(ann, "INV-1").status() == 201
-    for twin in ["inv-1", "INV-1 ", " Inv-1"] {
-      expect_conflict(sell(ann, twin), "reference_taken")
-    }
-
-    for other in ["INV-10", "INV 1"] { expect sell(ann, other).status() == 201 }
-    expect sell(add_person("bo", "dealer"), "inv-1").status() == 201
-
-    typed = sell(ann, "Ab-2 ").int_at("id")
-    expect ann.client.get("/deposits/{typed}").text_at("reference") == "Ab-2 "
-    expect_conflict(sell(ann, "AB-2"), "reference_taken")
-
-    // Other references are compared exactly.
-    for reference in ["INV-1", "inv-1", "INV-1 "] {
-      expect register(ann, reference).status() == 201 and order(reference, 1).status() == 201
-    }
-  })
-}
-
-// Besides ASCII's letters and blanks, these have some that a looser comparison would take for them.
-const pieces: List<Text> = [
-  "t",
-  "T",
-  "k",
-  "\u{212A}",
-  "é",
-  "É",
-  "%",
-  " ",
-  "\t",
-  "\n",
-  "\r",
-  "\u{A0}",
-]
-
-type Piece = Int where 0 <= it < 12
-type Spelling = List<Piece> where 1 <= it.size <= 3
-type Spellings = List<Spelling> where it.size <= 30
-
-test "a deposit is refused just if its dealer has that sale under any spelling" (drawn: Spellings) {
-  set_time_limit(5m)
-  with_server(() => {
-    ann = open_business().ann
-    var sales = Set<Text>()
-    for reference in pieces + drawn.map(spelling => spelling.map(at => pieces[at]).join("")) {
-      sale = reference.trim().lower_ascii()
-      if sales.has(sale) {
-        expect_conflict(sell(ann, reference), "reference_taken")
-      } else {
-        expect sell(ann, reference).text_at("reference") == reference
-      }
-
-      sales.add(sale)
-    }
-  })
-}
-
-const stored_twins: Sql = """
-  insert into account (name, role) values ('ann', 'dealer');
-  insert into family (name, return_days, damaged_refund_percent, scrap_refund_percent)
-  values ('Pumps', 180, 50, 0);
-  insert into part (part_number, family_id) values ('P-100', 1);
-  insert into deposit (dealer_id, reference, part_number, family_id, paid_cents, sold_on,
-    expires_on, damaged_refund_percent, scrap_refund_percent)
-  select 2, reference, 'P-100', 1, 40000, '2027-01-01', '2027-06-30', 50, 0
-  from unnest(array['INV-1', 'inv-1']) reference
-  """
-
-test "twin references that an earlier build stored stay, and each can take a core" {
-  test_db.run(main, database.Migrations.steps[..42], inserts: [stored_twins], () => {
-    token = admin().post("/accounts/2/token", "").text_at("token")
-    ann = Person { id: 2, client: with_token("ann", token) }
-    for (id, reference) in [(1, "INV-1"), (2, "inv-1")] {
-      expect ann.client.get("/deposits/{id}").text_at("reference") == reference
-      expect deposit_of(send_back(ann, reference, "2027-02-01")) == id
-    }
-
-    expect_conflict(sell(ann, "Inv-1"), "reference_taken")
-  })
-}
-
-test "a dealer sees only their own deposits" {
-  with_server(() => {
-    (ann, bo) = (open_business().ann, add_person("bo", "dealer"))
-    id = sell(ann, "a").int_at("id")
-    expect ann.client.get("/deposits/{id}").int_at("paid_cents") == 40_000
-    expect bo.client.get("/deposits/{id}").status() == 404
-    expect bo.client.get("/deposits?dealer_id={ann.id}").int_at("items.size") == 0
-    expect admin().get("/deposits?dealer_id={ann.id}").int_at("items.size") == 1
-  })
-}
+with main
 
 // ## Returns
 
@@ -303,10 +48,6 @@ test "a dealer registers a return once, and only they can withdraw it" {
 }
 
 // ## Arrivals
-
-fn send_back(dealer: Person, reference: Str, arrived_on: Str, part_number: Str = "P-100") -> Reply {
-  receive(register(dealer, reference, part_number).int_at("id"), arrived_on)
-}
 
 test "a core takes its own dealer's deposit that's nearest expiry, from any part in its family" {
   with_server(() => {
@@ -468,10 +209,6 @@ test "a core is graded once, after it arrives, even by two inspectors at the sam
 }
 
 // ## The workshop
-
-fn graded_core(dealer: Person, reference: Str, grade: Str, arrived_on: Str = "2027-02-01") -> Int {
-  inspect(send_back(dealer, reference, arrived_on).int_at("id"), grade).int_at("id")
-}
 
 test "the workshop records one result for a graded core, and none for scrap" {
   with_server(() => {
@@ -944,17 +681,6 @@ test "a forecast doesn't guess where history can't say" {
   })
 }
 
-// Records deposits that last 180 days.
-fn sell_many(dealer: Person, count: Size, days_ago: Int) {
-  for i in 0..count {
-    expect sell(dealer, "{days_ago} {i}", day_at(-days_ago), day_at(180 - days_ago)).status() == 201
-  }
-}
-
-fn send_many(dealer: Person, count: Size, days_ago: Int) -> List<Int> {
-  List.filled_by(count, i => send_back(dealer, "{days_ago} {i}", day_at(-days_ago)).int_at("id"))
-}
-
 test "ten scrap cores don't talk a planner out of buying" {
   with_server(() => {
     Business { pumps, ann, .. } = open_business()
@@ -1126,23 +852,6 @@ test "a steady dealer's cores are all expected, and no faster than parts are sol
 
 // ## Orders and planned sales in a forecast
 
-// Pumps have 180 days to come back. Of Ann's ten old sales, six gave a usable core after 30 days
-// and two gave scrap. Bo, who is returned, bought twenty today.
-fn add_mixed_history(business: Business) -> Person {
-  bo = add_person("bo", "dealer")
-  set_terms(business.pumps, 180, 50, 0)
-  sell_many(business.ann, 10, days_ago: 200)
-  sell_many(bo, 20, days_ago: 0)
-  ids = send_many(business.ann, 8, days_ago: 170)
-  for core in ids[6..] { _ = inspect(core, "scrap") }
-  for at, survived in [true, true, true, false, true, false] {
-    _ = inspect(ids[at], if at < 4 { "good" } else { "damaged" })
-    _ = rebuild(ids[at], survived)
-  }
-
-  bo
-}
-
 test "an order counts if it's due from today through the forecast's last day" {
   with_server(() => {
     business = open_business()
@@ -1273,18 +982,6 @@ test "planned sales bring the cores that have time to come back" {
 }
 
 // ## Dealers' cores beside bought ones
-
-// Grades a core, and gives it a workshop result, as far as its fate goes.
-fn meet_fate(core: Int, fate: Fate) {
-  _ = inspect(core, fate.grade else return)
-  _ = rebuild(core, fate.survived else return)
-}
-
-fn buy(reference: Str, quantity: Int, fate: Fate) {
-  for core in core_ids(deliver(order(reference, quantity).int_at("id"), quantity)) {
-    meet_fate(core, fate)
-  }
-}
 
 test "one bad purchase doesn't write off the dealers' cores" {
   set_time_limit(5m)
@@ -3006,18 +2703,6 @@ test "two purchases agree with a model, in any order of deliveries, grades and t
 }
 
 // ## Forecasts against a model
-
-table Fate        | grade: Str? | survived: Bool? {
-  still_out       | none        | none
-  ungraded        | none        | none
-  scrap           | "scrap"     | none
-  good_waiting    | "good"      | none
-  good_rebuilt    | "good"      | true
-  good_failed     | "good"      | false
-  damaged_waiting | "damaged"   | none
-  damaged_rebuilt | "damaged"   | true
-  damaged_failed  | "damaged"   | false
-}
 
 type FewDays = Int where 0 <= it <= 6
 type Demand = Int where 0 <= it <= 20

@@ -1,0 +1,41 @@
+// Families and their parts.
+import ../main { with_server }
+import ./support/calls { add_family, add_part, add_person, admin, usual_terms }
+
+with main
+
+test "a clerk adds a family once, on terms that refund no more than the deposit" {
+  with_server(() => {
+    clerk = add_person("cleo", "clerk").client
+    expect add_family(clerk, "Pumps").json_at("terms") == usual_terms
+    expect add_family(clerk, "Pumps").status() == 409
+    expect add_family(clerk, "Motors", usual_terms.replace("50", "101")).status() == 400
+    expect add_family(add_person("ines", "inspector").client, "Motors").status() == 403
+  })
+}
+
+test "a part belongs to one family, which dealers can look up" {
+  with_server(() => {
+    pumps = add_family(admin(), "Pumps").int_at("id")
+    motors = add_family(admin(), "Motors").int_at("id")
+    expect add_part(admin(), "P-100", pumps).status() == 201
+    expect add_part(admin(), "M-7", motors).status() == 201
+    expect add_part(admin(), "P-100", motors).status() == 409
+    expect add_part(admin(), "P-200", 999).status() == 400
+
+    dealer = add_person("ann", "dealer").client
+    expect dealer.get("/families").int_at("items.size") == 2
+    parts = dealer.get("/parts?family_id={motors}")
+    expect parts.int_at("items.size") == 1 and parts.text_at("items.0.part_number") == "M-7"
+  })
+}
+
+test "a family's terms can be changed" {
+  with_server(() => {
+    id = add_family(admin(), "Pumps").int_at("id")
+    longer = usual_terms.replace("90", "180")
+    expect admin().put("/families/{id}/terms", longer).status() == 200
+    expect admin().get("/families").json_at("items.0.terms") == longer
+    expect admin().put("/families/999/terms", longer).status() == 404
+  })
+}
