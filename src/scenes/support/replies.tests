@@ -1,6 +1,7 @@
 // Reads a reply, or checks what it says.
 import json
 import server/scenarios { Reply }
+import ./calls { admin, cores_of }
 
 pub fn deposit_of(core: Reply) -> Int? { core.json_at("deposit_id").to_int() }
 
@@ -28,4 +29,12 @@ pub fn expect_conflict(reply: Reply, code: Str) {
 
 pub fn expect_invalid(reply: Reply, field: Str) {
   expect (field, reply.status()) == (field, 400) and reply.text_at("field") == field
+}
+
+// Reads a purchase back, with its cores.
+pub fn expect_purchase(id: Int, status: Str, received: Int, outstanding: Int) {
+  stored = admin().get("/purchases/{id}")
+  expect (stored.text_at("status"), stored.int_at("received"), stored.int_at("outstanding"))
+    == (status, received, outstanding)
+  expect cores_of(id).size == received
 }
