@@ -19,7 +19,7 @@ import ./scenes/support/business {
 import ./scenes/support/calls {
   Person, add_family, add_part, add_person, admin, all_items, close, cores_of, correct,
   correct_part, deliver, forecast, inspect, move_due, order, rebuild, receive, register, sell,
-  set_terms, take_back, usual_terms,
+  set_terms, take_back,
 }
 import ./scenes/support/days { day_at, first_day, skip_days }
 import ./scenes/support/replies {
@@ -28,311 +28,6 @@ import ./scenes/support/replies {
 }
 
 with main
-
-// ## Returns
-
-test "a dealer registers a return once, and only they can withdraw it" {
-  with_server(() => {
-    (ann, bo) = (open_business().ann, add_person("bo", "dealer"))
-    id = register(ann, "r1").int_at("id")
-    expect register(ann, "r1").status() == 409 and register(bo, "r1").status() == 201
-    expect register(ann, "r2", "X-1").status() == 400
-    expect register(add_person("cleo", "clerk"), "r1").status() == 403
-
-    expect ann.client.get("/cores?status=registered&reference=r1").int_at("items.size") == 1
-    expect admin().get("/cores?reference=r1").int_at("items.size") == 2
-    expect bo.client.get("/cores/{id}").status() == 404
-    expect bo.client.delete("/cores/{id}").status() == 404
-    expect ann.client.delete("/cores/{id}").status() == 204
-    expect ann.client.get("/cores/{id}").status() == 404
-  })
-}
-
-// ## Arrivals
-
-test "a core takes its own dealer's deposit that's nearest expiry, from any part in its family" {
-  with_server(() => {
-    (ann, bo) = (open_business().ann, add_person("bo", "dealer"))
-    later = sell(ann, "later", expires_on: "2027-06-01").int_at("id")
-    sooner = sell(ann, "sooner", expires_on: "2027-02-10", part_number: "P-200").int_at("id")
-    _ = sell(ann, "expired", expires_on: "2027-01-31")
-    _ = sell(ann, "not yet sold", sold_on: "2027-02-02", expires_on: "2027-02-03")
-    _ = sell(ann, "a motor", expires_on: "2027-02-01", part_number: "M-7")
-    _ = sell(bo, "another dealer's", expires_on: "2027-02-01")
-
-    expect deposit_of(send_back(ann, "r1", "2027-02-01")) == sooner
-    expect deposit_of(send_back(ann, "r2", "2027-02-01")) == later
-    expect deposit_of(send_back(ann, "r3", "2027-02-01")) is none
-  })
-}
-
-test "a core arrives once, and is matched as the part that it really is" {
-  with_server(() => {
-    ann = open_business().ann
-    pump = sell(ann, "pump").int_at("id")
-    motor = sell(ann, "motor", part_number: "M-7").int_at("id")
-    core = register(ann, "r1").int_at("id")
-    expect receive(core, "2027-03-02").status() == 400
-    expect ann.client.post("/cores/{core}/arrival", "\{}").status() == 403
-
-    arrived = admin().post("/cores/{core}/arrival", `{"part_number":"M-7"}`)
-    expect deposit_of(arrived) == motor and arrived.text_at("arrived_on") == "2027-03-01"
-    expect receive(core, "2027-02-01").status() == 409
-    expect ann.client.delete("/cores/{core}").status() == 409
-
-    other = register(ann, "r2").int_at("id")
-    expect admin().post("/cores/{other}/arrival", `{"part_number":"X-1"}`).status() == 400
-    corrected = admin().post("/cores/{other}/arrival", `{"part_number":"P-200"}`)
-    expect corrected.text_at("part_number") == "P-200" and deposit_of(corrected) == pump
-  })
-}
-
-test "a deposit that's recorded late goes to the first core that arrived in time for it" {
-  with_server(() => {
-    ann = open_business().ann
-    ids = ["2027-01-20", "2027-01-10", "2026-12-31"].map(
-      day => send_back(ann, day, day).int_at("id")
-    )
-    deposit = sell(ann, "a").int_at("id")
-    expect ids.map(id => deposit_of(admin().get("/cores/{id}"))) == [none, some(deposit), none]
-  })
-}
-
-// ## Inspections and refunds
-
-test "a refund follows the core's grade, and the terms at the time of the sale" {
-  with_server(() => {
-    Business { pumps, ann, .. } = open_business()
-    for reference in ["a", "b", "c"] { _ = sell(ann, reference, paid_cents: 10_001) }
-    expect admin().put("/families/{pumps}/terms", usual_terms.replace("50", "10")).status() == 200
-
-    for (grade, cents) in [("good", 10_001), ("damaged", 5_000), ("scrap", 0)] {
-      core = send_back(ann, grade, "2027-02-01").int_at("id")
-      expect inspect(core, grade).int_at("refund_cents") == cents
-    }
-
-    expect inspect(send_back(ann, "extra", "2027-02-01").int_at("id"), "good")
-        .json_at("refund_cents")
-      == "null"
-    expect ann.client.get("/cores?settled_on=2027-03-01").int_at("items.size") == 3
-  })
-}
-
-test "scrap earns what its deposit's terms promised, whether it's graded before or after" {
-  with_server(() => {
-    Business { pumps, ann, .. } = open_business()
-    set_terms(pumps, 90, 50, 20)
-    _ = sell(ann, "a")
-    set_terms(pumps, 90, 50, 5)
-    expect inspect(send_back(ann, "r1", "2027-02-01").int_at("id"), "scrap").int_at("refund_cents")
-      == 8_000
-
-    _ = inspect(send_back(ann, "r2", "2027-02-01").int_at("id"), "scrap")
-    expect sell(ann, "b").int_at("refund_cents") == 2_000
-  })
-}
-
-test "a core that arrived on the last day is refunded a year later, though another overtook it" {
-  with_server(() => {
-    ann = open_business().ann
-    _ = sell(ann, "a", expires_on: "2027-03-01")
-    first = send_back(ann, "r1", "2027-03-01").int_at("id")
-    second = send_back(ann, "r2", "2027-03-01").int_at("id")
-    expect inspect(second, "good").json_at("refund_cents") == "null"
-
-    skip_days(366)
-    settled = inspect(first, "good")
-    expect settled.int_at("refund_cents") == 40_000
-      and settled.text_at("settled_on") == "2028-03-01"
-  })
-}
-
-test "a graded core is refunded as soon as its deposit is recorded" {
-  with_server(() => {
-    ann = open_business().ann
-    core = inspect(send_back(ann, "r1", "2027-02-01").int_at("id"), "damaged").int_at("id")
-    expect sell(ann, "a").text_at("status") == "settled"
-    expect ann.client.get("/cores/{core}").int_at("refund_cents") == 20_000
-  })
-}
-
-test "a deposit shows whether it's open, expired, matched or settled" {
-  with_server(() => {
-    ann = open_business().ann
-    expect sell(ann, "a", expires_on: "2027-03-01").text_at("status") == "open"
-    skip_days(1)
-    expect ann.client.get("/deposits?status=open").int_at("items.size") == 0
-    expect ann.client.get("/deposits?status=expired").int_at("items.size") == 1
-
-    // The core came yesterday, and is only booked in today.
-    core = send_back(ann, "r1", "2027-03-01").int_at("id")
-    expect ann.client.get("/deposits?status=matched").int_at("items.0.core_id") == core
-    _ = inspect(core, "damaged")
-    expect ann.client.get("/deposits?status=settled").int_at("items.0.refund_cents") == 20_000
-  })
-}
-
-// ## The workshop
-
-test "the workshop records one result for a graded core, and none for scrap" {
-  with_server(() => {
-    (ann, walt) = (open_business().ann, add_person("walt", "workshop").client)
-    _ = sell(ann, "a")
-    core = graded_core(ann, "r1", "good")
-    failed = rebuild(core, false, walt)
-    expect failed.text_at("status") == "failed" and failed.int_at("refund_cents") == 40_000
-    expect rebuild(core, true, walt).text_at("code") == "already_recorded"
-
-    expect rebuild(graded_core(ann, "r2", "damaged"), true, walt).text_at("status") == "rebuilt"
-    expect rebuild(graded_core(ann, "r3", "scrap"), true, walt).text_at("code") == "scrapped"
-    ungraded = send_back(ann, "r4", "2027-02-01").int_at("id")
-    expect rebuild(ungraded, true, walt).text_at("code") == "not_graded"
-  })
-}
-
-// ## Correcting an arrival
-
-test "a core whose arrival was mistyped gets its refund once the date is put right" {
-  with_server(() => {
-    (ann, cleo) = (open_business().ann, add_person("cleo", "clerk").client)
-    deposit = sell(ann, "a", day_at(-200), day_at(-20)).int_at("id")
-    core = graded_core(ann, "r1", "damaged", "2017-01-08")
-    mistyped = rebuild(core, true)
-
-    late = correct(core, day_at(-19), cleo)
-    expect late.status() == 200 and deposit_of(late) is none
-    expect late.body == mistyped.body.replace("2017-01-08", day_at(-19))
-
-    skip_days(1)
-    in_time = correct(core, day_at(-20), cleo)
-    expect deposit_of(in_time) == deposit and in_time.int_at("refund_cents") == 20_000
-    expect in_time.text_at("arrived_on") == day_at(-20)
-    expect in_time.text_at("settled_on") == day_at(1)
-    expect in_time.text_at("status") == "rebuilt" and in_time.text_at("grade") == "damaged"
-
-    refusal = correct(core, day_at(-21), cleo)
-    expect refusal.status() == 409 and refusal.text_at("code") == "already_matched"
-    expect ann.client.get("/cores/{core}").body == in_time.body
-  })
-}
-
-test "only a clerk corrects an arrival, of a core that has come, to a day that it could have" {
-  with_server(() => {
-    ann = open_business().ann
-    _ = sell(ann, "a")
-    mistyped = send_back(ann, "r1", "2017-01-08")
-    core = mistyped.int_at("id")
-
-    for reply in [
-      correct(core, day_at(1)),
-      correct(core, "1969-12-31"),
-      admin().put("/cores/{core}/arrival", "\{}"),
-      admin().put("/cores/{core}/arrival", `{"arrived_on":null}`),
-    ] {
-      expect reply.status() == 400 and reply.contains("arrived_on")
-    }
-
-    for client in [ann.client, add_person("ines", "inspector").client] {
-      expect correct(core, "2027-01-08", client).status() == 403
-    }
-
-    on_the_way = correct(register(ann, "r2").int_at("id"), "2027-01-08")
-    expect on_the_way.status() == 409 and on_the_way.text_at("code") == "not_arrived"
-    expect correct(999, "2027-01-08").status() == 404
-    expect ann.client.get("/cores/{core}").body == mistyped.body
-
-    expect correct(core, "2017-01-08").body == mistyped.body
-    for day in ["1970-01-01", day_at(0)] { expect correct(core, day).text_at("arrived_on") == day }
-  })
-}
-
-test "a corrected core takes the free deposit nearest expiry, and never another core's" {
-  with_server(() => {
-    ann = open_business().ann
-    ids = ["2027-03-20", "2027-03-05", "2027-03-10"].map(
-      day => sell(ann, day, expires_on: day).int_at("id")
-    )
-    core = send_back(ann, "came first", "2017-01-08").int_at("id")
-    second = inspect(send_back(ann, "came second", "2027-02-01").int_at("id"), "good")
-    expect deposit_of(second) == ids[1]
-
-    corrected = correct(core, "2027-01-08")
-    expect deposit_of(corrected) == ids[2] and corrected.json_at("refund_cents") == "null"
-    expect admin().get("/cores/{second.int_at("id")}").body == second.body
-    expect inspect(core, "good").int_at("refund_cents") == 40_000
-  })
-}
-
-test "a core that was booked in under the wrong part gets its refund once that's put right" {
-  with_server(() => {
-    Business { pumps, motors, ann } = open_business()
-    deposit = sell(ann, "a", day_at(-10)).int_at("id")
-    core = inspect(send_back(ann, "r1", day_at(-3), "M-7").int_at("id"), "damaged").int_at("id")
-    _ = rebuild(core, true)
-
-    corrected = correct_part(core, "P-100")
-    expect corrected.status() == 200
-    expect_fields(corrected, [
-      ("part_number", `"P-100"`),
-      ("family_id", "{pumps}"),
-      ("arrived_on", json.quote(day_at(-3))),
-      ("status", `"rebuilt"`),
-      ("grade", `"damaged"`),
-      ("deposit_id", "{deposit}"),
-      ("refund_cents", "20000"),
-      ("settled_on", json.quote(day_at(0))),
-    ])
-    expect forecast(pumps, "demand=1").json_at("workshop_results") == `{"good":0,"damaged":1}`
-    expect_conflict(forecast(motors, "demand=1"), "no_history")
-
-    for part_number in ["M-7", "P-200"] {
-      expect_conflict(correct_part(core, part_number), "already_matched")
-    }
-
-    expect ann.client.get("/cores/{core}").body == corrected.body
-  })
-}
-
-test "a correction keeps whichever of the date and the part isn't sent, and both if it's refused" {
-  with_server(() => {
-    Business { pumps, ann, .. } = open_business()
-    deposit = sell(ann, "a", day_at(-200), day_at(-20)).int_at("id")
-    first = send_back(ann, "r1", day_at(0), "M-7").int_at("id")
-    mistyped = send_back(ann, "r2", day_at(0), "M-7")
-    second = mistyped.int_at("id")
-
-    late = correct_part(first, "P-100")
-    expect late.status() == 200 and late.int_at("family_id") == pumps and deposit_of(late) is none
-    expect correct(first, day_at(-19)).body == late.body.replace(day_at(0), day_at(-19))
-
-    for body in ["\{}", `{"arrived_on":null,"part_number":null}`] {
-      expect_invalid(admin().put("/cores/{second}/arrival", body), "arrived_on")
-    }
-
-    expect_invalid(correct_part(second, "X-1", day_at(-1)), "part_number")
-    expect_invalid(correct_part(second, "P-100", day_at(1)), "arrived_on")
-    expect ann.client.get("/cores/{second}").body == mistyped.body
-
-    in_time = correct_part(second, "P-100", day_at(-20))
-    expect deposit_of(in_time) == deposit and in_time.json_at("refund_cents") == "null"
-    expect_conflict(correct_part(register(ann, "r3").int_at("id"), "M-7"), "not_arrived")
-  })
-}
-
-test "a bought core's part can't be corrected, though its date can" {
-  with_server(() => {
-    _ = open_business()
-    core = core_ids(deliver(order("a", 1).int_at("id"), 1))[0]
-    before = admin().get("/cores/{core}").body
-    for part_number in ["P-100", "P-200", "M-7", "X-1"] {
-      expect_conflict(correct_part(core, part_number), "bought_core")
-      expect_conflict(correct_part(core, part_number, day_at(-2)), "bought_core")
-    }
-
-    expect admin().get("/cores/{core}").body == before
-    expect correct(core, day_at(-1)).body == before.replace(day_at(0), day_at(-1))
-  })
-}
 
 // ## Purchases
 

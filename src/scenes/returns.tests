@@ -1,0 +1,23 @@
+// A dealer registers and withdraws a return.
+import ../main { with_server }
+import ./support/business { open_business }
+import ./support/calls { add_person, admin, register }
+
+with main
+
+test "a dealer registers a return once, and only they can withdraw it" {
+  with_server(() => {
+    (ann, bo) = (open_business().ann, add_person("bo", "dealer"))
+    id = register(ann, "r1").int_at("id")
+    expect register(ann, "r1").status() == 409 and register(bo, "r1").status() == 201
+    expect register(ann, "r2", "X-1").status() == 400
+    expect register(add_person("cleo", "clerk"), "r1").status() == 403
+
+    expect ann.client.get("/cores?status=registered&reference=r1").int_at("items.size") == 1
+    expect admin().get("/cores?reference=r1").int_at("items.size") == 2
+    expect bo.client.get("/cores/{id}").status() == 404
+    expect bo.client.delete("/cores/{id}").status() == 404
+    expect ann.client.delete("/cores/{id}").status() == 204
+    expect ann.client.get("/cores/{id}").status() == 404
+  })
+}

@@ -1,0 +1,22 @@
+// The workshop's results.
+import ../main { with_server }
+import ./support/business { graded_core, open_business, send_back }
+import ./support/calls { add_person, rebuild, sell }
+
+with main
+
+test "the workshop records one result for a graded core, and none for scrap" {
+  with_server(() => {
+    (ann, walt) = (open_business().ann, add_person("walt", "workshop").client)
+    _ = sell(ann, "a")
+    core = graded_core(ann, "r1", "good")
+    failed = rebuild(core, false, walt)
+    expect failed.text_at("status") == "failed" and failed.int_at("refund_cents") == 40_000
+    expect rebuild(core, true, walt).text_at("code") == "already_recorded"
+
+    expect rebuild(graded_core(ann, "r2", "damaged"), true, walt).text_at("status") == "rebuilt"
+    expect rebuild(graded_core(ann, "r3", "scrap"), true, walt).text_at("code") == "scrapped"
+    ungraded = send_back(ann, "r4", "2027-02-01").int_at("id")
+    expect rebuild(ungraded, true, walt).text_at("code") == "not_graded"
+  })
+}
