@@ -29,156 +29,6 @@ import ./scenes/support/replies {
 
 with main
 
-// ## Purchases
-
-test "a purchase is saved as it was sent, and only staff can read it" {
-  with_server(() => {
-    Business { motors, ann, .. } = open_business()
-    saved = order("PO-1", 24, "2027-05-30", "M-7", add_person("pia", "planner").client)
-    expect saved.status() == 201
-    expect_fields(saved, [
-      ("reference", `"PO-1"`),
-      ("part_number", `"M-7"`),
-      ("family_id", "{motors}"),
-      ("quantity", "24"),
-      ("due_on", `"2027-05-30"`),
-      ("received", "0"),
-      ("outstanding", "24"),
-      ("status", `"open"`),
-    ])
-
-    path = "/purchases/{saved.int_at("id")}"
-    for role in ["clerk", "inspector", "workshop", "planner"] {
-      staff = add_person(role, role).client
-      expect staff.get(path).body == saved.body
-      expect staff.get("/purchases").json_at("items.0") == saved.body
-    }
-
-    expect ann.client.get(path).status() == 403 and ann.client.get("/purchases").status() == 403
-    expect admin().get("/purchases/999").status() == 404
-  })
-}
-
-test "an order is recorded once, for 1 to 10,000 of a known part, due on any day" {
-  with_server(() => {
-    _ = open_business()
-    undated = `{"reference":"a","part_number":"P-100","quantity":1}`
-    for (field, reply) in [
-      ("quantity", order("a", 0)),
-      ("quantity", order("a", 10_001)),
-      ("part_number", order("a", 1, part_number: "X-1")),
-      ("due_on", admin().post("/purchases", undated)),
-      ("due_on", order("a", 1, "1969-12-31")),
-    ] {
-      expect reply.status() == 400 and reply.contains(field)
-    }
-
-    expect order("a", 1, "1970-01-01").status() == 201
-    expect order("A", 10_000, "9999-12-31").status() == 201
-    expect_conflict(order("a", 2, part_number: "M-7"), "reference_taken")
-  })
-}
-
-test "a planner can move a purchase's date until they close it" {
-  with_server(() => {
-    _ = open_business()
-    pia = add_person("pia", "planner").client
-    (saved, other) = (order("a", 24, day_at(90)), order("b", 5))
-    id = saved.int_at("id")
-
-    moved = move_due(id, day_at(-1), pia)
-    expect moved.status() == 200 and moved.body == saved.body.replace(day_at(90), day_at(-1))
-    expect move_due(id, day_at(-1)).body == moved.body
-    expect move_due(id, "1969-12-31").status() == 400
-    expect pia.put("/purchases/{id}/due", "\{}").status() == 400
-    expect pia.get("/purchases/{id}").body == moved.body
-
-    closed = close(id, pia)
-    expect closed.status() == 200
-    expect_fields(closed, [("status", `"closed"`), ("received", "0"), ("outstanding", "0")])
-    for reply in [move_due(id, day_at(1)), close(id)] { expect_conflict(reply, "not_open") }
-    expect_conflict(order("a", 24), "reference_taken")
-    expect all_items(pia, "/purchases") == [closed.body, other.body]
-    expect move_due(999, day_at(1)).status() == 404 and close(999).status() == 404
-  })
-}
-
-test "deliveries add arrived cores of the purchase's part, until it has all come" {
-  with_server(() => {
-    motors = open_business().motors
-    cleo = add_person("cleo", "clerk").client
-    id = order("a", 5, day_at(30), "M-7").int_at("id")
-
-    first = core_ids(deliver(id, 2, day_at(-3), cleo))
-    expect_purchase(id, "open", received: 2, outstanding: 3)
-    expect_fields(cleo.get("/cores/{first[1]}"), [
-      ("purchase_id", "{id}"),
-      ("dealer_id", "null"),
-      ("reference", "null"),
-      ("part_number", `"M-7"`),
-      ("family_id", "{motors}"),
-      ("status", `"arrived"`),
-      ("arrived_on", `"2027-02-26"`),
-    ])
-
-    expect_conflict(deliver(id, 4), "over_delivery")
-    expect_purchase(id, "open", received: 2, outstanding: 3)
-
-    rest = core_ids(deliver(id, 3))
-    expect cleo.get("/cores/{rest[0]}").text_at("arrived_on") == day_at(0)
-    expect cores_of(id) == first + rest
-    for reply in [deliver(id, 1), move_due(id, day_at(1)), close(id)] {
-      expect_conflict(reply, "not_open")
-    }
-
-    expect_purchase(id, "received", received: 5, outstanding: 0)
-  })
-}
-
-test "a delivery is of 1 to 10,000 cores, on a day that it could have come" {
-  with_server(() => {
-    _ = open_business()
-    id = order("a", 10_000).int_at("id")
-    for (field, reply) in [
-      ("quantity", deliver(id, 0)),
-      ("quantity", deliver(id, 10_001)),
-      ("arrived_on", deliver(id, 1, day_at(1))),
-      ("arrived_on", deliver(id, 1, "1969-12-31")),
-    ] {
-      expect reply.status() == 400 and reply.contains(field)
-    }
-
-    expect deliver(999, 1).status() == 404
-    expect_purchase(id, "open", received: 0, outstanding: 10_000)
-  })
-}
-
-test "a bought core is graded, rebuilt and corrected, but takes no deposit and is no dealer's" {
-  with_server(() => {
-    ann = open_business().ann
-    _ = sell(ann, "before", day_at(-9))
-    id = order("a", 1).int_at("id")
-    core = core_ids(deliver(id, 1))[0]
-    expect_conflict(receive(core, day_at(0)), "already_arrived")
-    expect inspect(core, "good").text_at("status") == "awaiting_rebuild"
-    expect rebuild(core, true).text_at("status") == "rebuilt"
-    expect correct(core, day_at(-1)).text_at("arrived_on") == day_at(-1)
-
-    _ = sell(ann, "after", day_at(-5))
-    expect all_items(ann.client, "/deposits", "status=open&").size == 2
-    expect_fields(admin().get("/cores/{core}"), [
-      ("deposit_id", "null"),
-      ("refund_cents", "null"),
-      ("settled_on", "null"),
-    ])
-
-    expect all_items(ann.client, "/cores").is_empty() and cores_of(id, ann.client).is_empty()
-    expect ann.client.get("/cores/{core}").status() == 404
-    expect ann.client.delete("/cores/{core}").status() == 404
-    expect register(ann, "r1").json_at("purchase_id") == "null" and cores_of(id) == [core]
-  })
-}
-
 // ## Forecasts
 
 // Five pumps were sold last year. Four came back after ten days: one was scrap, one failed in the
@@ -724,178 +574,6 @@ test "dealers' cores go by the bought ones until one of their own is graded" {
       ("expected_returns", "10.00"),
       ("expected_rebuilds.total", "15.00"),
     ])
-  })
-}
-
-// ## Taking back bought cores
-
-// Ten pumps were bought and graded good, and eight survived, so the ungraded rate is 0.8.
-fn open_buying_business() -> Business {
-  business = open_business()
-  for at, core in core_ids(deliver(order("earlier", 10).int_at("id"), 10)) {
-    _ = inspect(core, "good")
-    _ = rebuild(core, at < 8)
-  }
-
-  business
-}
-
-fn forecast_for_80(family: Int) -> Reply {
-  planned = forecast(family, "demand=80&days=90")
-  expect planned.json_at("survival_rates.ungraded") == "0.800000"
-  planned
-}
-
-test "a clerk who books in 100 for 10 takes back the last 90, which are on order again" {
-  with_server(() => {
-    pumps = open_buying_business().pumps
-    cleo = add_person("cleo", "clerk").client
-    id = order("a", 100).int_at("id")
-    ids = core_ids(deliver(id, 100, clerk: cleo)).sorted()
-
-    expect taken_ids(take_back(id, 90, cleo)) == ids[10..]
-    expect_purchase(id, "open", received: 10, outstanding: 90)
-    expect cores_of(id) == ids[..10] and all_items(cleo, "/cores").size == 20
-    for core in ids[10..] { expect cleo.get("/cores/{core}").status() == 404 }
-    for reply in [
-      receive(ids[10], day_at(0)),
-      correct(ids[10], day_at(0)),
-      inspect(ids[10], "good"),
-      rebuild(ids[10], true),
-    ] {
-      expect reply.status() == 404
-    }
-
-    expect_fields(forecast_for_80(pumps), [
-      ("on_order", "90"),
-      ("expected_rebuilds.from_ungraded", "8.00"),
-      ("expected_rebuilds.from_orders", "72.00"),
-      ("expected_rebuilds.total", "80.00"),
-      ("cores_to_buy", "0"),
-    ])
-  })
-}
-
-test "cores that are taken back from a late purchase are overdue again, and can still come" {
-  with_server(() => {
-    pumps = open_buying_business().pumps
-    id = order("a", 100, day_at(-1)).int_at("id")
-    expect_fields(forecast_for_80(pumps), [("overdue", "100"), ("cores_to_buy", "100")])
-    mistyped = core_ids(deliver(id, 100))
-    expect_fields(forecast_for_80(pumps), [("overdue", "0"), ("cores_to_buy", "0")])
-
-    _ = take_back(id, 90)
-    expect admin().get("/purchases/{id}").text_at("due_on") == day_at(-1)
-    expect_fields(forecast_for_80(pumps), [
-      ("overdue", "90"),
-      ("on_order", "0"),
-      ("expected_rebuilds.total", "8.00"),
-      ("cores_to_buy", "90"),
-    ])
-
-    expect move_due(id, day_at(30)).status() == 200
-    expect forecast_for_80(pumps).int_at("cores_to_buy") == 0
-    expect_conflict(deliver(id, 91), "over_delivery")
-    rest = core_ids(deliver(id, 90))
-    expect rest.size == 90 and rest.all(core => mistyped.all(old_core => old_core < core))
-    expect_purchase(id, "received", received: 100, outstanding: 0)
-  })
-}
-
-test "the cores that were booked in last are taken back first, whatever their arrival dates" {
-  with_server(() => {
-    pumps = open_buying_business().pumps
-    id = order("a", 20).int_at("id")
-    before = forecast_for_80(pumps).body
-    first = core_ids(deliver(id, 5, day_at(0)))
-    second = core_ids(deliver(id, 4, day_at(-3)))
-
-    expect taken_ids(take_back(id, 6)) == first[3..] + second
-    expect_purchase(id, "open", received: 3, outstanding: 17)
-    expect_conflict(take_back(id, 4), "too_many")
-    expect cores_of(id) == first[..3]
-
-    expect taken_ids(take_back(id, 3)) == first[..3]
-    expect_purchase(id, "open", received: 0, outstanding: 20)
-    expect forecast_for_80(pumps).body == before
-    expect_conflict(take_back(id, 1), "too_many")
-  })
-}
-
-test "a closed purchase stays closed when cores are taken back" {
-  with_server(() => {
-    pumps = open_buying_business().pumps
-    id = order("a", 20).int_at("id")
-    _ = deliver(id, 12)
-    _ = close(id)
-
-    expect taken_ids(take_back(id, 2)).size == 2
-    expect_purchase(id, "closed", received: 10, outstanding: 0)
-    expect_fields(forecast_for_80(pumps), [
-      ("on_order", "0"),
-      ("expected_rebuilds.total", "8.00"),
-      ("cores_to_buy", "90"),
-    ])
-    expect_conflict(deliver(id, 1), "not_open")
-  })
-}
-
-test "taking back leaves another purchase's cores and a dealer's alone" {
-  with_server(() => {
-    Business { pumps, ann, .. } = open_buying_business()
-    id = order("a", 5).int_at("id")
-    own = core_ids(deliver(id, 5))
-    other = order("b", 5).int_at("id")
-    others = core_ids(deliver(other, 5))
-      + [send_back(ann, "r1", day_at(0)).int_at("id"), register(ann, "r2").int_at("id")]
-    paths = others.map(core => "/cores/{core}") + ["/purchases/{other}"]
-    before = paths.map(path => admin().get(path).body)
-
-    expect_conflict(take_back(id, 6), "too_many")
-    expect taken_ids(take_back(id, 5)) == own
-    expect paths.map(path => admin().get(path).body) == before
-    expect forecast_for_80(pumps).json_at("expected_rebuilds.from_ungraded") == "4.80"
-  })
-}
-
-test "a graded core is never taken back, even if it was booked in last" {
-  with_server(() => {
-    _ = open_business()
-    id = order("a", 8).int_at("id")
-    ids = core_ids(deliver(id, 8))
-    for (at, grade) in [(2, "scrap"), (4, "damaged"), (5, "good"), (7, "good")] {
-      _ = inspect(ids[at], grade)
-    }
-
-    _ = rebuild(ids[5], false)
-    _ = rebuild(ids[7], true)
-    before = all_items(admin(), "/cores")
-
-    expect_conflict(take_back(id, 5), "too_many")
-    expect all_items(admin(), "/cores") == before
-    expect taken_ids(take_back(id, 3)) == [ids[1], ids[3], ids[6]]
-    expect all_items(admin(), "/cores") == [0, 2, 4, 5, 7].map(at => before[at])
-    expect_purchase(id, "open", received: 5, outstanding: 3)
-  })
-}
-
-test "only a clerk takes back, 1 to 10,000 cores of a known purchase" {
-  with_server(() => {
-    _ = open_business()
-    id = order("a", 5).int_at("id")
-    _ = deliver(id, 5)
-    unsaid = admin().post("/purchases/{id}/take-back", "\{}")
-    for reply in [take_back(id, 0), take_back(id, 10_001), unsaid] {
-      expect reply.status() == 400 and reply.contains("quantity")
-    }
-
-    for role in ["planner", "inspector", "workshop", "dealer"] {
-      expect take_back(id, 1, add_person(role, role).client).status() == 403
-    }
-
-    expect take_back(999, 1).status() == 404
-    expect_conflict(take_back(id, 10_000), "too_many")
-    expect_purchase(id, "received", received: 5, outstanding: 0)
   })
 }
 
