@@ -1,0 +1,96 @@
+// Writes that are sent again under an idempotency key, after a crash or a refusal.
+import json
+import server/test_db
+import ../main { with_server }
+import ./support/business { graded_core, open_business, send_back }
+import ./support/calls { admin, cores_of, deliver, inspect, order, sell, take_back }
+import ./support/replies { core_ids, expect_conflict, expect_purchase, taken_ids }
+
+with main
+
+test "whatever fails during an inspection, a retry leaves one refund" {
+  set_time_limit(5m)
+  with_server(() => {
+    ann = open_business().ann
+    for reference in ["a", "b"] { _ = sell(ann, reference) }
+    core = send_back(ann, "r1", "2027-02-01").int_at("id")
+    inspector = admin().with_header("idempotency-key", "k")
+
+    _ = simulate(() => inspect(core, "good", inspector))
+    expect inspect(core, "good", inspector).int_at("refund_cents") == 40_000
+    expect test_db.rows("select sum(refund_cents) from core") == [[some("40000")]]
+  })
+}
+
+test "whatever fails while a late deposit settles its core, a retry leaves one of each" {
+  set_time_limit(5m)
+  with_server(() => {
+    ann = open_business().ann
+    for reference in ["r1", "r2"] { _ = graded_core(ann, reference, "good") }
+    clerk = admin().with_header("idempotency-key", "k")
+    sale = json.object()
+      .put("dealer_id", ann.id)
+      .put("reference", "a")
+      .put("part_number", "P-100")
+      .put("paid_cents", 700)
+      .put("sold_on", "2027-01-01")
+      .finish()
+
+    _ = simulate(() => clerk.post("/deposits", sale))
+    expect clerk.post("/deposits", sale).text_at("status") == "settled"
+    expect test_db.rows("select count(*) from deposit") == [[some("1")]]
+    expect test_db.rows("select refund_cents from core order by id") == [[some("700")], [none]]
+  })
+}
+
+test "whatever fails during a delivery, a retry books in its cores once" {
+  set_time_limit(5m)
+  with_server(() => {
+    _ = open_business()
+    id = order("a", 10).int_at("id")
+    clerk = admin().with_header("idempotency-key", "k")
+
+    _ = simulate(() => deliver(id, 4, clerk: clerk))
+    expect core_ids(deliver(id, 4, clerk: clerk)) == cores_of(id)
+    expect_purchase(id, "open", received: 4, outstanding: 6)
+  })
+}
+
+test "whatever fails while cores are taken back, a retry removes them once" {
+  set_time_limit(5m)
+  with_server(() => {
+    _ = open_business()
+    id = order("a", 10).int_at("id")
+    ids = core_ids(deliver(id, 10))
+    clerk = admin().with_header("idempotency-key", "k")
+
+    _ = simulate(() => take_back(id, 4, clerk))
+    expect taken_ids(take_back(id, 4, clerk)) == ids[6..]
+    expect_purchase(id, "open", received: 6, outstanding: 4)
+  })
+}
+
+test "a delivery that's sent again doesn't bring back the cores that were taken back" {
+  with_server(() => {
+    _ = open_business()
+    id = order("a", 10).int_at("id")
+    clerk = admin().with_header("idempotency-key", "k")
+    ids = core_ids(deliver(id, 10, clerk: clerk))
+
+    _ = take_back(id, 9)
+    expect core_ids(deliver(id, 10, clerk: clerk)) == ids
+    expect_purchase(id, "open", received: 1, outstanding: 9)
+  })
+}
+
+test "a write that was refused runs again under its idempotency key" {
+  with_server(() => {
+    _ = open_business()
+    id = order("a", 5).int_at("id")
+    clerk = admin().with_header("idempotency-key", "k")
+    expect_conflict(take_back(id, 5, clerk), "too_many")
+
+    ids = core_ids(deliver(id, 5))
+    expect taken_ids(take_back(id, 5, clerk)) == ids
+  })
+}
