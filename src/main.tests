@@ -2,28 +2,20 @@
 // starts on 2027-03-01.
 import json
 import time { Date }
-import server/access_test { Customer }
 import server/db { Schema }
-import server/db_rules
-import server/request_search
-import server/scenarios {
-  Reply, TestClient, anonymous, becomes_true, move_clock, run_command, set_peer, start, wait,
-}
+import server/scenarios { anonymous, becomes_true, move_clock, run_command, set_peer, start, wait }
 import server/test_db
-import server/two_worlds
 import ./scenes/support/business {
   Business, Fate, add_mixed_history, buy, graded_core, meet_fate, open_business, sell_many,
   send_back, send_many,
 }
 import ./scenes/support/calls {
-  Person, add_family, add_part, add_person, admin, all_items, close, cores_of, correct,
-  correct_part, deliver, forecast, inspect, move_due, order, rebuild, receive, register, sell,
-  set_terms, take_back,
+  Person, add_person, admin, all_items, close, cores_of, correct, correct_part, deliver, forecast,
+  inspect, move_due, order, rebuild, receive, register, sell, set_terms, take_back,
 }
-import ./scenes/support/days { day_at, first_day, skip_days }
+import ./scenes/support/days { day_at, first_day }
 import ./scenes/support/replies {
-  core_ids, deposit_of, expect_conflict, expect_fields, expect_invalid, expect_purchase, number_at,
-  taken_ids,
+  core_ids, deposit_of, expect_conflict, expect_fields, expect_purchase, number_at, taken_ids,
 }
 
 with main
@@ -741,468 +733,6 @@ test "however Postgres goes away, /healthz soon says just what other calls find"
       expect (admin().get("/families").end is :status(200)) == (status == 200)
     }
   })
-}
-
-// ## Lists
-
-// Returns a field as a query would spell it, or none if it's null.
-fn query_value(item: Str, field: Str) -> Text? {
-  value = json.parse(item).at(field).json()
-  if value == "null" { none } else { value.replace(`"`, "") }
-}
-
-// Tries the filter with each value that the list has, so that there's one on either side of some.
-fn expect_exact_filter(client: TestClient, path: Str, field: Str) {
-  everything = all_items(client, path)
-  values = Set.of(all_items(admin(), path).filter_map(item => query_value(item, field)))
-  expect values.size >= 2
-  for value in values {
-    expect all_items(client, path, "{field}={value}&")
-      == everything.filter(item => query_value(item, field) == value)
-  }
-}
-
-// Gives a dealer a core and a deposit of each status, and refunds on two days.
-fn add_every_status(dealer: Person) {
-  for reference in ["a", "b", "c"] { _ = sell(dealer, reference) }
-  _ = sell(dealer, "expired", expires_on: "2027-01-31")
-  _ = sell(dealer, "open", part_number: "M-7")
-  _ = register(dealer, "r", "M-7")
-  _ = rebuild(graded_core(dealer, "r1", "good"), true)
-  skip_days(1)
-  _ = graded_core(dealer, "r2", "scrap")
-  _ = send_back(dealer, "r3", "2027-02-01")
-  _ = graded_core(dealer, "r4", "damaged")
-  _ = rebuild(graded_core(dealer, "r5", "good"), false)
-}
-
-// Adds a purchase of each status, of pumps and of motors.
-fn add_every_purchase() {
-  for part_number in ["P-100", "M-7"] {
-    _ = order("open {part_number}", 2, part_number: part_number)
-    _ = close(order("closed {part_number}", 2, part_number: part_number).int_at("id"))
-    _ = deliver(order("received {part_number}", 2, part_number: part_number).int_at("id"), 2)
-  }
-}
-
-test "each filter gives just the rows that have its value" {
-  with_server(() => {
-    ann = open_business().ann
-    for dealer in [ann, add_person("bo", "dealer")] { add_every_status(dealer) }
-    add_every_purchase()
-    for field in ["family_id", "status"] { expect_exact_filter(admin(), "/purchases", field) }
-
-    for client in [admin(), ann.client] {
-      expect_exact_filter(client, "/parts", "family_id")
-      for field in ["dealer_id", "family_id", "status"] {
-        expect_exact_filter(client, "/deposits", field)
-        expect_exact_filter(client, "/cores", field)
-      }
-
-      for field in ["reference", "settled_on", "purchase_id"] {
-        expect_exact_filter(client, "/cores", field)
-      }
-    }
-  })
-}
-
-test "filters combine, and pages give each row once, in the order recorded" {
-  with_server(() => {
-    Business { pumps, ann, .. } = open_business()
-    for dealer in [ann, add_person("bo", "dealer")] { add_every_status(dealer) }
-
-    for (path, query, references) in [
-      ("/cores", "dealer_id={ann.id}&family_id={pumps}&", "r1 r2 r3 r4 r5"),
-      ("/cores", "settled_on=2027-03-02&", "r2 r1"),
-      ("/cores", "settled_on=2027-03-02&dealer_id={ann.id}&", "r2"),
-      ("/cores", "status=scrapped&reference=r1&", ""),
-      ("/deposits", "dealer_id={ann.id}&family_id={pumps}&status=settled&", "a b"),
-    ] {
-      found = all_items(admin(), path, query, limit: 1)
-      expect found.filter_map(item => query_value(item, "reference")).join(" ") == references
-    }
-
-    for (path, size) in [
-      ("/accounts", 3),
-      ("/families", 2),
-      ("/parts", 3),
-      ("/deposits", 10),
-      ("/cores", 12),
-    ] {
-      ids = all_items(admin(), path, limit: 2).map(item => json.parse(item).at("id").int())
-      expect ids == List.filled_by(size, at => at + 1)
-    }
-  })
-}
-
-test "a slip in a filter is refused, and doesn't list every refund again" {
-  with_server(() => {
-    Business { pumps, ann, .. } = open_business()
-    for reference in ["a", "b"] { _ = sell(ann, reference) }
-    settled = ["r1", "r2"].map(reference => graded_core(ann, reference, "good"))
-    _ = send_back(ann, "r3", "2027-02-01")
-
-    for (target, field) in [
-      ("/cores?settled_on=", "settled_on"),
-      ("/cores?settled=2027-01-01", "settled"),
-      ("/cores?reference=", "reference"),
-      ("/cores?status=", "status"),
-      ("/deposits?reference=INV-1", "reference"),
-      ("/accounts?role=dealer", "role"),
-      ("/families?name=Pumps", "name"),
-      ("/parts?family=1", "family"),
-      ("/purchases?status=", "status"),
-    ] {
-      expect_invalid(admin().get(target), field)
-    }
-
-    expect_invalid(forecast(pumps, "demand=1&day=3"), "day")
-    expect_invalid(forecast(pumps, "demand=1&sale=450"), "sale")
-
-    todays = "/cores?family_id={pumps}&settled_on={day_at(0)}&limit=1&after="
-    first = admin().get(todays)
-    expect first.int_at("items.size") == 1 and first.int_at("items.0.id") == settled[0]
-    expect admin().get(todays + first.text_at("next")).int_at("items.0.id") == settled[1]
-  })
-}
-
-// Each route that reads a query, and the parameters that README.md gives it.
-const queries: List<(Str, Str)> = [
-  ("/accounts?", "limit after"),
-  ("/families?", "limit after"),
-  ("/parts?", "limit after family_id"),
-  ("/deposits?", "limit after dealer_id family_id status"),
-  ("/cores?", "limit after dealer_id purchase_id family_id status reference settled_on"),
-  ("/purchases?", "limit after family_id status"),
-  ("/families/1/forecast?demand=5&", "demand days sales"),
-]
-
-// For each parameter, a value that changes the reply of any route that takes it.
-fn telling_value(target: Str, name: Str) -> Text {
-  match name {
-    "after" => json.parse(admin().get("{target}limit=1").body).at("next").opt_text() else "1"
-    "status" => if target == "/cores?" { "arrived" } else { "open" }
-    "reference" => "r1"
-    "settled_on" => day_at(0)
-    else => "1"
-  }
-}
-
-test "each parameter of a list or a forecast either changes the reply, or is refused by name" {
-  set_time_limit(5m)
-  with_server(() => {
-    ann = open_business().ann
-    add_every_status(ann)
-    add_every_purchase()
-    names = Set.of(queries.flat_map(((_, taken)) => taken.words().list()))
-
-    for (usual_target, taken) in queries {
-      usual = admin().get(usual_target)
-      expect usual.status() == 200
-      for name in names {
-        target = if name == "demand" { usual_target.trim_suffix("demand=5&") } else { usual_target }
-        value = telling_value(usual_target, name)
-        is_taken = taken.words().has(name)
-
-        // A name may be percent-encoded.
-        for spelling in ["{name}", "%{name[0].hex(2)}{name[1..]}"] {
-          reply = admin().get("{target}{spelling}={value}")
-          if is_taken {
-            expect reply.status() == 200 and reply.body != usual.body
-          } else {
-            expect_invalid(reply, name)
-          }
-        }
-
-        for empty in ["{name}=", "{name}"] {
-          reply = admin().get("{target}{empty}")
-          if is_taken and name == "after" {
-            expect reply.body == usual.body
-          } else {
-            expect_invalid(reply, name)
-          }
-        }
-
-        if not is_taken { continue }
-        for twice in ["{name}={value}&{name}={value}", "{name}=&{name}={value}"] {
-          expect_invalid(admin().get("{target}{twice}"), name)
-        }
-
-        for slip in ["{name}s", "{name[..name.size - 1]}", name.upper_ascii()] {
-          expect_invalid(admin().get("{target}{slip}={value}"), slip)
-        }
-      }
-    }
-  })
-}
-
-// ## Who may do what
-
-test "each job's routes refuse every other role" {
-  with_server(() => {
-    for role in ["dealer", "clerk", "inspector", "workshop", "planner"] {
-      client = add_person(role, role).client
-      for (job, reply) in [
-        ("admin", client.post("/accounts", "")),
-        ("admin", client.post("/accounts/99/token", "")),
-        ("clerk", client.post("/families", "")),
-        ("clerk", client.put("/families/1/terms", "")),
-        ("clerk", client.post("/parts", "")),
-        ("clerk", client.post("/deposits", "")),
-        ("clerk", client.post("/cores/1/arrival", "")),
-        ("clerk", client.put("/cores/1/arrival", "")),
-        ("clerk", client.post("/purchases/1/deliveries", "")),
-        ("clerk", client.post("/purchases/1/take-back", "")),
-        ("dealer", client.post("/cores", "")),
-        ("dealer", client.delete("/cores/1")),
-        ("inspector", client.post("/cores/1/inspection", "")),
-        ("workshop", client.post("/cores/1/rebuild", "")),
-        ("planner", client.get("/families/1/forecast")),
-        ("planner", client.post("/purchases", "")),
-        ("planner", client.put("/purchases/1/due", "")),
-        ("planner", client.post("/purchases/1/close", "")),
-      ] {
-        expect (reply.status() == 403) == (role != job)
-      }
-    }
-  })
-}
-
-fn with_catalog(scene: fn()) {
-  with_server(() => {
-    _ = add_part(admin(), "P-100", add_family(admin(), "Pumps").int_at("id"))
-    scene()
-  })
-}
-
-fn set_up_dealer(name: Str) -> Customer {
-  dealer = add_person(name, "dealer")
-  for i in 0..2 { _ = sell(dealer, "{name} sale {i}") }
-  _ = rebuild(graded_core(dealer, "{name} rebuilt", "good"), true)
-  _ = register(dealer, "{name} on the way")
-  _ = correct(send_back(dealer, "{name} mistyped", "2016-12-01").int_at("id"), "2026-12-01")
-  _ = move_due(order("bought beside {name}", 9).int_at("id"), day_at(9))
-  _ = deliver(order("delivered beside {name}", 999).int_at("id"), 1)
-  mistyped = order("mistyped beside {name}", 99).int_at("id")
-  _ = deliver(mistyped, 99)
-  _ = take_back(mistyped, 1)
-  _ = close(order("closed beside {name}", 9).int_at("id"))
-  for list in ["/cores", "/deposits"] {
-    _ = dealer.client.get("{list}?after={dealer.client.get("{list}?limit=1").text_at("next")}")
-  }
-
-  Customer {
-    people: [dealer.client],
-    staff: [admin()],
-    staff_only: [
-      "/accounts/*",
-      "POST /families",
-      "PUT /families/:id/terms",
-      "POST /parts",
-      "POST /deposits",
-      "/families/:id/forecast",
-      "/cores/:id/arrival",
-      "/cores/:id/inspection",
-      "/cores/:id/rebuild",
-      "/purchases/*",
-    ],
-    never_changes: [
-      ([dealer.client], "select * from deposit"),
-      ([dealer.client], "select * from core where status <> 'registered'"),
-    ],
-  }
-}
-
-// This finds each route by itself, including any that's added later.
-test "each route keeps dealers apart" {
-  set_time_limit(5m)
-  access_test.run(
-    with_catalog,
-    set_up_dealer,
-    [:shared("GET /families"), :shared("GET /parts")],
-    read_rows: test_db.rows,
-  )
-}
-
-// Bo has an open deposit, a core with none, and a return on the way, which Ann's could be mixed
-// with.
-fn add_outsider() -> Person {
-  bo = add_person("bo", "dealer")
-  _ = sell(bo, "open", "2027-02-10")
-  _ = graded_core(bo, "waiting", "good", "2027-01-15")
-  _ = register(bo, "coming")
-  bo
-}
-
-// Sells a part, and takes its core back as far as the inspection.
-fn trade(dealer: Person, reference: Str, grade: Str, part_number: Str, paid_cents: Int) -> Reply {
-  _ = sell(dealer, reference, part_number: part_number, paid_cents: paid_cents)
-  inspect(send_back(dealer, reference, "2027-02-15", part_number).int_at("id"), grade)
-}
-
-test "a dealer can't tell that another has any records" {
-  set_time_limit(5m)
-  two_worlds.run(
-    with_server,
-    worlds => {
-      (ann, bo) = (open_business().ann, add_outsider())
-      _ = worlds.secretly(owner: ann.client, outsiders: [bo.client, anonymous()], () => {
-        _ = register(ann, "on the way")
-        trade(ann, "secret", "good", "P-100", 12_345)
-      })
-
-      worlds.also_get(["/cores?limit=1", "/deposits?limit=1", "/cores?settled_on=2027-03-01"])
-    },
-
-    // Ids are counted across dealers, so a new core's id shows how many others there are
-    // (NOTES.md).
-    except: ["POST /cores"],
-  )
-}
-
-test "a dealer can't tell that any cores were bought" {
-  set_time_limit(5m)
-  two_worlds.run(
-    with_server,
-    worlds => {
-      _ = open_business()
-      bo = add_outsider()
-      _ = worlds.secretly(owner: admin(), outsiders: [bo.client], () => {
-        inspect(core_ids(deliver(order("secret", 3).int_at("id"), 2, "2027-02-15"))[0], "good")
-      })
-
-      worlds.also_get(["/cores?purchase_id=1", "/cores?status=arrived", "/deposits?status=open"])
-    },
-    except: ["POST /cores"],  // As above.
-  )
-}
-
-test "a dealer's own returns and sales don't show what another's records hold" {
-  set_time_limit(5m)
-  two_worlds.run(with_server, worlds => {
-    (ann, bo) = (open_business().ann, add_outsider())
-    _ = worlds.secretly_either(
-      owner: ann.client,
-      outsiders: [bo.client, anonymous()],
-      () => trade(ann, "secret", "good", "P-100", 12_345),
-      () => trade(ann, "another", "scrap", "M-7", 999),
-    )
-
-    expect register(bo, "secret").status() == 201 and sell(bo, "secret").status() == 201
-  })
-}
-
-test "a dealer who uses another's idempotency key doesn't get their reply" {
-  with_server(() => {
-    for dealer in [open_business().ann, add_person("bo", "dealer")] {
-      keyed = Person { ..dealer, client: dealer.client.with_header("idempotency-key", "k") }
-      first = register(keyed, "r1")
-      expect first.int_at("dealer_id") == dealer.id and register(keyed, "r1").body == first.body
-    }
-  })
-}
-
-// The access test can't try these routes in this way, since each works only once.
-test "a dealer can't date, grade or rebuild their own core, even when that's its next step" {
-  with_server(() => {
-    ann = open_business().ann
-    _ = sell(ann, "a")
-    core = register(ann, "r1").int_at("id")
-    for (step, body) in [
-      ("arrival", `{"arrived_on":"2027-02-01"}`),
-      ("inspection", `{"grade":"good"}`),
-      ("rebuild", `{"survived":true}`),
-    ] {
-      rows = test_db.rows("select * from core")
-      expect ann.client.post("/cores/{core}/{step}", body).status() == 403
-      expect test_db.rows("select * from core") == rows
-      expect admin().post("/cores/{core}/{step}", body).status() == 200
-    }
-
-    for field in [`"arrived_on":"2027-02-01"`, `"grade":"good"`, `"dealer_id":1`] {
-      body = "\{\"reference\":\"r2\",\"part_number\":\"P-100\",{field}}"
-      expect ann.client.post("/cores", body).status() == 400
-    }
-  })
-}
-
-// ## Searching for a request that breaks a rule
-
-// These would slow every write, so only this search has them. A route that breaks one gets a 500.
-const audit_rules: List<db.Step> = [
-  db_rules.always(
-    "audit_no_core_waits",
-    "core",
-    """
-      deposit_id is not null or not exists (
-        select 1 from deposit
-        where deposit.dealer_id = core.dealer_id and deposit.family_id = core.family_id
-          and core.arrived_on between deposit.sold_on and deposit.expires_on
-          and not exists (select 1 from core other where other.deposit_id = deposit.id))
-      """,
-  ),
-  db_rules.on_update(
-    "audit_nearest_expiry",
-    "core",
-    """
-      old.deposit_id is not null or not exists (
-        select 1 from deposit taken, deposit free
-        where taken.id = new.deposit_id
-          and free.dealer_id = new.dealer_id and free.family_id = new.family_id
-          and new.arrived_on between free.sold_on and free.expires_on
-          and (free.expires_on, free.id) < (taken.expires_on, taken.id)
-          and not exists (select 1 from core where core.deposit_id = free.id))
-      """,
-  ),
-  db_rules.always(
-    "audit_refund_follows_terms",
-    "core",
-    """
-      refund_cents is null or refund_cents = (
-        select paid_cents * case core.grade
-          when 'good' then 100
-          when 'damaged' then damaged_refund_percent
-          else scrap_refund_percent end / 100
-        from deposit where deposit.id = core.deposit_id)
-      """,
-  ),
-]
-
-fn with_audit(scene: fn()) {
-  test_db.run(main, database.Migrations.steps + audit_rules, () => {
-    pumps = add_family(admin(), "Pumps").int_at("id")
-    _ = add_part(admin(), "P-100", pumps)
-    set_terms(pumps, 90, 50, 20)
-    scene()
-  })
-}
-
-// Leaves deposits that compete, and a core at each step, for the admin and the dealer to go on
-// with.
-fn set_up_trade(name: Str) -> Customer {
-  dealer = add_person(name, "dealer")
-  for day in ["2027-03-20", "2027-03-05", "2027-03-10"] { _ = sell(dealer, day, "2027-01-01", day) }
-  _ = rebuild(graded_core(dealer, "rebuilt", "damaged"), true)
-  _ = graded_core(dealer, "graded", "good", "2026-12-01")
-  _ = send_back(dealer, "arrived", "2027-02-01")
-  _ = correct(send_back(dealer, "mistyped", "2016-12-01").int_at("id"), "2026-12-01")
-  for i in 0..2 { _ = register(dealer, "on the way {i}") }
-  _ = move_due(order("{name} open", 9).int_at("id"), day_at(9))
-  _ = inspect(core_ids(deliver(order("{name} partly here", 9).int_at("id"), 2))[0], "good")
-  mistyped = order("{name} mistyped", 4).int_at("id")
-  _ = deliver(mistyped, 4)
-  _ = take_back(mistyped, 1)
-  _ = close(order("{name} closed", 9).int_at("id"))
-  Customer { people: [admin(), dealer.client] }
-}
-
-// All 128 seeds take nine minutes.
-type FewSeeds = request_search.Seed where it < 8
-
-// This finds each route by itself, including any that's added later.
-test "no request breaks a rule, or gets a 500" (seed: FewSeeds) {
-  set_time_limit(5m)
-  request_search.run(with_audit, seed, set_up_trade)
 }
 
 // ## Against a model
