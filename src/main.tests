@@ -10,10 +10,11 @@ import ./scenes/support/business {
   send_back, send_many,
 }
 import ./scenes/support/calls {
-  Person, add_person, admin, all_items, close, cores_of, correct, correct_part, deliver, forecast,
-  inspect, move_due, order, rebuild, receive, register, sell, set_terms, take_back,
+  Person, add_person, admin, all_items, close, correct, deliver, forecast, inspect, move_due, order,
+  rebuild, receive, register, sell, set_terms, take_back,
 }
 import ./scenes/support/days { day_at, first_day }
+import ./scenes/support/draws { Few, Sender, Verdict }
 import ./scenes/support/replies {
   core_ids, deposit_of, expect_conflict, expect_fields, expect_purchase, number_at, taken_ids,
 }
@@ -311,7 +312,6 @@ test "a dealer who keeps one core in five isn't expected to send them all back" 
   })
 }
 
-type Few = Int where 1 <= it <= 4
 type SpareDays = Int where 0 <= it <= 10
 
 // The models below take a core's delay from its match, as the code does. This knows the real one.
@@ -731,226 +731,6 @@ test "however Postgres goes away, /healthz soon says just what other calls find"
       expect anonymous().get("/healthz").status() == status
       expect Clock.now() - asked_at < 5s
       expect (admin().get("/families").end is :status(200)) == (status == 200)
-    }
-  })
-}
-
-// ## Against a model
-
-type Verdict = good | damaged | scrap
-type SmallDay = Int where 1 <= it <= 4  // A day in February.
-type Pick = Int where 0 <= it <= 5
-
-// Most steps are for one dealer and family, so that cores compete for deposits.
-table Sender   | dealer: Size | family: Int | part_number: Str {
-  usual        | 0            | 0           | "P-100"
-  again        | 0            | 0           | "P-100"
-  other_pump   | 0            | 0           | "P-200"
-  motor        | 0            | 1           | "M-7"
-  other_dealer | 1            | 0           | "P-100"
-}
-
-type Action =
-  | sale(Sender, SmallDay, SmallDay)
-  | arrival(Sender, SmallDay)
-  | mistyped_arrival(Sender)
-  | correction(Pick, SmallDay)
-  | part_correction(Pick, Sender, SmallDay?)
-  | inspection(Pick, Verdict)
-  | new_terms(Sender, Shares)
-
-type Actions = List<Action> where it.size <= 30
-
-// The percentage of its deposit that a poor core earns.
-type Share = Int where 0 <= it <= 100
-data Shares { damaged: Share, scrap: Share }
-
-data ModelDeposit { id: Int, sender: Sender, from: Int, to: Int, paid: Int, shares: Shares }
-
-data ModelCore {
-  id: Int,
-  sender: Sender,
-  part: Sender,  // Only its part and family count.
-  day: Int,
-  deposit: ModelDeposit? = none,
-  verdict: Verdict? = none,
-}
-
-// Pairs every core that it can, over all of the records.
-fn model_match(edit returned: List<ModelCore>, edit open: List<ModelDeposit>) {
-  open.sort_by(deposit => (deposit.to, deposit.id))
-  returned.sort_by(core => (core.day, core.id))
-  for edit core in returned {
-    if core.deposit is not none { continue }
-    at = open.find_where(deposit => {
-      deposit.sender.dealer == core.sender.dealer
-        and deposit.sender.family == core.part.family
-        and deposit.from <= core.day <= deposit.to
-    }) else continue
-
-    core.deposit = open.remove(at)
-  }
-}
-
-fn model_refund(core: ModelCore) -> Int? {
-  ModelDeposit { paid, shares, .. } = try core.deposit
-  match try core.verdict {
-    :good => paid
-    :damaged => paid * shares.damaged / 100
-    :scrap => paid * shares.scrap / 100
-  }
-}
-
-test "matches and refunds agree with a model, in any order of paperwork" (actions: Actions) {
-  set_time_limit(5m)
-  with_server(() => {
-    Business { pumps, motors, ann } = open_business()
-    (dealers, families) = ([ann, add_person("bo", "dealer")], [pumps, motors])
-    var open = List<ModelDeposit>(), returned = List<ModelCore>()
-    var terms = List.filled(2, Shares { damaged: 50, scrap: 0 })
-    for step, action in actions {
-      match action {
-        :sale(sender, one, other) => {
-          (from, to, paid) = (min(one, other), max(one, other), 1001 + 10 * step)
-          reply = sell(
-            dealers[sender.dealer],
-            "{step}",
-            "2027-02-0{from}",
-            "2027-02-0{to}",
-            sender.part_number,
-            paid,
-          )
-          shares = terms[sender.family]
-          open.push(ModelDeposit { id: reply.int_at("id"), sender, from, to, paid, shares })
-        }
-        :arrival(sender, day) => {
-          reply = send_back(dealers[sender.dealer], "{step}", "2027-02-0{day}", sender.part_number)
-          returned.push(ModelCore { id: reply.int_at("id"), sender, part: sender, day })
-        }
-        :mistyped_arrival(sender) => {
-          // That's before any sale.
-          reply = send_back(dealers[sender.dealer], "{step}", "2017-02-01", sender.part_number)
-          returned.push(ModelCore { id: reply.int_at("id"), sender, part: sender, day: 0 })
-        }
-        :correction(pick, day) => if not returned.is_empty() {
-          edit core = returned[pick % returned.size]
-          expect correct(core.id, "2027-02-0{day}").status()
-            == if core.deposit is none { 200 } else { 409 }
-          if core.deposit is none { core.day = day }
-        }
-        :part_correction(pick, part, day) => if not returned.is_empty() {
-          edit core = returned[pick % returned.size]
-          date = day.map(sent => "2027-02-0{sent}")
-          expect correct_part(core.id, part.part_number, date).status()
-            == if core.deposit is none { 200 } else { 409 }
-          if core.deposit is none {
-            core.part = part
-            if day is some(sent) { core.day = sent }
-          }
-        }
-        :inspection(pick, verdict) => if not returned.is_empty() {
-          edit core = returned[pick % returned.size]
-          expect inspect(core.id, verdict.name).status()
-            == if core.verdict is none { 200 } else { 409 }
-          core.verdict = core.verdict else verdict
-        }
-        :new_terms(sender, shares) => {
-          set_terms(families[sender.family], 90, shares.damaged, shares.scrap)
-          terms[sender.family] = shares
-        }
-      }
-
-      model_match(edit returned, edit open)
-    }
-
-    for core in returned {
-      stored = admin().get("/cores/{core.id}")
-      expect stored.text_at("part_number") == core.part.part_number
-      expect deposit_of(stored) == core.deposit?.id
-      expect stored.json_at("refund_cents").to_int() == model_refund(core)
-    }
-  })
-}
-
-// ## Purchases against a model
-
-type Clerical = book_in(Few, SmallDay) | remove(Few) | grade(Pick, Verdict) | give_up
-
-type Clericals = List<(Bool, Clerical)> where it.size <= 20
-
-// Its cores are in the order that they were booked in.
-data ModelPurchase {
-  id: Int,
-  here: List<Int> = [],
-  graded: List<Int> = [],
-  is_closed: Bool = false,
-}
-
-const model_quantity = 6
-
-fn ModelPurchase.outstanding(self) -> Int {
-  if @is_closed { 0 } else { model_quantity - @here.size }
-}
-
-fn ModelPurchase.status(self) -> Str {
-  if @is_closed { "closed" } else if @outstanding() == 0 { "received" } else { "open" }
-}
-
-test "two purchases agree with a model, in any order of deliveries, grades and taking back" (
-  steps: Clericals,
-) {
-  set_time_limit(5m)
-  with_server(() => {
-    _ = open_business()
-    var bought =
-      ["a", "b"].map(name => ModelPurchase { id: order(name, model_quantity).int_at("id") })
-    var used = Set<Int>()
-
-    // Each begins with some cores, so that most steps have something to act on.
-    start: List<(Bool, Clerical)> = [(true, :book_in(3, 2)), (false, :book_in(4, 2))]
-    for (is_first, step) in start + steps {
-      edit model = bought[if is_first { 0 } else { 1 }]
-      ungraded = model.here.filter(core => not model.graded.has(core))
-      match step {
-        :book_in(quantity, day) => {
-          reply = deliver(model.id, quantity, day_at(-day))
-          if quantity > model.outstanding() {
-            expect_conflict(
-              reply,
-              if model.status() == "open" { "over_delivery" } else { "not_open" },
-            )
-          } else {
-            for core in core_ids(reply).sorted() {
-              expect not used.has(core)
-              used.add(core)
-              model.here.push(core)
-            }
-          }
-        }
-        :remove(quantity) => {
-          reply = take_back(model.id, quantity)
-          if quantity > ungraded.size {
-            expect_conflict(reply, "too_many")
-          } else {
-            last = ungraded.last_items(quantity)
-            expect taken_ids(reply) == last.sorted()
-            model.here.retain(core => not last.has(core))
-          }
-        }
-        :grade(pick, verdict) => if ungraded.get(pick) is some(core) {
-          expect inspect(core, verdict.name).status() == 200
-          model.graded.push(core)
-        }
-        :give_up => {
-          expect close(model.id).status() == if model.status() == "open" { 200 } else { 409 }
-          if model.status() == "open" { model.is_closed = true }
-        }
-      }
-    }
-
-    for model in bought {
-      expect_purchase(model.id, model.status(), model.here.size, model.outstanding())
-      expect cores_of(model.id) == model.here
     }
   })
 }
