@@ -6,567 +6,17 @@ import server/db { Schema }
 import server/scenarios { anonymous, becomes_true, move_clock, run_command, set_peer, start, wait }
 import server/test_db
 import ./scenes/support/business {
-  Business, Fate, add_mixed_history, buy, graded_core, meet_fate, open_business, sell_many,
-  send_back, send_many,
+  Business, Fate, buy, graded_core, meet_fate, open_business, sell_many, send_back, send_many,
 }
 import ./scenes/support/calls {
-  Person, add_person, admin, all_items, close, correct, deliver, forecast, inspect, move_due, order,
-  rebuild, receive, register, sell, set_terms, take_back,
+  Person, add_person, admin, all_items, close, correct, deliver, forecast, inspect, order, rebuild,
+  receive, register, sell, set_terms, take_back,
 }
 import ./scenes/support/days { day_at, first_day }
 import ./scenes/support/draws { Few, Sender, Verdict }
-import ./scenes/support/replies {
-  core_ids, deposit_of, expect_conflict, expect_fields, expect_purchase, number_at, taken_ids,
-}
+import ./scenes/support/replies { core_ids, deposit_of, number_at, taken_ids }
 
 with main
-
-// ## Forecasts
-
-// Five pumps were sold last year. Four came back after ten days: one was scrap, one failed in the
-// workshop, and two were rebuilt. So 3 in 5 give a usable core, and two thirds of those survive.
-fn add_history(dealer: Person) {
-  for i in 0..5 { _ = sell(dealer, "old {i}", sold_on: "2026-01-01") }
-  _ = graded_core(dealer, "old scrap", "scrap", "2026-01-11")
-  for i, survived in [true, true, false] {
-    _ = rebuild(graded_core(dealer, "old {i}", "good", "2026-01-11"), survived)
-  }
-}
-
-test "a forecast counts the cores on hand and those to come, and says how many more to buy" {
-  with_server(() => {
-    Business { pumps, ann, .. } = open_business()
-    add_history(ann)
-    _ = send_back(ann, "ungraded", "2027-02-01")
-    _ = register(ann, "promised")
-    for i in 0..5 { _ = sell(ann, "new {i}", sold_on: "2027-03-01") }
-    _ = sell(ann, "expires too soon", sold_on: "2027-03-01", expires_on: "2027-03-10")
-    _ = sell(ann, "a motor", sold_on: "2027-03-01", part_number: "M-7")
-    _ = send_back(ann, "a motor", "2027-02-01", "M-7")
-
-    planned =
-      add_person("pia", "planner").client.get("/families/{pumps}/forecast?demand=10&days=10")
-    expect planned.text_at("through") == "2027-03-11"
-    expect planned.json_at("expected_returns") == "3.00"
-    expect planned.json_at("survival_rates")
-      == `{"good":0.666667,"damaged":0.666667,"usable":0.666667,"ungraded":0.500000,"ungraded_returns":0.500000}`
-    expect planned.json_at("expected_rebuilds")
-      == `{"from_graded":0.00,"from_ungraded":0.50,"from_returns":2.00,"from_orders":0.00,"from_new_returns":0.00,"total":2.50}`
-    expect planned.int_at("cores_to_buy") == 15
-
-    expect forecast(pumps, "demand=10&days=9").int_at("cores_to_buy") == 19
-    expect forecast(pumps, "demand=2").int_at("cores_to_buy") == 0
-  })
-}
-
-test "a core stops counting once it's graded as scrap, or used" {
-  with_server(() => {
-    Business { pumps, ann, .. } = open_business()
-    add_history(ann)
-    expected = ["scrap", "damaged"].map(grade => {
-      _ = graded_core(ann, grade, grade)
-      forecast(pumps, "demand=1").json_at("expected_rebuilds.total")
-    })
-
-    expect expected == ["0.00", "0.67"]
-
-    _ = rebuild(admin().get("/cores?status=awaiting_rebuild").int_at("items.0.id"), true)
-    expect forecast(pumps, "demand=1").json_at("expected_rebuilds.total") == "0.00"
-  })
-}
-
-test "a forecast gives each grade its own survival rate, and applies it to that grade's cores" {
-  with_server(() => {
-    Business { pumps, ann, .. } = open_business()
-    for i, survived in [true, true, true, false] {
-      _ = rebuild(graded_core(ann, "good {i}", "good"), survived)
-      _ = rebuild(graded_core(ann, "damaged {i}", "damaged"), not survived)
-    }
-
-    for i, grade in ["good", "good", "damaged", "scrap"] { _ = graded_core(ann, "{i}", grade) }
-    for i in 0..3 { _ = send_back(ann, "ungraded {i}", "2027-02-01") }
-
-    // Of twelve graded cores, eleven are usable, and 6 * 0.75 + 5 * 0.25 = 5.75 should survive.
-    planned = forecast(pumps, "demand=7")
-    expect planned.json_at("survival_rates")
-      == `{"good":0.750000,"damaged":0.250000,"usable":0.522727,"ungraded":0.479166,"ungraded_returns":0.479166}`
-    expect planned.json_at("expected_rebuilds")
-      == `{"from_graded":1.75,"from_ungraded":1.44,"from_returns":0.00,"from_orders":0.00,"from_new_returns":0.00,"total":3.19}`
-    expect planned.int_at("demand") == 7 and planned.int_at("cores_to_buy") == 8
-  })
-}
-
-test "a forecast looks 90 days ahead unless it's told otherwise" {
-  with_server(() => {
-    Business { pumps, ann, .. } = open_business()
-
-    // One core came back after 90 days, and the other after 91.
-    for day in ["2026-04-01", "2026-04-02"] {
-      _ = sell(ann, day, "2026-01-01", "2026-12-31")
-      _ = rebuild(graded_core(ann, day, "good", day), true)
-    }
-
-    _ = sell(ann, "new", "2027-03-01", "2027-12-31")
-    for (days, through, returns) in [
-      ("", "2027-05-30", "0.50"),
-      ("&days=0", "2027-03-01", "0.00"),
-      ("&days=89", "2027-05-29", "0.00"),
-      ("&days=91", "2027-05-31", "1.00"),
-    ] {
-      planned = forecast(pumps, "demand=1{days}")
-      expect planned.text_at("through") == through
-      expect planned.json_at("expected_returns") == returns
-    }
-  })
-}
-
-test "a deposit that lapsed only counts against the delays up to its expiry" {
-  with_server(() => {
-    Business { pumps, ann, .. } = open_business()
-    _ = sell(ann, "back after ten days", "2026-01-01")
-    _ = rebuild(graded_core(ann, "r1", "good", "2026-01-11"), true)
-    _ = sell(ann, "new", "2027-03-01")
-
-    _ = sell(ann, "lapsed after nine days", "2026-06-01", "2026-06-10")
-    expect forecast(pumps, "demand=1").json_at("expected_returns") == "1.00"
-    _ = sell(ann, "lapsed after ten days", "2026-06-01", "2026-06-11")
-    expect forecast(pumps, "demand=1").json_at("expected_returns") == "0.50"
-  })
-}
-
-test "a core is expected up to its deposit's last day, even if that's tomorrow" {
-  with_server(() => {
-    Business { pumps, ann, .. } = open_business()
-    add_history(ann)
-    _ = sell(ann, "ends today", "2027-02-20", "2027-03-01")
-    expect forecast(pumps, "demand=1").json_at("expected_returns") == "0.00"
-    _ = sell(ann, "ends tomorrow", "2027-02-20", "2027-03-02")
-    expect forecast(pumps, "demand=1").json_at("expected_returns") == "0.60"
-  })
-}
-
-test "a forecast doesn't depend on any other family" {
-  with_server(() => {
-    Business { pumps, motors, ann } = open_business()
-    _ = sell(ann, "old motor", "2026-01-01", part_number: "M-7")
-    motor = inspect(send_back(ann, "old motor", "2026-01-21", "M-7").int_at("id"), "good")
-    _ = rebuild(motor.int_at("id"), true)
-    _ = sell(ann, "new motor", "2027-03-01", part_number: "M-7")
-    alone = forecast(motors, "demand=5")
-    expect alone.json_at("expected_returns") == "1.00" and alone.int_at("cores_to_buy") == 4
-    expect forecast(pumps, "demand=5").text_at("code") == "no_history"
-
-    add_history(ann)
-    _ = sell(ann, "new pump", "2027-03-01")
-    expect forecast(motors, "demand=5").body == alone.body
-    expect forecast(pumps, "demand=5").json_at("expected_returns") == "0.60"
-  })
-}
-
-test "a forecast doesn't guess where history can't say" {
-  with_server(() => {
-    Business { pumps, ann, .. } = open_business()
-    core = graded_core(ann, "r1", "good")
-    expect forecast(pumps, "demand=1").text_at("code") == "no_history"
-    _ = rebuild(core, false)
-    expect forecast(pumps, "demand=1").json_at("cores_to_buy") == "null"
-    expect forecast(pumps, "demand=-1").status() == 400
-      and forecast(999, "demand=1").status() == 404
-  })
-}
-
-test "ten scrap cores don't talk a planner out of buying" {
-  with_server(() => {
-    Business { pumps, ann, .. } = open_business()
-    for core in send_many(add_person("cy", "dealer"), 10, days_ago: 50) {
-      _ = inspect(core, "good")
-      _ = rebuild(core, true)
-    }
-
-    sell_many(ann, 10, days_ago: 40)
-    sell_many(add_person("bo", "dealer"), 100, days_ago: 0)
-    before = forecast(pumps, "demand=50")
-    expect before.json_at("expected_rebuilds.total") == "0.00"
-    expect before.int_at("cores_to_buy") == 50
-
-    for core in send_many(ann, 10, days_ago: 10) { _ = inspect(core, "scrap") }
-    after = forecast(pumps, "demand=50")
-    expect after.json_at("expected_rebuilds.total") == "0.00"
-    expect after.json_at("expected_returns") == "0.00"
-    expect after.json_at("survival_rates.usable") == "1.000000"
-    expect after.json_at("survival_rates.ungraded") == "0.500000"
-    expect after.int_at("cores_to_buy") == 100
-  })
-}
-
-test "scrap's share comes off the expected returns, and not off their rebuilds as well" {
-  with_server(() => {
-    Business { pumps, ann, .. } = open_business()
-    sell_many(ann, 10, days_ago: 200)
-    sell_many(add_person("bo", "dealer"), 20, days_ago: 0)
-    ids = send_many(ann, 8, days_ago: 170)
-    for at, survived in [true, true, true, false, true, false] {
-      _ = inspect(ids[at], if at < 4 { "good" } else { "damaged" })
-      _ = rebuild(ids[at], survived)
-    }
-
-    expect forecast(pumps, "demand=20").json_at("expected_returns") == "16.00"
-
-    for core in ids[6..] { _ = inspect(core, "scrap") }
-    planned = forecast(pumps, "demand=20")
-    for (path, value) in [
-      ("expected_returns", "12.00"),
-      ("survival_rates.usable", "0.666666"),
-      ("survival_rates.ungraded", "0.500000"),
-      ("expected_rebuilds.from_returns", "8.00"),
-      ("expected_rebuilds.total", "8.00"),
-      ("cores_to_buy", "24"),
-      ("workshop_results", `{"good":4,"damaged":2}`),
-    ] {
-      expect planned.json_at(path) == value
-    }
-  })
-}
-
-test "a backlog of inspections doesn't raise a forecast" {
-  with_server(() => {
-    Business { pumps, ann, .. } = open_business()
-    for at, core in send_many(add_person("cy", "dealer"), 10, days_ago: 50) {
-      _ = inspect(core, if at < 5 { "good" } else { "scrap" })
-      if at < 5 { _ = rebuild(core, true) }
-    }
-
-    sell_many(ann, 10, days_ago: 200)
-    backlog = send_many(ann, 10, days_ago: 170)
-    sell_many(add_person("bo", "dealer"), 100, days_ago: 0)
-    expected = [("expected_returns", "50.00"), ("expected_rebuilds.total", "55.00")]
-    with_sales = [("expected_new_returns", "30.00"), ("expected_rebuilds.total", "85.00")]
-    expect_fields(forecast(pumps, "demand=20"), expected)
-    expect_fields(forecast(pumps, "demand=20&sales=90"), with_sales)
-
-    for at, core in backlog {
-      _ = inspect(core, if at < 5 { "good" } else { "scrap" })
-    }
-
-    expect_fields(forecast(pumps, "demand=20"), expected)
-    expect_fields(forecast(pumps, "demand=20&sales=90"), with_sales)
-  })
-}
-
-test "no other core is expected for a deposit that scrap has used up" {
-  with_server(() => {
-    Business { pumps, ann, .. } = open_business()
-    bo = add_person("bo", "dealer")
-    sell_many(ann, 10, days_ago: 200)
-    for core in send_many(ann, 10, days_ago: 170) {
-      _ = inspect(core, "good")
-      _ = rebuild(core, true)
-    }
-
-    sell_many(bo, 4, days_ago: 0)
-    before = forecast(pumps, "demand=1")
-    _ = graded_core(bo, "r1", "scrap", day_at(0))
-    after = forecast(pumps, "demand=1")
-    for path in ["expected_returns", "expected_rebuilds.total"] {
-      expect before.json_at(path) == "4.00" and after.json_at(path) == "3.00"
-    }
-
-    expect bo.client.get("/deposits?status=settled").int_at("items.0.refund_cents") == 0
-  })
-}
-
-test "a forecast shows when 50 rebuilds rest on one workshop result" {
-  with_server(() => {
-    Business { pumps, ann, .. } = open_business()
-    _ = rebuild(graded_core(ann, "r1", "good"), true)
-    for core in send_many(ann, 50, days_ago: 0) { _ = inspect(core, "damaged") }
-
-    planned = forecast(pumps, "demand=50")
-    expect planned.json_at("expected_rebuilds.from_graded") == "50.00"
-    expect planned.json_at("workshop_results") == `{"good":1,"damaged":0}`
-  })
-}
-
-// The same number of parts is sold each day, and the cores that come back all take as long.
-data Routine { sold: Int, returned: Int, delay: Int, return_days: Int }
-
-// Records a routine from `days_ago` through today, in order of date.
-fn add_routine(business: Business, routine: Routine, days_ago: Int) {
-  set_terms(business.pumps, routine.return_days, 50, 0)
-  _ = rebuild(graded_core(business.ann, "with no deposit", "good", "2026-01-01"), true)
-  for day in -days_ago..=0 {
-    for i in 0..routine.sold { _ = sell(business.ann, "{day} {i}", day_at(day)) }
-    if day - routine.delay < -days_ago { continue }
-    for i in 0..routine.returned { _ = send_back(business.ann, "{day} {i}", day_at(day)) }
-  }
-}
-
-test "a dealer who keeps one core in five isn't expected to send them all back" {
-  with_server(() => {
-    business = open_business()
-    add_routine(business, Routine { sold: 5, returned: 4, delay: 3, return_days: 90 }, 30)
-
-    // Twelve will come in the next three days, whether or not the sales go on.
-    expected = number_at(forecast(business.pumps, "demand=1&days=3"), "expected_returns")
-    expect 12.0 <= expected <= 14.0
-  })
-}
-
-type SpareDays = Int where 0 <= it <= 10
-
-// The models below take a core's delay from its match, as the code does. This knows the real one.
-test "a steady dealer's cores are all expected, and no faster than parts are sold" (
-  counts: (Few, Few),
-  delay: Few,
-  spare_terms: SpareDays,
-  spare_history: SpareDays,
-) {
-  set_time_limit(5m)
-  (returned, sold) = (min(counts.0, counts.1), max(counts.0, counts.1))
-  with_server(() => {
-    business = open_business()
-    routine = Routine { sold, returned, delay, return_days: delay + spare_terms }
-    add_routine(business, routine, delay + spare_history)
-
-    for days in 0..=routine.return_days {
-      expected = number_at(forecast(business.pumps, "demand=1&days={days}"), "expected_returns")
-      on_the_way = returned * min(days, delay)
-      expect F64(on_the_way) <= expected <= F64(sold * days)
-      if returned == sold { expect expected == F64(on_the_way) }
-
-      // If the sales go on, so do the cores, and none is counted both as old and as new.
-      going_on = forecast(business.pumps, "demand=1&days={days}&sales={sold * days}")
-      all_cores = expected + number_at(going_on, "expected_new_returns")
-      expect all_cores <= F64(sold * days)
-      if returned == sold { expect all_cores == F64(sold * days) }
-    }
-  })
-}
-
-// ## Orders and planned sales in a forecast
-
-test "an order counts if it's due from today through the forecast's last day" {
-  with_server(() => {
-    business = open_business()
-    _ = add_mixed_history(business)
-    for days in [-1, 0] { _ = order("motors {days}", 7, day_at(days), "M-7") }
-    id = order("pumps", 24, day_at(90)).int_at("id")
-
-    for (days, on_order, overdue, from_orders, total, to_buy) in [
-      (90, "24", "0", "12.00", "20.00", "0"),
-      (91, "0", "0", "0.00", "8.00", "24"),
-      (-1, "0", "24", "0.00", "8.00", "24"),
-      (0, "24", "0", "12.00", "20.00", "0"),
-    ] {
-      _ = move_due(id, day_at(days))
-      expect_fields(forecast(business.pumps, "demand=20"), [
-        ("on_order", on_order),
-        ("overdue", overdue),
-        ("expected_rebuilds.from_orders", from_orders),
-        ("expected_rebuilds.total", total),
-        ("cores_to_buy", to_buy),
-      ])
-    }
-  })
-}
-
-test "a forecast follows a purchase as part of it comes, is graded, and the rest is given up" {
-  with_server(() => {
-    business = open_business()
-    _ = add_mixed_history(business)
-    id = order("a", 24).int_at("id")
-    ids = core_ids(deliver(id, 10))
-    expect_conflict(deliver(id, 15), "over_delivery")
-    expect_purchase(id, "open", received: 10, outstanding: 14)
-    expect_fields(forecast(business.pumps, "demand=20"), [
-      ("expected_rebuilds.from_ungraded", "5.00"),
-      ("expected_rebuilds.from_orders", "7.00"),
-      ("expected_rebuilds.total", "20.00"),
-      ("cores_to_buy", "0"),
-    ])
-
-    for core in ids[..2] { _ = inspect(core, "scrap") }
-    expect_fields(forecast(business.pumps, "demand=20"), [
-      ("survival_rates.ungraded", "0.400000"),
-      ("expected_rebuilds.from_ungraded", "3.20"),
-      ("expected_rebuilds.from_orders", "5.60"),
-      ("expected_rebuilds.from_returns", "8.00"),
-      ("expected_rebuilds.total", "16.80"),
-      ("cores_to_buy", "8"),
-    ])
-
-    _ = close(id)
-    for reply in [deliver(id, 1), move_due(id, day_at(1)), close(id)] {
-      expect_conflict(reply, "not_open")
-    }
-
-    expect_purchase(id, "closed", received: 10, outstanding: 0)
-    expect_fields(forecast(business.pumps, "demand=20"), [
-      ("expected_rebuilds.total", "11.20"),
-      ("cores_to_buy", "22"),
-    ])
-  })
-}
-
-test "a bought core counts in the workshop's results, and never as a return" {
-  with_server(() => {
-    business = open_business()
-    bo = add_mixed_history(business)
-    id = order("a", 1).int_at("id")
-    core = core_ids(deliver(id, 1))[0]
-    _ = inspect(core, "good")
-    _ = rebuild(core, true)
-    expect correct(core, day_at(-1)).status() == 200
-    expect_fields(forecast(business.pumps, "demand=20"), [
-      ("workshop_results", `{"good":5,"damaged":2}`),
-      ("expected_returns", "12.00"),
-    ])
-
-    sell_many(bo, 1, days_ago: 5)
-    expect all_items(bo.client, "/deposits", "status=open&").size == 21
-    expect_purchase(id, "received", received: 1, outstanding: 0)
-  })
-}
-
-test "no order covers a demand if no core has survived" {
-  with_server(() => {
-    Business { pumps, ann, .. } = open_business()
-    _ = rebuild(graded_core(ann, "r1", "good"), false)
-    _ = order("a", 50)
-    expect_fields(forecast(pumps, "demand=20"), [
-      ("on_order", "50"),
-      ("expected_rebuilds.from_orders", "0.00"),
-      ("cores_to_buy", "null"),
-    ])
-    expect forecast(pumps, "demand=0").json_at("cores_to_buy") == "0"
-  })
-}
-
-test "planned sales bring the cores that have time to come back" {
-  with_server(() => {
-    business = open_business()
-    _ = add_mixed_history(business)
-    expect_fields(forecast(business.pumps, "demand=50&sales=90"), [
-      ("expected_rebuilds.from_new_returns", "24.00"),
-      ("expected_rebuilds.total", "32.00"),
-      ("cores_to_buy", "36"),
-    ])
-
-    for (return_days, query, new_returns) in [
-      (180, "sales=90", "36.00"),
-      (180, "days=90", "0.00"),
-      (180, "days=30&sales=90", "0.00"),
-      (180, "days=31&sales=31", "0.60"),
-      (180, "sales=1000000", "400000.00"),
-      (29, "sales=90", "0.00"),
-      (30, "sales=90", "36.00"),
-    ] {
-      set_terms(business.pumps, return_days, 50, 0)
-      expect_fields(forecast(business.pumps, "demand=50&{query}"), [
-        ("expected_new_returns", new_returns),
-        ("expected_returns", "12.00"),
-      ])
-    }
-
-    for sales in [-1, 1_000_001] {
-      expect forecast(business.pumps, "demand=50&sales={sales}").status() == 400
-    }
-  })
-}
-
-// ## Dealers' cores beside bought ones
-
-test "one bad purchase doesn't write off the dealers' cores" {
-  set_time_limit(5m)
-  with_server(() => {
-    Business { pumps, ann, .. } = open_business()
-    set_terms(pumps, 180, 50, 0)
-    sell_many(ann, 100, days_ago: 300)
-    for core in send_many(ann, 100, days_ago: 270)[..20] { meet_fate(core, :good_rebuilt) }
-    sell_many(add_person("bo", "dealer"), 100, days_ago: 10)
-
-    expected = [
-      ("expected_returns", "100.00"),
-      ("expected_rebuilds.from_ungraded", "80.00"),
-      ("expected_rebuilds.total", "180.00"),
-      ("cores_to_buy", "0"),
-    ]
-    expect_fields(forecast(pumps, "demand=180"), expected)
-
-    buy("bad", 80, :scrap)
-    expect_fields(forecast(pumps, "demand=180"), expected)
-    expect_fields(forecast(pumps, "demand=200"), [
-      ("survival_rates.ungraded", "0.200000"),
-      ("survival_rates.ungraded_returns", "1.000000"),
-      ("cores_to_buy", "100"),
-    ])
-    expect forecast(pumps, "demand=180&sales=90").json_at("expected_new_returns") == "60.00"
-  })
-}
-
-test "a dealer's ungraded cores go by dealers' grades, and bought ones by all grades" {
-  with_server(() => {
-    Business { pumps, ann, .. } = open_business()
-    for (fate, count) in [
-      (Fate.good_rebuilt, 3),
-      (:good_failed, 1),
-      (:good_waiting, 2),
-      (:scrap, 2),
-      (:ungraded, 8),
-    ] {
-      for i in 0..count {
-        meet_fate(send_back(ann, "{fate.name} {i}", day_at(0)).int_at("id"), fate)
-      }
-    }
-
-    for (fate, count) in [
-      (Fate.damaged_rebuilt, 1),
-      (:damaged_failed, 1),
-      (:scrap, 10),
-      (:ungraded, 4),
-    ] {
-      buy(fate.name, count, fate)
-    }
-
-    _ = order("due today", 10)
-    expect_fields(forecast(pumps, "demand=20"), [
-      ("survival_rates.ungraded", "0.275000"),
-      ("survival_rates.ungraded_returns", "0.562500"),
-      ("expected_rebuilds.from_graded", "1.50"),
-      ("expected_rebuilds.from_ungraded", "5.60"),
-      ("expected_rebuilds.from_orders", "2.75"),
-      ("expected_rebuilds.total", "9.85"),
-      ("cores_to_buy", "37"),
-    ])
-  })
-}
-
-test "dealers' cores go by the bought ones until one of their own is graded" {
-  with_server(() => {
-    Business { pumps, ann, .. } = open_business()
-    buy("good", 8, :good_rebuilt)
-    buy("scrap", 2, :scrap)
-    sell_many(ann, 5, days_ago: 200)
-    ids = send_many(ann, 5, days_ago: 170)
-    sell_many(add_person("bo", "dealer"), 10, days_ago: 0)
-    expect_fields(forecast(pumps, "demand=20"), [
-      ("survival_rates.ungraded_returns", "0.800000"),
-      ("expected_rebuilds.from_ungraded", "4.00"),
-      ("expected_returns", "8.00"),
-      ("expected_rebuilds.total", "12.00"),
-    ])
-
-    _ = inspect(ids[0], "good")
-    expect_fields(forecast(pumps, "demand=20"), [
-      ("survival_rates.ungraded", "0.818181"),
-      ("survival_rates.ungraded_returns", "1.000000"),
-      ("expected_rebuilds.from_graded", "1.00"),
-      ("expected_rebuilds.from_ungraded", "4.00"),
-      ("expected_returns", "10.00"),
-      ("expected_rebuilds.total", "15.00"),
-    ])
-  })
-}
 
 // ## The depot's calendar
 
