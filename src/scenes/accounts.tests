@@ -3,6 +3,7 @@ import server/scenarios { TestClient, anonymous }
 import ../access
 import ../main { with_server }
 import ./support/calls { Person, add_person, admin, with_token }
+import ./support/replies { expect_conflict }
 
 with main
 
@@ -18,8 +19,7 @@ test "only an admin hands out tokens, and a new token ends the last one" {
 
 test "the first admin is refused a new token, which couldn't end ADMIN_TOKEN" {
   with_server(() => {
-    refusal = admin().post("/accounts/1/token", "")
-    expect refusal.status() == 409 and refusal.text_at("code") == "token_is_a_setting"
+    expect_conflict(admin().post("/accounts/1/token", ""), "token_is_a_setting")
   })
 }
 

@@ -35,16 +35,16 @@ test "a core arrives once, and is matched as the part that it really is" {
     pump = sell(ann, "pump").int_at("id")
     motor = sell(ann, "motor", part_number: "M-7").int_at("id")
     core = register(ann, "r1").int_at("id")
-    expect receive(core, "2027-03-02").status() == 400
+    expect_invalid(receive(core, "2027-03-02"), "arrived_on")
     expect ann.client.post("/cores/{core}/arrival", "\{}").status() == 403
 
     arrived = admin().post("/cores/{core}/arrival", `{"part_number":"M-7"}`)
     expect deposit_of(arrived) == motor and arrived.text_at("arrived_on") == "2027-03-01"
-    expect receive(core, "2027-02-01").status() == 409
-    expect ann.client.delete("/cores/{core}").status() == 409
+    expect_conflict(receive(core, "2027-02-01"), "already_arrived")
+    expect_conflict(ann.client.delete("/cores/{core}"), "already_arrived")
 
     other = register(ann, "r2").int_at("id")
-    expect admin().post("/cores/{other}/arrival", `{"part_number":"X-1"}`).status() == 400
+    expect_invalid(admin().post("/cores/{other}/arrival", `{"part_number":"X-1"}`), "part_number")
     corrected = admin().post("/cores/{other}/arrival", `{"part_number":"P-200"}`)
     expect corrected.text_at("part_number") == "P-200" and deposit_of(corrected) == pump
   })
@@ -81,8 +81,7 @@ test "a core whose arrival was mistyped gets its refund once the date is put rig
     expect in_time.text_at("settled_on") == day_at(1)
     expect in_time.text_at("status") == "rebuilt" and in_time.text_at("grade") == "damaged"
 
-    refusal = correct(core, day_at(-21), cleo)
-    expect refusal.status() == 409 and refusal.text_at("code") == "already_matched"
+    expect_conflict(correct(core, day_at(-21), cleo), "already_matched")
     expect ann.client.get("/cores/{core}").body == in_time.body
   })
 }
@@ -100,15 +99,14 @@ test "only a clerk corrects an arrival, of a core that has come, to a day that i
       admin().put("/cores/{core}/arrival", "\{}"),
       admin().put("/cores/{core}/arrival", `{"arrived_on":null}`),
     ] {
-      expect reply.status() == 400 and reply.contains("arrived_on")
+      expect_invalid(reply, "arrived_on")
     }
 
     for client in [ann.client, add_person("ines", "inspector").client] {
       expect correct(core, "2027-01-08", client).status() == 403
     }
 
-    on_the_way = correct(register(ann, "r2").int_at("id"), "2027-01-08")
-    expect on_the_way.status() == 409 and on_the_way.text_at("code") == "not_arrived"
+    expect_conflict(correct(register(ann, "r2").int_at("id"), "2027-01-08"), "not_arrived")
     expect correct(999, "2027-01-08").status() == 404
     expect ann.client.get("/cores/{core}").body == mistyped.body
 

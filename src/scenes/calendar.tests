@@ -10,7 +10,7 @@ import ./support/business { Business, graded_core, open_business, send_back }
 import ./support/calls {
   admin, correct, deliver, forecast, inspect, order, rebuild, receive, register, sell,
 }
-import ./support/replies { core_ids, deposit_of }
+import ./support/replies { core_ids, deposit_of, expect_invalid }
 
 with main
 
@@ -40,7 +40,7 @@ test "a core that's booked in on the evening of its last day is in time, west of
 test "the morning's date isn't the future, east of Greenwich" {
   with_server_at("2027-01-08T21:00:00Z", ["TIME_ZONE=Australia/Sydney"], () => {
     core = register(open_business().ann, "r1").int_at("id")
-    expect receive(core, "2027-01-10").status() == 400
+    expect_invalid(receive(core, "2027-01-10"), "arrived_on")
     expect receive(core, "2027-01-09").status() == 200
   })
 }
@@ -98,12 +98,13 @@ test "the day ends at the depot's midnight, for every route" {
 
     expect_today(business, day.date)
     expect forecast(business.motors, "demand=1&days=0").int_at("on_order") == 2
-    expect deliver(purchase, 1, day.next_date).status() == 400
+    expect_invalid(deliver(purchase, 1, day.next_date), "arrived_on")
     expect deposit_of(admin().post("/cores/{in_time}/arrival", "\{}")) == ids[0]
     expect ann.client.get("/deposits?status=open").int_at("items.0.id") == ids[1]
-    expect sell(ann, "c", day.next_date).status() == 400
-    expect receive(late, day.next_date).status() == 400
-    expect correct(send_back(ann, "r3", "2017-01-08").int_at("id"), day.next_date).status() == 400
+    expect_invalid(sell(ann, "c", day.next_date), "sold_on")
+    expect_invalid(receive(late, day.next_date), "arrived_on")
+    mistyped = send_back(ann, "r3", "2017-01-08").int_at("id")
+    expect_invalid(correct(mistyped, day.next_date), "arrived_on")
 
     move_clock(1m)
     expect_today(business, day.next_date)

@@ -1,6 +1,7 @@
 // Families and their parts.
 import ../main { with_server }
 import ./support/calls { add_family, add_part, add_person, admin, usual_terms }
+import ./support/replies { expect_conflict, expect_invalid }
 
 with main
 
@@ -8,8 +9,11 @@ test "a clerk adds a family once, on terms that refund no more than the deposit"
   with_server(() => {
     clerk = add_person("cleo", "clerk").client
     expect add_family(clerk, "Pumps").json_at("terms") == usual_terms
-    expect add_family(clerk, "Pumps").status() == 409
-    expect add_family(clerk, "Motors", usual_terms.replace("50", "101")).status() == 400
+    expect_conflict(add_family(clerk, "Pumps"), "name_taken")
+    expect_invalid(
+      add_family(clerk, "Motors", usual_terms.replace("50", "101")),
+      "terms.damaged_refund_percent",
+    )
     expect add_family(add_person("ines", "inspector").client, "Motors").status() == 403
   })
 }
@@ -20,8 +24,8 @@ test "a part belongs to one family, which dealers can look up" {
     motors = add_family(admin(), "Motors").int_at("id")
     expect add_part(admin(), "P-100", pumps).status() == 201
     expect add_part(admin(), "M-7", motors).status() == 201
-    expect add_part(admin(), "P-100", motors).status() == 409
-    expect add_part(admin(), "P-200", 999).status() == 400
+    expect_conflict(add_part(admin(), "P-100", motors), "part_taken")
+    expect_invalid(add_part(admin(), "P-200", 999), "family_id")
 
     dealer = add_person("ann", "dealer").client
     expect dealer.get("/families").int_at("items.size") == 2

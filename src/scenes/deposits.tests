@@ -9,7 +9,7 @@ import ./support/business { open_business, send_back }
 import ./support/calls {
   Person, add_family, add_part, add_person, admin, order, register, sell, set_terms, with_token,
 }
-import ./support/replies { deposit_of, expect_conflict }
+import ./support/replies { deposit_of, expect_conflict, expect_invalid }
 
 with main
 
@@ -57,7 +57,7 @@ test "a sale is recorded once, and only if it could have happened" {
   with_server(() => {
     ann = open_business().ann
     expect sell(ann, "a", sold_on: "2027-03-01").status() == 201
-    expect sell(ann, "a").status() == 409
+    expect_conflict(sell(ann, "a"), "reference_taken")
 
     for (field, reply) in [
       ("sold_on", sell(ann, "b", sold_on: "2027-03-02")),
@@ -67,7 +67,7 @@ test "a sale is recorded once, and only if it could have happened" {
       ("paid_cents", sell(ann, "b", paid_cents: -1)),
       ("dealer_id", sell(add_person("cleo", "clerk"), "b")),
     ] {
-      expect reply.status() == 400 and reply.contains(field)
+      expect_invalid(reply, field)
     }
   })
 }

@@ -9,7 +9,7 @@ import ./support/draws { Few }
 import ./support/past {
   FewDays, PastPurchase, PastPurchases, PastSales, record_purchase, record_sale,
 }
-import ./support/replies { number_at }
+import ./support/replies { expect_conflict, number_at }
 
 with main
 
@@ -181,7 +181,7 @@ test "a forecast agrees with a model of the family's records" (
     query = "demand={demand}&days={days}&sales={plans.sales}"
     planned = forecast(pumps, query)
     if not returned.any(core => core.status == "rebuilt" or core.status == "failed") {
-      expect planned.text_at("code") == "no_history"
+      expect_conflict(planned, "no_history")
       return
     }
 

@@ -9,7 +9,9 @@ import ./support/calls {
   set_terms,
 }
 import ./support/days { day_at }
-import ./support/replies { core_ids, expect_conflict, expect_fields, expect_purchase }
+import ./support/replies {
+  core_ids, expect_conflict, expect_fields, expect_invalid, expect_purchase,
+}
 
 with main
 
@@ -139,7 +141,7 @@ test "planned sales bring the cores that have time to come back" {
     }
 
     for sales in [-1, 1_000_001] {
-      expect forecast(business.pumps, "demand=50&sales={sales}").status() == 400
+      expect_invalid(forecast(business.pumps, "demand=50&sales={sales}"), "sales")
     }
   })
 }

@@ -6,7 +6,7 @@ import ./support/calls {
 }
 import ./support/days { day_at }
 import ./support/draws { Few }
-import ./support/replies { expect_fields, number_at }
+import ./support/replies { expect_conflict, expect_fields, expect_invalid, number_at }
 
 with main
 
@@ -141,7 +141,7 @@ test "a forecast doesn't depend on any other family" {
     _ = sell(ann, "new motor", "2027-03-01", part_number: "M-7")
     alone = forecast(motors, "demand=5")
     expect alone.json_at("expected_returns") == "1.00" and alone.int_at("cores_to_buy") == 4
-    expect forecast(pumps, "demand=5").text_at("code") == "no_history"
+    expect_conflict(forecast(pumps, "demand=5"), "no_history")
 
     add_history(ann)
     _ = sell(ann, "new pump", "2027-03-01")
@@ -154,11 +154,11 @@ test "a forecast doesn't guess where history can't say" {
   with_server(() => {
     Business { pumps, ann, .. } = open_business()
     core = graded_core(ann, "r1", "good")
-    expect forecast(pumps, "demand=1").text_at("code") == "no_history"
+    expect_conflict(forecast(pumps, "demand=1"), "no_history")
     _ = rebuild(core, false)
     expect forecast(pumps, "demand=1").json_at("cores_to_buy") == "null"
-    expect forecast(pumps, "demand=-1").status() == 400
-      and forecast(999, "demand=1").status() == 404
+    expect_invalid(forecast(pumps, "demand=-1"), "demand")
+    expect forecast(999, "demand=1").status() == 404
   })
 }
 

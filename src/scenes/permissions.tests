@@ -10,7 +10,7 @@ import ./support/calls {
   order, rebuild, register, sell, take_back,
 }
 import ./support/days { day_at }
-import ./support/replies { core_ids }
+import ./support/replies { core_ids, expect_invalid }
 
 with main
 
@@ -195,9 +195,13 @@ test "a dealer can't date, grade or rebuild their own core, even when that's its
       expect admin().post("/cores/{core}/{step}", body).status() == 200
     }
 
-    for field in [`"arrived_on":"2027-02-01"`, `"grade":"good"`, `"dealer_id":1`] {
-      body = "\{\"reference\":\"r2\",\"part_number\":\"P-100\",{field}}"
-      expect ann.client.post("/cores", body).status() == 400
+    for (field, value) in [
+      ("arrived_on", `"2027-02-01"`),
+      ("grade", `"good"`),
+      ("dealer_id", "1"),
+    ] {
+      body = "\{\"reference\":\"r2\",\"part_number\":\"P-100\",\"{field}\":{value}}"
+      expect_invalid(ann.client.post("/cores", body), field)
     }
   })
 }

@@ -6,7 +6,9 @@ import ./support/calls {
   rebuild, receive, register, sell,
 }
 import ./support/days { day_at }
-import ./support/replies { core_ids, expect_conflict, expect_fields, expect_purchase }
+import ./support/replies {
+  core_ids, expect_conflict, expect_fields, expect_invalid, expect_purchase,
+}
 
 with main
 
@@ -49,7 +51,7 @@ test "an order is recorded once, for 1 to 10,000 of a known part, due on any day
       ("due_on", admin().post("/purchases", undated)),
       ("due_on", order("a", 1, "1969-12-31")),
     ] {
-      expect reply.status() == 400 and reply.contains(field)
+      expect_invalid(reply, field)
     }
 
     expect order("a", 1, "1970-01-01").status() == 201
@@ -68,8 +70,8 @@ test "a planner can move a purchase's date until they close it" {
     moved = move_due(id, day_at(-1), pia)
     expect moved.status() == 200 and moved.body == saved.body.replace(day_at(90), day_at(-1))
     expect move_due(id, day_at(-1)).body == moved.body
-    expect move_due(id, "1969-12-31").status() == 400
-    expect pia.put("/purchases/{id}/due", "\{}").status() == 400
+    expect_invalid(move_due(id, "1969-12-31"), "due_on")
+    expect_invalid(pia.put("/purchases/{id}/due", "\{}"), "due_on")
     expect pia.get("/purchases/{id}").body == moved.body
 
     closed = close(id, pia)
@@ -124,7 +126,7 @@ test "a delivery is of 1 to 10,000 cores, on a day that it could have come" {
       ("arrived_on", deliver(id, 1, day_at(1))),
       ("arrived_on", deliver(id, 1, "1969-12-31")),
     ] {
-      expect reply.status() == 400 and reply.contains(field)
+      expect_invalid(reply, field)
     }
 
     expect deliver(999, 1).status() == 404

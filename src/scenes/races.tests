@@ -279,7 +279,7 @@ test "a core is graded once, after it arrives, even by two inspectors at the sam
     (ann, ines) = (open_business().ann, add_person("ines", "inspector").client)
     _ = sell(ann, "a")
     core = register(ann, "r1").int_at("id")
-    expect inspect(core, "good", ines).text_at("code") == "not_arrived"
+    expect_conflict(inspect(core, "good", ines), "not_arrived")
     _ = receive(core, "2027-02-01")
     expect inspect(core, "good", ann.client).status() == 403
 

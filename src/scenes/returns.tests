@@ -2,6 +2,7 @@
 import ../main { with_server }
 import ./support/business { open_business }
 import ./support/calls { add_person, admin, register }
+import ./support/replies { expect_conflict, expect_invalid }
 
 with main
 
@@ -9,8 +10,9 @@ test "a dealer registers a return once, and only they can withdraw it" {
   with_server(() => {
     (ann, bo) = (open_business().ann, add_person("bo", "dealer"))
     id = register(ann, "r1").int_at("id")
-    expect register(ann, "r1").status() == 409 and register(bo, "r1").status() == 201
-    expect register(ann, "r2", "X-1").status() == 400
+    expect_conflict(register(ann, "r1"), "reference_taken")
+    expect register(bo, "r1").status() == 201
+    expect_invalid(register(ann, "r2", "X-1"), "part_number")
     expect register(add_person("cleo", "clerk"), "r1").status() == 403
 
     expect ann.client.get("/cores?status=registered&reference=r1").int_at("items.size") == 1

@@ -7,7 +7,9 @@ import ./support/calls {
   order, rebuild, receive, register, take_back,
 }
 import ./support/days { day_at }
-import ./support/replies { core_ids, expect_conflict, expect_fields, expect_purchase, taken_ids }
+import ./support/replies {
+  core_ids, expect_conflict, expect_fields, expect_invalid, expect_purchase, taken_ids,
+}
 
 with main
 
@@ -168,7 +170,7 @@ test "only a clerk takes back, 1 to 10,000 cores of a known purchase" {
     _ = deliver(id, 5)
     unsaid = admin().post("/purchases/{id}/take-back", "\{}")
     for reply in [take_back(id, 0), take_back(id, 10_001), unsaid] {
-      expect reply.status() == 400 and reply.contains("quantity")
+      expect_invalid(reply, "quantity")
     }
 
     for role in ["planner", "inspector", "workshop", "dealer"] {

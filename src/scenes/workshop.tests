@@ -2,6 +2,7 @@
 import ../main { with_server }
 import ./support/business { graded_core, open_business, send_back }
 import ./support/calls { add_person, rebuild, sell }
+import ./support/replies { expect_conflict }
 
 with main
 
@@ -12,11 +13,11 @@ test "the workshop records one result for a graded core, and none for scrap" {
     core = graded_core(ann, "r1", "good")
     failed = rebuild(core, false, walt)
     expect failed.text_at("status") == "failed" and failed.int_at("refund_cents") == 40_000
-    expect rebuild(core, true, walt).text_at("code") == "already_recorded"
+    expect_conflict(rebuild(core, true, walt), "already_recorded")
 
     expect rebuild(graded_core(ann, "r2", "damaged"), true, walt).text_at("status") == "rebuilt"
-    expect rebuild(graded_core(ann, "r3", "scrap"), true, walt).text_at("code") == "scrapped"
+    expect_conflict(rebuild(graded_core(ann, "r3", "scrap"), true, walt), "scrapped")
     ungraded = send_back(ann, "r4", "2027-02-01").int_at("id")
-    expect rebuild(ungraded, true, walt).text_at("code") == "not_graded"
+    expect_conflict(rebuild(ungraded, true, walt), "not_graded")
   })
 }
