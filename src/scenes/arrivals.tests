@@ -76,10 +76,14 @@ test "a core whose arrival was mistyped gets its refund once the date is put rig
 
     skip_days(1)
     in_time = correct(core, day_at(-20), cleo)
-    expect deposit_of(in_time) == deposit and in_time.int_at("refund_cents") == 20_000
-    expect in_time.text_at("arrived_on") == day_at(-20)
-    expect in_time.text_at("settled_on") == day_at(1)
-    expect in_time.text_at("status") == "rebuilt" and in_time.text_at("grade") == "damaged"
+    expect_fields(in_time, [
+      ("deposit_id", "{deposit}"),
+      ("refund_cents", "20000"),
+      ("arrived_on", json.quote(day_at(-20))),
+      ("settled_on", json.quote(day_at(1))),
+      ("status", `"rebuilt"`),
+      ("grade", `"damaged"`),
+    ])
 
     expect_conflict(correct(core, day_at(-21), cleo), "already_matched")
     expect ann.client.get("/cores/{core}").body == in_time.body

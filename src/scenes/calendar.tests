@@ -10,7 +10,7 @@ import ./support/business { Business, graded_core, open_business, send_back }
 import ./support/calls {
   admin, correct, deliver, forecast, inspect, order, rebuild, receive, register, sell,
 }
-import ./support/replies { core_ids, deposit_of, expect_invalid }
+import ./support/replies { core_ids, deposit_of, expect_fields, expect_invalid }
 
 with main
 
@@ -31,9 +31,10 @@ test "a core that's booked in on the evening of its last day is in time, west of
     expect arrived.text_at("arrived_on") == "2027-01-08"
     expect deposit.text_at("status") == "open" and deposit_of(arrived) == deposit.int_at("id")
 
-    settled = inspect(core, "good")
-    expect settled.int_at("refund_cents") == 40_000
-    expect settled.text_at("settled_on") == "2027-01-08"
+    expect_fields(inspect(core, "good"), [
+      ("refund_cents", "40000"),
+      ("settled_on", `"2027-01-08"`),
+    ])
   })
 }
 

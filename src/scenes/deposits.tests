@@ -9,7 +9,7 @@ import ./support/business { open_business, send_back }
 import ./support/calls {
   Person, add_family, add_part, add_person, admin, order, register, sell, set_terms, with_token,
 }
-import ./support/replies { deposit_of, expect_conflict, expect_invalid }
+import ./support/replies { deposit_of, expect_conflict, expect_fields, expect_invalid }
 
 with main
 
@@ -34,7 +34,7 @@ test "a deposit is saved as it was sent, dated today, and on its own family's te
       .put("part_number", "V-1")
       .put("paid_cents", 12_345)
     saved = admin().post("/deposits", sale.finish())
-    for (field, value) in [
+    expect_fields(saved, [
       ("dealer_id", "{ann.id}"),
       ("reference", `"a"`),
       ("part_number", `"V-1"`),
@@ -44,9 +44,7 @@ test "a deposit is saved as it was sent, dated today, and on its own family's te
       ("expires_on", `"2027-03-31"`),
       ("damaged_refund_percent", "60"),
       ("scrap_refund_percent", "15"),
-    ] {
-      expect saved.json_at(field) == value
-    }
+    ])
 
     set_terms(valves, 1, 2, 3)
     expect ann.client.get("/deposits/{saved.int_at("id")}").body == saved.body

@@ -1,4 +1,5 @@
 // Forecasts from dealers' cores and open deposits.
+import json
 import ../main { with_server }
 import ./support/business { Business, graded_core, open_business, sell_many, send_back, send_many }
 import ./support/calls {
@@ -33,13 +34,19 @@ test "a forecast counts the cores on hand and those to come, and says how many m
 
     planned =
       add_person("pia", "planner").client.get("/families/{pumps}/forecast?demand=10&days=10")
-    expect planned.text_at("through") == "2027-03-11"
-    expect planned.json_at("expected_returns") == "3.00"
-    expect planned.json_at("survival_rates")
-      == `{"good":0.666667,"damaged":0.666667,"usable":0.666667,"ungraded":0.500000,"ungraded_returns":0.500000}`
-    expect planned.json_at("expected_rebuilds")
-      == `{"from_graded":0.00,"from_ungraded":0.50,"from_returns":2.00,"from_orders":0.00,"from_new_returns":0.00,"total":2.50}`
-    expect planned.int_at("cores_to_buy") == 15
+    expect_fields(planned, [
+      ("through", `"2027-03-11"`),
+      ("expected_returns", "3.00"),
+      (
+        "survival_rates",
+        `{"good":0.666667,"damaged":0.666667,"usable":0.666667,"ungraded":0.500000,"ungraded_returns":0.500000}`,
+      ),
+      (
+        "expected_rebuilds",
+        `{"from_graded":0.00,"from_ungraded":0.50,"from_returns":2.00,"from_orders":0.00,"from_new_returns":0.00,"total":2.50}`,
+      ),
+      ("cores_to_buy", "15"),
+    ])
 
     expect forecast(pumps, "demand=10&days=9").int_at("cores_to_buy") == 19
     expect forecast(pumps, "demand=2").int_at("cores_to_buy") == 0
@@ -74,12 +81,18 @@ test "a forecast gives each grade its own survival rate, and applies it to that 
     for i in 0..3 { _ = send_back(ann, "ungraded {i}", "2027-02-01") }
 
     // Of twelve graded cores, eleven are usable, and 6 * 0.75 + 5 * 0.25 = 5.75 should survive.
-    planned = forecast(pumps, "demand=7")
-    expect planned.json_at("survival_rates")
-      == `{"good":0.750000,"damaged":0.250000,"usable":0.522727,"ungraded":0.479166,"ungraded_returns":0.479166}`
-    expect planned.json_at("expected_rebuilds")
-      == `{"from_graded":1.75,"from_ungraded":1.44,"from_returns":0.00,"from_orders":0.00,"from_new_returns":0.00,"total":3.19}`
-    expect planned.int_at("demand") == 7 and planned.int_at("cores_to_buy") == 8
+    expect_fields(forecast(pumps, "demand=7"), [
+      ("demand", "7"),
+      (
+        "survival_rates",
+        `{"good":0.750000,"damaged":0.250000,"usable":0.522727,"ungraded":0.479166,"ungraded_returns":0.479166}`,
+      ),
+      (
+        "expected_rebuilds",
+        `{"from_graded":1.75,"from_ungraded":1.44,"from_returns":0.00,"from_orders":0.00,"from_new_returns":0.00,"total":3.19}`,
+      ),
+      ("cores_to_buy", "8"),
+    ])
   })
 }
 
@@ -100,9 +113,10 @@ test "a forecast looks 90 days ahead unless it's told otherwise" {
       ("&days=89", "2027-05-29", "0.00"),
       ("&days=91", "2027-05-31", "1.00"),
     ] {
-      planned = forecast(pumps, "demand=1{days}")
-      expect planned.text_at("through") == through
-      expect planned.json_at("expected_returns") == returns
+      expect_fields(forecast(pumps, "demand=1{days}"), [
+        ("through", json.quote(through)),
+        ("expected_returns", returns),
+      ])
     }
   })
 }
@@ -140,7 +154,7 @@ test "a forecast doesn't depend on any other family" {
     _ = rebuild(motor.int_at("id"), true)
     _ = sell(ann, "new motor", "2027-03-01", part_number: "M-7")
     alone = forecast(motors, "demand=5")
-    expect alone.json_at("expected_returns") == "1.00" and alone.int_at("cores_to_buy") == 4
+    expect_fields(alone, [("expected_returns", "1.00"), ("cores_to_buy", "4")])
     expect_conflict(forecast(pumps, "demand=5"), "no_history")
 
     add_history(ann)
@@ -172,17 +186,19 @@ test "ten scrap cores don't talk a planner out of buying" {
 
     sell_many(ann, 10, days_ago: 40)
     sell_many(add_person("bo", "dealer"), 100, days_ago: 0)
-    before = forecast(pumps, "demand=50")
-    expect before.json_at("expected_rebuilds.total") == "0.00"
-    expect before.int_at("cores_to_buy") == 50
+    expect_fields(forecast(pumps, "demand=50"), [
+      ("expected_rebuilds.total", "0.00"),
+      ("cores_to_buy", "50"),
+    ])
 
     for core in send_many(ann, 10, days_ago: 10) { _ = inspect(core, "scrap") }
-    after = forecast(pumps, "demand=50")
-    expect after.json_at("expected_rebuilds.total") == "0.00"
-    expect after.json_at("expected_returns") == "0.00"
-    expect after.json_at("survival_rates.usable") == "1.000000"
-    expect after.json_at("survival_rates.ungraded") == "0.500000"
-    expect after.int_at("cores_to_buy") == 100
+    expect_fields(forecast(pumps, "demand=50"), [
+      ("expected_rebuilds.total", "0.00"),
+      ("expected_returns", "0.00"),
+      ("survival_rates.usable", "1.000000"),
+      ("survival_rates.ungraded", "0.500000"),
+      ("cores_to_buy", "100"),
+    ])
   })
 }
 
@@ -200,8 +216,7 @@ test "scrap's share comes off the expected returns, and not off their rebuilds a
     expect forecast(pumps, "demand=20").json_at("expected_returns") == "16.00"
 
     for core in ids[6..] { _ = inspect(core, "scrap") }
-    planned = forecast(pumps, "demand=20")
-    for (path, value) in [
+    expect_fields(forecast(pumps, "demand=20"), [
       ("expected_returns", "12.00"),
       ("survival_rates.usable", "0.666666"),
       ("survival_rates.ungraded", "0.500000"),
@@ -209,9 +224,7 @@ test "scrap's share comes off the expected returns, and not off their rebuilds a
       ("expected_rebuilds.total", "8.00"),
       ("cores_to_buy", "24"),
       ("workshop_results", `{"good":4,"damaged":2}`),
-    ] {
-      expect planned.json_at(path) == value
-    }
+    ])
   })
 }
 
@@ -268,9 +281,10 @@ test "a forecast shows when 50 rebuilds rest on one workshop result" {
     _ = rebuild(graded_core(ann, "r1", "good"), true)
     for core in send_many(ann, 50, days_ago: 0) { _ = inspect(core, "damaged") }
 
-    planned = forecast(pumps, "demand=50")
-    expect planned.json_at("expected_rebuilds.from_graded") == "50.00"
-    expect planned.json_at("workshop_results") == `{"good":1,"damaged":0}`
+    expect_fields(forecast(pumps, "demand=50"), [
+      ("expected_rebuilds.from_graded", "50.00"),
+      ("workshop_results", `{"good":1,"damaged":0}`),
+    ])
   })
 }
 

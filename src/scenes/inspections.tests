@@ -3,6 +3,7 @@ import ../main { with_server }
 import ./support/business { Business, open_business, send_back }
 import ./support/calls { admin, inspect, sell, set_terms, usual_terms }
 import ./support/days { skip_days }
+import ./support/replies { expect_fields }
 
 with main
 
@@ -47,9 +48,10 @@ test "a core that arrived on the last day is refunded a year later, though anoth
     expect inspect(second, "good").json_at("refund_cents") == "null"
 
     skip_days(366)
-    settled = inspect(first, "good")
-    expect settled.int_at("refund_cents") == 40_000
-      and settled.text_at("settled_on") == "2028-03-01"
+    expect_fields(inspect(first, "good"), [
+      ("refund_cents", "40000"),
+      ("settled_on", `"2028-03-01"`),
+    ])
   })
 }
 

@@ -2,7 +2,7 @@
 import ../main { with_server }
 import ./support/business { graded_core, open_business, send_back }
 import ./support/calls { add_person, rebuild, sell }
-import ./support/replies { expect_conflict }
+import ./support/replies { expect_conflict, expect_fields }
 
 with main
 
@@ -11,8 +11,7 @@ test "the workshop records one result for a graded core, and none for scrap" {
     (ann, walt) = (open_business().ann, add_person("walt", "workshop").client)
     _ = sell(ann, "a")
     core = graded_core(ann, "r1", "good")
-    failed = rebuild(core, false, walt)
-    expect failed.text_at("status") == "failed" and failed.int_at("refund_cents") == 40_000
+    expect_fields(rebuild(core, false, walt), [("status", `"failed"`), ("refund_cents", "40000")])
     expect_conflict(rebuild(core, true, walt), "already_recorded")
 
     expect rebuild(graded_core(ann, "r2", "damaged"), true, walt).text_at("status") == "rebuilt"

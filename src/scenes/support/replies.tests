@@ -19,6 +19,7 @@ pub fn number_at(reply: Reply, path: Str) -> F64 {
   reply.json_at(path).to_float() else panic("{path} isn't a number")
 }
 
+// Each value is spelled as in the JSON, so text has its quotes.
 pub fn expect_fields(reply: Reply, fields: [(Str, Str)]) {
   for (path, value) in fields { expect (path, reply.json_at(path)) == (path, value) }
 }
@@ -33,8 +34,10 @@ pub fn expect_invalid(reply: Reply, field: Str) {
 
 // Reads a purchase back, with its cores.
 pub fn expect_purchase(id: Int, status: Str, received: Int, outstanding: Int) {
-  stored = admin().get("/purchases/{id}")
-  expect (stored.text_at("status"), stored.int_at("received"), stored.int_at("outstanding"))
-    == (status, received, outstanding)
+  expect_fields(admin().get("/purchases/{id}"), [
+    ("status", json.quote(status)),
+    ("received", "{received}"),
+    ("outstanding", "{outstanding}"),
+  ])
   expect cores_of(id).size == received
 }
