@@ -3,8 +3,7 @@ import json
 import ../main { with_server }
 import ./support/business { Business, graded_core, open_business, send_back }
 import ./support/calls {
-  add_person, admin, correct, correct_part, deliver, forecast, inspect, order, rebuild, receive,
-  register, sell,
+  add_person, admin, correct, deliver, forecast, inspect, order, rebuild, receive, register, sell,
 }
 import ./support/days { day_at, skip_days }
 import ./support/replies { core_ids, deposit_of, expect_conflict, expect_fields, expect_invalid }
@@ -70,12 +69,12 @@ test "a core whose arrival was mistyped gets its refund once the date is put rig
     core = graded_core(ann, "r1", "damaged", "2017-01-08")
     mistyped = rebuild(core, true)
 
-    late = correct(core, day_at(-19), cleo)
+    late = correct(core, day_at(-19), clerk: cleo)
     expect late.status() == 200 and deposit_of(late) is none
     expect late.body == mistyped.body.replace("2017-01-08", day_at(-19))
 
     skip_days(1)
-    in_time = correct(core, day_at(-20), cleo)
+    in_time = correct(core, day_at(-20), clerk: cleo)
     expect_fields(in_time, [
       ("deposit_id", "{deposit}"),
       ("refund_cents", "20000"),
@@ -85,7 +84,7 @@ test "a core whose arrival was mistyped gets its refund once the date is put rig
       ("grade", `"damaged"`),
     ])
 
-    expect_conflict(correct(core, day_at(-21), cleo), "already_matched")
+    expect_conflict(correct(core, day_at(-21), clerk: cleo), "already_matched")
     expect ann.client.get("/cores/{core}").body == in_time.body
   })
 }
@@ -107,7 +106,7 @@ test "only a clerk corrects an arrival, of a core that has come, to a day that i
     }
 
     for client in [ann.client, add_person("ines", "inspector").client] {
-      expect correct(core, "2027-01-08", client).status() == 403
+      expect correct(core, "2027-01-08", clerk: client).status() == 403
     }
 
     expect_conflict(correct(register(ann, "r2").int_at("id"), "2027-01-08"), "not_arrived")
@@ -143,7 +142,7 @@ test "a core that was booked in under the wrong part gets its refund once that's
     core = inspect(send_back(ann, "r1", day_at(-3), "M-7").int_at("id"), "damaged").int_at("id")
     _ = rebuild(core, true)
 
-    corrected = correct_part(core, "P-100")
+    corrected = correct(core, part_number: "P-100")
     expect corrected.status() == 200
     expect_fields(corrected, [
       ("part_number", `"P-100"`),
@@ -159,7 +158,7 @@ test "a core that was booked in under the wrong part gets its refund once that's
     expect_conflict(forecast(motors, "demand=1"), "no_history")
 
     for part_number in ["M-7", "P-200"] {
-      expect_conflict(correct_part(core, part_number), "already_matched")
+      expect_conflict(correct(core, part_number: part_number), "already_matched")
     }
 
     expect ann.client.get("/cores/{core}").body == corrected.body
@@ -174,7 +173,7 @@ test "a correction keeps whichever of the date and the part isn't sent, and both
     mistyped = send_back(ann, "r2", day_at(0), "M-7")
     second = mistyped.int_at("id")
 
-    late = correct_part(first, "P-100")
+    late = correct(first, part_number: "P-100")
     expect late.status() == 200 and late.int_at("family_id") == pumps and deposit_of(late) is none
     expect correct(first, day_at(-19)).body == late.body.replace(day_at(0), day_at(-19))
 
@@ -182,13 +181,13 @@ test "a correction keeps whichever of the date and the part isn't sent, and both
       expect_invalid(admin().put("/cores/{second}/arrival", body), "arrived_on")
     }
 
-    expect_invalid(correct_part(second, "X-1", day_at(-1)), "part_number")
-    expect_invalid(correct_part(second, "P-100", day_at(1)), "arrived_on")
+    expect_invalid(correct(second, day_at(-1), "X-1"), "part_number")
+    expect_invalid(correct(second, day_at(1), "P-100"), "arrived_on")
     expect ann.client.get("/cores/{second}").body == mistyped.body
 
-    in_time = correct_part(second, "P-100", day_at(-20))
+    in_time = correct(second, day_at(-20), "P-100")
     expect deposit_of(in_time) == deposit and in_time.json_at("refund_cents") == "null"
-    expect_conflict(correct_part(register(ann, "r3").int_at("id"), "M-7"), "not_arrived")
+    expect_conflict(correct(register(ann, "r3").int_at("id"), part_number: "M-7"), "not_arrived")
   })
 }
 
@@ -198,8 +197,8 @@ test "a bought core's part can't be corrected, though its date can" {
     core = core_ids(deliver(order("a", 1).int_at("id"), 1))[0]
     before = admin().get("/cores/{core}").body
     for part_number in ["P-100", "P-200", "M-7", "X-1"] {
-      expect_conflict(correct_part(core, part_number), "bought_core")
-      expect_conflict(correct_part(core, part_number, day_at(-2)), "bought_core")
+      expect_conflict(correct(core, part_number: part_number), "bought_core")
+      expect_conflict(correct(core, day_at(-2), part_number), "bought_core")
     }
 
     expect admin().get("/cores/{core}").body == before

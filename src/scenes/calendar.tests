@@ -1,5 +1,4 @@
 // Each route's day is the depot's, by the setting TIME_ZONE.
-import json
 import time
 import server/db { Schema }
 import server/scenarios { move_clock, start }
@@ -70,12 +69,8 @@ table DepotDay   | time_zone: Str        | date: Str    | next_date: Str | ends_
 
 // Tries each route that gives or checks today's date, with a motor.
 fn expect_today(business: Business, today: Str) {
-  sale = json.object()
-    .put("dealer_id", business.ann.id)
-    .put("reference", today)
-    .put("part_number", "M-7")
-    .put("paid_cents", 700)
-  expect admin().post("/deposits", sale.finish()).text_at("sold_on") == today
+  sale = sell(business.ann, today, sold_on: none, part_number: "M-7", paid_cents: 700)
+  expect sale.text_at("sold_on") == today
 
   core = send_back(business.ann, today, "2017-01-08", "M-7").int_at("id")
   expect correct(core, today).status() == 200

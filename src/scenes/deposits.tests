@@ -1,5 +1,4 @@
 // Recording a deposit, and refusing a second for the same sale.
-import json
 import sql
 import server/db { Schema }
 import server/test_db
@@ -28,12 +27,7 @@ test "a deposit is saved as it was sent, dated today, and on its own family's te
     valves = add_family(admin(), "Valves", terms).int_at("id")
     _ = add_part(admin(), "V-1", valves)
 
-    sale = json.object()
-      .put("dealer_id", ann.id)
-      .put("reference", "a")
-      .put("part_number", "V-1")
-      .put("paid_cents", 12_345)
-    saved = admin().post("/deposits", sale.finish())
+    saved = sell(ann, "a", sold_on: none, part_number: "V-1", paid_cents: 12_345)
     expect_fields(saved, [
       ("dealer_id", "{ann.id}"),
       ("reference", `"a"`),

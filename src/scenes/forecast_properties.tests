@@ -9,7 +9,7 @@ import ./support/draws { Few, Sender, Verdict }
 import ./support/past {
   DueIn, FewDays, Later, PastPurchases, PastSales, deliver_one, record_purchase, record_sale,
 }
-import ./support/replies { core_ids, number_at, taken_ids }
+import ./support/replies { core_ids, number_at }
 
 with main
 
@@ -114,7 +114,7 @@ test "taking back a whole delivery leaves the purchase, the cores and the foreca
     ]
     before = paths.map(path => admin().get(path).body)
     delivered = core_ids(deliver(id, quantity, day_at(-days_ago)))
-    expect taken_ids(take_back(id, quantity)) == delivered
+    expect core_ids(take_back(id, quantity), status: 200) == delivered
     expect paths.map(path => admin().get(path).body) == before
   })
 }

@@ -1,7 +1,7 @@
 // Compares matches and refunds with a plain model, which shares no code with the server.
 import ../main { with_server }
 import ./support/business { Business, open_business, send_back }
-import ./support/calls { add_person, admin, correct, correct_part, inspect, sell, set_terms }
+import ./support/calls { add_person, admin, correct, inspect, sell, set_terms }
 import ./support/draws { Pick, Sender, SmallDay, Verdict }
 import ./support/replies { deposit_of }
 
@@ -98,7 +98,7 @@ test "matches and refunds agree with a model, in any order of paperwork" (action
         :part_correction(pick, part, day) => if not returned.is_empty() {
           edit core = returned[pick % returned.size]
           date = day.map(sent => "2027-02-0{sent}")
-          expect correct_part(core.id, part.part_number, date).status()
+          expect correct(core.id, date, part.part_number).status()
             == if core.deposit is none { 200 } else { 409 }
           if core.deposit is none {
             core.part = part

@@ -4,7 +4,7 @@ import ./support/business { open_business }
 import ./support/calls { close, cores_of, deliver, inspect, order, take_back }
 import ./support/days { day_at }
 import ./support/draws { Few, Pick, SmallDay, Verdict }
-import ./support/replies { core_ids, expect_conflict, expect_purchase, taken_ids }
+import ./support/replies { core_ids, expect_conflict, expect_purchase }
 
 with main
 
@@ -67,7 +67,7 @@ test "two purchases agree with a model, in any order of deliveries, grades and t
             expect_conflict(reply, "too_many")
           } else {
             last = ungraded.last_items(quantity)
-            expect taken_ids(reply) == last.sorted()
+            expect core_ids(reply, status: 200) == last.sorted()
             model.here.retain(core => not last.has(core))
           }
         }

@@ -4,12 +4,10 @@ import server/scenarios { Reply }
 import ../main { with_server }
 import ./support/business { Business, graded_core, open_business, send_back }
 import ./support/calls {
-  add_person, admin, close, cores_of, correct, correct_part, deliver, forecast, inspect, order,
-  rebuild, receive, register, sell, take_back,
+  add_person, admin, close, cores_of, correct, deliver, forecast, inspect, order, rebuild, receive,
+  register, sell, take_back,
 }
-import ./support/replies {
-  core_ids, deposit_of, expect_conflict, expect_fields, expect_purchase, taken_ids,
-}
+import ./support/replies { core_ids, deposit_of, expect_conflict, expect_fields, expect_purchase }
 
 with main
 
@@ -78,8 +76,10 @@ test "a core whose part is corrected just as its deposit is recorded is refunded
     ann = open_business().ann
     core = graded_core(ann, "r1", "damaged")
 
-    expect at_once(() => sell(ann, "a", part_number: "M-7"), () => correct_part(core, "M-7"))
-      == [201, 200]
+    expect at_once(
+      () => sell(ann, "a", part_number: "M-7"),
+      () => correct(core, part_number: "M-7"),
+    ) == [201, 200]
     expect admin().get("/cores/{core}").int_at("refund_cents") == 20_000
   })
 }
@@ -90,7 +90,7 @@ test "corrections of a core's date and of its part at the same time are both kep
     deposit = sell(ann, "a").int_at("id")
     core = send_back(ann, "r1", "2017-02-01", "M-7").int_at("id")
 
-    expect at_once(() => correct(core, "2027-02-01"), () => correct_part(core, "P-100"))
+    expect at_once(() => correct(core, "2027-02-01"), () => correct(core, part_number: "P-100"))
       == [200, 200]
     expect deposit_of(admin().get("/cores/{core}")) == deposit
   })
@@ -201,11 +201,14 @@ test "of two calls to take back at the same time, one is refused if there aren't
 
     replies = simulate(only: [], () => tasks.map_index(2, _ => take_back(id, 6)))
     kept = if replies[0].status() == 200 { 0 } else { 1 }
-    expect taken_ids(replies[kept]) == ids[4..]
+    expect core_ids(replies[kept], status: 200) == ids[4..]
     expect_conflict(replies[1 - kept], "too_many")
 
     clerk = admin().with_header("idempotency-key", "k")
-    for _ in 0..2 { expect taken_ids(take_back(id, 2, clerk)) == ids[2..4] }
+    for _ in 0..2 {
+      expect core_ids(take_back(id, 2, clerk), status: 200) == ids[2..4]
+    }
+
     expect_purchase(id, "open", received: 2, outstanding: 8)
   })
 }
@@ -233,7 +236,7 @@ test "a delivery and a call to take back at the same time take turns" {
       tasks.map_index(2, i => if i == 0 { deliver(id, 3) } else { take_back(id, 2) })
     })
 
-    (second, taken) = (core_ids(replies[0]), taken_ids(replies[1]))
+    (second, taken) = (core_ids(replies[0]), core_ids(replies[1], status: 200))
     expect taken == first[2..] or taken == second[1..]
     expect cores_of(id) == (first + second).filter(core => not taken.has(core))
     expect_purchase(id, "open", received: 5, outstanding: 5)

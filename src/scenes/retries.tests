@@ -1,10 +1,9 @@
 // Writes that are sent again under an idempotency key, after a crash or a refusal.
-import json
 import server/test_db
 import ../main { with_server }
 import ./support/business { graded_core, open_business, send_back }
 import ./support/calls { admin, cores_of, deliver, inspect, order, sell, take_back }
-import ./support/replies { core_ids, expect_conflict, expect_purchase, taken_ids }
+import ./support/replies { core_ids, expect_conflict, expect_purchase }
 
 with main
 
@@ -28,16 +27,9 @@ test "whatever fails while a late deposit settles its core, a retry leaves one o
     ann = open_business().ann
     for reference in ["r1", "r2"] { _ = graded_core(ann, reference, "good") }
     clerk = admin().with_header("idempotency-key", "k")
-    sale = json.object()
-      .put("dealer_id", ann.id)
-      .put("reference", "a")
-      .put("part_number", "P-100")
-      .put("paid_cents", 700)
-      .put("sold_on", "2027-01-01")
-      .finish()
 
-    _ = simulate(() => clerk.post("/deposits", sale))
-    expect clerk.post("/deposits", sale).text_at("status") == "settled"
+    _ = simulate(() => sell(ann, "a", paid_cents: 700, clerk: clerk))
+    expect sell(ann, "a", paid_cents: 700, clerk: clerk).text_at("status") == "settled"
     expect test_db.rows("select count(*) from deposit") == [[some("1")]]
     expect test_db.rows("select refund_cents from core order by id") == [[some("700")], [none]]
   })
@@ -65,7 +57,7 @@ test "whatever fails while cores are taken back, a retry removes them once" {
     clerk = admin().with_header("idempotency-key", "k")
 
     _ = simulate(() => take_back(id, 4, clerk))
-    expect taken_ids(take_back(id, 4, clerk)) == ids[6..]
+    expect core_ids(take_back(id, 4, clerk), status: 200) == ids[6..]
     expect_purchase(id, "open", received: 6, outstanding: 4)
   })
 }
@@ -91,6 +83,6 @@ test "a write that was refused runs again under its idempotency key" {
     expect_conflict(take_back(id, 5, clerk), "too_many")
 
     ids = core_ids(deliver(id, 5))
-    expect taken_ids(take_back(id, 5, clerk)) == ids
+    expect core_ids(take_back(id, 5, clerk), status: 200) == ids
   })
 }

@@ -8,7 +8,7 @@ import ./support/calls {
 }
 import ./support/days { day_at }
 import ./support/replies {
-  core_ids, expect_conflict, expect_fields, expect_invalid, expect_purchase, taken_ids,
+  core_ids, expect_conflict, expect_fields, expect_invalid, expect_purchase,
 }
 
 with main
@@ -37,7 +37,7 @@ test "a clerk who books in 100 for 10 takes back the last 90, which are on order
     id = order("a", 100).int_at("id")
     ids = core_ids(deliver(id, 100, clerk: cleo)).sorted()
 
-    expect taken_ids(take_back(id, 90, cleo)) == ids[10..]
+    expect core_ids(take_back(id, 90, cleo), status: 200) == ids[10..]
     expect_purchase(id, "open", received: 10, outstanding: 90)
     expect cores_of(id) == ids[..10] and all_items(cleo, "/cores").size == 20
     for core in ids[10..] { expect cleo.get("/cores/{core}").status() == 404 }
@@ -94,12 +94,12 @@ test "the cores that were booked in last are taken back first, whatever their ar
     first = core_ids(deliver(id, 5, day_at(0)))
     second = core_ids(deliver(id, 4, day_at(-3)))
 
-    expect taken_ids(take_back(id, 6)) == first[3..] + second
+    expect core_ids(take_back(id, 6), status: 200) == first[3..] + second
     expect_purchase(id, "open", received: 3, outstanding: 17)
     expect_conflict(take_back(id, 4), "too_many")
     expect cores_of(id) == first[..3]
 
-    expect taken_ids(take_back(id, 3)) == first[..3]
+    expect core_ids(take_back(id, 3), status: 200) == first[..3]
     expect_purchase(id, "open", received: 0, outstanding: 20)
     expect forecast_for_80(pumps).body == before
     expect_conflict(take_back(id, 1), "too_many")
@@ -113,7 +113,7 @@ test "a closed purchase stays closed when cores are taken back" {
     _ = deliver(id, 12)
     _ = close(id)
 
-    expect taken_ids(take_back(id, 2)).size == 2
+    expect core_ids(take_back(id, 2), status: 200).size == 2
     expect_purchase(id, "closed", received: 10, outstanding: 0)
     expect_fields(forecast_for_80(pumps), [
       ("on_order", "0"),
@@ -136,7 +136,7 @@ test "taking back leaves another purchase's cores and a dealer's alone" {
     before = paths.map(path => admin().get(path).body)
 
     expect_conflict(take_back(id, 6), "too_many")
-    expect taken_ids(take_back(id, 5)) == own
+    expect core_ids(take_back(id, 5), status: 200) == own
     expect paths.map(path => admin().get(path).body) == before
     expect forecast_for_80(pumps).json_at("expected_rebuilds.from_ungraded") == "4.80"
   })
@@ -157,7 +157,7 @@ test "a graded core is never taken back, even if it was booked in last" {
 
     expect_conflict(take_back(id, 5), "too_many")
     expect all_items(admin(), "/cores") == before
-    expect taken_ids(take_back(id, 3)) == [ids[1], ids[3], ids[6]]
+    expect core_ids(take_back(id, 3), status: 200) == [ids[1], ids[3], ids[6]]
     expect all_items(admin(), "/cores") == [0, 2, 4, 5, 7].map(at => before[at])
     expect_purchase(id, "open", received: 5, outstanding: 3)
   })

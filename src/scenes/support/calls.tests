@@ -43,22 +43,24 @@ pub fn add_part(client: TestClient, part_number: Str, family_id: Int) -> Reply {
 
 // ## Deposits and cores
 
+// A date that's none isn't sent.
 pub fn sell(
   dealer: Person,
   reference: Str,
-  sold_on: Str = "2027-01-01",
+  sold_on: Str? = "2027-01-01",
   expires_on: Str? = none,
   part_number: Str = "P-100",
   paid_cents: Int = 40_000,
+  clerk: TestClient = admin(),
 ) -> Reply {
   var body = json.object()
     .put("dealer_id", dealer.id)
     .put("reference", reference)
     .put("part_number", part_number)
     .put("paid_cents", paid_cents)
-    .put("sold_on", sold_on)
+  if sold_on is some(day) { body = body.put("sold_on", day) }
   if expires_on is some(day) { body = body.put("expires_on", day) }
-  admin().post("/deposits", body.finish())
+  clerk.post("/deposits", body.finish())
 }
 
 pub fn register(dealer: Person, reference: Str, part_number: Str = "P-100") -> Reply {
@@ -70,14 +72,16 @@ pub fn receive(core: Int, arrived_on: Str) -> Reply {
   admin().post("/cores/{core}/arrival", json.object().put("arrived_on", arrived_on).finish())
 }
 
-pub fn correct(core: Int, arrived_on: Str, clerk: TestClient = admin()) -> Reply {
-  clerk.put("/cores/{core}/arrival", json.object().put("arrived_on", arrived_on).finish())
-}
-
-pub fn correct_part(core: Int, part_number: Str, arrived_on: Str? = none) -> Reply {
-  var body = json.object().put("part_number", part_number)
+pub fn correct(
+  core: Int,
+  arrived_on: Str? = none,
+  part_number: Str? = none,
+  clerk: TestClient = admin(),
+) -> Reply {
+  var body = json.object()
   if arrived_on is some(day) { body = body.put("arrived_on", day) }
-  admin().put("/cores/{core}/arrival", body.finish())
+  if part_number is some(part) { body = body.put("part_number", part) }
+  clerk.put("/cores/{core}/arrival", body.finish())
 }
 
 pub fn inspect(core: Int, grade: Str, inspector: TestClient = admin()) -> Reply {

@@ -5,14 +5,10 @@ import ./calls { admin, cores_of }
 
 pub fn deposit_of(core: Reply) -> Int? { core.json_at("deposit_id").to_int() }
 
-pub fn core_ids(delivery: Reply) -> List<Int> {
-  expect delivery.status() == 201
-  json.try_decode<List<Int>>(delivery.json_at("core_ids")) else panic("those aren't ids")
-}
-
-pub fn taken_ids(reply: Reply) -> List<Int> {
-  expect reply.status() == 200
-  json.decode<List<Int>>(reply.json_at("core_ids"))
+// The cores that a delivery booked in, or with a `status` of 200, those that were taken back.
+pub fn core_ids(reply: Reply, status: Int = 201) -> List<Int> {
+  expect reply.status() == status
+  json.try_decode<List<Int>>(reply.json_at("core_ids")) else panic("those aren't ids")
 }
 
 pub fn number_at(reply: Reply, path: Str) -> F64 {
