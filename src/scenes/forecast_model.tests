@@ -2,19 +2,15 @@
 import json
 import time { Date }
 import ../main { with_server }
-import ./support/business { Business, open_business }
-import ./support/calls { add_person, admin, all_items, forecast, order, set_terms }
+import ./support/calls { admin, all_items, forecast, order, set_terms }
 import ./support/days { day_at, first_day }
 import ./support/draws { Few }
-import ./support/past {
-  FewDays, PastPurchase, PastPurchases, PastSales, record_purchase, record_sale,
-}
+import ./support/past { FewDays, PastPurchase, PastPurchases, PastSales, open_with_past }
 import ./support/replies { expect_conflict, number_at }
 
 with main
 
 type Demand = Int where 0 <= it <= 20
-
 type PlannedSales = Int where 0 <= it <= 1_000_000
 
 // The sales that a planner expects, and the terms that they'll be on.
@@ -30,7 +26,7 @@ fn model_due(bought: [PastPurchase], first: Int, last: Int) -> Int {
     .sum(purchase => purchase.undelivered() + purchase.taken_back())
 }
 
-// The model works from the lists that anyone could read, and shares no code with the forecast.
+// The model works from the lists that any member of staff could read.
 data ListedDeposit is json.Json { id: Int, sold_on: Date, expires_on: Date }
 
 data ListedCore is json.Json {
@@ -170,11 +166,7 @@ test "a forecast agrees with a model of the family's records" (
 ) {
   set_time_limit(5m)
   with_server(() => {
-    Business { pumps, ann, .. } = open_business()
-    dealers = [ann, add_person("bo", "dealer")]
-    for at, sale in sales { record_sale(dealers[sale.sender.dealer], "{at}", sale) }
-    for at, purchase in bought { record_purchase("{at}", purchase) }
-
+    (pumps, _) = open_with_past(sales, bought)
     (sold, returned) =
       (listed<ListedDeposit>("/deposits", pumps), listed<ListedCore>("/cores", pumps))
     set_terms(pumps, plans.return_days, 50, 0)

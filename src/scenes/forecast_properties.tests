@@ -1,13 +1,11 @@
 // What scrap and taking back may do to a forecast, whatever the past was.
 import ../main { with_server }
-import ./support/business {
-  Business, Fate, buy, graded_core, open_business, sell_many, send_back, send_many,
-}
-import ./support/calls { add_person, admin, deliver, forecast, inspect, order, rebuild, take_back }
+import ./support/business { Fate, buy, graded_core, sell_many, send_back, send_many }
+import ./support/calls { admin, deliver, forecast, inspect, order, rebuild, take_back }
 import ./support/days { day_at }
 import ./support/draws { Few, Sender, Verdict }
 import ./support/past {
-  DueIn, FewDays, Later, PastPurchases, PastSales, deliver_one, record_purchase, record_sale,
+  DueIn, FewDays, Later, PastPurchases, PastSales, deliver_one, open_with_past,
 }
 import ./support/replies { core_ids, number_at }
 
@@ -23,10 +21,8 @@ test "a core that arrives and is graded scrap never raises a forecast" (
 ) {
   set_time_limit(5m)
   with_server(() => {
-    Business { pumps, ann, .. } = open_business()
-    dealers = [ann, add_person("bo", "dealer")]
-    for at, sale in sales { record_sale(dealers[sale.sender.dealer], "{at}", sale) }
-    for at, purchase in bought { record_purchase("{at}", purchase) }
+    (pumps, dealers) = open_with_past(sales, bought)
+    ann = dealers[0]
 
     // Whatever was drawn, there's a forecast, a deposit to take, and others to expect cores for.
     _ = rebuild(graded_core(ann, "with no deposit", "good", "2026-01-01"), true)
@@ -62,9 +58,8 @@ test "once a dealer's core is graded, bought scrap changes nothing that's expect
 ) {
   set_time_limit(5m)
   with_server(() => {
-    Business { pumps, ann, .. } = open_business()
-    dealers = [ann, add_person("bo", "dealer")]
-    for at, sale in sales { record_sale(dealers[sale.sender.dealer], "{at}", sale) }
+    (pumps, dealers) = open_with_past(sales, [])
+    ann = dealers[0]
 
     // No bought core is left ungraded, so `from_ungraded` is all from dealers.
     for at, fate in bought {
@@ -97,11 +92,8 @@ test "taking back a whole delivery leaves the purchase, the cores and the foreca
 ) {
   set_time_limit(5m)
   with_server(() => {
-    Business { pumps, ann, .. } = open_business()
-    dealers = [ann, add_person("bo", "dealer")]
-    for at, sale in sales { record_sale(dealers[sale.sender.dealer], "{at}", sale) }
-    for at, purchase in bought { record_purchase("{at}", purchase) }
-    _ = rebuild(graded_core(ann, "so that there's a forecast", "good", "2026-01-01"), true)
+    (pumps, dealers) = open_with_past(sales, bought)
+    _ = rebuild(graded_core(dealers[0], "so that there's a forecast", "good", "2026-01-01"), true)
 
     arrived = earlier.filter(fate => fate != :still_out)
     id = order("mistyped", arrived.size + quantity + later, day_at(due_in)).int_at("id")

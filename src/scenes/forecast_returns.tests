@@ -1,7 +1,10 @@
 // Forecasts from dealers' cores and open deposits.
 import json
 import ../main { with_server }
-import ./support/business { Business, graded_core, open_business, sell_many, send_back, send_many }
+import ./support/business {
+  Business, add_mixed_history_before_scrap, graded_core, open_business, sell_many, send_back,
+  send_many,
+}
 import ./support/calls {
   Person, add_person, admin, forecast, inspect, rebuild, register, sell, set_terms,
 }
@@ -204,19 +207,12 @@ test "ten scrap cores don't talk a planner out of buying" {
 
 test "scrap's share comes off the expected returns, and not off their rebuilds as well" {
   with_server(() => {
-    Business { pumps, ann, .. } = open_business()
-    sell_many(ann, 10, days_ago: 200)
-    sell_many(add_person("bo", "dealer"), 20, days_ago: 0)
-    ids = send_many(ann, 8, days_ago: 170)
-    for at, survived in [true, true, true, false, true, false] {
-      _ = inspect(ids[at], if at < 4 { "good" } else { "damaged" })
-      _ = rebuild(ids[at], survived)
-    }
+    business = open_business()
+    (_, ungraded) = add_mixed_history_before_scrap(business)
+    expect forecast(business.pumps, "demand=20").json_at("expected_returns") == "16.00"
 
-    expect forecast(pumps, "demand=20").json_at("expected_returns") == "16.00"
-
-    for core in ids[6..] { _ = inspect(core, "scrap") }
-    expect_fields(forecast(pumps, "demand=20"), [
+    for core in ungraded { _ = inspect(core, "scrap") }
+    expect_fields(forecast(business.pumps, "demand=20"), [
       ("expected_returns", "12.00"),
       ("survival_rates.usable", "0.666666"),
       ("survival_rates.ungraded", "0.500000"),

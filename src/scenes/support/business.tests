@@ -47,6 +47,7 @@ pub fn send_many(dealer: Person, count: Size, days_ago: Int) -> List<Int> {
   List.filled_by(count, i => send_back(dealer, "{days_ago} {i}", day_at(-days_ago)).int_at("id"))
 }
 
+// How far a core gets, and with what grade and workshop result.
 pub table Fate    | grade: Str? | survived: Bool? {
   still_out       | none        | none
   ungraded        | none        | none
@@ -72,18 +73,24 @@ pub fn buy(reference: Str, quantity: Int, fate: Fate) {
 }
 
 // Pumps have 180 days to come back. Of Ann's ten old sales, six gave a usable core after 30 days
-// and two gave scrap. Bo, who is returned, bought twenty today.
+// and two gave scrap. Bo bought twenty today. Returns Bo.
 pub fn add_mixed_history(business: Business) -> Person {
+  (bo, ungraded) = add_mixed_history_before_scrap(business)
+  for core in ungraded { _ = inspect(core, "scrap") }
+  bo
+}
+
+// The same, but leaves those two cores ungraded, and returns them too.
+pub fn add_mixed_history_before_scrap(business: Business) -> (Person, List<Int>) {
   bo = add_person("bo", "dealer")
   set_terms(business.pumps, 180, 50, 0)
   sell_many(business.ann, 10, days_ago: 200)
   sell_many(bo, 20, days_ago: 0)
   ids = send_many(business.ann, 8, days_ago: 170)
-  for core in ids[6..] { _ = inspect(core, "scrap") }
   for at, survived in [true, true, true, false, true, false] {
     _ = inspect(ids[at], if at < 4 { "good" } else { "damaged" })
     _ = rebuild(ids[at], survived)
   }
 
-  bo
+  (bo, ids[6..])
 }

@@ -1,11 +1,8 @@
 // The small values that tests with generated inputs share.
 
 pub type Few = Int where 1 <= it <= 4
-
 pub type Pick = Int where 0 <= it <= 5
-
 pub type SmallDay = Int where 1 <= it <= 4  // A day in February.
-
 pub type Verdict = good | damaged | scrap
 
 // Most steps are for one dealer and family, so that cores compete for deposits.
