@@ -2,19 +2,12 @@
 """Calls each route with ten years of history, all of it one dealer's and in one family."""
 import pathlib
 import sys
-import time
 
 sys.dont_write_bytecode = True
 sys.path.append(str(pathlib.Path(__file__).parent.parent / "test"))
-from support.service import add_dealer, add_pumps, call, days_ago, run_sql, running
+from support.service import add_dealer, add_pumps, call, days_ago, run_sql, running, timer
 
-
-def timed(method, path, *rest, **options):
-    start = time.monotonic()
-    reply = call(method, path, *rest, **options)
-    print(f"{time.monotonic() - start:6.3f} s  {method} {path}", flush=True)
-    return reply
-
+timed = timer()
 
 with running():
     family = add_pumps()

@@ -2,21 +2,12 @@
 """The largest delivery and take-back are quick, whatever Postgres's statistics say, and so is the
 largest demand."""
 import sys
-import time
 
 sys.dont_write_bytecode = True
-from support.service import add_dealer, add_pumps, call, days_ago, run_sql, running
+from support.service import add_dealer, add_pumps, call, days_ago, run_sql, running, timer
 
-LARGEST, MAX_SECONDS = 10_000, 10
-
-
-def timed(method, path, *rest, **options):
-    start = time.monotonic()
-    reply = call(method, path, *rest, **options)
-    seconds = time.monotonic() - start
-    print(f"{seconds:6.3f} s  {method} {path}", flush=True)
-    assert seconds < MAX_SECONDS
-    return reply
+LARGEST = 10_000
+timed = timer(max_seconds=10)
 
 
 def order(reference, quantity):

@@ -1,23 +1,13 @@
 #!/usr/bin/env python3
 """No call on deposits or cores is slow for a dealer and family that Postgres's statistics miss."""
 import sys
-import time
 
 sys.dont_write_bytecode = True
-from support.service import ADMIN, add_dealer, add_pumps, call, days_ago, run_sql, running
+from support.service import ADMIN, add_dealer, add_pumps, call, days_ago, run_sql, running, timer
 
 # Reading this many rows once takes well under a second. Reading them once for each takes over ten.
-SALES, MAX_SECONDS = 15_000, 4
-slow_calls = []
-
-
-def timed(method, path, *rest, **options):
-    start = time.monotonic()
-    reply = call(method, path, *rest, **options)
-    seconds = time.monotonic() - start
-    if seconds > MAX_SECONDS:
-        slow_calls.append(f"{method} {path} took {seconds:.0f} s")
-    return reply
+SALES = 15_000
+timed = timer(max_seconds=4)
 
 
 def add_history(dealer, family, part_number, sales):
@@ -81,5 +71,3 @@ with running():
 
     run_sql("analyze deposit, core")
     try_new_dealer("statistics of another dealer", SALES)
-
-assert not slow_calls, "\n".join(slow_calls)

@@ -2,6 +2,7 @@
 import contextlib
 import datetime
 import json
+import math
 import os
 import subprocess
 import time
@@ -34,6 +35,20 @@ def call(method, path, body=None, token=ADMIN, port=PORT, status=None, key=None)
     expected = [status] if isinstance(status, int) else status or range(200, 300)
     assert reply.status in expected, f"{method} {path}: {reply.status} {text}"
     return json.loads(text)
+
+
+def timer(max_seconds=math.inf):
+    """Returns a `call` that prints how long it took, and fails if that's `max_seconds` or more."""
+
+    def timed(method, path, *rest, **options):
+        start = time.monotonic()
+        reply = call(method, path, *rest, **options)
+        seconds = time.monotonic() - start
+        print(f"{seconds:6.3f} s  {method} {path}", flush=True)
+        assert seconds < max_seconds, f"{method} {path} took {seconds:.0f} s"
+        return reply
+
+    return timed
 
 
 @contextlib.contextmanager
