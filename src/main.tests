@@ -1,10 +1,9 @@
 // How the server starts, and what it says of its health. The scenes about its routes are in
 // scenes/, by subject, and the helpers that they share are in scenes/support/.
+import keys { FakeKeys }
 import server/scenarios { anonymous, becomes_true, run_command, set_peer, start, wait }
 import server/test_db
 import ./scenes/support/calls { admin }
-
-with main
 
 // ## Starting
 
@@ -12,7 +11,7 @@ fn table_names() -> List<List<Text?>> {
   test_db.rows("select tablename from pg_tables where schemaname = current_schema()")
 }
 
-test "an unknown TIME_ZONE stops the start, before the database is changed" {
+test "an unknown TIME_ZONE stops the start, before the database is changed" with main {
   test_db.run(main, [], autostart: false, () => {
     for name in ["Mars/Olympus", "PST8", "+02:00", "../UTC"] {
       stopped = run_command("TIME_ZONE={name}")
@@ -26,9 +25,29 @@ test "an unknown TIME_ZONE stops the start, before the database is changed" {
   })
 }
 
+// These two tests have keys of their own, so they can't take main.fakes's.
+fn expect_start_to_need_admin_token() {
+  test_db.run(main, [], autostart: false, () => {
+    stopped = run_command("")
+    expect stopped.exit_code == 2 and stopped.stderr.contains("ADMIN_TOKEN")
+  })
+}
+
+test "the start stops with no ADMIN_TOKEN"
+    with scenarios, Keys, KeyChecks = FakeKeys.with_keys([("DATABASE_URL", "".bytes)]) {
+  expect_start_to_need_admin_token()
+}
+
+test "the start stops with an ADMIN_TOKEN of 15 bytes"
+    with scenarios,
+      Keys, KeyChecks =
+        FakeKeys.with_keys([("DATABASE_URL", "".bytes), ("ADMIN_TOKEN", "fifteen letters".bytes)]) {
+  expect_start_to_need_admin_token()
+}
+
 // ## Health
 
-test "/healthz gets 503 while Postgres can't be reached, and 200 once it's back" {
+test "/healthz gets 503 while Postgres can't be reached, and 200 once it's back" with main {
   with_server(() => {
     expect anonymous().get("/healthz").status() == 200
 
@@ -47,7 +66,7 @@ test "/healthz gets 503 while Postgres can't be reached, and 200 once it's back"
   })
 }
 
-test "however Postgres goes away, /healthz soon says just what other calls find" {
+test "however Postgres goes away, /healthz soon says just what other calls find" with main {
   outage: scenarios.PeerResponse = each(:down, :drop, :stall)
   with_server(() => {
     for (state, status) in [(outage, 503), (:ok, 200), (outage, 503), (:ok, 200)] {

@@ -205,3 +205,45 @@ test "a bought core's part can't be corrected, though its date can" {
     expect correct(core, day_at(-1)).body == before.replace(day_at(0), day_at(-1))
   })
 }
+
+// ## Both
+
+test "a core's state is checked before the date that's sent for it, and the date before the part" {
+  with_server(() => {
+    ann = open_business().ann
+    _ = sell(ann, "a")
+    registered = register(ann, "r1").int_at("id")
+    matched = send_back(ann, "r2", day_at(0)).int_at("id")
+    unmatched = send_back(ann, "r3", day_at(0)).int_at("id")
+    bought = core_ids(deliver(order("a", 1).int_at("id"), 1))[0]
+    both_wrong = json.object().put("arrived_on", day_at(1)).put("part_number", "X-1").finish()
+
+    expect_invalid(admin().post("/cores/{registered}/arrival", both_wrong), "arrived_on")
+    for core in [matched, unmatched, bought] {
+      expect_conflict(admin().post("/cores/{core}/arrival", both_wrong), "already_arrived")
+    }
+
+    expect_conflict(admin().put("/cores/{registered}/arrival", both_wrong), "not_arrived")
+    expect_conflict(admin().put("/cores/{matched}/arrival", both_wrong), "already_matched")
+    expect_conflict(admin().put("/cores/{bought}/arrival", both_wrong), "bought_core")
+    expect_invalid(admin().put("/cores/{unmatched}/arrival", both_wrong), "arrived_on")
+
+    // An empty correction is refused before its core is looked for.
+    expect admin().post("/cores/999/arrival", "\{}").status() == 404
+    expect_invalid(admin().put("/cores/999/arrival", "\{}"), "arrived_on")
+  })
+}
+
+test "a null date is today in a first arrival, and the stored date in a correction" {
+  with_server(() => {
+    ann = open_business().ann
+    coming = register(ann, "r1", "M-7").int_at("id")
+    arrived = admin().post("/cores/{coming}/arrival", `{"arrived_on":null,"part_number":null}`)
+    expect arrived.status() == 200
+    expect_fields(arrived, [("part_number", `"M-7"`), ("arrived_on", json.quote(day_at(0)))])
+
+    here = send_back(ann, "r2", day_at(-3), "M-7").int_at("id")
+    corrected = admin().put("/cores/{here}/arrival", `{"arrived_on":null,"part_number":"M-7"}`)
+    expect corrected.status() == 200 and corrected.text_at("arrived_on") == day_at(-3)
+  })
+}

@@ -1,6 +1,7 @@
 // Families and their parts.
 import ../main { with_server }
-import ./support/calls { add_family, add_part, add_person, admin, usual_terms }
+import ./support/business { Business, open_business }
+import ./support/calls { add_family, add_part, add_person, admin, sell, usual_terms }
 import ./support/replies { expect_conflict, expect_invalid }
 
 with main
@@ -41,5 +42,29 @@ test "a family's terms can be changed" {
     expect admin().put("/families/{id}/terms", longer).status() == 200
     expect admin().get("/families").json_at("items.0.terms") == longer
     expect admin().put("/families/999/terms", longer).status() == 404
+  })
+}
+
+test "families' names and part numbers are compared exactly" {
+  with_server(() => {
+    Business { motors, ann, .. } = open_business()
+    expect_conflict(add_family(admin(), "Pumps"), "name_taken")
+    expect add_family(admin(), "pumps").status() == 201
+
+    expect_conflict(add_part(admin(), "P-100", motors), "part_taken")
+    expect_invalid(sell(ann, "a", part_number: "p-100"), "part_number")
+    expect add_part(admin(), "p-100", motors).status() == 201
+    expect sell(ann, "a", part_number: "p-100").int_at("family_id") == motors
+  })
+}
+
+test "a family's cores have from 1 to 36,500 days to come back" {
+  with_server(() => {
+    path = "/families/{add_family(admin(), "Pumps").int_at("id")}/terms"
+    longest = admin().put(path, usual_terms.replace("90", "36500"))
+    expect longest.int_at("terms.return_days") == 36_500
+    for days in ["0", "36501"] {
+      expect_invalid(admin().put(path, usual_terms.replace("90", days)), "return_days")
+    }
   })
 }

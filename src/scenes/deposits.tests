@@ -8,6 +8,7 @@ import ./support/business { open_business, send_back }
 import ./support/calls {
   Person, add_family, add_part, add_person, admin, order, register, sell, set_terms, with_token,
 }
+import ./support/days { day_at }
 import ./support/replies { deposit_of, expect_conflict, expect_fields, expect_invalid }
 
 with main
@@ -61,6 +62,22 @@ test "a sale is recorded once, and only if it could have happened" {
     ] {
       expect_invalid(reply, field)
     }
+  })
+}
+
+test "a sale's date is checked before whether its reference is taken" {
+  with_server(() => {
+    ann = open_business().ann
+    _ = sell(ann, "a")
+    expect_invalid(sell(ann, "A", day_at(1)), "sold_on")
+  })
+}
+
+test "a reference has 1 to 100 characters, however many bytes they take" {
+  with_server(() => {
+    ann = open_business().ann
+    expect sell(ann, "é".repeat(100)).status() == 201
+    for size in [0, 101] { expect_invalid(sell(ann, "é".repeat(size)), "reference") }
   })
 }
 

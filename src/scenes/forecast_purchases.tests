@@ -146,6 +146,25 @@ test "planned sales bring the cores that have time to come back" {
   })
 }
 
+test "a forecast's whole reply has these fields, in this order" {
+  with_server(() => {
+    business = open_business()
+    _ = add_mixed_history(business)
+    _ = deliver(order("due today", 24, day_at(0)).int_at("id"), 10)
+    _ = order("due yesterday", 5, day_at(-1))
+
+    expect forecast(business.pumps, "demand=80&sales=90").body
+      == [
+        `{"through":"2027-05-30","demand":80,"expected_returns":12.00,"expected_new_returns":36.00,`,
+        `"on_order":14,"overdue":5,"survival_rates":{"good":0.750000,"damaged":0.500000,`,
+        `"usable":0.666666,"ungraded":0.500000,"ungraded_returns":0.500000},`,
+        `"workshop_results":{"good":4,"damaged":2},"expected_rebuilds":{"from_graded":0.00,`,
+        `"from_ungraded":5.00,"from_returns":8.00,"from_orders":7.00,"from_new_returns":24.00,`,
+        `"total":44.00},"cores_to_buy":72}`,
+      ].join("")
+  })
+}
+
 // ## Dealers' cores beside bought ones
 
 test "one bad purchase doesn't write off the dealers' cores" {

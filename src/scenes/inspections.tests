@@ -1,9 +1,9 @@
 // Grades, and the refunds that follow from them.
 import ../main { with_server }
-import ./support/business { Business, open_business, send_back }
+import ./support/business { Business, graded_core, open_business, send_back }
 import ./support/calls { admin, inspect, sell, set_terms, usual_terms }
 import ./support/days { skip_days }
-import ./support/replies { expect_fields }
+import ./support/replies { expect_fields, expect_invalid }
 
 with main
 
@@ -36,6 +36,22 @@ test "scrap earns what its deposit's terms promised, whether it's graded before 
 
     _ = inspect(send_back(ann, "r2", "2027-02-01").int_at("id"), "scrap")
     expect sell(ann, "b").int_at("refund_cents") == 2_000
+  })
+}
+
+test "the smallest and the largest deposits are settled, and a cent more is refused" {
+  with_server(() => {
+    ann = open_business().ann
+    for (paid_cents, refund) in [(0, "0"), (1_000_000_000_000, "500000000000")] {
+      id = sell(ann, "{paid_cents}", paid_cents: paid_cents).int_at("id")
+      _ = graded_core(ann, "{paid_cents}", "damaged")
+      expect_fields(admin().get("/deposits/{id}"), [
+        ("status", `"settled"`),
+        ("refund_cents", refund),
+      ])
+    }
+
+    expect_invalid(sell(ann, "more", paid_cents: 1_000_000_000_001), "paid_cents")
   })
 }
 

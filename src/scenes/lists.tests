@@ -132,6 +132,15 @@ test "a slip in a filter is refused, and doesn't list every refund again" {
   })
 }
 
+test "a list's limit and a forecast's days and demand are refused just past their ranges" {
+  with_server(() => {
+    pumps = open_business().pumps
+    for limit in [0, 101] { expect_invalid(admin().get("/cores?limit={limit}"), "limit") }
+    expect_invalid(forecast(pumps, "demand=1&days=36501"), "days")
+    expect_invalid(forecast(pumps, "demand=1000000001"), "demand")
+  })
+}
+
 // Each route that reads a query, and the parameters that README.md gives it.
 const queries: List<(Str, Str)> = [
   ("/accounts?", "limit after"),

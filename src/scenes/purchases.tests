@@ -134,6 +134,15 @@ test "a delivery is of 1 to 10,000 cores, on a day that it could have come" {
   })
 }
 
+test "a delivery's date is checked before whether its purchase is open" {
+  with_server(() => {
+    _ = open_business()
+    id = close(order("a", 9).int_at("id")).int_at("id")
+    expect_invalid(deliver(id, 1, day_at(1)), "arrived_on")
+    expect_conflict(deliver(id, 1, day_at(0)), "not_open")
+  })
+}
+
 test "a bought core is graded, rebuilt and corrected, but takes no deposit and is no dealer's" {
   with_server(() => {
     ann = open_business().ann

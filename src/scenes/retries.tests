@@ -2,7 +2,9 @@
 import server/test_db
 import ../main { with_server }
 import ./support/business { graded_core, open_business, send_back }
-import ./support/calls { admin, cores_of, deliver, inspect, order, sell, take_back }
+import ./support/calls {
+  add_person, admin, cores_of, deliver, inspect, order, sell, take_back, with_token,
+}
 import ./support/replies { core_ids, expect_conflict, expect_purchase }
 
 with main
@@ -84,5 +86,29 @@ test "a write that was refused runs again under its idempotency key" {
 
     ids = core_ids(deliver(id, 5))
     expect core_ids(take_back(id, 5, clerk), status: 200) == ids
+  })
+}
+
+test "a key that booked in a delivery can't be used for another, or to take it back" {
+  with_server(() => {
+    _ = open_business()
+    id = order("a", 9).int_at("id")
+    clerk = admin().with_header("idempotency-key", "k")
+    expect deliver(id, 2, clerk: clerk).status() == 201
+
+    expect_conflict(deliver(id, 3, clerk: clerk), "key_reused")
+    expect_conflict(take_back(id, 2, clerk), "key_reused")
+    expect_purchase(id, "open", received: 2, outstanding: 7)
+  })
+}
+
+test "asking again for a token makes a new one, even under the same key" {
+  with_server(() => {
+    cleo = add_person("cleo", "clerk")
+    keyed = admin().with_header("idempotency-key", "k")
+    tokens = List.filled_by(2, _ => keyed.post("/accounts/{cleo.id}/token", "").text_at("token"))
+
+    expect tokens[0] != tokens[1]
+    expect tokens.map(token => with_token("cleo", token).get("/families").status()) == [401, 200]
   })
 }

@@ -23,3 +23,14 @@ test "a dealer registers a return once, and only they can withdraw it" {
     expect ann.client.get("/cores/{id}").status() == 404
   })
 }
+
+test "a withdrawn return's reference can be used again, under a new id" {
+  with_server(() => {
+    ann = open_business().ann
+    id = register(ann, "r1").int_at("id")
+    expect ann.client.delete("/cores/{id}").status() == 204
+
+    again = register(ann, "r1")
+    expect again.status() == 201 and again.int_at("id") > id
+  })
+}
