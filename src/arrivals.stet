@@ -1,21 +1,23 @@
 // A clerk records the day that each core arrives, which is when it's matched to a deposit.
 import error
 import json { Json }
+import time { Date }
 import server/db { Tx }
 import server/http
 import server/verbs { Verbs }
 import ./access { Clerk }
 import ./catalog
 import ./inputs { Day, Label }
-import ./returns { Core }
-import ./settling
+import ./returns { Core, Status }
+import ./settling { Lock }
 
 pub fn add_routes(edit router: http.Router<Text>) {
   router.change("POST /cores/:id/arrival", record_arrival)
   router.change("PUT /cores/:id/arrival", correct_arrival)
 }
 
-// `part_number` is for a core that isn't the part that its dealer registered.
+// What a clerk sends, to record an arrival or to correct one. `part_number` is for a core that
+// isn't the part that it's recorded as.
 data Arrival is Json { arrived_on: Day? = none, part_number: Label? = none }
 
 fn record_arrival(clerk: Clerk, edit tx: Tx, id: Int, arrival: Arrival) -> Core {
@@ -23,19 +25,12 @@ fn record_arrival(clerk: Clerk, edit tx: Tx, id: Int, arrival: Arrival) -> Core 
   if core.status != :registered { fail returns.already_arrived() }
 
   arrived_on = inputs.today_or_earlier("arrived_on", arrival.arrived_on)
-  part_number = arrival.part_number else core.part_number
-  family_id = catalog.family_of_part(edit tx, part_number).id.value
-  tx.save(lock.cores(), core, Core { ..core, status: :arrived, arrived_on, part_number, family_id })
-
-  settling.match_waiting_cores(edit tx, lock, family_id, arrived_on, arrived_on)
-  lock.read_core(edit tx, id)
+  save_and_match(edit tx, lock, core, arrived_on, arrival.part_number)
 }
 
-data Correction is Json { arrived_on: Day? = none, part_number: Label? = none }
-
 // A match is final, so only a core with no deposit can be given another date or part.
-fn correct_arrival(clerk: Clerk, edit tx: Tx, id: Int, correction: Correction) -> Core {
-  if correction == Correction {} {
+fn correct_arrival(clerk: Clerk, edit tx: Tx, id: Int, correction: Arrival) -> Core {
+  if correction == Arrival {} {
     fail inputs.invalid("arrived_on", "is needed, unless part_number is sent")
   }
 
@@ -54,10 +49,22 @@ fn correct_arrival(clerk: Clerk, edit tx: Tx, id: Int, correction: Correction) -
     none => core.arrived_on else panic("it has arrived")
   }
 
-  part_number = correction.part_number else core.part_number
+  save_and_match(edit tx, lock, core, arrived_on, correction.part_number)
+}
+
+// Saves a core's arrival, in its part's family, and returns the core with any deposit that it gets.
+fn save_and_match(
+  edit tx: Tx,
+  lock: Lock,
+  core: Core,
+  arrived_on: Date,
+  new_part_number: Label?,
+) -> Core {
+  status: Status = if core.status == :registered { :arrived } else { core.status }
+  part_number = new_part_number else core.part_number
   family_id = catalog.family_of_part(edit tx, part_number).id.value
-  tx.save(lock.cores(), core, Core { ..core, arrived_on, part_number, family_id })
+  tx.save(lock.cores(), core, Core { ..core, status, arrived_on, part_number, family_id })
 
   settling.match_waiting_cores(edit tx, lock, family_id, arrived_on, arrived_on)
-  lock.read_core(edit tx, id)
+  lock.read_core(edit tx, core.id.value)
 }

@@ -108,10 +108,12 @@ fn close(planner: Planner, edit tx: Tx, id: Int) -> Purchase {
   )
 }
 
-data Delivery is Json { quantity: Quantity, arrived_on: Day? = none }
-data Delivered is Json { core_ids: List<Int> }
+// The cores that were booked in, or taken back.
+data CoreIds is Json { core_ids: List<Int> }
 
-fn record_delivery(clerk: Clerk, edit tx: Tx, id: Int, delivery: Delivery) -> Created<Delivered> {
+data Delivery is Json { quantity: Quantity, arrived_on: Day? = none }
+
+fn record_delivery(clerk: Clerk, edit tx: Tx, id: Int, delivery: Delivery) -> Created<CoreIds> {
   arrived_on = inputs.today_or_earlier("arrived_on", delivery.arrived_on)
   purchase = lock_open_purchase(edit tx, clerk.staff, id)
   if delivery.quantity > purchase.outstanding {
@@ -128,14 +130,13 @@ fn record_delivery(clerk: Clerk, edit tx: Tx, id: Int, delivery: Delivery) -> Cr
     returning id
     """)
 
-  Created(Delivered { core_ids })
+  Created(CoreIds { core_ids })
 }
 
 data TakeBack is Json { quantity: Quantity }
-data TakenBack is Json { core_ids: List<Int> }
 
 // A grade is final, so this only removes cores that have none.
-fn take_back(clerk: Clerk, edit tx: Tx, id: Int, wanted: TakeBack) -> TakenBack {
+fn take_back(clerk: Clerk, edit tx: Tx, id: Int, wanted: TakeBack) -> CoreIds {
   purchase = lock_purchase(edit tx, clerk.staff, id)
   ungraded = access.all_cores(clerk.staff).where("purchase_id = {id} and grade is null")
 
@@ -151,5 +152,5 @@ fn take_back(clerk: Clerk, edit tx: Tx, id: Int, wanted: TakeBack) -> TakenBack 
   tx.must_change("delete from {ungraded} where id >= {core_ids[0]}")
   received = purchase.received - wanted.quantity
   tx.save(access.all_purchases(clerk.staff), purchase, Purchase { ..purchase, received })
-  TakenBack { core_ids }
+  CoreIds { core_ids }
 }
