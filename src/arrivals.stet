@@ -8,7 +8,7 @@ import server/verbs { Verbs }
 import ./access { Clerk }
 import ./catalog
 import ./inputs { Day, Label }
-import ./returns { Core, Status }
+import ./inventory { Core, Status }
 import ./settling { Lock }
 
 pub fn add_routes(edit router: http.Router<Text>) {
@@ -22,7 +22,7 @@ data Arrival is Json { arrived_on: Day? = none, part_number: Label? = none }
 
 fn record_arrival(clerk: Clerk, edit tx: Tx, id: Int, arrival: Arrival) -> Core {
   (lock, core) = settling.lock_core(edit tx, clerk.staff, id)
-  if core.status != :registered { fail returns.already_arrived() }
+  if core.status != :registered { fail inventory.already_arrived() }
 
   arrived_on = inputs.today_or_earlier("arrived_on", arrival.arrived_on)
   save_and_match(edit tx, lock, core, arrived_on, arrival.part_number)
@@ -35,7 +35,7 @@ fn correct_arrival(clerk: Clerk, edit tx: Tx, id: Int, correction: Arrival) -> C
   }
 
   (lock, core) = settling.lock_core(edit tx, clerk.staff, id)
-  if core.status == :registered { fail returns.not_arrived() }
+  if core.status == :registered { fail inventory.not_arrived() }
   if core.deposit_id is not none {
     fail error.conflict("That core already has a deposit.", code: "already_matched")
   }

@@ -12,8 +12,8 @@ import ./amounts { Count, OnOrder }
 import ./catalog { Family }
 import ./delays { Cohort, Sales }
 import ./inputs { Only }
+import ./inventory { Status }
 import ./refunds { Grade }
-import ./returns { Status }
 import ./supply { Coming, Graded, Rates, Stock, Tally, are_rates_of, is_covered, is_rounded }
 
 pub fn add_routes(edit router: http.Router<Text>) {

@@ -5,8 +5,8 @@ import server/db { Tx }
 import server/http
 import server/verbs { Verbs }
 import ./access { Inspector }
+import ./inventory { Core, Status }
 import ./refunds { Grade }
-import ./returns { Core, Status }
 import ./settling
 
 pub fn add_routes(edit router: http.Router<Text>) {
@@ -22,7 +22,7 @@ data Inspection is Json { grade: Grade }
 
 fn inspect(inspector: Inspector, edit tx: Tx, id: Int, inspection: Inspection) -> Core {
   (lock, core) = settling.lock_core(edit tx, inspector.staff, id)
-  if core.status == :registered { fail returns.not_arrived() }
+  if core.status == :registered { fail inventory.not_arrived() }
   if core.grade is not none {
     fail error.conflict("That core is already graded.", code: "already_graded")
   }

@@ -20,6 +20,7 @@ import ./database
 import ./deposits
 import ./forecasts
 import ./inspections
+import ./inventory
 import ./purchases
 import ./returns
 import ./workshop
@@ -28,6 +29,7 @@ fn add_routes(edit router: http.Router<Text>) {
   accounts.add_routes(edit router)
   catalog.add_routes(edit router)
   deposits.add_routes(edit router)
+  inventory.add_routes(edit router)
   returns.add_routes(edit router)
   arrivals.add_routes(edit router)
   inspections.add_routes(edit router)

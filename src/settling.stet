@@ -8,9 +8,9 @@ import server/http { Staff }
 import server/row
 import ./access { Cores }
 import ./inputs
+import ./inventory { Core }
 import ./matching { Window }
 import ./refunds { Payment }
-import ./returns { Core }
 
 // Staff's changes to one dealer's cores and deposits take turns. Otherwise a core and its deposit
 // that were recorded at the same time could each miss the other. A bought core has no dealer and

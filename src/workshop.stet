@@ -5,7 +5,7 @@ import server/db { Tx }
 import server/http
 import server/verbs { Verbs }
 import ./access { Workshop }
-import ./returns { Core, Status }
+import ./inventory { Core, Status }
 import ./settling
 
 pub fn add_routes(edit router: http.Router<Text>) {
