@@ -8,7 +8,7 @@ import server/http { Created, Staff }
 import server/row
 import server/verbs { Verbs }
 import ./access { Admin, Role }
-import ./inputs { Label, Only, Paging }
+import ./inputs { Label, StrictQuery, Paging }
 
 pub fn add_routes(edit router: http.Router<Text>) {
   router.read("GET /accounts", list_accounts)
@@ -20,7 +20,7 @@ pub fn add_routes(edit router: http.Router<Text>) {
 
 data Account is Json, Row { id: Int, name: Text, role: Role }
 
-fn list_accounts(staff: Staff<Text>, _: Only<Paging>, paging: Paging) -> Page<Account> {
+fn list_accounts(staff: Staff<Text>, _: StrictQuery<Paging>, paging: Paging) -> Page<Account> {
   db.page<Account>(access.accounts_for_staff(staff), "id", paging.page())
 }
 

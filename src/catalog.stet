@@ -7,7 +7,7 @@ import server/http { Created, SignedIn }
 import server/row_ids { Id }
 import server/verbs { Verbs }
 import ./access { Clerk, Families, Parts }
-import ./inputs { Label, Only, Paged, Paging }
+import ./inputs { Label, StrictQuery, Paged, Paging }
 import ./refunds { Percent }
 
 pub fn add_routes(edit router: http.Router<Text>) {
@@ -29,7 +29,7 @@ pub data Terms is Json, Row {
 pub data Family is Json, Row { id: Id<Families>, name: Text, terms: Terms }
 data NewFamily is Json { name: Label, terms: Terms }
 
-fn list_families(_: SignedIn<Text>, _: Only<Paging>, paging: Paging) -> Page<Family> {
+fn list_families(_: SignedIn<Text>, _: StrictQuery<Paging>, paging: Paging) -> Page<Family> {
   db.page<Family>(access.families(), "id", paging.page())
 }
 
@@ -60,7 +60,7 @@ data NewPart is Json { part_number: Label, family_id: Int }
 
 fn list_parts(
   _: SignedIn<Text>,
-  _: Only<Paged<PartFilter>>,
+  _: StrictQuery<Paged<PartFilter>>,
   filter: PartFilter,
   paging: Paging,
 ) -> Page<Part> {

@@ -11,7 +11,7 @@ import server/verbs { Verbs }
 import ./access { Clerk, Deposits }
 import ./accounts
 import ./catalog
-import ./inputs { Day, Label, Only, Paged, Paging }
+import ./inputs { Day, Label, StrictQuery, Paged, Paging }
 import ./refunds { Cents, Percent }
 import ./settling
 
@@ -59,7 +59,7 @@ data Filter is http.Query { dealer_id: Int? = none, family_id: Int? = none, stat
 
 fn list_deposits(
   user: MaybeStaff<Text>,
-  _: Only<Paged<Filter>>,
+  _: StrictQuery<Paged<Filter>>,
   filter: Filter,
   paging: Paging,
 ) -> Page<Deposit> {

@@ -11,7 +11,7 @@ import ./access { Planner }
 import ./amounts { Count, OnOrder }
 import ./catalog { Family }
 import ./delays { Cohort, Sales }
-import ./inputs { Only }
+import ./inputs { StrictQuery }
 import ./inventory { Status }
 import ./refunds { Grade }
 import ./supply { Coming, Graded, Rates, Stock, Tally, are_rates_of, is_covered, is_rounded }
@@ -66,7 +66,7 @@ fn forecast(
   planner: Planner,
   edit tx: Tx,
   id: Int,
-  _: Only<Question>,
+  _: StrictQuery<Question>,
   question: Question,
 ) -> Forecast {
   Question { demand, days, sales } = question

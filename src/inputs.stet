@@ -12,19 +12,23 @@ import server/owned
 pub type Paging = owned.Wanted<100>
 
 // The library skips a parameter that it doesn't know or that's empty, so a slip in a filter would
-// list every row. A handler that reads a query takes this first, to refuse any but Q's.
-pub type Only<Q> {}
+// list every row. A handler that reads a query takes this first, which refuses a parameter that's
+// empty or isn't one of Q's.
+pub type StrictQuery<Q> {}
 
-pub Only<Q: http.Query> is http.Input {
+pub StrictQuery<Q: http.Query> is http.Input {
   source = :request
-  fn read(request: http.Request, _name: Str) -> Only<Q> {
+  fn read(request: http.Request, _name: Str) -> StrictQuery<Q> {
     (_, query) = request.target().cut('?')
     for url.Param { name, value } in url.parse_query(query else "") {
       if not names_in<Q>.has(name) { fail invalid(name, "isn't a parameter of this route") }
+
+      // An empty `after` asks for the first page, so that a client can page through a list with one
+      // form of request. It's no filter, so it can't let in a row that wasn't asked for.
       if value.is_empty() and name != "after" { fail invalid(name, "is empty") }
     }
 
-    Only {}
+    StrictQuery {}
   }
 }
 

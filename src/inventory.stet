@@ -9,7 +9,7 @@ import server/http { MaybeStaff }
 import server/row_ids { Id }
 import server/verbs { Verbs }
 import ./access { Cores }
-import ./inputs { Day, Only, Paged, Paging }
+import ./inputs { Day, StrictQuery, Paged, Paging }
 import ./refunds { Grade }
 
 pub fn add_routes(edit router: http.Router<Text>) {
@@ -50,7 +50,7 @@ data Filter is http.Query {
 
 fn list_cores(
   user: MaybeStaff<Text>,
-  _: Only<Paged<Filter>>,
+  _: StrictQuery<Paged<Filter>>,
   filter: Filter,
   paging: Paging,
 ) -> Page<Core> {

@@ -11,7 +11,7 @@ import server/row_ids { Id }
 import server/verbs { Verbs }
 import ./access { Clerk, Planner, Purchases }
 import ./catalog
-import ./inputs { Day, Label, Only, Paged, Paging }
+import ./inputs { Day, Label, StrictQuery, Paged, Paging }
 
 pub fn add_routes(edit router: http.Router<Text>) {
   router.read("GET /purchases", list_purchases)
@@ -46,7 +46,7 @@ data Filter is http.Query { family_id: Int? = none, status: Status? = none }
 
 fn list_purchases(
   staff: Staff<Text>,
-  _: Only<Paged<Filter>>,
+  _: StrictQuery<Paged<Filter>>,
   filter: Filter,
   paging: Paging,
 ) -> Page<Purchase> {
