@@ -3,6 +3,7 @@ import sql
 import server/db { Schema }
 import server/test_db
 import ../database
+import ../database/tables
 import ../main { with_server }
 import ./support/business { open_business, send_back }
 import ./support/calls {
@@ -152,8 +153,16 @@ const stored_twins: Sql = """
   from unnest(array['INV-1', 'inv-1']) reference
   """
 
+// The database as it was in the last build that stored twin references.
+fn steps_before_twins_were_refused() -> List<db.Step> {
+  steps = database.Migrations.steps
+  first_new =
+    steps.find_where(step => step.statement() == tables.index_deposits_by_sale.statement())
+  steps[..first_new else panic("that step has shipped")]
+}
+
 test "twin references that an earlier build stored stay, and each can take a core" {
-  test_db.run(main.main, database.Migrations.steps[..42], inserts: [stored_twins], () => {
+  test_db.run(main.main, steps_before_twins_were_refused(), inserts: [stored_twins], () => {
     token = admin().post("/accounts/2/token", "").text_at("token")
     ann = Person { id: 2, client: with_token("ann", token) }
     for (id, reference) in [(1, "INV-1"), (2, "inv-1")] {
