@@ -1,6 +1,10 @@
 // How many rebuilt parts a family's cores should give, and how many more cores a demand needs.
 import ./amounts { Chance, Count, Hundredths, OnOrder, Share, certain }
 
+part supply_spec, supply_proofs
+
+// ## The cores that are here
+
 // What has become of the cores that were given one grade.
 pub data Graded { waiting: Count, rebuilt: Count, failed: Count }
 
@@ -28,9 +32,7 @@ pub fn Stock.returns_scrap_share(self) -> Share {
   F64(@like_returns().scrap) / F64(@like_returns().graded())
 }
 
-// The cores that should arrive within a forecast's days. Returns, whether for open deposits or
-// for planned sales, already leave out scrap.
-pub data Coming { returns: Hundredths, new_returns: Hundredths, on_order: OnOrder }
+// ## Survival rates
 
 // The chance that a core of each kind becomes a rebuilt part. A usable one is good or damaged.
 // `ungraded` is for a bought core, and `ungraded_returns` for a dealer's.
@@ -41,67 +43,6 @@ pub data Rates {
   ungraded: Chance,
   ungraded_returns: Chance,
 }
-
-// A grade that the workshop hasn't tried yet goes by the other one.
-fn survival(grade: Graded, other: Graded) -> Chance {
-  require grade.tried() + other.tried() > 0
-
-  known = if grade.tried() > 0 { grade } else { other }
-  (known.rebuilt * certain + known.tried() / 2) / known.tried()
-}
-
-// Whether a rate is the share of a grade's tried cores that survived, to the nearest millionth.
-pub spec fn is_share_that_survived(rate: Int, grade: Graded) -> Bool {
-  tried = grade.rebuilt + grade.failed
-  -tried <= 2 * (rate * tried - grade.rebuilt * 1_000_000) <= tried
-}
-
-// Whether a rate is the average over the good and damaged cores and `scrap` others at 0, rounded
-// down.
-pub spec fn is_average_rate(
-  rate: Int,
-  tally: Tally,
-  good_rate: Int,
-  damaged_rate: Int,
-  scrap: Int,
-) -> Bool {
-  good = tally.good.waiting + tally.good.rebuilt + tally.good.failed
-  damaged = tally.damaged.waiting + tally.damaged.rebuilt + tally.damaged.failed
-  graded = good + damaged + scrap
-  0 <= good * good_rate + damaged * damaged_rate - rate * graded < graded
-}
-
-pub spec fn are_rates_of(
-  stock: Stock,
-  good: Int,
-  damaged: Int,
-  usable: Int,
-  ungraded: Int,
-  ungraded_returns: Int,
-) -> Bool {
-  tally = stock.all
-
-  is_share_that_survived(good, tally.good)
-    and is_share_that_survived(damaged, tally.damaged)
-    and (good == damaged or (has_results(tally.good) and has_results(tally.damaged)))
-    and is_average_rate(usable, tally, good, damaged, scrap: 0)
-    and is_average_rate(ungraded, tally, good, damaged, scrap: tally.scrap)
-    and if has_grades(stock.returned) {
-      is_average_rate(ungraded_returns, stock.returned, good, damaged, scrap: stock.returned.scrap)
-    } else {
-      ungraded_returns == ungraded
-    }
-}
-
-spec fn has_grades(tally: Tally) -> Bool {
-  tally.scrap > 0
-    or tally.good.waiting > 0
-    or tally.damaged.waiting > 0
-    or has_results(tally.good)
-    or has_results(tally.damaged)
-}
-
-spec fn has_results(grade: Graded) -> Bool { grade.rebuilt > 0 or grade.failed > 0 }
 
 // Returns none until the workshop has tried a core, since there's nothing to go by.
 pub fn rates(stock: Stock) -> Rates? {
@@ -132,9 +73,12 @@ pub fn rates(stock: Stock) -> Rates? {
   }
 }
 
-spec fn allows_for_scrap(rate: Int, tally: Tally) -> Bool {
-  usable = tally.good.total() + tally.damaged.total()
-  rate * (usable + tally.scrap) <= certain * usable
+// A grade that the workshop hasn't tried yet goes by the other one.
+fn survival(grade: Graded, other: Graded) -> Chance {
+  require grade.tried() + other.tried() > 0
+
+  known = if grade.tried() > 0 { grade } else { other }
+  (known.rebuilt * certain + known.tried() / 2) / known.tried()
 }
 
 // The average rate of the graded cores, with scrap as zero.
@@ -144,10 +88,11 @@ fn Tally.average(self, good: Chance, damaged: Chance) -> Chance {
   (@good.total() * good + @damaged.total() * damaged) / @graded()
 }
 
-// Rounds to the nearest hundredth, so that three cores with a chance of a third make one part.
-fn rounded(exact: Int) -> Int { (exact + certain / 2) / certain }
+// ## Expected rebuilds
 
-fn survivors(cores: Hundredths, chance: Chance) -> Int { rounded(cores * chance) }
+// The cores that should arrive within a forecast's days. Returns, whether for open deposits or
+// for planned sales, already leave out scrap.
+pub data Coming { returns: Hundredths, new_returns: Hundredths, on_order: OnOrder }
 
 // The rebuilt parts to expect, in hundredths, by where their cores are now.
 pub data Rebuilds {
@@ -160,12 +105,6 @@ pub data Rebuilds {
 
 pub fn Rebuilds.total(self) -> Int {
   @from_graded + @from_ungraded + @from_returns + @from_orders + @from_new_returns
-}
-
-// Whether some hundredths of a part are an exact amount, in hundred-millionths, after `roundings`
-// of up to half a hundredth each.
-pub spec fn is_rounded(hundredths: Int, exact: Int, roundings: Int) -> Bool {
-  -500_000 * roundings <= hundredths * 1_000_000 - exact <= 500_000 * roundings
 }
 
 // Scrap's share isn't taken off the returns again.
@@ -206,84 +145,18 @@ pub fn rebuilds(stock: Stock, chances: Rates, coming: Coming) -> Rebuilds {
   }
 }
 
-// However much more scrap there is, the forecast is no higher, if no more cores are expected.
-// That includes grading cores that are already here as scrap.
-pub proof fn scrap_never_helps(stock: Stock, worse: Stock, coming: Coming, fewer: Coming) {
-  require has_more_scrap(worse.all, stock.all) and has_more_scrap(worse.returned, stock.returned)
-  require worse.ungraded_bought() <= stock.ungraded_bought()
-  require fewer.returns <= coming.returns and fewer.new_returns <= coming.new_returns
-  require fewer.on_order <= coming.on_order
+fn survivors(cores: Hundredths, chance: Chance) -> Int { rounded(cores * chance) }
 
-  claim if rates(stock) is some(before) and rates(worse) is some(after) {
-    rebuilds(worse, after, fewer).total() <= rebuilds(stock, before, coming).total()
-  }
+// Rounds to the nearest hundredth, so that three cores with a chance of a third make one part.
+fn rounded(exact: Int) -> Int { (exact + certain / 2) / certain }
 
-  if rates(stock) is some(before) and rates(worse) is some(after) {
-    prove after.good == before.good and after.damaged == before.damaged
-    scrap_lowers_average(stock.all, worse.all, before.good, before.damaged)
-    if stock.returned.graded() > 0 {
-      scrap_lowers_average(stock.returned, worse.returned, before.good, before.damaged)
-    }
+// ## Cores to buy
 
-    // Scrap only lowers the rates for ungraded cores.
-    prove after.ungraded <= before.ungraded and after.ungraded_returns <= before.ungraded_returns
-    smaller_product(
-      100 * worse.returned.ungraded,
-      100 * stock.returned.ungraded,
-      after.ungraded_returns,
-      before.ungraded_returns,
-    )
-    smaller_product(
-      100 * worse.ungraded_bought(),
-      100 * stock.ungraded_bought(),
-      after.ungraded,
-      before.ungraded,
-    )
-    fewer_survivors(100 * fewer.on_order, 100 * coming.on_order, after.ungraded, before.ungraded)
-
-    // The returns that are still to come have the usable rate, which scrap leaves alone.
-    fewer_survivors(fewer.returns, coming.returns, after.usable, before.usable)
-    fewer_survivors(fewer.new_returns, coming.new_returns, after.usable, before.usable)
-  }
-}
-
-spec fn has_more_scrap(worse: Tally, tally: Tally) -> Bool {
-  worse == Tally { ..tally, scrap: worse.scrap, ungraded: worse.ungraded }
-    and worse.scrap >= tally.scrap
-    and worse.ungraded <= tally.ungraded
-}
-
-// Once a dealer's core has been graded, bought scrap moves nothing that dealers' cores are counted
-// by.
-pub proof fn bought_scrap_spares_returns(stock: Stock, worse: Stock) {
-  require has_more_scrap(worse.all, stock.all)
-  require worse.returned == stock.returned and has_grades(stock.returned)
-
-  claim worse.returns_scrap_share() == stock.returns_scrap_share()
-  claim if rates(stock) is some(before) and rates(worse) is some(after) {
-    after == Rates { ..before, ungraded: after.ungraded }
-  }
-}
-
-proof fn scrap_lowers_average(tally: Tally, worse: Tally, good: Chance, damaged: Chance) {
-  require has_more_scrap(worse, tally) and tally.graded() > 0
-  claim worse.average(good, damaged) <= tally.average(good, damaged)
-}
-
-proof fn smaller_product(few: Hundredths, many: Hundredths, low: Chance, high: Chance) {
-  require few <= many and low <= high
-  claim few * low <= many * high
-}
-
-proof fn fewer_survivors(few: Hundredths, many: Hundredths, low: Chance, high: Chance) {
-  require few <= many and low <= high
-  claim survivors(few, low) <= survivors(many, high)
-}
-
-// Whether the expected parts and those from the bought cores reach the demand, to the nearest
-// hundredth of a part.
-pub spec fn is_covered(demand: Int, expected: Int, bought: Int, chance: Int) -> Bool {
-  expected * 10_000 + bought * chance + 5_000 >= demand * 1_000_000
+// Returns what there would be to buy with nothing on order, less what is. Counting the orders as
+// cores, and not by their rounded rebuilds, means that ordering this many leaves exactly none.
+pub fn more_to_buy(demand: Count, expected: Rebuilds, on_order: OnOrder, chance: Chance) -> Int? {
+  needed = try cores_to_buy(demand, expected.total() - expected.from_orders, chance)
+  max(needed - on_order, 0)
 }
 
 // Returns the fewest cores that cover the demand, or none if no number of them would.
@@ -298,11 +171,4 @@ pub fn cores_to_buy(demand: Count, expected: Size, chance: Chance) -> Int? {
   if shortfall <= 0 { return 0 }
   if chance == 0 { return none }
   (shortfall * certain - certain / 2).ceil_div(100 * chance)
-}
-
-// Returns what there would be to buy with nothing on order, less what is. Counting the orders as
-// cores, and not by their rounded rebuilds, means that ordering this many leaves exactly none.
-pub fn more_to_buy(demand: Count, expected: Rebuilds, on_order: OnOrder, chance: Chance) -> Int? {
-  needed = try cores_to_buy(demand, expected.total() - expected.from_orders, chance)
-  max(needed - on_order, 0)
 }
