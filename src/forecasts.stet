@@ -33,22 +33,22 @@ fn forecast(
   Question { demand, days, sales } = question
   terms = error.found(tx.find<Family>(access.families(), id)).terms
   stock = records.read_stock(edit tx, planner, id)
-  rates = supply.rates(stock)
+  rates = supply.survival_rates(stock)
     else fail error.conflict("The workshop has no results for this family yet.", code: "no_history")
 
   today = inputs.today()
   through = today.plus_days(days) else panic("days is at most a century")
   history = records.read_history(edit tx, planner, id, today)
-  usable = delays.usable_share(history, stock.returns_scrap_share())
+  non_scrap = delays.non_scrap_share(history, stock.returns_scrap_share())
   Orders { on_order, overdue } = records.read_orders(edit tx, planner, id, today, through)
   coming = Coming {
     returns: delays.expected_returns(
       history,
       records.read_sales(edit tx, planner, id, today),
       days,
-      usable,
+      non_scrap,
     ),
-    new_returns: delays.expected_new_returns(history, sales, terms.return_days, days, usable),
+    new_returns: delays.expected_new_returns(history, sales, terms.return_days, days, non_scrap),
     on_order,
   }
 

@@ -6,11 +6,11 @@
 import sql { Row }
 import ./amounts { Chance, Count, Share, certain }
 
-// Deposits that have the same history. One whose core is scrap counts as not returned.
+// Deposits that have the same history.
 pub data Cohort is Row {
   count: Count,
   days_out: Size,  // From the sale to the return, or else to the expiry or to today.
-  is_returned: Bool,
+  counts_as_back: Bool,  // Its core has come, and hasn't been graded scrap.
   days_left: Size,  // Until the expiry. It's 0 once that has passed, or any core has come.
   is_ungraded: Bool = false,  // Its core has come, and may yet turn out to be scrap.
 } where @count > 0
@@ -28,7 +28,7 @@ fn still_out_by_day(history: [Cohort]) -> List<F64> {
   var returned = List.filled(longest + 1, 0), last_seen = List.filled(longest + 1, 0)
   for cohort in history {
     last_seen[cohort.days_out] += cohort.count
-    if cohort.is_returned { returned[cohort.days_out] += cohort.count }
+    if cohort.counts_as_back { returned[cohort.days_out] += cohort.count }
   }
 
   var watched = last_seen.sum(), share = 1.0, shares = List<F64>()
@@ -41,29 +41,34 @@ fn still_out_by_day(history: [Cohort]) -> List<F64> {
   shares
 }
 
-// Returns the share of the history's returns that should prove usable, if `scrap_share` of the
-// ungraded ones are scrap. The estimates below take every return to be usable, and are multiplied
-// by this before they're rounded.
-pub fn usable_share(history: [Cohort], scrap_share: Share) -> Share {
-  returned = history.filter(cohort => cohort.is_returned)
+// Returns the share of the history's returns that shouldn't turn out to be scrap, if `scrap_share`
+// of the ungraded ones do. The estimates below take no return to be scrap, and are multiplied by
+// this before they're rounded.
+pub fn non_scrap_share(history: [Cohort], scrap_share: Share) -> Share {
+  returned = history.filter(cohort => cohort.counts_as_back)
   if returned.is_empty() { return 1.0 }
 
   ungraded = returned.sum(cohort => if cohort.is_ungraded { cohort.count } else { 0 })
   1.0 - scrap_share * F64(ungraded) / F64(returned.sum(cohort => cohort.count))
 }
 
-fn chance_of_return(cohort: Cohort, still_out: [F64], days_ahead: Size, usable: Share) -> Chance {
-  if cohort.is_returned or cohort.days_left == 0 { return 0 }
+fn chance_of_return(
+  cohort: Cohort,
+  still_out: [F64],
+  days_ahead: Size,
+  non_scrap: Share,
+) -> Chance {
+  if cohort.counts_as_back or cohort.days_left == 0 { return 0 }
 
   // History says nothing about longer delays than it has seen, so no return is expected then.
   last_day = min(cohort.days_out + min(days_ahead, cohort.days_left), still_out.size - 1)
   chance = 1.0 - still_out[last_day] / still_out[cohort.days_out]
-  (usable * chance * F64(certain)).round().to_int(0, certain)
+  (non_scrap * chance * F64(certain)).round().to_int(0, certain)
     else panic("this cohort is still out, so its share isn't 0")
 }
 
 // Gives each open deposit the chance that others had once they'd been out as long.
-fn returns_by_deposits(history: [Cohort], days_ahead: Size, usable: Share) -> Int {
+fn returns_by_deposits(history: [Cohort], days_ahead: Size, non_scrap: Share) -> Int {
   claim 0 <= result <= 100 * history.sum(cohort => open_count(cohort))
 
   still_out = still_out_by_day(history)
@@ -71,14 +76,14 @@ fn returns_by_deposits(history: [Cohort], days_ahead: Size, usable: Share) -> In
   for at, cohort in history {
     invariant 0 <= millionths <= certain * history[..at].sum(each_cohort => open_count(each_cohort))
 
-    millionths += cohort.count * chance_of_return(cohort, still_out, days_ahead, usable)
+    millionths += cohort.count * chance_of_return(cohort, still_out, days_ahead, non_scrap)
   }
 
   (millionths * 100 + certain / 2) / certain
 }
 
 // Spreads every sale over the delays, and scales that to the number of cores that really came.
-fn returns_by_sales(history: [Cohort], sales: [Sales], days_ahead: Size, usable: Share) -> Size {
+fn returns_by_sales(history: [Cohort], sales: [Sales], days_ahead: Size, non_scrap: Share) -> Size {
   still_out = still_out_by_day(history)
   var due_so_far = 0.0, due_ahead = 0.0
   for sold in sales {
@@ -90,8 +95,8 @@ fn returns_by_sales(history: [Cohort], sales: [Sales], days_ahead: Size, usable:
 
   if due_so_far == 0.0 { return 0 }
 
-  returned = history.sum(cohort => if cohort.is_returned { cohort.count } else { 0 })
-  (100.0 * usable * F64(returned) * due_ahead / due_so_far).round().to_int(0, Size.largest())
+  returned = history.sum(cohort => if cohort.counts_as_back { cohort.count } else { 0 })
+  (100.0 * non_scrap * F64(returned) * due_ahead / due_so_far).round().to_int(0, Size.largest())
     else panic("the share that's back only grows")
 }
 
@@ -105,18 +110,23 @@ fn share_back_by(still_out: [F64], day: Int) -> F64 {
 // The open deposits alone promise too much of a dealer who keeps some cores. Each core takes the
 // deposit nearest expiry, so the oldest are all matched, and those that never will be pile up as
 // if their cores were about to come. The sales alone don't know which cores are already here.
-pub fn expected_returns(history: [Cohort], sales: [Sales], days_ahead: Size, usable: Share) -> Int {
+pub fn expected_returns(
+  history: [Cohort],
+  sales: [Sales],
+  days_ahead: Size,
+  non_scrap: Share,
+) -> Int {
   // Nothing is expected for a deposit that has expired or has its core, nor two cores for any.
   claim 0 <= result <= 100 * history.sum(cohort => open_count(cohort))
 
   min(
-    returns_by_deposits(history, days_ahead, usable),
-    returns_by_sales(history, sales, days_ahead, usable),
+    returns_by_deposits(history, days_ahead, non_scrap),
+    returns_by_sales(history, sales, days_ahead, non_scrap),
   )
 }
 
 spec fn open_count(cohort: Cohort) -> Int {
-  if not cohort.is_returned and cohort.days_left > 0 { cohort.count } else { 0 }
+  if not cohort.counts_as_back and cohort.days_left > 0 { cohort.count } else { 0 }
 }
 
 // Returns how many cores should arrive in the next `days_ahead` days for sales that are spread
@@ -126,7 +136,7 @@ pub fn expected_new_returns(
   planned_sales: Count,
   return_days: Size,
   days_ahead: Size,
-  usable: Share,
+  non_scrap: Share,
 ) -> Int {
   claim 0 <= result <= 100 * planned_sales
   claim if days_ahead == 0 { result == 0 }
@@ -139,6 +149,6 @@ pub fn expected_new_returns(
     chances += share_back_by(still_out, min(days_ahead - sold_on, return_days))
   }
 
-  hundredths = usable * F64(100 * planned_sales) * chances / F64(days_ahead)
+  hundredths = non_scrap * F64(100 * planned_sales) * chances / F64(days_ahead)
   hundredths.round().to_int(0, 100 * planned_sales) else panic("no day's chance is over 1")
 }

@@ -1,9 +1,9 @@
 fn returned(count: Count, days_out: Size) -> Cohort {
-  Cohort { count, days_out, is_returned: true, days_left: 0 }
+  Cohort { count, days_out, counts_as_back: true, days_left: 0 }
 }
 
 fn out(count: Count, days_out: Size, days_left: Size) -> Cohort {
-  Cohort { count, days_out, is_returned: false, days_left }
+  Cohort { count, days_out, counts_as_back: false, days_left }
 }
 
 // Of ten past sales, five came back after 10 days, three after 40, and two never did.
@@ -58,18 +58,18 @@ test "the lower of the two estimates is used" {
 
 test "an ungraded return counts as the share of graded cores that weren't scrap" {
   history = past + [Cohort { ..returned(2, 10), is_ungraded: true }]
-  expect usable_share(history, scrap_share: 0.0) == 1.0
-  expect usable_share(history, scrap_share: 0.625) == 0.875
-  expect usable_share(past, scrap_share: 0.625) == 1.0
-  expect usable_share([out(10, 5, 85)], scrap_share: 0.625) == 1.0
+  expect non_scrap_share(history, scrap_share: 0.0) == 1.0
+  expect non_scrap_share(history, scrap_share: 0.625) == 0.875
+  expect non_scrap_share(past, scrap_share: 0.625) == 1.0
+  expect non_scrap_share([out(10, 5, 85)], scrap_share: 0.625) == 1.0
 }
 
 test "a planned sale's core has until the last day, or until its deposit would expire" {
   // Of 50 days' sales, 40 have time for the ten-day delay, and 10 for the forty-day one too.
-  expect expected_new_returns(past, 50, return_days: 40, days_ahead: 50, usable: 1.0) == 2300
-  expect expected_new_returns(past, 50, return_days: 39, days_ahead: 50, usable: 1.0) == 2000
-  expect expected_new_returns(past, 50, return_days: 40, days_ahead: 50, usable: 0.5) == 1150
-  expect expected_new_returns([], 50, return_days: 40, days_ahead: 50, usable: 1.0) == 0
+  expect expected_new_returns(past, 50, return_days: 40, days_ahead: 50, non_scrap: 1.0) == 2300
+  expect expected_new_returns(past, 50, return_days: 39, days_ahead: 50, non_scrap: 1.0) == 2000
+  expect expected_new_returns(past, 50, return_days: 40, days_ahead: 50, non_scrap: 0.5) == 1150
+  expect expected_new_returns([], 50, return_days: 40, days_ahead: 50, non_scrap: 1.0) == 0
 }
 
 test "a core that's handed in at the sale counts even on the last day" {
@@ -84,12 +84,12 @@ type Cohorts = List<(Few, Few, Bool, Few)> where it.size <= 8
 // Follows each open deposit a day at a time, asking what share of its peers came back on that day.
 fn slow_returns(history: [Cohort], days_ahead: Int) -> F64 {
   var total = 0.0
-  for cohort in history.filter(cohort => not cohort.is_returned) {
+  for cohort in history.filter(cohort => not cohort.counts_as_back) {
     var left = F64(cohort.count)
     for ahead in 1..=min(days_ahead, cohort.days_left) {
       day = cohort.days_out + ahead
       peers = history.filter(peer => peer.days_out >= day)
-      back = peers.filter(peer => peer.is_returned and peer.days_out == day)
+      back = peers.filter(peer => peer.counts_as_back and peer.days_out == day)
       if back.is_empty() { continue }
       arriving = left * F64(back.sum(peer => peer.count)) / F64(peers.sum(peer => peer.count))
       total += arriving
@@ -101,8 +101,8 @@ fn slow_returns(history: [Cohort], days_ahead: Int) -> F64 {
 }
 
 test "the estimate agrees with a day-by-day count" (cohorts: Cohorts, days_ahead: Few) {
-  history = cohorts.map(((count, days, is_returned, left)) => {
-    Cohort { count, days_out: days - 1, is_returned, days_left: left - 1 }
+  history = cohorts.map(((count, days, counts_as_back, left)) => {
+    Cohort { count, days_out: days - 1, counts_as_back, days_left: left - 1 }
   })
 
   // Rounding to a hundredth costs a half, and each of up to 72 chances is rounded to a millionth.

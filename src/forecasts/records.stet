@@ -10,16 +10,17 @@ import ./amounts { Count, OnOrder }
 import ./delays { Cohort, Sales }
 import ./supply { Graded, Stock, Tally }
 
-data Pile is Row { status: Status, grade: Grade?, is_returned: Bool, count: Count }
+// How many of the family's cores are alike in these three ways.
+data Pile is Row { status: Status, grade: Grade?, is_from_dealer: Bool, count: Count }
 
 pub fn read_stock(edit tx: Tx, planner: Planner, family_id: Int) -> Stock {
   piles = tx.all<Pile>("""
-    select status, grade, dealer_id is not null as is_returned, count(*) as count
+    select status, grade, dealer_id is not null as is_from_dealer, count(*) as count
     from {access.all_cores(planner.staff)}
-    where family_id = {family_id} group by status, grade, is_returned
+    where family_id = {family_id} group by status, grade, is_from_dealer
     """)
 
-  Stock { all: tally_of(piles), returned: tally_of(piles.filter(pile => pile.is_returned)) }
+  Stock { all: tally_of(piles), from_dealers: tally_of(piles.filter(pile => pile.is_from_dealer)) }
 }
 
 fn tally_of(piles: [Pile]) -> Tally {
@@ -51,16 +52,16 @@ fn graded_as(piles: [Pile], grade: Grade) -> Graded {
 pub fn read_history(edit tx: Tx, planner: Planner, family_id: Int, today: Date) -> List<Cohort> {
   tx.all<Cohort>("""
     select count(*) as count,
-      coalesce(returned_on, least(expires_on, {today})) - sold_on as days_out,
-      returned_on is not null as is_returned,
+      coalesce(back_on, least(expires_on, {today})) - sold_on as days_out,
+      back_on is not null as counts_as_back,
       core_id is not null and grade is null as is_ungraded,
       case when core_id is null and expires_on > {today}
         then expires_on - {today}::date else 0 end as days_left
     from (
-      select *, case when grade is distinct from 'scrap' then arrived_on end as returned_on
+      select *, case when grade is distinct from 'scrap' then arrived_on end as back_on
       from {access.with_cores(access.all_deposits(planner.staff))}) sale
     where family_id = {family_id} and sold_on <= {today}
-    group by days_out, is_returned, is_ungraded, days_left
+    group by days_out, counts_as_back, is_ungraded, days_left
     """)
 }
 

@@ -66,7 +66,7 @@ pub fn plan(
   claim buys_just_enough(result)
   claim (result.cores_to_buy == 0) == (result.expected_rebuilds.total.units >= 100 * demand)
 
-  rebuilds = supply.rebuilds(stock, rates, coming)
+  rebuilds = supply.expected_rebuilds(stock, rates, coming)
 
   Forecast {
     through,
@@ -94,7 +94,7 @@ pub fn plan(
       from_new_returns: Parts.units(rebuilds.from_new_returns),
       total: Parts.units(rebuilds.total()),
     },
-    cores_to_buy: supply.more_to_buy(demand, rebuilds, coming.on_order, rates.ungraded),
+    cores_to_buy: supply.cores_to_buy(demand, rebuilds, coming.on_order, rates.ungraded),
   }
 }
 
@@ -139,8 +139,8 @@ spec fn shows_rebuilds_of(stock: Stock, shown: Forecast) -> Bool {
 
   waiting =
     100 * stock.all.good.waiting * good.units + 100 * stock.all.damaged.waiting * damaged.units
-  not_graded = 100 * stock.returned.ungraded * ungraded_returns.units
-    + 100 * (stock.all.ungraded - stock.returned.ungraded) * ungraded.units
+  not_graded = 100 * stock.from_dealers.ungraded * ungraded_returns.units
+    + 100 * (stock.all.ungraded - stock.from_dealers.ungraded) * ungraded.units
 
   is_rounded(from_graded.units, waiting, 2)
     and is_rounded(from_ungraded.units, not_graded, 1)

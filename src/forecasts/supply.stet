@@ -17,19 +17,20 @@ pub data Tally { ungraded: Count, good: Graded, damaged: Graded, scrap: Count }
 fn Tally.graded(self) -> Int { @good.total() + @damaged.total() + @scrap }
 
 // Every core of one family that has arrived, and those among them that dealers returned.
-pub data Stock { all: Tally, returned: Tally } where @returned.ungraded <= @all.ungraded
+pub data Stock { all: Tally, from_dealers: Tally } where @from_dealers.ungraded <= @all.ungraded
 
-fn Stock.ungraded_bought(self) -> Count { @all.ungraded - @returned.ungraded }
+fn Stock.ungraded_bought(self) -> Count { @all.ungraded - @from_dealers.ungraded }
 
-// The cores that a dealer's ungraded one goes by. A supplier's grades say little about dealers'
-// cores, so they only count until one of those is graded.
-fn Stock.like_returns(self) -> Tally {
-  if @returned.graded() > 0 { @returned } else { @all }
+// Returns the dealers' tally, since a supplier's grades say little about dealers' cores. Until one
+// of those is graded, it returns the whole family's.
+fn Stock.tally_to_judge_returns_by(self) -> Tally {
+  if @from_dealers.graded() > 0 { @from_dealers } else { @all }
 }
 
 // The chance that a dealer's ungraded core is scrap. Some core has to have been graded.
 pub fn Stock.returns_scrap_share(self) -> Share {
-  F64(@like_returns().scrap) / F64(@like_returns().graded())
+  tally = @tally_to_judge_returns_by()
+  F64(tally.scrap) / F64(tally.graded())
 }
 
 // ## Survival rates
@@ -45,7 +46,7 @@ pub data Rates {
 }
 
 // Returns none until the workshop has tried a core, since there's nothing to go by.
-pub fn rates(stock: Stock) -> Rates? {
+pub fn survival_rates(stock: Stock) -> Rates? {
   claim (result is not none) == (has_results(stock.all.good) or has_results(stock.all.damaged))
   claim if result is some(found) {
     are_rates_of(
@@ -56,7 +57,7 @@ pub fn rates(stock: Stock) -> Rates? {
   // An ungraded core may turn out to be scrap, and that share of them is never counted on.
   claim if result is some(found) {
     allows_for_scrap(found.ungraded, stock.all)
-      and allows_for_scrap(found.ungraded_returns, stock.returned)
+      and allows_for_scrap(found.ungraded_returns, stock.from_dealers)
   }
 
   tally = stock.all
@@ -69,7 +70,7 @@ pub fn rates(stock: Stock) -> Rates? {
     damaged,
     usable: Tally { ..tally, scrap: 0 }.average(good, damaged),
     ungraded: tally.average(good, damaged),
-    ungraded_returns: stock.like_returns().average(good, damaged),
+    ungraded_returns: stock.tally_to_judge_returns_by().average(good, damaged),
   }
 }
 
@@ -108,7 +109,7 @@ pub fn Rebuilds.total(self) -> Int {
 }
 
 // Scrap's share isn't taken off the returns again.
-pub fn rebuilds(stock: Stock, chances: Rates, coming: Coming) -> Rebuilds {
+pub fn expected_rebuilds(stock: Stock, rates: Rates, coming: Coming) -> Rebuilds {
   // No part is promised from scrap, or from a core that the workshop has already used.
   claim 0 <= result.from_graded <= 100 * (stock.all.good.waiting + stock.all.damaged.waiting)
   claim 0 <= result.from_ungraded <= 100 * stock.all.ungraded
@@ -119,29 +120,29 @@ pub fn rebuilds(stock: Stock, chances: Rates, coming: Coming) -> Rebuilds {
   // Every other core counts, at the rate for its kind.
   claim is_rounded(
     result.from_graded,
-    100 * stock.all.good.waiting * chances.good + 100 * stock.all.damaged.waiting * chances.damaged,
+    100 * stock.all.good.waiting * rates.good + 100 * stock.all.damaged.waiting * rates.damaged,
     2,
   )
   claim is_rounded(
     result.from_ungraded,
-    100 * stock.returned.ungraded * chances.ungraded_returns
-      + 100 * (stock.all.ungraded - stock.returned.ungraded) * chances.ungraded,
+    100 * stock.from_dealers.ungraded * rates.ungraded_returns
+      + 100 * (stock.all.ungraded - stock.from_dealers.ungraded) * rates.ungraded,
     1,
   )
-  claim is_rounded(result.from_returns, coming.returns * chances.usable, 1)
-  claim is_rounded(result.from_orders, 100 * coming.on_order * chances.ungraded, 1)
-  claim is_rounded(result.from_new_returns, coming.new_returns * chances.usable, 1)
+  claim is_rounded(result.from_returns, coming.returns * rates.usable, 1)
+  claim is_rounded(result.from_orders, 100 * coming.on_order * rates.ungraded, 1)
+  claim is_rounded(result.from_new_returns, coming.new_returns * rates.usable, 1)
 
   Rebuilds {
-    from_graded: survivors(100 * stock.all.good.waiting, chances.good)
-      + survivors(100 * stock.all.damaged.waiting, chances.damaged),
+    from_graded: survivors(100 * stock.all.good.waiting, rates.good)
+      + survivors(100 * stock.all.damaged.waiting, rates.damaged),
     from_ungraded: rounded(
-      100 * stock.returned.ungraded * chances.ungraded_returns
-        + 100 * stock.ungraded_bought() * chances.ungraded
+      100 * stock.from_dealers.ungraded * rates.ungraded_returns
+        + 100 * stock.ungraded_bought() * rates.ungraded
     ),
-    from_returns: survivors(coming.returns, chances.usable),
-    from_orders: survivors(100 * coming.on_order, chances.ungraded),
-    from_new_returns: survivors(coming.new_returns, chances.usable),
+    from_returns: survivors(coming.returns, rates.usable),
+    from_orders: survivors(100 * coming.on_order, rates.ungraded),
+    from_new_returns: survivors(coming.new_returns, rates.usable),
   }
 }
 
@@ -152,15 +153,16 @@ fn rounded(exact: Int) -> Int { (exact + certain / 2) / certain }
 
 // ## Cores to buy
 
-// Returns what there would be to buy with nothing on order, less what is. Counting the orders as
-// cores, and not by their rounded rebuilds, means that ordering this many leaves exactly none.
-pub fn more_to_buy(demand: Count, expected: Rebuilds, on_order: OnOrder, chance: Chance) -> Int? {
-  needed = try cores_to_buy(demand, expected.total() - expected.from_orders, chance)
+// Returns the cores that are needed, less those on order. Counting the orders as cores, and not by
+// their rounded rebuilds, means that ordering this many leaves exactly none.
+pub fn cores_to_buy(demand: Count, expected: Rebuilds, on_order: OnOrder, chance: Chance) -> Int? {
+  needed = try cores_needed(demand, expected.total() - expected.from_orders, chance)
   max(needed - on_order, 0)
 }
 
-// Returns the fewest cores that cover the demand, or none if no number of them would.
-pub fn cores_to_buy(demand: Count, expected: Size, chance: Chance) -> Int? {
+// Returns the fewest bought cores that cover the demand, whether or not they're on order yet, or
+// none if no number of them would.
+fn cores_needed(demand: Count, expected: Size, chance: Chance) -> Int? {
   claim (result is none) == (chance == 0 and expected < 100 * demand)
   claim if result is some(bought) { bought >= 0 and is_covered(demand, expected, bought, chance) }
   claim if result is some(bought) and bought > 0 {

@@ -4,27 +4,29 @@ part of supply
 // However much more scrap there is, the forecast is no higher, if no more cores are expected.
 // That includes grading cores that are already here as scrap.
 pub proof fn scrap_never_helps(stock: Stock, worse: Stock, coming: Coming, fewer: Coming) {
-  require has_more_scrap(worse.all, stock.all) and has_more_scrap(worse.returned, stock.returned)
+  require has_more_scrap(worse.all, stock.all)
+    and has_more_scrap(worse.from_dealers, stock.from_dealers)
   require worse.ungraded_bought() <= stock.ungraded_bought()
   require fewer.returns <= coming.returns and fewer.new_returns <= coming.new_returns
   require fewer.on_order <= coming.on_order
 
-  claim if rates(stock) is some(before) and rates(worse) is some(after) {
-    rebuilds(worse, after, fewer).total() <= rebuilds(stock, before, coming).total()
+  claim if survival_rates(stock) is some(before) and survival_rates(worse) is some(after) {
+    expected_rebuilds(worse, after, fewer).total()
+      <= expected_rebuilds(stock, before, coming).total()
   }
 
-  if rates(stock) is some(before) and rates(worse) is some(after) {
+  if survival_rates(stock) is some(before) and survival_rates(worse) is some(after) {
     prove after.good == before.good and after.damaged == before.damaged
     scrap_lowers_average(stock.all, worse.all, before.good, before.damaged)
-    if stock.returned.graded() > 0 {
-      scrap_lowers_average(stock.returned, worse.returned, before.good, before.damaged)
+    if stock.from_dealers.graded() > 0 {
+      scrap_lowers_average(stock.from_dealers, worse.from_dealers, before.good, before.damaged)
     }
 
     // Scrap only lowers the rates for ungraded cores.
     prove after.ungraded <= before.ungraded and after.ungraded_returns <= before.ungraded_returns
     smaller_product(
-      100 * worse.returned.ungraded,
-      100 * stock.returned.ungraded,
+      100 * worse.from_dealers.ungraded,
+      100 * stock.from_dealers.ungraded,
       after.ungraded_returns,
       before.ungraded_returns,
     )
@@ -46,10 +48,10 @@ pub proof fn scrap_never_helps(stock: Stock, worse: Stock, coming: Coming, fewer
 // by.
 pub proof fn bought_scrap_spares_returns(stock: Stock, worse: Stock) {
   require has_more_scrap(worse.all, stock.all)
-  require worse.returned == stock.returned and has_grades(stock.returned)
+  require worse.from_dealers == stock.from_dealers and has_grades(stock.from_dealers)
 
   claim worse.returns_scrap_share() == stock.returns_scrap_share()
-  claim if rates(stock) is some(before) and rates(worse) is some(after) {
+  claim if survival_rates(stock) is some(before) and survival_rates(worse) is some(after) {
     after == Rates { ..before, ungraded: after.ungraded }
   }
 }

@@ -17,8 +17,14 @@ pub spec fn are_rates_of(
     and (good == damaged or (has_results(tally.good) and has_results(tally.damaged)))
     and is_average_rate(usable, tally, good, damaged, scrap: 0)
     and is_average_rate(ungraded, tally, good, damaged, scrap: tally.scrap)
-    and if has_grades(stock.returned) {
-      is_average_rate(ungraded_returns, stock.returned, good, damaged, scrap: stock.returned.scrap)
+    and if has_grades(stock.from_dealers) {
+      is_average_rate(
+        ungraded_returns,
+        stock.from_dealers,
+        good,
+        damaged,
+        scrap: stock.from_dealers.scrap,
+      )
     } else {
       ungraded_returns == ungraded
     }
