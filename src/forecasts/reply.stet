@@ -51,15 +51,13 @@ pub fn plan(
   coming: Coming,
   overdue: Int,
 ) -> Forecast {
-  proved require are_rates_of(
-    stock, rates.good, rates.damaged, rates.usable, rates.ungraded, rates.ungraded_returns,
-  )
+  proved require are_rates_of(stock, rates)
 
   claim result.through == through and result.demand == demand
   claim result.expected_returns.units == coming.returns
   claim result.expected_new_returns.units == coming.new_returns
   claim result.on_order == coming.on_order and result.overdue == overdue
-  claim shows_rates_of(stock, result.survival_rates)
+  claim are_rates_of(stock, rates_in(result.survival_rates))
   claim result.workshop_results.good == stock.all.good.rebuilt + stock.all.good.failed
   claim result.workshop_results.damaged == stock.all.damaged.rebuilt + stock.all.damaged.failed
   claim shows_rebuilds_of(stock, result)
@@ -108,9 +106,7 @@ pub proof fn ordering_leaves_none_to_buy(
   on_order: OnOrder,
   overdue: Int,
 ) {
-  require are_rates_of(
-    stock, rates.good, rates.damaged, rates.usable, rates.ungraded, rates.ungraded_returns,
-  )
+  require are_rates_of(stock, rates)
 
   claim if plan(demand, through, stock, rates, coming, overdue).cores_to_buy is some(bought)
       and on_order == coming.on_order + bought {
@@ -118,11 +114,14 @@ pub proof fn ordering_leaves_none_to_buy(
   }
 }
 
-spec fn shows_rates_of(stock: Stock, shown: SurvivalRates) -> Bool {
-  SurvivalRates { good, damaged, usable, ungraded, ungraded_returns } = shown
-  are_rates_of(
-    stock, good.units, damaged.units, usable.units, ungraded.units, ungraded_returns.units,
-  )
+spec fn rates_in(shown: SurvivalRates) -> Rates {
+  Rates {
+    good: shown.good.units,
+    damaged: shown.damaged.units,
+    usable: shown.usable.units,
+    ungraded: shown.ungraded.units,
+    ungraded_returns: shown.ungraded_returns.units,
+  }
 }
 
 // Scrap, overdue orders and the cores that the workshop has used are in none of these amounts.

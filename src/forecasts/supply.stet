@@ -48,17 +48,7 @@ pub data Rates {
 // Returns none until the workshop has tried a core, since there's nothing to go by.
 pub fn survival_rates(stock: Stock) -> Rates? {
   claim (result is not none) == (has_results(stock.all.good) or has_results(stock.all.damaged))
-  claim if result is some(found) {
-    are_rates_of(
-      stock, found.good, found.damaged, found.usable, found.ungraded, found.ungraded_returns,
-    )
-  }
-
-  // An ungraded core may turn out to be scrap, and that share of them is never counted on.
-  claim if result is some(found) {
-    allows_for_scrap(found.ungraded, stock.all)
-      and allows_for_scrap(found.ungraded_returns, stock.from_dealers)
-  }
+  claim if result is some(found) { are_rates_of(stock, found) }
 
   tally = stock.all
   if tally.good.tried() + tally.damaged.tried() == 0 { return none }

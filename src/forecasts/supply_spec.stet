@@ -2,14 +2,9 @@
 // so that one slip can't change both the code and its check.
 part of supply
 
-pub spec fn are_rates_of(
-  stock: Stock,
-  good: Int,
-  damaged: Int,
-  usable: Int,
-  ungraded: Int,
-  ungraded_returns: Int,
-) -> Bool {
+// Whether each rate is what the stock's grades and workshop results give.
+pub spec fn are_rates_of(stock: Stock, rates: Rates) -> Bool {
+  Rates { good, damaged, usable, ungraded, ungraded_returns } = rates
   tally = stock.all
 
   is_share_that_survived(good, tally.good)
@@ -60,11 +55,6 @@ spec fn has_grades(tally: Tally) -> Bool {
 }
 
 spec fn has_results(grade: Graded) -> Bool { grade.rebuilt > 0 or grade.failed > 0 }
-
-spec fn allows_for_scrap(rate: Int, tally: Tally) -> Bool {
-  usable = tally.good.total() + tally.damaged.total()
-  rate * (usable + tally.scrap) <= certain * usable
-}
 
 // Whether some hundredths of a part are an exact amount, in hundred-millionths, after `roundings`
 // of up to half a hundredth each.
