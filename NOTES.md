@@ -22,14 +22,12 @@ None.
 
 ## Other rules
 - Dates are from 1970 on. A sale or an arrival is dated today unless a date is sent, which may be in the past but not the future. A purchase may be due on any day.
-- A deposit is for one part, and belongs to the dealer who paid it. It expires `return_days` after the sale, unless it has its own date, and keeps the terms that its family had when it was recorded.
 - A core with no deposit is still graded, rebuilt and forecast. If a deposit that it was in time for is recorded later, the earliest such core gets it.
 - An earlier arrival or sale that's recorded late only gets what's still unmatched, even where swapping two matches would have refunded one more core. So import history in order of date.
 - If a corrected core gets a deposit and is already graded, its refund is settled on the day of the correction. Its grade and workshop result count in its new part's family.
 - In an arrival or a correction, a null is a field that wasn't sent.
 - A scrap core uses up its deposit, even if it earns nothing. So a dealer with one deposit who sends a scrap core and then a good one gets nothing for the good one.
 - A core that fails in the workshop keeps its refund.
-- The service records what is owed, and moves no money.
 - A family's name, a part number, a return's reference among its dealer's returns, and a purchase's reference among all purchases are each unique, and are compared exactly. A part stays in one family. A withdrawn return's reference can be used again, and a closed purchase's can't.
 - A deposit's reference is stored as typed. When it's compared, `É` and `é` differ, and a no-break space isn't a blank. Twin references that an earlier build stored can each be refunded.
 - An open purchase takes a delivery whenever it's due. A delivery that's dated in the future gets 400 even if the purchase isn't open.
@@ -38,5 +36,4 @@ None.
 - A delivery that's sent again under its `Idempotency-Key` gets its first `core_ids` and books in nothing, even if those cores have since been taken back.
 - Ids may have gaps. They're counted across all dealers, so the gaps in a dealer's own show how many other deposits and cores there are, though not whose they are or what they hold.
 - A dealer may have 10,000 returns on the way. A name, a part number or a reference has 1 to 100 characters. Money is in cents of one currency, from 0 to 10^12. `return_days` and a forecast's `days` go up to 36,500, and its `demand` to 10^9.
-- There's no forecast (409 `no_history`) until the workshop has a result in that family.
 - A forecast leaves out returns after an expiry, and the workshop's lead time. Registering a return doesn't change it, since that core's deposit is already counted.
