@@ -86,7 +86,7 @@ Suppose that ten pumps were sold 200 days ago, with 180 days to come back, and t
       "cores_to_buy": 72
     }
 
-**The answer is at the end.** The depot can expect 44 rebuilt parts by 30 May, which leaves it 36 short. Half of all cores end up as rebuilt parts, so the planner should buy 72 more. `cores_to_buy` already allows for the cores on order, and is never below 0. It's null if parts are short and no core is expected to survive, since no number would do.
+**The answer is at the end.** The depot can expect 44 rebuilt parts by 30 May, which leaves it 36 short. A bought core has an even chance of being rebuilt (the `ungraded` rate), so the planner should buy 72 more. `cores_to_buy` already allows for the cores on order, and is never below 0. It's null if parts are short and no core is expected to survive, since no number would do.
 
 **The first fields count the cores that should arrive** by the last day, which is `through`.
 
